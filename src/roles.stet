@@ -1,5 +1,7 @@
-// Who may do what. Each role may also do all that the roles above it in this list may.
+// Who may do what. An engineer may do all that an operator may, and an admin all that an
+// engineer may.
 import json { Json }
+import server/http
 import server/verbs
 
 pub type Role = operator | engineer | admin
@@ -12,5 +14,12 @@ pub table rank(role: Role) -> Int {
   :admin    => 2
 }
 
+pub fn with_rank(number: Int) -> Role {
+  Role.all.first_where(role => rank(role) == number) else panic("only a role's rank is stored")
+}
+
 // A handler that takes this is only for engineers and admins.
 pub type Engineer = verbs.HasRole<Text, 1>
+
+// A handler that takes this is only for admins.
+pub type Admin = http.Staff<Text>
