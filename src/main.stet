@@ -12,12 +12,14 @@ import server/members
 import server/saved_state
 import ./api/accounts
 import ./api/machines
+import ./api/process_routes
 import ./roles
 import ./state { database }
 
 fn add_routes(edit router: http.Router<Text>) {
   accounts.add_routes(edit router)
   machines.add_routes(edit router)
+  process_routes.add_routes(edit router)
   router.health("/healthz", () => true)
 }
 

@@ -28,3 +28,26 @@ pub fn outcome(reply: Reply) -> Text {
   status = reply.status()
   if status < 400 { "{status}" } else { "{status} {reply.text_at("error")}" }
 }
+
+// Glass has to reach coating within 30 minutes of cleaning, or be cleaned again, at most twice. It
+// has to reach baking within 2 hours of cleaning, or be scrapped.
+pub const panel_route = """
+  \{"id":"panel","steps":[
+  \{"name":"clean","group":"washers","seconds_per_carrier":60,"seconds_per_sheet":0},
+  \{"name":"coat","group":"coaters","seconds_per_carrier":0,"seconds_per_sheet":300},
+  \{"name":"굽기","group":"ovens","seconds_per_carrier":600,"seconds_per_sheet":0}],"limits":[
+  \{"from":"clean","to":"coat","max_seconds":1800,"on_expiry":\{"rework_at":"clean"}},
+  \{"from":"clean","to":"굽기","max_seconds":7200,"on_expiry":"scrap"}],"max_reworks":2}
+  """
+
+pub fn add_machine(id: Str, group: Str) {
+  machine = json.object().put("id", id).put("group", group).finish()
+  expect logged_in("boss").post("/machines", machine).status() == 201
+}
+
+// Sets up `panel_route` and a machine for each of its steps, and returns an operator.
+pub fn open_factory() -> TestClient {
+  for id in ["washer", "coater", "oven"] { add_machine(id, "{id}s") }
+  expect logged_in("boss").post("/routes", panel_route).status() == 201
+  hire("oh", "operator")
+}

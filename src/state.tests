@@ -2,9 +2,12 @@
 // would notice if a rule were weakened or removed.
 import ./roles { Role }
 
+const empty_route = Route { steps: [], limits: [], max_reworks: 1 }
+
 fn factory() -> State {
   var state = State {}
   state.machines.put("washer", Machine { group: "clean" })
+  state.routes.put("panel", empty_route)
   state
 }
 
@@ -32,4 +35,15 @@ test "only an engineer adds a machine, and it stays in its group" {
 test "there are at most 1,000 machines" {
   expect broken_rule(:engineer, state => add_machines(edit state, 999)) == ""
   expect broken_rule(:engineer, state => add_machines(edit state, 1_000)).contains("too many")
+}
+
+test "only an engineer adds a route, and it never changes" {
+  rule = "only an engineer adds a route, and it never changes"
+  expect broken_rule(:engineer, state => state.routes.put("new", empty_route)) == ""
+  expect broken_rule(:operator, state => state.routes.put("new", empty_route)) == rule
+  expect broken_rule(:admin, state => state.routes.remove("panel")) == rule
+  expect broken_rule(:admin, state => state.routes.put("panel", Route {
+    ..empty_route,
+    max_reworks: 9,
+  })) == rule
 }

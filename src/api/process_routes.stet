@@ -1,0 +1,122 @@
+// The endpoints for process routes. Clients refer to a step by its name, and give times in seconds.
+import error
+import json { Json }
+import server/http { Request, Response, SignedIn }
+import server/verbs { Verbs }
+import /src/factory/names { Id, Name }
+import /src/factory/route { Limit, Route, Step, StepNumber, max_steps }
+import /src/roles { Engineer }
+import /src/state { database }
+
+pub fn add_routes(edit router: http.Router<Text>) {
+  router.write("POST /routes", add)
+  router.read("GET /routes/:id", show)
+}
+
+const year_in_seconds = 365 * 24 * 3_600
+
+type Seconds = Int where 0 <= it <= year_in_seconds
+type Reworks = Int where 0 <= it <= 100
+
+data StepForm {
+  name: Name,
+  group: Name,
+  seconds_per_carrier: Seconds = 0,
+  seconds_per_sheet: Seconds = 0,
+}
+
+// This is "scrap", or {"rework_at": "clean"}. It has no default, since either could be costly.
+type OnExpiry = scrap | rework_at(Name)
+
+data LimitForm { from: Name, to: Name, max_seconds: Seconds, on_expiry: OnExpiry }
+
+type StepForms = List<StepForm> where 1 <= it.size <= max_steps, "must have 1 to 100 steps"
+type LimitForms = List<LimitForm> where it.size <= 50, "must have at most 50 limits"
+
+data RouteForm is Json { id: Id, steps: StepForms, limits: LimitForms, max_reworks: Reworks }
+
+fn add(engineer: Engineer, request: Request, form: RouteForm) -> Response {
+  new = form.to_route()
+  database.write(request, engineer.caller, (state, _) => {
+    if state.routes.has(form.id) { fail error.conflict("that id is in use", code: "id_taken") }
+    for at, step in new.steps {
+      if state.machines.count_by(it => it.group, step.group) == 0 {
+        fail invalid("steps[{at}].group", "no machine is in that group")
+      }
+    }
+
+    state.routes.insert(form.id, new)
+    http.json_of(201, form)
+  })
+}
+
+fn show(_: SignedIn<Text>, request: Request, id: Str) -> Response {
+  database.read(request, state => http.json_of(200, view(id, error.found(state.routes.get(id)))))
+}
+
+fn invalid(field: Str, reason: error.Sentence) -> error.Error {
+  error.with_field(error.bad_request(reason, code: "bad_route"), field)
+}
+
+fn RouteForm.to_route(self) -> Route {
+  var result = Route { steps: [], limits: [], max_reworks: @max_reworks }
+  for at, form in @steps {
+    if result.steps.any(step => step.name == form.name) {
+      fail invalid("steps[{at}].name", "another step has that name")
+    }
+
+    (per_carrier, per_sheet) = (form.seconds_per_carrier * 1s, form.seconds_per_sheet * 1s)
+    if per_carrier + per_sheet == 0s { fail invalid("steps[{at}]", "a step has to take some time") }
+    result.steps.push(Step { name: form.name, group: form.group, per_carrier, per_sheet })
+  }
+
+  for at, form in @limits {
+    field = "limits[{at}]"
+    limit = form.to_limit(result.steps, field)
+    if not result.can_keep(limit) { fail invalid(field, "the steps in between take too long") }
+    result.limits.push(limit)
+  }
+
+  result
+}
+
+fn LimitForm.to_limit(self, steps: [Step], field: Str) -> Limit {
+  first = step_named(steps, @from, "{field}.from")
+  last = step_named(steps, @to, "{field}.to")
+  if last <= first {
+    fail invalid("{field}.to", "a limit has to end at a later step")
+  }
+
+  rework_at: StepNumber? = match @on_expiry {
+    :scrap => none
+    :rework_at(name) => step_named(steps, name, "{field}.on_expiry")
+  }
+
+  if rework_at is some(step) and step > first {
+    fail invalid("{field}.on_expiry", "rework has to repeat the step that starts the limit")
+  }
+
+  Limit { from: first, to: last, max_wait: @max_seconds * 1s, rework_at }
+}
+
+fn step_named(steps: [Step], name: Str, field: Str) -> StepNumber {
+  steps.find_where(step => step.name == name) else fail invalid(field, "no step has that name")
+}
+
+fn view(id: Str, shown: Route) -> RouteForm {
+  steps = shown.steps.map(step => StepForm {
+    name: step.name,
+    group: step.group,
+    seconds_per_carrier: step.per_carrier.seconds(),
+    seconds_per_sheet: step.per_sheet.seconds(),
+  })
+
+  limits = shown.limits.map(limit => LimitForm {
+    from: steps[limit.from].name,
+    to: steps[limit.to].name,
+    max_seconds: limit.max_wait.seconds(),
+    on_expiry: if limit.rework_at is some(at) { :rework_at(steps[at].name) } else { :scrap },
+  })
+
+  RouteForm { id, steps, limits, max_reworks: shown.max_reworks }
+}
