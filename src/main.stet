@@ -11,8 +11,10 @@ import server/http
 import server/members
 import server/saved_state
 import ./api/accounts
+import ./api/carriers
 import ./api/machines
 import ./api/process_routes
+import ./api/sheets
 import ./roles
 import ./state { database }
 
@@ -20,6 +22,8 @@ fn add_routes(edit router: http.Router<Text>) {
   accounts.add_routes(edit router)
   machines.add_routes(edit router)
   process_routes.add_routes(edit router)
+  carriers.add_routes(edit router)
+  sheets.add_routes(edit router)
   router.health("/healthz", () => true)
 }
 

@@ -51,3 +51,15 @@ pub fn open_factory() -> TestClient {
   expect logged_in("boss").post("/routes", panel_route).status() == 201
   hire("oh", "operator")
 }
+
+pub fn load_carrier(operator: TestClient, id: Str, sheets: [Text]) -> Reply {
+  load = json.object().put("id", id).put("route", "panel").put("sheets", sheets)
+  operator.post("/carriers", load.finish())
+}
+
+// The totals, as "started = in progress + finished + scrapped".
+pub fn sheet_totals(operator: TestClient) -> Text {
+  reply = operator.get("/totals")
+  parts = ["in_progress", "finished", "scrapped"].map(name => "{reply.int_at(name)}")
+  "{reply.int_at("started")} = {parts.join(" + ")}"
+}

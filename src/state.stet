@@ -1,6 +1,7 @@
 // The stored data, and the rules that every change to it has to pass.
 import server/saved_state { Tx }
 import server/store
+import ./factory/carrier { Carrier }
 import ./factory/machine { Machine }
 import ./factory/route { Route }
 import ./roles
@@ -11,10 +12,18 @@ pub MachineIndexes is store.Indexes<Text, Machine> {
   fn add_keys(edit self, _id: Text, machine: Machine) { @group.add(machine.group) }
 }
 
+// Where a sheet is. Every sheet that was ever started has one, so its id can't be used again.
+pub type Place = in_carrier(Text)
+
+pub data Totals { started: Int = 0, finished: Int = 0, scrapped: Int = 0 }
+
 // Each table's key is the id that the factory gave the thing.
 pub type State {
   pub machines: store.Table<Text, Machine, store.InMemory, MachineIndexes> = store.Table(),
   pub routes: store.Table<Text, Route> = store.Table(),
+  pub carriers: store.Table<Text, Carrier> = store.Table(),  // only those that hold sheets
+  pub places: store.Table<Text, Place> = store.Table(),
+  pub totals: Totals = Totals {},
 }
 
 pub State is store.Tables
@@ -22,12 +31,18 @@ pub State is store.Tables
 pub const database = saved_state.Database<State>.new()
 
 const max_machines = 1_000
+const max_carriers = 5_000
+
+pub fn State.route_of(self, carrier: Carrier) -> Route {
+  @routes.get(carrier.route) else panic("a route is never removed")
+}
 
 pub State is saved_state.Stored {
   keeps_members = true
 
   fn rules(before: State, after: State, edit tx: Tx) {
-    State { machines, routes } = after  // A new table won't compile until it's listed here.
+    // A new table won't compile until it's listed here.
+    State { machines, routes, carriers, places: _, totals } = after
     is_engineer = tx.role >= roles.rank(:engineer)
 
     machines_are_defined = machines.all_changes(before.machines, (_, was, now) => {
@@ -42,10 +57,56 @@ pub State is saved_state.Stored {
     routes_are_fixed = routes.all_changes(before.routes, (_, was, _) => was is none and is_engineer)
     tx.guard_rule("only an engineer adds a route, and it never changes", routes_are_fixed)
 
+    totals_add_up = carriers.total_change(before.carriers, each => each.sheets.size)
+      == totals.outstanding() - before.totals.outstanding()
+    kept_totals =
+      tx.keeps_rule("sheets started equal those in progress, finished and scrapped", totals_add_up)
+    proved require kept_totals
+
+    tx.guard_rule("each sheet is in exactly one place", places_are_true(before, after))
+
+    tx.guard_rule(
+      "at most 5,000 carriers hold sheets",
+      carriers.size() <= max_carriers,
+      message: "Too many carriers are in use.",
+    )
+
     tx.guard_rule(
       "there are at most 1,000 machines",
       machines.size() <= max_machines,
       message: "There are too many machines.",
     )
   }
+}
+
+fn Totals.outstanding(self) -> i128 { i128(@started) - i128(@finished) - i128(@scrapped) }
+
+// Whether the carriers and the places still agree about every sheet that the change touched.
+fn places_are_true(before: State, after: State) -> Bool {
+  carriers_agree = after.carriers.all_changes(before.carriers, (id, was, now) => {
+    (old_ids, ids) = (sheet_ids(was), sheet_ids(now))
+    is_here =
+      (old_ids + ids).all(each => (after.places.get(each) == :in_carrier(id)) == ids.has(each))
+    is_here and Set.of(ids).size == ids.size
+  })
+
+  places_agree = after.places.all_changes(before.places, (id, was, now) => {
+    has_left = match was {
+      some(:in_carrier(source)) => not sheet_ids(after.carriers.get(source)).has(id)
+      none => true
+    }
+
+    has_arrived = match now {
+      some(:in_carrier(target)) => sheet_ids(after.carriers.get(target)).has(id)
+      none => false
+    }
+
+    has_left and has_arrived
+  })
+
+  carriers_agree and places_agree
+}
+
+fn sheet_ids(holder: Carrier?) -> List<Text> {
+  if holder is some(found) { found.sheets.map(each => each.id) } else { [] }
 }

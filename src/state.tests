@@ -1,5 +1,7 @@
 // These tests break each rule in `State.rules` on purpose. The routes never do, so nothing else
 // would notice if a rule were weakened or removed.
+import ./factory/sheet { Sheet }
+import ./floor
 import ./roles { Role }
 
 const empty_route = Route { steps: [], limits: [], max_reworks: 1 }
@@ -8,6 +10,8 @@ fn factory() -> State {
   var state = State {}
   state.machines.put("washer", Machine { group: "clean" })
   state.routes.put("panel", empty_route)
+  floor.load(edit state, "A", "panel", ["a1", "a2"], Moment.epoch())
+  floor.load(edit state, "B", "panel", ["b1"], Moment.epoch())
   state
 }
 
@@ -46,4 +50,38 @@ test "only an engineer adds a route, and it never changes" {
     ..empty_route,
     max_reworks: 9,
   })) == rule
+}
+
+fn change_carrier(edit state: State, id: Str, change: fn(edit Carrier)) {
+  expect state.carriers.update(id, found => change(edit found))
+}
+
+test "sheets started equal those in progress, finished and scrapped" {
+  rule = "sheets started equal those in progress, finished and scrapped"
+  expect broken_rule(:operator, state => state.totals.started += 1) == rule
+  expect broken_rule(:operator, state => state.totals.finished += 1) == rule
+  expect broken_rule(:operator, state => state.totals.scrapped += 1) == rule
+  expect broken_rule(:operator, state => state.carriers.remove("A")) == rule
+}
+
+test "each sheet is in exactly one place" {
+  rule = "each sheet is in exactly one place"
+  expect broken_rule(:operator, state => state.places.remove("a1")) == rule
+  expect broken_rule(:operator, state => state.places.put("a1", :in_carrier("B"))) == rule
+  expect broken_rule(:operator, state => state.places.put("new", :in_carrier("B"))) == rule
+  expect rule == broken_rule(:operator, state => {
+    change_carrier(edit state, each("A", "B"), found => found.sheets.push(Sheet { id: "a1" }))
+    state.totals.started += 1
+  })
+}
+
+fn load_carriers(edit state: State, count: Int) {
+  for i in 0..count {
+    floor.load(edit state, "c{i}", "panel", ["s{i}"], Moment.epoch())
+  }
+}
+
+test "at most 5,000 carriers hold sheets" {
+  expect broken_rule(:operator, state => load_carriers(edit state, 4_998)) == ""
+  expect broken_rule(:operator, state => load_carriers(edit state, 4_999)).contains("Too many")
 }

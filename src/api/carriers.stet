@@ -1,0 +1,65 @@
+// The endpoints for carriers. Any member may use them.
+import error
+import format
+import json { Json }
+import server/http { Request, Response, SignedIn }
+import server/verbs { Verbs }
+import /src/factory/carrier { max_sheets }
+import /src/factory/names { Id }
+import /src/floor
+import /src/state { State, database }
+import ./views { CarrierSummary, SheetView }
+
+pub fn add_routes(edit router: http.Router<Text>) {
+  router.read("GET /carriers", list)
+  router.read("GET /carriers/:id", show)
+  router.write("POST /carriers", load)
+}
+
+type PageSize = Int where 1 <= it <= 200
+data Wanted is http.Query { only_expired: Bool = false, from: Text = "", limit: PageSize = 50 }
+data CarrierPage is Json { carriers: List<CarrierSummary>, next: Text? }
+
+fn list(_: SignedIn<Text>, request: Request, wanted: Wanted) -> CarrierPage {
+  now = Clock.now()
+  database.read(request, state => {
+    page = state.carriers.all().page(wanted.from, wanted.limit, (id, found) => {
+      if wanted.only_expired and found.expired_count(now) == 0 { return none }
+      some(views.summary(state, id, found, now))
+    })
+
+    CarrierPage { carriers: page.items, next: page.next }
+  })
+}
+
+data CarrierDetail is Json { summary: format.Flat<CarrierSummary>, sheets: List<SheetView> }
+
+fn show(_: SignedIn<Text>, request: Request, id: Id) -> CarrierDetail {
+  now = Clock.now()
+  database.read(request, state => {
+    found = error.found(state.carriers.get(id))
+    route = state.route_of(found)
+    CarrierDetail {
+      summary: format.Flat(views.summary(state, id, found, now)),
+      sheets: found.sheets.map(sheet => views.sheet_view(sheet, route, now)),
+    }
+  })
+}
+
+// The reply to a report: the carrier as it now is, or 204 if the report has left it empty.
+fn reply(status: http.Success, state: State, id: Str, now: Moment) -> Response {
+  found = state.carriers.get(id) else return http.empty(204)
+  http.json_of(status, views.summary(state, id, found, now))
+}
+
+type SheetIds = List<Id>
+  where 1 <= it.size <= max_sheets and Set.of(it).size == it.size, "must be 1 to 100 different ids"
+
+data Load is Json { id: Id, route: Id, sheets: SheetIds }
+
+fn load(caller: SignedIn<Text>, request: Request, form: Load) -> Response {
+  database.write(request, caller, (state, tx) => {
+    floor.load(edit state, form.id, form.route, form.sheets, tx.now)
+    reply(201, state, form.id, tx.now)
+  })
+}

@@ -1,0 +1,53 @@
+// The endpoints that account for sheets.
+import error
+import format
+import json { Json }
+import server/http { Request, Response, SignedIn }
+import server/verbs { Verbs }
+import /src/factory/names { Id }
+import /src/state { database }
+import ./views { SheetView }
+
+pub fn add_routes(edit router: http.Router<Text>) {
+  router.read("GET /sheets/:id", show)
+  router.read("GET /totals", totals)
+}
+
+data InProgress is Json {
+  status: Text,
+  carrier: Text,
+  route: Text,
+  step: Text,
+  sheet: format.Flat<SheetView>,
+}
+
+fn show(_: SignedIn<Text>, request: Request, id: Id) -> Response {
+  now = Clock.now()
+  database.read(request, state => match error.found(state.places.get(id)) {
+    :in_carrier(carrier_id) => {
+      carrier = state.carriers.get(carrier_id) else panic("a sheet's place is true")
+      sheet =
+        carrier.sheets.first_where(each => each.id == id) else panic("a sheet's place is true")
+      route = state.route_of(carrier)
+      http.json_of(200, InProgress {
+        status: "in_progress",
+        carrier: carrier_id,
+        route: carrier.route,
+        step: route.steps[carrier.step].name,
+        sheet: format.Flat(views.sheet_view(sheet, route, now)),
+      })
+    }
+  })
+}
+
+data TotalsView is Json { started: Int, in_progress: Int, finished: Int, scrapped: Int }
+
+// `in_progress` is counted from the carriers, and not worked out from the other three.
+fn totals(_: SignedIn<Text>, request: Request) -> TotalsView {
+  database.read(request, state => TotalsView {
+    started: state.totals.started,
+    in_progress: state.carriers.all().map(row => row.value().sheets.size).sum(),
+    finished: state.totals.finished,
+    scrapped: state.totals.scrapped,
+  })
+}

@@ -1,0 +1,57 @@
+// How carriers and sheets are shown to clients.
+import json { Json }
+import /src/factory/carrier { Carrier }
+import /src/factory/route { Route }
+import /src/factory/sheet { Sheet }
+import /src/state { State }
+
+pub data CarrierSummary is Json {
+  id: Text,
+  route: Text,
+  step: Text,
+  sheet_count: Int,
+  expired_count: Int,
+  deadline: Moment?,
+}
+
+pub fn summary(state: State, id: Str, shown: Carrier, now: Moment) -> CarrierSummary {
+  CarrierSummary {
+    id,
+    route: shown.route,
+    step: state.route_of(shown).steps[shown.step].name,
+    sheet_count: shown.sheets.size,
+    expired_count: shown.expired_count(now),
+    deadline: shown.deadline(),
+  }
+}
+
+pub data ClockView { from: Text, to: Text, started: Moment, deadline: Moment }
+
+pub data SheetView is Json {
+  id: Text,
+  reworks: Int,
+  verdict: Text,
+  rework_at: Text?,
+  clocks: List<ClockView>,
+}
+
+pub fn sheet_view(shown: Sheet, its_route: Route, now: Moment) -> SheetView {
+  steps = its_route.steps
+  verdict = shown.verdict(its_route.max_reworks, now)
+  SheetView {
+    id: shown.id,
+    reworks: shown.reworks,
+    verdict: match verdict {
+      :in_time => "in_time"
+      :rework(_) => "rework"
+      :scrap => "scrap"
+    },
+    rework_at: if verdict is :rework(step) { steps[step].name } else { none },
+    clocks: shown.clocks.map(clock => ClockView {
+      from: steps[clock.limit.from].name,
+      to: steps[clock.limit.to].name,
+      started: clock.started,
+      deadline: clock.deadline(),
+    }),
+  }
+}
