@@ -1,10 +1,10 @@
 // What operators' reports do to the stored data. Each of these runs inside one change, so a report
 // that's refused partway saves nothing.
 import error
-import ./factory/carrier { Carrier }
+import ./factory/carrier { Carrier, Run }
 import ./factory/names { Id }
 import ./factory/sheet { Sheet }
-import ./state { State }
+import ./state { Ending, State }
 
 // Starts new sheets on a route, in an empty carrier.
 pub fn load(edit state: State, id: Id, route: Id, sheet_ids: [Id], now: Moment) {
@@ -27,4 +27,65 @@ pub fn load(edit state: State, id: Id, route: Id, sheet_ids: [Id], now: Moment) 
   sheets = sheet_ids.map(sheet_id => Sheet { id: sheet_id })
   state.carriers.insert(id, Carrier { route, step: 0, waiting_since: now, sheets })
   state.totals.started += sheets.size
+}
+
+pub fn start(edit state: State, id: Id, step_name: Str, machine_id: Id, now: Moment) {
+  var starting = carrier_at(state, id, step_name)
+  starting.check_waiting()
+  step = state.route_of(starting).steps[starting.step]
+  machine = state.machines.get(machine_id)
+    else fail error.conflict("there's no such machine", code: "no_machine")
+  if machine.group != step.group {
+    fail error.conflict("that machine can't do this step", code: "wrong_machine")
+  }
+
+  if state.carrier_in(machine_id) is not none {
+    fail error.conflict("another carrier is in that machine", code: "machine_busy")
+  }
+
+  starting.start(Run {
+    machine: machine_id,
+    started: now,
+    ends: now + step.duration(starting.sheets.size),
+  })
+
+  state.carriers.put(id, starting)
+}
+
+// `ended` is for a late report, so that the clocks still start when the step really ended.
+pub fn finish(edit state: State, id: Id, step_name: Str, ended: Moment?, now: Moment) {
+  var finishing = carrier_at(state, id, step_name)
+  run = finishing.run else fail error.conflict("that step hasn't started", code: "not_started")
+  if ended is some(time) and not run.started <= time <= now {
+    fail error.conflict("the step can only have ended between its start and now", code: "bad_time")
+  }
+
+  at = ended else now
+  its_route = state.route_of(finishing)
+  if finishing.step + 1 < its_route.steps.size {
+    finishing.advance(its_route, at)
+    state.carriers.put(id, finishing)
+    return
+  }
+
+  for each in finishing.sheets {
+    state.places.put(each.id, :finished(ending(finishing, each, at)))
+  }
+
+  state.totals.finished += finishing.sheets.size
+  state.carriers.remove(id)
+}
+
+// A report names its step, so that one that's stale or sent twice can't be taken for the next step.
+fn carrier_at(state: State, id: Id, step_name: Str) -> Carrier {
+  found = error.found(state.carriers.get(id))
+  if state.route_of(found).steps[found.step].name != step_name {
+    fail error.conflict("the carrier is at another step", code: "wrong_step")
+  }
+
+  found
+}
+
+fn ending(holder: Carrier, ended: Sheet, at: Moment) -> Ending {
+  Ending { route: holder.route, step: holder.step, reworks: ended.reworks, at }
 }

@@ -63,3 +63,24 @@ pub fn sheet_totals(operator: TestClient) -> Text {
   parts = ["in_progress", "finished", "scrapped"].map(name => "{reply.int_at(name)}")
   "{reply.int_at("started")} = {parts.join(" + ")}"
 }
+
+pub fn start_on(operator: TestClient, id: Str, step: Str, machine: Str) -> Reply {
+  start = json.object().put("step", step).put("machine", machine)
+  operator.post("/carriers/{id}/start", start.finish())
+}
+
+pub fn finish_at(operator: TestClient, id: Str, step: Str) -> Reply {
+  operator.post("/carriers/{id}/finish", json.object().put("step", step).finish())
+}
+
+// Starts a step and finishes it at once.
+pub fn run_step(operator: TestClient, id: Str, step: Str, machine: Str) {
+  expect outcome(start_on(operator, id, step, machine)) == "200"
+  expect finish_at(operator, id, step).status() < 300
+}
+
+// Loads a carrier and cleans it, which starts both of its limits.
+pub fn load_cleaned(operator: TestClient, id: Str, sheets: [Text]) {
+  expect load_carrier(operator, id, sheets).status() == 201
+  run_step(operator, id, "clean", "washer")
+}

@@ -3,7 +3,7 @@ import server/saved_state { Tx }
 import server/store
 import ./factory/carrier { Carrier }
 import ./factory/machine { Machine }
-import ./factory/route { Route }
+import ./factory/route { Route, StepNumber }
 import ./roles
 
 pub data MachineIndexes { group: store.Index<Text> }
@@ -12,16 +12,28 @@ pub MachineIndexes is store.Indexes<Text, Machine> {
   fn add_keys(edit self, _id: Text, machine: Machine) { @group.add(machine.group) }
 }
 
+pub data CarrierIndexes { machine: store.Index<Text> }
+
+pub CarrierIndexes is store.Indexes<Text, Carrier> {
+  // The index is unique, so no change can put two carriers in one machine.
+  fn add_keys(edit self, _id: Text, loaded: Carrier) {
+    if loaded.run is some(run) { @machine.add_unique(run.machine) }
+  }
+}
+
 // Where a sheet is. Every sheet that was ever started has one, so its id can't be used again.
-pub type Place = in_carrier(Text)
+pub type Place = in_carrier(Text) | finished(Ending)
+
+// Where and when a sheet left its route.
+pub data Ending { route: Text, step: StepNumber, reworks: Size, at: Moment }
 
 pub data Totals { started: Int = 0, finished: Int = 0, scrapped: Int = 0 }
 
-// Each table's key is the id that the factory gave the thing.
+// Each table's key is the id that the factory gave the thing. An empty carrier isn't stored.
 pub type State {
   pub machines: store.Table<Text, Machine, store.InMemory, MachineIndexes> = store.Table(),
   pub routes: store.Table<Text, Route> = store.Table(),
-  pub carriers: store.Table<Text, Carrier> = store.Table(),  // only those that hold sheets
+  pub carriers: store.Table<Text, Carrier, store.InMemory, CarrierIndexes> = store.Table(),
   pub places: store.Table<Text, Place> = store.Table(),
   pub totals: Totals = Totals {},
 }
@@ -35,6 +47,10 @@ const max_carriers = 5_000
 
 pub fn State.route_of(self, carrier: Carrier) -> Route {
   @routes.get(carrier.route) else panic("a route is never removed")
+}
+
+pub fn State.carrier_in(self, machine_id: Str) -> (Text, Carrier)? {
+  @carriers.find(it => it.machine, machine_id)
 }
 
 pub State is saved_state.Stored {
@@ -63,6 +79,14 @@ pub State is saved_state.Stored {
       tx.keeps_rule("sheets started equal those in progress, finished and scrapped", totals_add_up)
     proved require kept_totals
 
+    starts_in_time = carriers.all_changes(before.carriers, (_, was, now) => {
+      is_starting = now?.run is not none and was?.run is none
+      not is_starting or (was is some(waiting) and is_in_time(waiting, tx.now))
+    })
+
+    kept_in_time = tx.keeps_rule("expired glass never starts a step", starts_in_time)
+    proved require kept_in_time
+
     tx.guard_rule("each sheet is in exactly one place", places_are_true(before, after))
 
     tx.guard_rule(
@@ -81,6 +105,11 @@ pub State is saved_state.Stored {
 
 fn Totals.outstanding(self) -> i128 { i128(@started) - i128(@finished) - i128(@scrapped) }
 
+// This doesn't call the code that refuses a start, since a slip there would then be here too.
+fn is_in_time(waiting: Carrier, now: Moment) -> Bool {
+  waiting.sheets.all(each => each.clocks.all(clock => now <= clock.started + clock.limit.max_wait))
+}
+
 // Whether the carriers and the places still agree about every sheet that the change touched.
 fn places_are_true(before: State, after: State) -> Bool {
   carriers_agree = after.carriers.all_changes(before.carriers, (id, was, now) => {
@@ -93,11 +122,13 @@ fn places_are_true(before: State, after: State) -> Bool {
   places_agree = after.places.all_changes(before.places, (id, was, now) => {
     has_left = match was {
       some(:in_carrier(source)) => not sheet_ids(after.carriers.get(source)).has(id)
+      some(:finished(_)) => false  // That's final.
       none => true
     }
 
     has_arrived = match now {
       some(:in_carrier(target)) => sheet_ids(after.carriers.get(target)).has(id)
+      some(:finished(_)) => was is not none
       none => false
     }
 

@@ -1,10 +1,19 @@
 // These tests break each rule in `State.rules` on purpose. The routes never do, so nothing else
 // would notice if a rule were weakened or removed.
-import ./factory/sheet { Sheet }
+import ./factory/carrier { Run }
+import ./factory/route { Limit }
+import ./factory/sheet { Sheet, WaitClock }
 import ./floor
 import ./roles { Role }
 
 const empty_route = Route { steps: [], limits: [], max_reworks: 1 }
+
+const expired_clock = WaitClock {
+  limit: Limit { from: 0, to: 1, max_wait: 1h, rework_at: 0 },
+  started: Moment.epoch() - 2h,
+}
+
+const finished = Place.finished(Ending { route: "panel", step: 0, reworks: 0, at: Moment.epoch() })
 
 fn factory() -> State {
   var state = State {}
@@ -12,6 +21,8 @@ fn factory() -> State {
   state.routes.put("panel", empty_route)
   floor.load(edit state, "A", "panel", ["a1", "a2"], Moment.epoch())
   floor.load(edit state, "B", "panel", ["b1"], Moment.epoch())
+  change_carrier(edit state, "A", found => found.sheets[1].clocks.push(expired_clock))
+  state.places.put("done", finished)
   state
 }
 
@@ -69,6 +80,13 @@ test "each sheet is in exactly one place" {
   expect broken_rule(:operator, state => state.places.remove("a1")) == rule
   expect broken_rule(:operator, state => state.places.put("a1", :in_carrier("B"))) == rule
   expect broken_rule(:operator, state => state.places.put("new", :in_carrier("B"))) == rule
+  expect broken_rule(:operator, state => state.places.put(each("a1", "new"), finished)) == rule
+  expect rule == broken_rule(:operator, state => {
+    change_carrier(edit state, "B", found => found.sheets.push(Sheet { id: "done" }))
+    state.places.put("done", :in_carrier("B"))
+    state.totals.started += 1
+  })
+
   expect rule == broken_rule(:operator, state => {
     change_carrier(edit state, each("A", "B"), found => found.sheets.push(Sheet { id: "a1" }))
     state.totals.started += 1
@@ -84,4 +102,15 @@ fn load_carriers(edit state: State, count: Int) {
 test "at most 5,000 carriers hold sheets" {
   expect broken_rule(:operator, state => load_carriers(edit state, 4_998)) == ""
   expect broken_rule(:operator, state => load_carriers(edit state, 4_999)).contains("Too many")
+}
+
+fn put_in_washer(edit state: State, id: Str) {
+  run = Run { machine: "washer", started: Moment.epoch(), ends: Moment.epoch() }
+  change_carrier(edit state, id, found => found.run = run)
+}
+
+test "expired glass never starts a step" {
+  expect broken_rule(:operator, state => put_in_washer(edit state, "B")) == ""
+  expect broken_rule(:admin, state => put_in_washer(edit state, "A"))
+    == "expired glass never starts a step"
 }

@@ -5,7 +5,7 @@ import json { Json }
 import server/http { Request, Response, SignedIn }
 import server/verbs { Verbs }
 import /src/factory/carrier { max_sheets }
-import /src/factory/names { Id }
+import /src/factory/names { Id, Name }
 import /src/floor
 import /src/state { State, database }
 import ./views { CarrierSummary, SheetView }
@@ -14,6 +14,8 @@ pub fn add_routes(edit router: http.Router<Text>) {
   router.read("GET /carriers", list)
   router.read("GET /carriers/:id", show)
   router.write("POST /carriers", load)
+  router.write("POST /carriers/:id/start", start_step)
+  router.write("POST /carriers/:id/finish", finish_step)
 }
 
 type PageSize = Int where 1 <= it <= 200
@@ -61,5 +63,23 @@ fn load(caller: SignedIn<Text>, request: Request, form: Load) -> Response {
   database.write(request, caller, (state, tx) => {
     floor.load(edit state, form.id, form.route, form.sheets, tx.now)
     reply(201, state, form.id, tx.now)
+  })
+}
+
+data Start is Json { step: Name, machine: Id }
+
+fn start_step(caller: SignedIn<Text>, request: Request, id: Id, form: Start) -> Response {
+  database.write(request, caller, (state, tx) => {
+    floor.start(edit state, id, form.step, form.machine, tx.now)
+    reply(200, state, id, tx.now)
+  })
+}
+
+data Finish is Json { step: Name, at: Moment? = none }
+
+fn finish_step(caller: SignedIn<Text>, request: Request, id: Id, form: Finish) -> Response {
+  database.write(request, caller, (state, tx) => {
+    floor.finish(edit state, id, form.step, form.at, tx.now)
+    reply(200, state, id, tx.now)
   })
 }

@@ -1,5 +1,10 @@
-import server/scenarios
-import /src/scenes { load_carrier, open_factory, outcome, sheet_totals, with_server }
+import tasks
+import time
+import server/scenarios { kill, start, wait }
+import /src/scenes {
+  finish_at, load_carrier, load_cleaned, run_step, start_on, open_factory, outcome, sheet_totals,
+  with_server,
+}
 
 with scenarios
 
@@ -37,5 +42,85 @@ test "carriers are listed in pages" {
     first = operator.get("/carriers?limit=2")
     expect first.int_at("carriers.size") == 2
     expect operator.get("/carriers?from={first.text_at("next")}").text_at("carriers.0.id") == "C"
+  })
+}
+
+test "a carrier follows its route, and each limit runs from one step's end to another's start" {
+  with_server(() => {
+    operator = open_factory()
+    load_cleaned(operator, "A", ["a1", "a2"])
+    expect operator.get("/sheets/a1").int_at("clocks.size") == 2
+    expect operator.get("/carriers/A").is_time_near("deadline", 30m)
+
+    wait(29m)
+    expect start_on(operator, "A", "coat", "coater").text_at("machine") == "coater"
+    wait(10m)
+    expect finish_at(operator, "A", "coat").is_time_near("deadline", 81m)
+    expect operator.get("/sheets/a1").text_at("clocks.0.to") == "굽기"
+
+    run_step(operator, "A", "굽기", "oven")
+    expect operator.get("/sheets/a1").text_at("status") == "finished"
+    expect sheet_totals(operator) == "2 = 0 + 2 + 0"
+    expect outcome(load_carrier(operator, "A", ["a1"])) == "409 sheet_taken"
+    expect outcome(load_carrier(operator, "A", ["a3"])) == "201"
+  })
+}
+
+test "expired glass can't start, even if its time ran out while the server was down" {
+  with_server(() => {
+    operator = open_factory()
+    load_cleaned(operator, "A", ["a1"])
+    _ = load_carrier(operator, "B", ["b1"])
+    kill()
+    wait(31m)
+    start([])
+    expect outcome(start_on(operator, "A", "coat", "coater")) == "409 expired"
+    expect operator.get("/sheets/a1").text_at("rework_at") == "clean"
+    expired = operator.get("/carriers?only_expired=true")
+    expect expired.int_at("carriers.size") == 1 and expired.text_at("carriers.0.id") == "A"
+  })
+}
+
+test "a report that doesn't fit the carrier or the machine is refused" {
+  with_server(() => {
+    operator = open_factory()
+    for id in ["A", "B"] { _ = load_carrier(operator, id, [id]) }
+    expect start_on(operator, "C", "clean", "washer").status() == 404
+    expect outcome(start_on(operator, "A", "coat", "coater")) == "409 wrong_step"
+    expect outcome(start_on(operator, "A", "clean", "coater")) == "409 wrong_machine"
+    expect outcome(start_on(operator, "A", "clean", "mop")) == "409 no_machine"
+    expect outcome(finish_at(operator, "A", "clean")) == "409 not_started"
+    expect outcome(start_on(operator, "A", "clean", "washer")) == "200"
+    expect outcome(start_on(operator, "A", "clean", "washer")) == "409 in_machine"
+    expect outcome(start_on(operator, "B", "clean", "washer")) == "409 machine_busy"
+    expect outcome(finish_at(operator, "A", "clean")) == "200"
+    expect outcome(finish_at(operator, "A", "clean")) == "409 wrong_step"
+  })
+}
+
+test "a late report starts the clocks from when the step ended" {
+  with_server(() => {
+    operator = open_factory()
+    _ = load_carrier(operator, "A", ["a1"])
+    _ = start_on(operator, "A", "clean", "washer")
+    wait(40m)
+    for (ago, expected) in [(41m, "409 bad_time"), (-1m, "409 bad_time"), (35m, "200")] {
+      report = json.object().put("step", "clean").put("at", time.format(Clock.now() - ago))
+      expect outcome(operator.post("/carriers/A/finish", report.finish())) == expected
+    }
+
+    expect operator.get("/sheets/a1").text_at("verdict") == "rework"
+  })
+}
+
+test "when two operators go for one machine, only one gets it" {
+  with_server(() => {
+    operator = open_factory()
+    for id in ["c0", "c1"] { _ = load_carrier(operator, id, [id]) }
+    outcomes = simulate(only: [], () => {
+      tasks.map_index(2, i => outcome(start_on(operator, "c{i}", "clean", "washer")))
+    })
+
+    expect outcomes.sorted() == ["200", "409 machine_busy"]
   })
 }

@@ -5,7 +5,7 @@ import json { Json }
 import server/http { Request, Response, SignedIn }
 import server/verbs { Verbs }
 import /src/factory/names { Id }
-import /src/state { database }
+import /src/state { Ending, State, database }
 import ./views { SheetView }
 
 pub fn add_routes(edit router: http.Router<Text>) {
@@ -20,6 +20,8 @@ data InProgress is Json {
   step: Text,
   sheet: format.Flat<SheetView>,
 }
+
+data Ended is Json { id: Text, status: Text, route: Text, step: Text, reworks: Int, at: Moment }
 
 fn show(_: SignedIn<Text>, request: Request, id: Id) -> Response {
   now = Clock.now()
@@ -37,7 +39,14 @@ fn show(_: SignedIn<Text>, request: Request, id: Id) -> Response {
         sheet: format.Flat(views.sheet_view(sheet, route, now)),
       })
     }
+    :finished(ending) => http.json_of(200, ended(state, id, "finished", ending))
   })
+}
+
+fn ended(state: State, id: Str, status: Str, ending: Ending) -> Ended {
+  Ending { route, step, reworks, at } = ending
+  steps = state.routes.get(route)?.steps else panic("a route is never removed")
+  Ended { id, status, route, step: steps[step].name, reworks, at }
 }
 
 data TotalsView is Json { started: Int, in_progress: Int, finished: Int, scrapped: Int }

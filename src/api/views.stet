@@ -9,6 +9,7 @@ pub data CarrierSummary is Json {
   id: Text,
   route: Text,
   step: Text,
+  machine: Text?,
   sheet_count: Int,
   expired_count: Int,
   deadline: Moment?,
@@ -19,6 +20,7 @@ pub fn summary(state: State, id: Str, shown: Carrier, now: Moment) -> CarrierSum
     id,
     route: shown.route,
     step: state.route_of(shown).steps[shown.step].name,
+    machine: shown.run?.machine,
     sheet_count: shown.sheets.size,
     expired_count: shown.expired_count(now),
     deadline: shown.deadline(),

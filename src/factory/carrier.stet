@@ -1,11 +1,22 @@
 // A carrier holds sheets that are all at the same step of the same route.
+import error
 import ./names { Id }
-import ./route { StepNumber }
-import ./sheet { Sheet }
+import ./route { Route, StepNumber }
+import ./sheet { Sheet, WaitClock, has_run_out }
 
 pub const max_sheets = 100
 
-pub data Carrier { route: Id, step: StepNumber, waiting_since: Moment, sheets: List<Sheet> }
+// A step that's under way. `ends` is an estimate, and only an operator's report finishes the step.
+pub data Run { machine: Id, started: Moment, ends: Moment }
+
+// A carrier that has no `run` is waiting for `step`.
+pub data Carrier {
+  route: Id,
+  step: StepNumber,
+  waiting_since: Moment,
+  run: Run? = none,
+  sheets: List<Sheet>,
+}
 
 pub fn Carrier.expired_count(self, now: Moment) -> Int {
   @sheets.count(each => each.has_expired(now))
@@ -14,4 +25,47 @@ pub fn Carrier.expired_count(self, now: Moment) -> Int {
 // The earliest deadline of any of its sheets, or none if no clock is running.
 pub fn Carrier.deadline(self) -> Moment? {
   @sheets.flat_map(each => each.clocks.map(clock => clock.deadline())).min()
+}
+
+pub fn Carrier.check_waiting(self) {
+  if @run is not none {
+    fail error.conflict("the carrier is in a machine", code: "in_machine")
+  }
+}
+
+// Begins the step that the carrier is waiting for.
+pub fn Carrier.start(edit self, take run: Run) {
+  // A waiting carrier is refused exactly when a clock of one of its sheets has run out.
+  claim fails
+    == (old @run is not none or any each in old @sheets {
+      any clock in each.clocks { has_run_out(clock, (old run).started) }
+    })
+
+  @check_waiting()
+  if @sheets.any(each => each.has_expired(run.started)) {
+    fail error.conflict("the carrier holds expired sheets", code: "expired")
+  }
+
+  for edit each in @sheets { each.start_step(@step) }
+
+  @run = run
+}
+
+// Ends a step that isn't the route's last, and waits for the next.
+pub fn Carrier.advance(edit self, its_route: Route, at: Moment) {
+  require @step + 1 < its_route.steps.size <= route.max_steps
+
+  // No sheet misses a limit that this step starts.
+  claim @sheets.size == old @sheets.size
+  claim every each in @sheets {
+    every limit in its_route.limits {
+      if limit.from == old @step { each.clocks.has(WaitClock { limit, started: at }) }
+    }
+  }
+
+  for edit each in @sheets { each.finish_step(its_route.limits, @step, at) }
+
+  @step += 1
+  @run = none
+  @waiting_since = at
 }
