@@ -76,6 +76,28 @@ pub fn finish(edit state: State, id: Id, step_name: Str, ended: Moment?, now: Mo
   state.carriers.remove(id)
 }
 
+pub fn move(edit state: State, source_id: Id, target_id: Id, sheet_ids: [Id]) {
+  if source_id == target_id {
+    fail error.bad_request("that's the same carrier", code: "same_carrier")
+  }
+
+  var source = error.found(state.carriers.get(source_id))
+  var target = state.carriers.get(target_id) else Carrier { ..source, sheets: [] }
+  carrier.move_sheets(edit source, edit target, sheet_ids)
+  for sheet_id in sheet_ids { state.places.put(sheet_id, :in_carrier(target_id)) }
+
+  save(edit state, source_id, source)
+  save(edit state, target_id, target)
+}
+
+fn save(edit state: State, id: Id, take changed: Carrier) {
+  if changed.sheets.is_empty() {
+    state.carriers.remove(id)
+  } else {
+    state.carriers.put(id, changed)
+  }
+}
+
 // A report names its step, so that one that's stale or sent twice can't be taken for the next step.
 fn carrier_at(state: State, id: Id, step_name: Str) -> Carrier {
   found = error.found(state.carriers.get(id))

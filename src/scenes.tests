@@ -84,3 +84,10 @@ pub fn load_cleaned(operator: TestClient, id: Str, sheets: [Text]) {
   expect load_carrier(operator, id, sheets).status() == 201
   run_step(operator, id, "clean", "washer")
 }
+
+pub fn move_to(operator: TestClient, id: Str, target: Str, sheets: [Text]) -> Reply {
+  operator.post(
+    "/carriers/{id}/move",
+    json.object().put("sheets", sheets).put("to", target).finish(),
+  )
+}

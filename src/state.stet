@@ -4,6 +4,7 @@ import server/store
 import ./factory/carrier { Carrier }
 import ./factory/machine { Machine }
 import ./factory/route { Route, StepNumber }
+import ./factory/sheet { Sheet }
 import ./roles
 
 pub data MachineIndexes { group: store.Index<Text> }
@@ -89,6 +90,16 @@ pub State is saved_state.Stored {
 
     tx.guard_rule("each sheet is in exactly one place", places_are_true(before, after))
 
+    sheets_are_kept = carriers.all_changes(before.carriers, (id, _, now) => {
+      holder = now else return true
+      holder.sheets.all(each => keeps_its_history(before, each, id, holder))
+    })
+
+    tx.guard_rule(
+      "a sheet keeps its clocks and rework count when carriers split or merge",
+      sheets_are_kept,
+    )
+
     tx.guard_rule(
       "at most 5,000 carriers hold sheets",
       carriers.size() <= max_carriers,
@@ -108,6 +119,16 @@ fn Totals.outstanding(self) -> i128 { i128(@started) - i128(@finished) - i128(@s
 // This doesn't call the code that refuses a start, since a slip there would then be here too.
 fn is_in_time(waiting: Carrier, now: Moment) -> Bool {
   waiting.sheets.all(each => each.clocks.all(clock => now <= clock.started + clock.limit.max_wait))
+}
+
+// A sheet may only change along with its own carrier, as that starts a step or moves to another.
+fn keeps_its_history(before: State, kept: Sheet, id: Str, holder: Carrier) -> Bool {
+  some(:in_carrier(source_id)) = before.places.get(kept.id) else return true
+  some(true) == before.carriers.read(source_id, source => {
+    is_same_stage = source.step == holder.step and (source.run is none) == (holder.run is none)
+    source.route == holder.route
+      and if is_same_stage { source.sheets.has(kept) } else { source_id == id }
+  })
 }
 
 // Whether the carriers and the places still agree about every sheet that the change touched.

@@ -114,3 +114,18 @@ test "expired glass never starts a step" {
   expect broken_rule(:admin, state => put_in_washer(edit state, "A"))
     == "expired glass never starts a step"
 }
+
+test "a sheet keeps its clocks and rework count when carriers split or merge" {
+  rule = "a sheet keeps its clocks and rework count when carriers split or merge"
+  target = each("B", "new")
+  expect broken_rule(:operator, state => floor.move(edit state, "A", target, ["a2"])) == ""
+  expect rule == broken_rule(:operator, state => {
+    floor.move(edit state, "A", target, ["a2"])
+    change_carrier(edit state, target, found => match each(0..4) {
+      0 => for edit moved in found.sheets { moved.clocks.clear() }
+      1 => found.sheets[0].reworks += 1
+      2 => found.step += 1
+      else => found.route = "other"
+    })
+  })
+}

@@ -16,6 +16,7 @@ pub fn add_routes(edit router: http.Router<Text>) {
   router.write("POST /carriers", load)
   router.write("POST /carriers/:id/start", start_step)
   router.write("POST /carriers/:id/finish", finish_step)
+  router.write("POST /carriers/:id/move", move)
 }
 
 type PageSize = Int where 1 <= it <= 200
@@ -81,5 +82,15 @@ fn finish_step(caller: SignedIn<Text>, request: Request, id: Id, form: Finish) -
   database.write(request, caller, (state, tx) => {
     floor.finish(edit state, id, form.step, form.at, tx.now)
     reply(200, state, id, tx.now)
+  })
+}
+
+data Move is Json { sheets: SheetIds, to: Id }
+
+// This replies with the carrier that the sheets went to.
+fn move(caller: SignedIn<Text>, request: Request, id: Id, form: Move) -> Response {
+  database.write(request, caller, (state, tx) => {
+    floor.move(edit state, id, form.to, form.sheets)
+    reply(200, state, form.to, tx.now)
   })
 }

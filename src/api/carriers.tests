@@ -2,8 +2,8 @@ import tasks
 import time
 import server/scenarios { kill, start, wait }
 import /src/scenes {
-  finish_at, load_carrier, load_cleaned, run_step, start_on, open_factory, outcome, sheet_totals,
-  with_server,
+  finish_at, load_carrier, load_cleaned, move_to, run_step, start_on, open_factory, outcome,
+  sheet_totals, with_server,
 }
 
 with scenarios
@@ -122,5 +122,59 @@ test "when two operators go for one machine, only one gets it" {
     })
 
     expect outcomes.sorted() == ["200", "409 machine_busy"]
+  })
+}
+
+test "each sheet keeps its own clocks through a split and a merge" {
+  with_server(() => {
+    operator = open_factory()
+    load_cleaned(operator, "A", ["a1", "a2"])
+    wait(20m)
+    load_cleaned(operator, "B", ["b1"])
+    clocks = ["a1", "a2", "b1"].map(id => operator.get("/sheets/{id}").json_at("clocks"))
+
+    expect move_to(operator, "A", "C", ["a2"]).int_at("sheet_count") == 1
+    expect move_to(operator, "C", "B", ["a2"]).is_time_near("deadline", 10m)
+    expect operator.get("/carriers/C").status() == 404
+    expect operator.get("/sheets/a2").text_at("carrier") == "B"
+    expect ["a1", "a2", "b1"].map(id => operator.get("/sheets/{id}").json_at("clocks")) == clocks
+    expect sheet_totals(operator) == "3 = 3 + 0 + 0"
+
+    // One expired sheet stops its whole carrier, until it's split off.
+    wait(11m)
+    expect outcome(start_on(operator, "B", "coat", "coater")) == "409 expired"
+    _ = move_to(operator, "B", "A", ["a2"])
+    expect outcome(start_on(operator, "B", "coat", "coater")) == "200"
+  })
+}
+
+test "sheets only move between waiting carriers at one step that have room" {
+  with_server(() => {
+    operator = open_factory()
+    load_cleaned(operator, "cleaned", ["c1"])
+    _ = load_carrier(operator, "full", List.filled_by(100, i => "f{i}"))
+    for id in ["A", "B"] { _ = load_carrier(operator, id, [id]) }
+    _ = start_on(operator, "B", "clean", "washer")
+
+    expect outcome(move_to(operator, "A", "cleaned", ["A"])) == "409 different_step"
+    expect outcome(move_to(operator, "A", "full", ["A"])) == "409 carrier_full"
+    expect outcome(move_to(operator, "A", "B", ["A"])) == "409 in_machine"
+    expect outcome(move_to(operator, "B", "new", ["B"])) == "409 in_machine"
+    expect outcome(move_to(operator, "A", "new", ["A", "f1"])) == "409 not_in_carrier"
+    expect outcome(move_to(operator, "A", "A", ["A"])) == "400 same_carrier"
+    expect operator.get("/sheets/A").text_at("carrier") == "A"
+  })
+}
+
+test "when two operators move one sheet, it ends up in one carrier" {
+  with_server(() => {
+    operator = open_factory()
+    _ = load_carrier(operator, "A", ["a1", "a2"])
+    outcomes = simulate(only: [], () => {
+      tasks.map_index(2, i => outcome(move_to(operator, "A", "c{i}", ["a1"])))
+    })
+
+    expect outcomes.sorted() == ["200", "409 not_in_carrier"]
+    expect sheet_totals(operator) == "2 = 2 + 0 + 0"
   })
 }

@@ -69,3 +69,48 @@ pub fn Carrier.advance(edit self, its_route: Route, at: Moment) {
   @run = none
   @waiting_since = at
 }
+
+// Takes out the sheets that have these ids.
+pub fn Carrier.unload(edit self, ids: [Id]) -> List<Sheet> {
+  claim if succeeds { result == (old @sheets).filter(each => ids.has(each.id)) }
+  claim if succeeds {
+    @sheets == (old @sheets).filter(each => not ids.has(each.id))
+  }
+
+  claim if succeeds { @sheets.size + result.size == old @sheets.size }
+
+  if not ids.all(id => @sheets.any(each => each.id == id)) {
+    fail error.conflict("one of those sheets isn't in the carrier", code: "not_in_carrier")
+  }
+
+  taken = @sheets.filter(each => ids.has(each.id))
+  @sheets.retain(each => not ids.has(each.id))
+  taken
+}
+
+// A split is a move into an empty carrier, and a merge is a move into one that holds sheets.
+pub fn move_sheets(edit source: Carrier, edit target: Carrier, ids: [Id]) {
+  // The named sheets move whole, with their clocks and rework counts, and the others are untouched.
+  claim if succeeds {
+    source.sheets == (old source.sheets).filter(each => not ids.has(each.id))
+      and target.sheets == old target.sheets + (old source.sheets).filter(each => ids.has(each.id))
+  }
+
+  // No sheet gets past a step, or off its route, by changing carriers.
+  claim if succeeds {
+    target.route == old source.route and target.step == old source.step
+  }
+
+  source.check_waiting()
+  target.check_waiting()
+  if source.route != target.route or source.step != target.step {
+    fail error.conflict("the carriers aren't at the same step of one route", code: "different_step")
+  }
+
+  target.sheets += source.unload(ids)
+  if target.sheets.size > max_sheets {
+    fail error.conflict("a carrier holds at most {max_sheets} sheets", code: "carrier_full")
+  }
+
+  target.waiting_since = min(target.waiting_since, source.waiting_since)
+}
