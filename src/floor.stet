@@ -1,7 +1,7 @@
 // What operators' reports do to the stored data. Each of these runs inside one change, so a report
 // that's refused partway saves nothing.
 import error
-import ./factory/carrier { Carrier, Run }
+import ./factory/carrier { Carrier, Run, ScrapReason }
 import ./factory/names { Id }
 import ./factory/sheet { Sheet }
 import ./state { Ending, State }
@@ -88,6 +88,26 @@ pub fn move(edit state: State, source_id: Id, target_id: Id, sheet_ids: [Id]) {
 
   save(edit state, source_id, source)
   save(edit state, target_id, target)
+}
+
+pub fn rework(edit state: State, id: Id, step_name: Str, now: Moment) {
+  var returning = error.found(state.carriers.get(id))
+  its_route = state.route_of(returning)
+  step = its_route.steps.find_where(each => each.name == step_name)
+    else fail error.conflict("the route has no such step", code: "wrong_step")
+  returning.rework(step, its_route.max_reworks, now)
+  state.carriers.put(id, returning)
+}
+
+pub fn scrap(edit state: State, id: Id, sheet_ids: [Id], reason: ScrapReason, now: Moment) {
+  var holder = error.found(state.carriers.get(id))
+  scrapped = holder.scrap(sheet_ids, reason, state.route_of(holder).max_reworks, now)
+  for each in scrapped {
+    state.places.put(each.id, :scrapped(ending(holder, each, now), reason))
+  }
+
+  state.totals.scrapped += scrapped.size
+  save(edit state, id, holder)
 }
 
 fn save(edit state: State, id: Id, take changed: Carrier) {

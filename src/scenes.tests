@@ -91,3 +91,12 @@ pub fn move_to(operator: TestClient, id: Str, target: Str, sheets: [Text]) -> Re
     json.object().put("sheets", sheets).put("to", target).finish(),
   )
 }
+
+pub fn rework_at(operator: TestClient, id: Str, step: Str) -> Reply {
+  operator.post("/carriers/{id}/rework", json.object().put("step", step).finish())
+}
+
+pub fn scrap_as(operator: TestClient, id: Str, reason: Str, sheets: [Text]) -> Reply {
+  scrap = json.object().put("sheets", sheets).put("reason", reason)
+  operator.post("/carriers/{id}/scrap", scrap.finish())
+}

@@ -1,7 +1,7 @@
 // The stored data, and the rules that every change to it has to pass.
 import server/saved_state { Tx }
 import server/store
-import ./factory/carrier { Carrier }
+import ./factory/carrier { Carrier, ScrapReason }
 import ./factory/machine { Machine }
 import ./factory/route { Route, StepNumber }
 import ./factory/sheet { Sheet }
@@ -23,7 +23,7 @@ pub CarrierIndexes is store.Indexes<Text, Carrier> {
 }
 
 // Where a sheet is. Every sheet that was ever started has one, so its id can't be used again.
-pub type Place = in_carrier(Text) | finished(Ending)
+pub type Place = in_carrier(Text) | finished(Ending) | scrapped(Ending, ScrapReason)
 
 // Where and when a sheet left its route.
 pub data Ending { route: Text, step: StepNumber, reworks: Size, at: Moment }
@@ -100,6 +100,14 @@ pub State is saved_state.Stored {
       sheets_are_kept,
     )
 
+    within_allowance = carriers.all_changes(before.carriers, (_, _, now) => {
+      holder = now else return true
+      allowed = routes.read(holder.route, its => its.max_reworks) else return false
+      holder.sheets.all(each => each.reworks <= allowed)
+    })
+
+    tx.guard_rule("no sheet is reworked more often than its route allows", within_allowance)
+
     tx.guard_rule(
       "at most 5,000 carriers hold sheets",
       carriers.size() <= max_carriers,
@@ -143,13 +151,13 @@ fn places_are_true(before: State, after: State) -> Bool {
   places_agree = after.places.all_changes(before.places, (id, was, now) => {
     has_left = match was {
       some(:in_carrier(source)) => not sheet_ids(after.carriers.get(source)).has(id)
-      some(:finished(_)) => false  // That's final.
+      some(:finished(_) | :scrapped(_, _)) => false  // That's final.
       none => true
     }
 
     has_arrived = match now {
       some(:in_carrier(target)) => sheet_ids(after.carriers.get(target)).has(id)
-      some(:finished(_)) => was is not none
+      some(:finished(_) | :scrapped(_, _)) => was is not none
       none => false
     }
 

@@ -129,3 +129,16 @@ test "a sheet keeps its clocks and rework count when carriers split or merge" {
     })
   })
 }
+
+fn set_reworks(edit state: State, reworks: Size) {
+  change_carrier(edit state, "B", found => {
+    found.step = 1  // A sheet can only change when its carrier's step does.
+    found.sheets[0].reworks = reworks
+  })
+}
+
+test "no sheet is reworked more often than its route allows" {
+  rule = "no sheet is reworked more often than its route allows"
+  expect broken_rule(:operator, state => set_reworks(edit state, 1)) == ""
+  expect broken_rule(:admin, state => set_reworks(edit state, 2)) == rule
+}

@@ -4,7 +4,7 @@ import format
 import json { Json }
 import server/http { Request, Response, SignedIn }
 import server/verbs { Verbs }
-import /src/factory/carrier { max_sheets }
+import /src/factory/carrier { ScrapReason, max_sheets }
 import /src/factory/names { Id, Name }
 import /src/floor
 import /src/state { State, database }
@@ -17,6 +17,8 @@ pub fn add_routes(edit router: http.Router<Text>) {
   router.write("POST /carriers/:id/start", start_step)
   router.write("POST /carriers/:id/finish", finish_step)
   router.write("POST /carriers/:id/move", move)
+  router.write("POST /carriers/:id/rework", rework)
+  router.write("POST /carriers/:id/scrap", scrap)
 }
 
 type PageSize = Int where 1 <= it <= 200
@@ -92,5 +94,24 @@ fn move(caller: SignedIn<Text>, request: Request, id: Id, form: Move) -> Respons
   database.write(request, caller, (state, tx) => {
     floor.move(edit state, id, form.to, form.sheets)
     reply(200, state, form.to, tx.now)
+  })
+}
+
+// A verdict can worsen while the operator acts on it. So these two reports say what was done, and
+// are refused if that's not the verdict.
+data Rework is Json { step: Name }
+data Scrap is Json { sheets: SheetIds, reason: ScrapReason }
+
+fn rework(caller: SignedIn<Text>, request: Request, id: Id, form: Rework) -> Response {
+  database.write(request, caller, (state, tx) => {
+    floor.rework(edit state, id, form.step, tx.now)
+    reply(200, state, id, tx.now)
+  })
+}
+
+fn scrap(caller: SignedIn<Text>, request: Request, id: Id, form: Scrap) -> Response {
+  database.write(request, caller, (state, tx) => {
+    floor.scrap(edit state, id, form.sheets, form.reason, tx.now)
+    reply(200, state, id, tx.now)
   })
 }

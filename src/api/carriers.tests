@@ -2,8 +2,8 @@ import tasks
 import time
 import server/scenarios { kill, start, wait }
 import /src/scenes {
-  finish_at, load_carrier, load_cleaned, move_to, run_step, start_on, open_factory, outcome,
-  sheet_totals, with_server,
+  finish_at, load_carrier, load_cleaned, move_to, rework_at, scrap_as, run_step, start_on,
+  open_factory, outcome, sheet_totals, with_server,
 }
 
 with scenarios
@@ -176,5 +176,64 @@ test "when two operators move one sheet, it ends up in one carrier" {
 
     expect outcomes.sorted() == ["200", "409 not_in_carrier"]
     expect sheet_totals(operator) == "2 = 2 + 0 + 0"
+  })
+}
+
+test "a sheet is cleaned again twice and then scrapped, whichever carriers it has been in" {
+  with_server(() => {
+    operator = open_factory()
+    load_cleaned(operator, "c0", ["old"])
+    for round in 0..2 {
+      expect outcome(rework_at(operator, "c{round}", "clean")) == "409 wrong_verdict"
+      wait(31m)
+      expect outcome(scrap_as(operator, "c{round}", "expired", ["old"])) == "409 wrong_verdict"
+      expect outcome(rework_at(operator, "c{round}", "coat")) == "409 wrong_verdict"
+      expect rework_at(operator, "c{round}", "clean").text_at("step") == "clean"
+      _ = move_to(operator, "c{round}", "c{round + 1}", ["old"])
+      run_step(operator, "c{round + 1}", "clean", "washer")
+    }
+
+    // A fresh sheet joins it, and both wait too long.
+    load_cleaned(operator, "A", ["new"])
+    _ = move_to(operator, "c2", "A", ["old"])
+    wait(31m)
+    expect ["new", "old"].map(id => operator.get("/sheets/{id}").text_at("verdict"))
+      == ["rework", "scrap"]
+    expect outcome(rework_at(operator, "A", "clean")) == "409 wrong_verdict"
+    expect outcome(scrap_as(operator, "A", "expired", ["old"])) == "200"
+    expect outcome(rework_at(operator, "A", "clean")) == "200"
+
+    old_sheet = operator.get("/sheets/old")
+    expect old_sheet.text_at("status") == "scrapped" and old_sheet.int_at("reworks") == 2
+    expect operator.get("/sheets/new").int_at("reworks") == 1
+    expect sheet_totals(operator) == "2 = 1 + 0 + 1"
+  })
+}
+
+test "the outer of two overlapping limits scraps glass that kept the inner one" {
+  with_server(() => {
+    operator = open_factory()
+    load_cleaned(operator, "A", ["a1"])
+    run_step(operator, "A", "coat", "coater")
+    wait(121m)
+    expect outcome(start_on(operator, "A", "굽기", "oven")) == "409 expired"
+    expect outcome(rework_at(operator, "A", "clean")) == "409 wrong_verdict"
+    expect outcome(scrap_as(operator, "A", "expired", ["a1"])) == "204"
+    expect sheet_totals(operator) == "1 = 0 + 0 + 1"
+  })
+}
+
+test "glass that breaks in a machine is scrapped there, and an emptied carrier frees the machine" {
+  with_server(() => {
+    operator = open_factory()
+    _ = load_carrier(operator, "A", ["a1", "a2"])
+    _ = load_carrier(operator, "B", ["b1"])
+    _ = start_on(operator, "A", "clean", "washer")
+    expect scrap_as(operator, "A", "damaged", ["a1"]).int_at("sheet_count") == 1
+    expect outcome(scrap_as(operator, "A", "damaged", ["a1"])) == "409 not_in_carrier"
+    expect outcome(scrap_as(operator, "A", "damaged", ["a2"])) == "204"
+    expect operator.get("/sheets/a2").text_at("reason") == "damaged"
+    expect outcome(start_on(operator, "B", "clean", "washer")) == "200"
+    expect sheet_totals(operator) == "3 = 1 + 0 + 2"
   })
 }

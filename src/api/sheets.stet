@@ -4,6 +4,7 @@ import format
 import json { Json }
 import server/http { Request, Response, SignedIn }
 import server/verbs { Verbs }
+import /src/factory/carrier { ScrapReason }
 import /src/factory/names { Id }
 import /src/state { Ending, State, database }
 import ./views { SheetView }
@@ -21,7 +22,15 @@ data InProgress is Json {
   sheet: format.Flat<SheetView>,
 }
 
-data Ended is Json { id: Text, status: Text, route: Text, step: Text, reworks: Int, at: Moment }
+data Ended is Json {
+  id: Text,
+  status: Text,
+  reason: ScrapReason?,
+  route: Text,
+  step: Text,
+  reworks: Int,
+  at: Moment,
+}
 
 fn show(_: SignedIn<Text>, request: Request, id: Id) -> Response {
   now = Clock.now()
@@ -39,14 +48,15 @@ fn show(_: SignedIn<Text>, request: Request, id: Id) -> Response {
         sheet: format.Flat(views.sheet_view(sheet, route, now)),
       })
     }
-    :finished(ending) => http.json_of(200, ended(state, id, "finished", ending))
+    :finished(ending) => http.json_of(200, ended(state, id, "finished", none, ending))
+    :scrapped(ending, reason) => http.json_of(200, ended(state, id, "scrapped", reason, ending))
   })
 }
 
-fn ended(state: State, id: Str, status: Str, ending: Ending) -> Ended {
+fn ended(state: State, id: Str, status: Str, reason: ScrapReason?, ending: Ending) -> Ended {
   Ending { route, step, reworks, at } = ending
   steps = state.routes.get(route)?.steps else panic("a route is never removed")
-  Ended { id, status, route, step: steps[step].name, reworks, at }
+  Ended { id, status, reason, route, step: steps[step].name, reworks, at }
 }
 
 data TotalsView is Json { started: Int, in_progress: Int, finished: Int, scrapped: Int }

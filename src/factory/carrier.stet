@@ -6,6 +6,8 @@ import ./sheet { Sheet, WaitClock, has_run_out }
 
 pub const max_sheets = 100
 
+pub type ScrapReason = expired | damaged
+
 // A step that's under way. `ends` is an estimate, and only an operator's report finishes the step.
 pub data Run { machine: Id, started: Moment, ends: Moment }
 
@@ -113,4 +115,55 @@ pub fn move_sheets(edit source: Carrier, edit target: Carrier, ids: [Id]) {
   }
 
   target.waiting_since = min(target.waiting_since, source.waiting_since)
+}
+
+// Sends the whole carrier back to `step`, which has to be the verdict on every sheet in it.
+pub fn Carrier.rework(edit self, step: StepNumber, max_reworks: Int, now: Moment) {
+  claim fails
+    == (old @run is not none
+      or any each in old @sheets { each.verdict(max_reworks, now) != :rework(step) })
+
+  // Afterward no sheet is over its allowance, or still expired.
+  claim if succeeds {
+    every each in @sheets { each.reworks <= max_reworks }
+  }
+
+  claim if succeeds {
+    every each in @sheets {
+      every clock in each.clocks { not has_run_out(clock, now) }
+    }
+  }
+
+  @check_waiting()
+  if @sheets.any(each => each.verdict(max_reworks, now) != :rework(step)) {
+    fail error.conflict(
+      "not every sheet needs rework at that step, so move or scrap the others first",
+      code: "wrong_verdict",
+    )
+  }
+
+  for edit each in @sheets { each.send_back(step) }
+
+  @step = step
+  @waiting_since = now
+}
+
+// Takes out sheets to be scrapped. Glass can break anywhere, so the carrier may be in a machine.
+pub fn Carrier.scrap(
+  edit self,
+  ids: [Id],
+  reason: ScrapReason,
+  max_reworks: Int,
+  now: Moment,
+) -> List<Sheet> {
+  claim if succeeds and reason is :expired {
+    every each in result { each.verdict(max_reworks, now) is :scrap }
+  }
+
+  scrapped = @unload(ids)
+  if reason is :expired and scrapped.any(each => each.verdict(max_reworks, now) is not :scrap) {
+    fail error.conflict("one of those sheets doesn't have to be scrapped", code: "wrong_verdict")
+  }
+
+  scrapped
 }
