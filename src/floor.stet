@@ -39,6 +39,10 @@ pub fn start(edit state: State, id: Id, step_name: Str, machine_id: Id, now: Mom
     fail error.conflict("that machine can't do this step", code: "wrong_machine")
   }
 
+  if machine.stoppage is not none {
+    fail error.conflict("that machine is stopped", code: "machine_stopped")
+  }
+
   if state.carrier_in(machine_id) is not none {
     fail error.conflict("another carrier is in that machine", code: "machine_busy")
   }
@@ -108,6 +112,28 @@ pub fn scrap(edit state: State, id: Id, sheet_ids: [Id], reason: ScrapReason, no
 
   state.totals.scrapped += scrapped.size
   save(edit state, id, holder)
+}
+
+pub fn stop(edit state: State, machine_id: Id, until: Moment?, now: Moment) {
+  var machine = error.found(state.machines.get(machine_id))
+  if until is some(time) and time <= now {
+    fail error.conflict("that time has passed", code: "bad_time")
+  }
+
+  machine.stop(until, now)
+  state.machines.put(machine_id, machine)
+}
+
+pub fn resume(edit state: State, machine_id: Id, now: Moment) {
+  var machine = error.found(state.machines.get(machine_id))
+  stoppage = machine.stoppage.take()
+    else fail error.conflict("that machine isn't stopped", code: "not_stopped")
+  state.machines.put(machine_id, machine)
+
+  (id, _) = state.carrier_in(machine_id) else return
+  _ = state.carriers.update(id, inside => {
+    if edit inside.run is some(run) { run.ends = stoppage.delayed_end(run, now) }
+  })
 }
 
 fn save(edit state: State, id: Id, take changed: Carrier) {

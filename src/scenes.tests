@@ -1,5 +1,6 @@
 // Helpers for tests that run the real server on a simulated network, disk and clock.
 import json
+import time
 import server/scenarios { Reply, TestClient, anonymous, as_user }
 import ./main
 
@@ -99,4 +100,9 @@ pub fn rework_at(operator: TestClient, id: Str, step: Str) -> Reply {
 pub fn scrap_as(operator: TestClient, id: Str, reason: Str, sheets: [Text]) -> Reply {
   scrap = json.object().put("sheets", sheets).put("reason", reason)
   operator.post("/carriers/{id}/scrap", scrap.finish())
+}
+
+pub fn stop_for(operator: TestClient, machine: Str, length: Duration) -> Reply {
+  stop = json.object().put("until", time.format(Clock.now() + length))
+  operator.post("/machines/{machine}/stop", stop.finish())
 }

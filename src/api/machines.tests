@@ -1,5 +1,7 @@
-import server/scenarios { anonymous, kill, start }
-import /src/scenes { hire, outcome, with_server }
+import server/scenarios { anonymous, kill, start, wait }
+import /src/scenes {
+  hire, load_carrier, load_cleaned, open_factory, outcome, start_on, stop_for, with_server,
+}
 
 with scenarios
 
@@ -14,5 +16,47 @@ test "only an engineer adds a machine, and its id stays taken after a crash" {
     kill()
     start([])
     expect outcome(engineer.post("/machines", washer)) == "409 id_taken"
+  })
+}
+
+test "nothing starts on a stopped machine until it's reported to be back" {
+  with_server(() => {
+    operator = open_factory()
+    _ = load_carrier(operator, "A", ["a1"])
+    expect outcome(operator.post("/machines/washer/resume", "")) == "409 not_stopped"
+    expect outcome(stop_for(operator, "washer", -1m)) == "409 bad_time"
+    expect stop_for(operator, "mop", 1h).status() == 404
+    expect stop_for(operator, "washer", 1h).is_time_near("free_at", 1h)
+
+    wait(2h)
+    expect outcome(start_on(operator, "A", "clean", "washer")) == "409 machine_stopped"
+    expect outcome(operator.post("/machines/washer/resume", "")) == "200"
+    expect outcome(start_on(operator, "A", "clean", "washer")) == "200"
+  })
+}
+
+test "a stoppage delays the step that's under way, and the clocks run on" {
+  with_server(() => {
+    operator = open_factory()
+    load_cleaned(operator, "A", ["a1", "a2"])
+    _ = start_on(operator, "A", "coat", "coater")
+    expect operator.get("/machines").is_time_near("machines.0.free_at", 10m)
+
+    wait(4m)
+    expect operator.post("/machines/coater/stop", `{}`).text_at("carrier") == "A"
+    wait(2h)
+    expect operator.post("/machines/coater/resume", "").is_time_near("free_at", 6m)
+    expect operator.get("/sheets/a1").text_at("verdict") == "scrap"
+  })
+}
+
+test "a stoppage may last until the last time that can be written" {
+  with_server(() => {
+    operator = open_factory()
+    load_cleaned(operator, "A", ["a1", "a2"])
+    _ = start_on(operator, "A", "coat", "coater")
+    expect operator.post("/machines/coater/stop", `{"until":"9999-12-31T23:59:59Z"}`).status()
+      == 200
+    expect operator.get("/machines").status() == 200
   })
 }
