@@ -14,6 +14,7 @@ import ./api/accounts
 import ./api/carriers
 import ./api/machines
 import ./api/process_routes
+import ./api/queues
 import ./api/sheets
 import ./roles
 import ./state { database }
@@ -23,6 +24,7 @@ fn add_routes(edit router: http.Router<Text>) {
   machines.add_routes(edit router)
   process_routes.add_routes(edit router)
   carriers.add_routes(edit router)
+  queues.add_routes(edit router)
   sheets.add_routes(edit router)
   router.health("/healthz", () => true)
 }

@@ -21,16 +21,17 @@ pub data Route { steps: List<Step>, limits: List<Limit>, max_reworks: Size }
 
 pub fn Step.duration(self, sheets: Int) -> Duration { @per_carrier + @per_sheet * sheets }
 
-// How long a carrier of so many sheets spends in machines, from the start of step `first` to the
-// start of step `end`.
-pub fn Route.work(self, first: Int, end: Int, sheets: Int) -> Duration {
-  var total = 0s
-  for step in @steps[first..end] { total += step.duration(sheets) }
+// When each step would start, and lastly when the route would end, for a carrier of so many sheets
+// that never had to queue.
+pub fn Route.timeline(self, sheets: Int) -> List<Duration> {
+  var times: List<Duration> = [0s]
+  for at, step in @steps { times.push(times[at] + step.duration(sheets)) }
 
-  total
+  times
 }
 
 // Whether a single sheet that never had to queue would keep the limit.
 pub fn Route.can_keep(self, limit: Limit) -> Bool {
-  @work(limit.from + 1, limit.to, 1) <= limit.max_wait
+  times = @timeline(1)
+  times[limit.to] - times[limit.from + 1] <= limit.max_wait
 }
