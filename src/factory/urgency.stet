@@ -43,6 +43,24 @@ pub fn job_for(id: Str, from: Carrier, its_route: Frozen<Route>, now: Moment) ->
 
 pub fn Job.group(self) -> Str { @route.steps[@step].group }
 
+pub fn Job.duration(self) -> Duration { @timeline[@step + 1] - @timeline[@step] }
+
+pub fn Job.start_step(edit self) { @clocks.retain(clock => clock.limit.to != @step) }
+
+// The job as it waits for its next step, or none if no clock is running by then.
+pub fn Job.after_step(take self, ended: Moment) -> Job? {
+  var next = self
+  for limit in next.route.limits {
+    if limit.from == next.step { next.clocks.push(WaitClock { limit, started: ended }) }
+  }
+
+  if next.clocks.is_empty() { return none }
+  next.step += 1
+  next.waiting_since = ended
+  next.start_by = latest_start(next.clocks, next.timeline, next.step)
+  next
+}
+
 // The last moment at which `step` can start and every clock still be kept, if no later step has a
 // queue. It's none if no clock is running.
 fn latest_start(clocks: [WaitClock], timeline: [Duration], step: StepNumber) -> Moment? {

@@ -1,0 +1,185 @@
+// Compares the forecast with a model that steps through a small factory a minute at a time.
+import random
+import ./carrier { Carrier }
+import ./route { Route, Step }
+import ./sheet { Sheet, WaitClock }
+
+const noon = Moment.from_seconds(1_800_000_000)
+const step_count = 5
+
+// The model's times are minutes after noon. A machine that's never free is free at `horizon`.
+const horizon = 600
+
+data ModelStep { group: Text, per_carrier: Int, per_sheet: Int }
+data ModelLimit { from: Int, to: Int, minutes: Int }
+data ModelMachine { group: Text, free_at: Int, holds: Int? = none }
+
+// `ended` has the time at which each earlier step ended, so its size is the carrier's step.
+data ModelCarrier { sheets: Int, ended: List<Int>, is_running: Bool = false, is_late: Bool = false }
+
+data World {
+  steps: List<ModelStep>,
+  limits: List<ModelLimit>,
+  machines: List<ModelMachine>,
+  carriers: List<ModelCarrier>,
+}
+
+fn World.running_limits(self, carrier: ModelCarrier) -> List<ModelLimit> {
+  step = carrier.ended.size
+  @limits.filter(
+    limit => limit.from < step
+      and (step < limit.to or (step == limit.to and not carrier.is_running))
+  )
+}
+
+fn World.minutes_for(self, carrier: ModelCarrier, step: Int) -> Int {
+  @steps[step].per_carrier + @steps[step].per_sheet * carrier.sheets
+}
+
+// Returns none if the carrier isn't waiting under a limit.
+fn World.latest_start(self, carrier: ModelCarrier) -> Int? {
+  if carrier.is_running { return none }
+  @running_limits(carrier)
+    .map(limit => {
+      var latest = carrier.ended[limit.from] + limit.minutes
+      for step in carrier.ended.size..limit.to { latest -= @minutes_for(carrier, step) }
+
+      latest
+    })
+    .min()
+}
+
+fn World.most_urgent(self, group: Str) -> Int? {
+  var ranks = List<(Int, Int, Int)>()
+  for number, carrier in @carriers {
+    latest = @latest_start(carrier) else continue
+    if @steps[carrier.ended.size].group == group {
+      ranks.push((latest, carrier.ended[carrier.ended.size - 1], number))
+    }
+  }
+
+  ranks.min()?.2
+}
+
+fn World.pass_minute(edit self, now: Int) {
+  for number in 0..@carriers.size {
+    carrier = copy @carriers[number]
+    if @running_limits(carrier).any(limit => now > carrier.ended[limit.from] + limit.minutes) {
+      @carriers[number].is_late = true
+    }
+  }
+
+  for edit machine in @machines {
+    if machine.free_at == now and machine.holds.take() is some(number) {
+      @carriers[number].ended.push(now)
+      @carriers[number].is_running = false
+    }
+  }
+
+  for at in 0..@machines.size {
+    if @machines[at].free_at > now { continue }
+    number = @most_urgent(@machines[at].group) else continue
+    @machines[at].free_at = now + @minutes_for(@carriers[number], @carriers[number].ended.size)
+    @machines[at].holds = number
+    @carriers[number].is_running = true
+  }
+}
+
+fn random_world(edit rng: random.Rng) -> World {
+  var world = World { steps: [], limits: [], machines: [], carriers: [] }
+  for _ in 0..step_count {
+    world.steps.push(ModelStep {
+      group: "g{rng.below(3)}",
+      per_carrier: 1 + rng.below(3),
+      per_sheet: rng.below(2),
+    })
+  }
+
+  for _ in 0..1 + rng.below(3) {
+    first = rng.below(step_count - 1)
+    last = first + 1 + rng.below(step_count - 1 - first)
+    world.limits.push(ModelLimit { from: first, to: last, minutes: 4 + rng.below(16) })
+  }
+
+  for at in 0..3 + rng.below(3) {
+    free_at = if rng.below(12) == 0 { horizon } else { rng.below(4) }
+    world.machines.push(ModelMachine { group: "g{at % 3}", free_at })
+  }
+
+  for number in 0..rng.below(9) {
+    step = rng.below(step_count)
+    var carrier = ModelCarrier { sheets: 1 + rng.below(3), ended: List.filled(step, -rng.below(5)) }
+    edit machine = world.machines[rng.below(world.machines.size)]
+    if machine.group == world.steps[step].group and machine.holds is none {
+      machine.holds = number
+      carrier.is_running = true
+    }
+
+    world.carriers.push(carrier)
+  }
+
+  world
+}
+
+fn ModelLimit.to_limit(self) -> Limit {
+  Limit { from: @from, to: @to, max_wait: @minutes * 1m, rework_at: none }
+}
+
+fn World.job(self, number: Int) -> Job {
+  model = @carriers[number]
+  steps = @steps.map(step => Step {
+    name: "s",
+    group: step.group,
+    per_carrier: step.per_carrier * 1m,
+    per_sheet: step.per_sheet * 1m,
+  })
+
+  route = Route { steps, limits: @limits.map(limit => limit.to_limit()), max_reworks: 0 }
+  clocks = @running_limits(model).map(limit => WaitClock {
+    limit: limit.to_limit(),
+    started: noon + model.ended[limit.from] * 1m,
+  })
+
+  carrier = Carrier {
+    route: "r",
+    step: model.ended.size,
+    waiting_since: noon + (model.ended.last() else 0) * 1m,
+    sheets: List.filled(model.sheets, Sheet { id: "s", clocks }),
+  }
+
+  urgency.job_for("c{number}", carrier, Frozen.of(route), noon)
+    else panic("nothing has expired yet")
+}
+
+fn World.snapshot(self) -> Snapshot {
+  var snapshot = Snapshot { now: noon, stations: Map(), waiting: [] }
+  for at, machine in @machines {
+    snapshot.stations["m{at}"] = Station {
+      group: machine.group,
+      free_at: if machine.free_at == horizon { none } else { noon + machine.free_at * 1m },
+      job: machine.holds.map(number => @job(number)),
+    }
+  }
+
+  for number, carrier in @carriers {
+    if @latest_start(carrier) is not none { snapshot.waiting.push(@job(number)) }
+  }
+
+  snapshot
+}
+
+test "the forecast names the same late carriers as a minute-by-minute model" {
+  var rng = random.new(1), late_count = 0, in_time_count = 0
+  for _ in 0..1_000 {
+    var world = random_world(edit rng)
+    found = breaches(world.snapshot())
+    for now in 0..horizon { world.pass_minute(now) }
+
+    for number, carrier in world.carriers {
+      expect found.has("c{number}") == carrier.is_late
+      if carrier.is_late { late_count += 1 } else { in_time_count += 1 }
+    }
+  }
+
+  expect late_count > 500 and in_time_count > 500  // The worlds aren't all alike.
+}
