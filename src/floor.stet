@@ -4,6 +4,7 @@ import error
 import ./factory/carrier { Carrier, Run, ScrapReason }
 import ./factory/names { Id }
 import ./factory/sheet { Sheet }
+import ./planning
 import ./state { Ending, State }
 
 // Starts new sheets on a route, in an empty carrier.
@@ -29,7 +30,12 @@ pub fn load(edit state: State, id: Id, route: Id, sheet_ids: [Id], now: Moment) 
   state.totals.started += sheets.size
 }
 
+// Fails with a Breach if the carrier is held.
 pub fn start(edit state: State, id: Id, step_name: Str, machine_id: Id, now: Moment) {
+  claim if succeeds {
+    planning.hold(id: id, machine_id: machine_id, now: now) returned none
+  }
+
   var starting = carrier_at(state, id, step_name)
   starting.check_waiting()
   step = state.route_of(starting).steps[starting.step]
@@ -53,6 +59,7 @@ pub fn start(edit state: State, id: Id, step_name: Str, machine_id: Id, now: Mom
     ends: now + step.duration(starting.sheets.size),
   })
 
+  if planning.hold(state, id, machine_id, now) is some(breach) { fail breach }
   state.carriers.put(id, starting)
 }
 

@@ -5,10 +5,11 @@ import json { Json }
 import server/http { Request, Response, SignedIn }
 import server/verbs { Verbs }
 import /src/factory/carrier { ScrapReason, max_sheets }
+import /src/factory/forecast { Breach }
 import /src/factory/names { Id, Name }
 import /src/floor
 import /src/state { State, database }
-import ./views { CarrierSummary, SheetView }
+import ./views { CarrierSummary, HoldView, SheetView }
 
 pub fn add_routes(edit router: http.Router<Text>) {
   router.read("GET /carriers", list)
@@ -71,9 +72,18 @@ fn load(caller: SignedIn<Text>, request: Request, form: Load) -> Response {
 
 data Start is Json { step: Name, machine: Id }
 
+data Held is Json {
+  error: Text = "held",
+  message: Text = "A limit is projected to break.",
+  hold: HoldView,
+}
+
 fn start_step(caller: SignedIn<Text>, request: Request, id: Id, form: Start) -> Response {
   database.write(request, caller, (state, tx) => {
-    floor.start(edit state, id, form.step, form.machine, tx.now)
+    floor.start(edit state, id, form.step, form.machine, tx.now) catch Breach(breach) {
+      return http.json(409, json.encode(Held { hold: views.hold_view(state, breach) }))
+    }
+
     reply(200, state, id, tx.now)
   })
 }

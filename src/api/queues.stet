@@ -1,29 +1,43 @@
-// The endpoint for a machine's urgency order.
+// The endpoint for a machine's urgency order. Each entry on a page takes a forecast, so pages are
+// small.
 import error
 import json { Json }
 import server/http { Request, SignedIn }
 import server/verbs { Verbs }
+import /src/factory/holds
 import /src/factory/names { Id }
 import /src/planning
 import /src/state { database }
+import ./views { HoldView }
 
 pub fn add_routes(edit router: http.Router<Text>) { router.read("GET /machines/:id/queue", show) }
 
 type PageSize = Int where 1 <= it <= 50
 data Wanted is http.Query { skip: Size = 0, limit: PageSize = 10 }
 
-data Entry { carrier: Text, step: Text, start_by: Moment? }
+// What a start would be told now. While the machine is busy or stopped, every carrier is `waiting`.
+type Status = ready | held | waiting
+
+data Entry { carrier: Text, step: Text, start_by: Moment?, status: Status, hold: HoldView? }
 data QueueView is Json { waiting_count: Int, order: List<Entry>, expired: List<Text> }
 
 fn show(_: SignedIn<Text>, request: Request, id: Id, wanted: Wanted) -> QueueView {
   now = Clock.now()
   database.read(request, state => {
-    queue = planning.queue(state, error.found(state.machines.get(id)).group, now)
+    machine = error.found(state.machines.get(id))
+    is_free = machine.stoppage is none and state.carrier_in(id) is none
+    queue = planning.queue(state, machine.group, now)
+    snapshot = planning.snapshot(state, now)
     page = queue.in_order[min(wanted.skip, queue.in_order.size)..].first_items(wanted.limit)
-    order = page.map(job => Entry {
-      carrier: job.id,
-      step: job.route.steps[job.step].name,
-      start_by: job.start_by,
+    order = page.map(job => {
+      breach = if is_free { holds.hold(snapshot, job, id) } else { none }
+      Entry {
+        carrier: job.id,
+        step: job.route.steps[job.step].name,
+        start_by: job.start_by,
+        status: if breach is not none { :held } else if is_free { :ready } else { :waiting },
+        hold: breach.map(found => views.hold_view(state, found)),
+      }
     })
 
     QueueView { waiting_count: queue.in_order.size, order, expired: queue.expired }

@@ -1,5 +1,9 @@
+import tasks
 import server/scenarios { TestClient, wait }
-import /src/scenes { load_carrier, load_cleaned, move_to, open_factory, start_on, with_server }
+import /src/scenes {
+  add_machine, finish_at, load_carrier, logged_in, outcome, run_step, stop_for, load_cleaned,
+  move_to, open_factory, start_on, with_server,
+}
 
 with scenarios
 
@@ -31,5 +35,93 @@ test "a machine's order has the carriers that wait for it, with the most urgent 
     expect column(operator, queue, "carrier") == ["B"]
     expect operator.get(queue).json_at("expired") == `["A"]`
     expect operator.get("/machines/mop/queue").status() == 404
+  })
+}
+
+// So many sheet ids. The coater takes 5 minutes for each.
+fn sheets(prefix: Str, count: Size) -> List<Text> { List.filled_by(count, i => "{prefix}{i}") }
+
+test "a carrier is held from cleaning until the coater's queue is short enough" {
+  with_server(() => {
+    operator = open_factory()
+    load_cleaned(operator, "A", sheets("a", 4))
+    _ = start_on(operator, "A", "coat", "coater")
+    load_cleaned(operator, "B", sheets("b", 4))
+    _ = load_carrier(operator, "C", sheets("c", 4))
+
+    // C would be clean in a minute, and the coater has 40 minutes of work.
+    held = start_on(operator, "C", "clean", "washer")
+    expect outcome(held) == "409 held" and held.text_at("hold.carrier") == "C"
+    expect held.text_at("hold.to") == "coat" and held.int_at("hold.max_seconds") == 1_800
+    expect held.int_at("hold.projected_seconds") == 39 * 60
+    expect operator.get("/machines/washer/queue").json_at("order.0.hold") == held.json_at("hold")
+    expect column(operator, "/machines/coater/queue", "status") == ["waiting"]
+
+    wait(8m + 50s)
+    expect column(operator, "/machines/washer/queue", "status") == ["held"]
+    wait(10s)
+    expect column(operator, "/machines/washer/queue", "status") == ["ready"]
+    expect outcome(start_on(operator, "C", "clean", "washer")) == "200"
+  })
+}
+
+test "a stoppage downstream holds a carrier, unless it ends in time or there's another machine" {
+  with_server(() => {
+    (operator, queue) = (open_factory(), "/machines/washer/queue")
+    _ = load_carrier(operator, "A", ["a1"])
+    _ = stop_for(operator, "coater", 30m)
+    expect column(operator, queue, "status") == ["ready"]
+    _ = stop_for(operator, "coater", 32m)
+    expect column(operator, queue, "status") == ["held"]
+
+    // The outer limit counts too, and a stoppage with no estimate has no projected wait.
+    add_machine("coater-2", "coaters")
+    _ = operator.post("/machines/oven/stop", `{}`)
+    expect start_on(operator, "A", "clean", "washer").json_at("hold")
+      == `{"carrier":"A","from":"clean","to":"굽기","max_seconds":7200}`
+    _ = operator.post("/machines/oven/resume", "")
+    expect outcome(start_on(operator, "A", "clean", "washer")) == "200"
+  })
+}
+
+test "a carrier whose clock is running isn't held from a step that starts no limit" {
+  with_server(() => {
+    operator = open_factory()
+    load_cleaned(operator, "A", ["a1"])
+    _ = operator.post("/machines/oven/stop", `{}`)
+    expect outcome(start_on(operator, "A", "coat", "coater")) == "200"
+  })
+}
+
+test "a carrier that can wait is held if it would make cleaned glass expire" {
+  with_server(() => {
+    operator = open_factory()
+    steps = `[{"name":"trial","group":"coaters","seconds_per_carrier":3600}]`
+    _ = logged_in("boss")
+      .post("/routes", "\{\"id\":\"trial\",\"steps\":{steps},\"limits\":[],\"max_reworks\":0}")
+    _ = operator.post("/carriers", `{"id":"T","route":"trial","sheets":["t1"]}`)
+    _ = load_carrier(operator, "A", ["a1"])
+    _ = start_on(operator, "A", "clean", "washer")
+    expect start_on(operator, "T", "trial", "coater").text_at("hold.carrier") == "A"
+
+    _ = finish_at(operator, "A", "clean")
+    run_step(operator, "A", "coat", "coater")
+    expect outcome(start_on(operator, "T", "trial", "coater")) == "200"
+  })
+}
+
+test "when two operators go for the last place in a queue, one is held" {
+  with_server(() => {
+    operator = open_factory()
+    for i in 0..2 {
+      add_machine("w{i}", "washers")
+      _ = load_carrier(operator, "c{i}", sheets("s{i}-", 7))
+    }
+
+    outcomes = simulate(only: [], () => {
+      tasks.map_index(2, i => outcome(start_on(operator, "c{i}", "clean", "w{i}")))
+    })
+
+    expect outcomes.sorted() == ["200", "409 held"]
   })
 }

@@ -1,6 +1,7 @@
 // How carriers and sheets are shown to clients.
 import json { Json }
 import /src/factory/carrier { Carrier }
+import /src/factory/forecast { Breach }
 import /src/factory/route { Route }
 import /src/factory/sheet { Sheet }
 import /src/state { State }
@@ -55,5 +56,20 @@ pub fn sheet_view(shown: Sheet, its_route: Route, now: Moment) -> SheetView {
       started: clock.started,
       deadline: clock.deadline(),
     }),
+  }
+}
+
+// Why a carrier is held. `carrier` is the one whose limit would break, which may be another.
+pub data HoldView { carrier: Text, from: Text, to: Text, max_seconds: Int, projected_seconds: Int? }
+
+pub fn hold_view(state: State, breach: Breach) -> HoldView {
+  late = state.carriers.get(breach.carrier) else panic("a forecast only has stored carriers")
+  steps = state.route_of(late).steps
+  HoldView {
+    carrier: breach.carrier,
+    from: steps[breach.limit.from].name,
+    to: steps[breach.limit.to].name,
+    max_seconds: breach.limit.max_wait.seconds(),
+    projected_seconds: breach.wait.map(wait => wait.micros().ceil_div(1_000_000)),
   }
 }
