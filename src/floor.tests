@@ -1,0 +1,222 @@
+// Runs small random factories through the same functions that the endpoints call.
+import random
+import server/saved_state
+import ./factory/forecast { Breach }
+import ./factory/machine { Machine }
+import ./factory/route { Limit, Route, Step }
+
+const noon = Moment.from_seconds(1_800_000_000)
+const step_count = 5
+
+// Groups recur along a route, and limits overlap and follow on from each other.
+fn random_route(edit rng: random.Rng) -> Route {
+  steps = List.filled_by(step_count, at => Step {
+    name: "step{at}",
+    group: "g{rng.below(3)}",
+    per_carrier: (1 + rng.below(4)) * 1m,
+    per_sheet: rng.below(2) * 1m,
+  })
+
+  var result = Route { steps, limits: [], max_reworks: rng.below(3) }
+  times = result.timeline(3)
+  for _ in 0..1 + rng.below(3) {
+    first = rng.below(step_count - 1)
+    last = first + 1 + rng.below(step_count - 1 - first)
+    result.limits.push(Limit {
+      from: first,
+      to: last,
+      max_wait: times[last] - times[first + 1] + rng.below(10) * 1m,  // enough for three sheets
+      rework_at: if rng.below(4) == 0 { none } else { rng.below(first + 1) },
+    })
+  }
+
+  result
+}
+
+// Two routes, which share three groups of machines. Machine mN is in group gN.
+fn random_factory(edit rng: random.Rng) -> State {
+  var state = State {}
+  for at in 0..3 + rng.below(3) { state.machines.put("m{at}", Machine { group: "g{at % 3}" }) }
+
+  for id in ["r0", "r1"] { state.routes.put(id, random_route(edit rng)) }
+
+  state
+}
+
+// Reports each step that's due, and gives each free machine the first carrier in its order that
+// isn't held. Returns how many were held.
+fn follow_the_order(edit state: State, now: Moment) -> Int {
+  for (id, each) in state.carriers.all().to_list() {
+    if each.run?.ends == now { finish(edit state, id, "step{each.step}", none, now) }
+  }
+
+  var held = 0
+  for (machine_id, free) in state.machines.all().to_list() {
+    if state.carrier_in(machine_id) is not none { continue }
+    for job in planning.queue(state, free.group, now).in_order {
+      start(edit state, job.id, "step{job.step}", machine_id, now) catch Breach(_) {
+        held += 1
+        continue
+      }
+
+      break
+    }
+  }
+
+  held
+}
+
+test "if steps take their planned time and operators follow the order, all glass gets through" {
+  var rng = random.new(2), held = 0
+  for _ in 0..100 {
+    var state = random_factory(edit rng)
+    for minute in 0..500 {
+      now = noon + minute * 1m
+      if minute < 12 {
+        sheet_ids = List<Id>.filled_by(1 + rng.below(3), at => "s{minute}-{at}")
+        load(edit state, "c{minute}", "r{rng.below(2)}", sheet_ids, now)
+      }
+
+      held += follow_the_order(edit state, now)
+      expect state.carriers.all().values().all(each => each.expired_count(now) == 0)
+    }
+
+    expect state.totals.finished == state.totals.started
+  }
+
+  expect held > 1_000  // It was the holds that kept it in time.
+}
+
+// A sheet as the spec describes it. It has no clocks, but only the time at which each step so far
+// ended, and the limits that it has met since the steps that started them.
+data ModelSheet {
+  carrier: Text,
+  route: Route,
+  ended: List<Moment> = [],
+  met: List<Limit> = [],
+  reworks: Int = 0,
+}
+
+fn ModelSheet.running(self) -> List<Limit> {
+  @route.limits.filter(limit => limit.from < @ended.size and not @met.has(limit))
+}
+
+fn ModelSheet.verdict(self, now: Moment) -> sheet.Verdict {
+  var back_to = step_count
+  for limit in @running() {
+    if now - @ended[limit.from] <= limit.max_wait { continue }
+    if @reworks == @route.max_reworks { return :scrap }
+    back_to = min(back_to, limit.rework_at else return :scrap)
+  }
+
+  if back_to == step_count { :in_time } else { :rework(back_to) }
+}
+
+data Model {
+  sheets: Map<Text, ModelSheet> = Map(),
+  finished: Int = 0,
+  scrapped: Int = 0,
+  reworks: Int = 0,
+}
+
+// Makes one random report about the carrier `id`, to both the state and the model. It fails if the
+// report is refused, and then leaves the model alone.
+fn report(edit state: State, edit model: Model, edit rng: random.Rng, id: Id, now: Moment) {
+  chosen = state.carriers.get(id) else {
+    route_id = "r{rng.below(2)}"
+    its_route = state.routes.get(route_id) else panic("the factory has two routes")
+    new_ids = List<Id>.filled_by(1 + rng.below(3), at => "s{state.totals.started + at}")
+    load(edit state, id, route_id, new_ids, now)
+    for new in new_ids {
+      model.sheets[new] = ModelSheet { carrier: id, route: its_route }
+    }
+
+    return
+  }
+
+  ids = chosen.sheets.map(each => each.id)
+  one = ids[rng.below(ids.size)]
+  verdict = model.sheets.get(one)?.verdict(now)
+  match rng.below(6) {
+    0 | 1 => {
+      target: Id = "c{rng.below(5)}"
+      move(edit state, id, target, [one])
+      for sheet_id, edit each in model.sheets {
+        if sheet_id == one { each.carrier = target }
+      }
+    }
+    2 if verdict is some(:rework(step)) => {
+      rework(edit state, id, "step{step}", now)
+      for _, edit each in model.sheets {
+        if each.carrier != id { continue }
+        expect each.verdict(now) == :rework(step)
+        each.ended.truncate(step)
+        each.met.retain(limit => limit.from < step)
+        each.reworks += 1
+        model.reworks += 1
+      }
+    }
+    2 => {
+      scrap(edit state, id, [one], :expired, now)
+      expect verdict == :scrap
+      _ = model.sheets.swap_remove(one)
+      model.scrapped += 1
+    }
+    _ if chosen.run is none => {
+      start(edit state, id, "step{chosen.step}", "m{rng.below(3)}", now)
+      for _, edit each in model.sheets {
+        if each.carrier != id { continue }
+        expect each.verdict(now) == :in_time
+        each.met += each.route.limits.filter(limit => limit.to == chosen.step)
+      }
+    }
+    else => {
+      finish(edit state, id, "step{chosen.step}", none, now)
+      for _, edit each in model.sheets {
+        if each.carrier == id { each.ended.push(now) }
+      }
+
+      model.finished += model.sheets.count((_, each) => each.ended.size == step_count)
+      model.sheets.retain((_, each) => each.ended.size < step_count)
+    }
+  }
+}
+
+fn expect_same(state: State, model: Model, now: Moment) {
+  stored = state.carriers.all().to_list()
+  expect stored.sum(((_, holder)) => holder.sheets.size) == model.sheets.size
+  expect state.totals.finished == model.finished and state.totals.scrapped == model.scrapped
+  for (id, holder) in stored {
+    for real in holder.sheets {
+      expected = model.sheets.get(real.id) else panic("the model has lost a sheet")
+      expect id == expected.carrier and holder.step == expected.ended.size
+      expect real.reworks == expected.reworks
+      expect real.verdict(expected.route.max_reworks, now) == expected.verdict(now)
+      expect real.clocks.map(clock => clock.deadline()).sorted()
+        == expected.running().map(limit => expected.ended[limit.from] + limit.max_wait).sorted()
+    }
+  }
+}
+
+test "through any mix of reports, each sheet has the clocks and reworks of a plain model" {
+  var rng = random.new(3), finished = 0, scrapped = 0, reworks = 0
+  for _ in 0..60 {
+    var state = random_factory(edit rng), model = Model {}, now = noon
+    for _ in 0..400 {
+      now += rng.below(3) * 15s
+      var after = copy state, tx = saved_state.fake_tx("oh", now)
+      id: Id = "c{rng.below(5)}"
+      report(edit after, edit model, edit rng, id, now) catch _ { continue }
+      saved_state.run_rules(state, after, edit tx)
+      expect tx.broken_rule is none
+      state = after
+      expect_same(state, model, now)
+    }
+
+    finished += model.finished
+    scrapped += model.scrapped
+    reworks += model.reworks
+  }
+
+  expect finished > 100 and scrapped > 100 and reworks > 100  // Every ending was tried.
+}
