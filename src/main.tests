@@ -2,13 +2,13 @@
 // break a rule. The last two tests find each endpoint by themselves.
 import json
 import tasks
+import time
 import server/access_test { Customer }
 import server/request_search
 import server/scenarios { Reply, TestClient, wait }
 import ./scenes {
-  add_machine, add_member, finish_at, hire, load_carrier, load_cleaned, logged_in, move_to,
-  open_factory, panel_route, rework_at, run_step, scrap_as, sheet_totals, start_on, stop_for,
-  with_server,
+  add_machine, add_member, hire, load_carrier, load_cleaned, logged_in, move_to, open_factory,
+  panel_route, rework_at, run_step, scrap_as, sheet_totals, start_on, stop_for, with_server,
 }
 
 with scenarios
@@ -51,11 +51,14 @@ fn set_up_crew(name: Str) -> Customer {
   (admin, engineer) = (hire("{name}-admin", "admin"), hire("{name}-engineer", "engineer"))
   operator = hire(name, "operator")
   spare_id = add_member("{name}-spare", "engineer").text_at("id")
-  for machine in ["washer", "coater", "oven"] { add_machine("{name}-{machine}", "{machine}s") }
+  for machine in ["washer", "coater", "oven"] {
+    add_machine("{name}-{machine}", "{name}-{machine}s")
+  }
 
-  _ = engineer.post("/routes", panel_route.replace("1800", "60").replace("panel", name))
+  own_groups = panel_route.replace(`"group":"`, `"group":"` + "{name}-")
+  _ = engineer.post("/routes", own_groups.replace("1800", "60").replace("panel", name))
   (first, second, washer) = ("{name}-1", "{name}-2", "{name}-washer")
-  sheets = List.filled_by(4, i => "{name}-s{i}")
+  sheets = List.filled_by(7, i => "{name}-s{i}")
   load = json.object().put("id", first).put("route", name).put("sheets", sheets)
   _ = operator.post("/carriers", load.finish())
   run_step(operator, first, "clean", washer)
@@ -65,10 +68,19 @@ fn set_up_crew(name: Str) -> Customer {
   wait(2m)
   _ = operator.post("/machines/{washer}/resume", "")
   _ = rework_at(operator, first, "clean")
-  _ = scrap_as(operator, first, "damaged", sheets[3..])
+  _ = scrap_as(operator, first, "damaged", sheets[5..])
   _ = start_on(operator, second, "굽기", "{name}-oven")
-  _ = finish_at(operator, second, "굽기")
+  late_report = json.object().put("step", "굽기").put("at", time.format_ms(Clock.now()))
+  _ = operator.post("/carriers/{second}/finish", late_report.finish())
 
+  // These are left unfinished, so that there's a step to finish and a machine to resume.
+  _ = start_on(operator, first, "clean", washer)
+  _ = stop_for(operator, "{name}-coater", 1h)
+
+  change = json.object()
+    .put("old_password", "{name}-spare password")
+    .put("password", "{name}-spare password")
+  _ = logged_in("{name}-spare").post("/password", change.finish())
   leaver = logged_in("{name}-spare")
   _ = admin.delete("/members/{spare_id}")
   Customer {
