@@ -75,7 +75,7 @@ fn set_up_crew(name: Str) -> Customer {
 
   // These are left unfinished, so that there's a step to finish and a machine to resume.
   _ = start_on(operator, first, "clean", washer)
-  _ = stop_for(operator, "{name}-coater", 1h)
+  _ = stop_for(operator, washer, 1h)
 
   change = json.object()
     .put("old_password", "{name}-spare password")
