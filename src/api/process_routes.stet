@@ -9,8 +9,10 @@ import /src/roles { Engineer }
 import /src/state { database }
 
 pub fn add_routes(edit router: http.Router<Text>) {
-  router.write("POST /routes", add)
   router.read("GET /routes/:id", show)
+
+  // The largest route is over the usual limit, if its names are long and not ASCII.
+  router.with(http.Options { max_body: 512 << 10 }, group => group.write("POST /routes", add))
 }
 
 const year_in_seconds = 365 * 24 * 3_600

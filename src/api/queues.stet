@@ -12,7 +12,7 @@ import ./views { HoldView }
 
 pub fn add_routes(edit router: http.Router<Text>) { router.read("GET /machines/:id/queue", show) }
 
-type PageSize = Int where 1 <= it <= 50
+type PageSize = Int where 1 <= it <= 20
 data Wanted is http.Query { skip: Size = 0, limit: PageSize = 10 }
 
 // What a start would be told now. While the machine is busy or stopped, every carrier is `waiting`.
