@@ -63,6 +63,7 @@ fn set_up_crew(name: Str) -> Customer {
   _ = operator.post("/carriers", load.finish())
   run_step(operator, first, "clean", washer)
   _ = move_to(operator, first, second, sheets[..2])
+  _ = move_to(operator, first, "{name}-3", sheets[2..3])  // This is left to expire.
   run_step(operator, second, "coat", "{name}-coater")
   _ = stop_for(operator, washer, 1h)
   wait(2m)
