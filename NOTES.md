@@ -19,3 +19,36 @@
    rework could save it.
 6. A machine's urgency order never puts a carrier ahead of one that has less time to spare.
 7. Only engineers define routes and machines, and a route never changes under its glass.
+
+## Other rules
+- A limit runs from the end of its `from` step to the start of its `to` step, through stoppages and
+  downtime. A start at the deadline itself is in time. Time is the server's clock.
+- One expired sheet stops its whole carrier, until it's moved out or scrapped.
+- If several limits have run out, scrap wins, and then the earliest rework step. That counts as one
+  rework. The allowance, `max_reworks`, is for each sheet over its whole route.
+- Rework drops the clocks of the steps that it repeats, even a clock whose limit would scrap.
+  Clocks from earlier steps run on.
+- A verdict is worked out when it's asked for, so it can worsen until an operator acts on it. A
+  sheet counts as in progress until its scrapping is reported.
+- A carrier's latest start is its tightest deadline, less the machine time of the steps before that
+  limit ends. Carriers with no clock come last. Ties go to the longest wait, and then to the id.
+- The order is advice, and an operator may start any carrier that isn't held. All machines in a
+  group share one order. Carriers that hold expired sheets are listed apart from it.
+- A carrier with no running clock is also held if starting it would make other glass expire. So it
+  can wait for as long as more urgent glass keeps coming. A hold isn't stored, and lifts by itself.
+- The forecast follows each carrier until no clock is running on it, through limits that follow on
+  from each other. It allows no time for transport, so engineers should put that in a step's time.
+- The forecast takes an overdue step to end now. It takes a stoppage with no `until`, or one that
+  has passed, never to end, and a hold then has no `projected_seconds`.
+- A step takes `seconds_per_carrier`, plus `seconds_per_sheet` for each sheet. A stoppage pauses it,
+  but its finish may still be reported. A step that has started can't be abandoned.
+- Sheets only move between carriers that are waiting at the same step of the same route. A merged
+  carrier has waited as long as the older of the two.
+- Damaged sheets may be scrapped at any time, even in a machine.
+- A report that leaves its carrier empty gets 204, and the carrier's id is free again. A move replies
+  with the carrier that received the sheets. A sheet's id is never free again.
+- Ids are 1 to 64 ASCII letters, digits, `-` or `_`. Step and group names may be in any language.
+- A route is refused if a group has no machine, if one sheet couldn't keep a limit even with no
+  queue, or if rework wouldn't repeat the limit's `from` step. No time in it may be over a year.
+- To revise a route, add it under a new id. To retire a machine, stop it with no `until`.
+- Every member sees the whole factory. An admin can remove any member but themselves.
