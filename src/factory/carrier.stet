@@ -2,7 +2,7 @@
 import error
 import ./names { Id }
 import ./route { Route, StepNumber }
-import ./sheet { Sheet, WaitClock, has_run_out }
+import ./sheet { Sheet, WaitClock, clocks_started_by, has_run_out }
 
 pub const max_sheets = 100
 
@@ -43,6 +43,20 @@ pub fn Carrier.start(edit self, take run: Run) {
       any clock in each.clocks { has_run_out(clock, (old run).started) }
     })
 
+  // Only the clocks that end at this step stop, so an outer limit runs on.
+  claim if succeeds {
+    self == Carrier { ..old self, run: old run, sheets: @sheets }
+  }
+
+  claim @sheets.size == old @sheets.size
+  claim if succeeds {
+    every i, was in old @sheets {
+      @sheets[i].id == was.id
+        and @sheets[i].reworks == was.reworks
+        and @sheets[i].clocks == was.clocks.filter(clock => clock.limit.to != @step)
+    }
+  }
+
   @check_waiting()
   if @sheets.any(each => each.has_expired(run.started)) {
     fail error.conflict("the carrier holds expired sheets", code: "expired")
@@ -65,6 +79,15 @@ pub fn Carrier.advance(edit self, its_route: Route, at: Moment) {
     }
   }
 
+  // Each sheet keeps its rework count and every clock that it had, and gains only those.
+  claim every i, was in old @sheets {
+    @sheets[i].id == was.id
+      and @sheets[i].reworks == was.reworks
+      and @sheets[i].clocks == was.clocks + clocks_started_by(its_route.limits, old @step, at)
+  }
+
+  claim @route == old @route and @step == old @step + 1 and @run is none and @waiting_since == at
+
   for edit each in @sheets { each.finish_step(its_route.limits, @step, at) }
 
   @step += 1
@@ -74,6 +97,10 @@ pub fn Carrier.advance(edit self, its_route: Route, at: Moment) {
 
 // Takes out the sheets that have these ids.
 pub fn Carrier.unload(edit self, ids: [Id]) -> List<Sheet> {
+  claim fails == any id in ids {
+    every each in old @sheets { each.id != id }
+  }
+
   claim if succeeds { result == (old @sheets).filter(each => ids.has(each.id)) }
   claim if succeeds {
     @sheets == (old @sheets).filter(each => not ids.has(each.id))
@@ -102,6 +129,17 @@ pub fn move_sheets(edit source: Carrier, edit target: Carrier, ids: [Id]) {
   claim if succeeds {
     target.route == old source.route and target.step == old source.step
   }
+
+  // It's refused only for one of these reasons.
+  claim fails
+    == (old source.run is not none
+      or old target.run is not none
+      or old source.route != old target.route
+      or old source.step != old target.step
+      or any id in ids {
+        every each in old source.sheets { each.id != id }
+      }
+      or old target.sheets.size + (old source.sheets).count(each => ids.has(each.id)) > max_sheets)
 
   source.check_waiting()
   target.check_waiting()
@@ -134,6 +172,20 @@ pub fn Carrier.rework(edit self, step: StepNumber, max_reworks: Int, now: Moment
     }
   }
 
+  // It counts once for each sheet, and a clock from a step that isn't repeated runs on.
+  claim @sheets.size == old @sheets.size
+  claim if succeeds {
+    every i, was in old @sheets {
+      @sheets[i].id == was.id
+        and @sheets[i].reworks == was.reworks + 1
+        and @sheets[i].clocks == was.clocks.filter(clock => clock.limit.from < step)
+    }
+  }
+
+  claim if succeeds {
+    self == Carrier { ..old self, step, waiting_since: now, sheets: @sheets }
+  }
+
   @check_waiting()
   if @sheets.any(each => each.verdict(max_reworks, now) != :rework(step)) {
     fail error.conflict(
@@ -158,6 +210,13 @@ pub fn Carrier.scrap(
 ) -> List<Sheet> {
   claim if succeeds and reason is :expired {
     every each in result { each.verdict(max_reworks, now) is :scrap }
+  }
+
+  // Just the named sheets go, and the others are untouched.
+  claim if succeeds {
+    result == (old @sheets).filter(each => ids.has(each.id))
+      and @sheets == (old @sheets).filter(each => not ids.has(each.id))
+      and self == Carrier { ..old self, sheets: @sheets }
   }
 
   scrapped = @unload(ids)

@@ -61,6 +61,10 @@ pub fn Sheet.start_step(edit self, step: StepNumber) {
   @clocks.retain(clock => clock.limit.to != step)
 }
 
+pub spec fn clocks_started_by(limits: [Limit], step: Int, at: Moment) -> [WaitClock] {
+  limits.filter(limit => limit.from == step).map(limit => WaitClock { limit, started: at })
+}
+
 // Starts a clock for each of the route's limits that begins with this step.
 pub fn Sheet.finish_step(edit self, limits: [Limit], step: StepNumber, at: Moment) {
   claim @id == old @id and @reworks == old @reworks
@@ -68,6 +72,9 @@ pub fn Sheet.finish_step(edit self, limits: [Limit], step: StepNumber, at: Momen
   claim every limit in limits {
     if limit.from == step { @clocks.has(WaitClock { limit, started: at }) }
   }
+
+  // It gains no other clock.
+  claim @clocks == old @clocks + clocks_started_by(limits, step, at)
 
   @clocks += limits
     .filter(limit => limit.from == step)
