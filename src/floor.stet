@@ -9,6 +9,8 @@ import ./state { Ending, State }
 
 // Starts new sheets on a route, in an empty carrier.
 pub fn load(edit state: State, id: Id, route: Id, sheet_ids: [Id], now: Moment) {
+  claim if succeeds and (old state).is_valid() { state.is_valid() }
+
   if not state.routes.has(route) {
     fail error.conflict("there's no such route", code: "no_route")
   }
@@ -17,7 +19,18 @@ pub fn load(edit state: State, id: Id, route: Id, sheet_ids: [Id], now: Moment) 
     fail error.conflict("that carrier isn't empty", code: "id_taken")
   }
 
-  for sheet_id in sheet_ids {
+  for done, sheet_id in sheet_ids {
+    invariant every i in 0..done { (old state).places.row(sheet_ids[i]) is none }
+    invariant every j in 0..done {
+      every i in 0..j { sheet_ids[i] != sheet_ids[j] }
+    }
+
+    invariant every i in 0..done { state.places.row(sheet_ids[i]) == :in_carrier(id) }
+    invariant every key: Text {
+      state.places.row(key) == (old state).places.row(key)
+        or any i in 0..done { sheet_ids[i] == key }
+    }
+
     if state.places.has(sheet_id) {
       fail error.conflict("one of those sheets has already been started", code: "sheet_taken")
     }
@@ -26,12 +39,14 @@ pub fn load(edit state: State, id: Id, route: Id, sheet_ids: [Id], now: Moment) 
   }
 
   sheets = sheet_ids.map(sheet_id => Sheet { id: sheet_id })
+  prove every i in 0..sheet_ids.size { sheets[i].id == sheet_ids[i] }
   state.carriers.insert(id, Carrier { route, step: 0, waiting_since: now, sheets })
   state.totals.started += sheets.size
 }
 
 // Fails with a Breach if the carrier is held.
 pub fn start(edit state: State, id: Id, step_name: Str, machine_id: Id, now: Moment) {
+  claim if succeeds and (old state).is_valid() { state.is_valid() }
   claim if succeeds {
     planning.hold(id: id, machine_id: machine_id, now: now) returned none
   }
@@ -65,6 +80,8 @@ pub fn start(edit state: State, id: Id, step_name: Str, machine_id: Id, now: Mom
 
 // `ended` is for a late report, so that the clocks still start when the step really ended.
 pub fn finish(edit state: State, id: Id, step_name: Str, ended: Moment?, now: Moment) {
+  claim if succeeds and (old state).is_valid() { state.is_valid() }
+
   var finishing = carrier_at(state, id, step_name)
   run = finishing.run else fail error.conflict("that step hasn't started", code: "not_started")
   if ended is some(time) and not run.started <= time <= now {
@@ -79,7 +96,16 @@ pub fn finish(edit state: State, id: Id, step_name: Str, ended: Moment?, now: Mo
     return
   }
 
-  for each in finishing.sheets {
+  for done, each in finishing.sheets {
+    invariant every i in 0..done {
+      state.places.row(finishing.sheets[i].id) is some(:finished(_))
+    }
+
+    invariant every key: Text {
+      state.places.row(key) == (old state).places.row(key)
+        or any i in 0..done { finishing.sheets[i].id == key }
+    }
+
     state.places.put(each.id, :finished(ending(finishing, each, at)))
   }
 
@@ -88,6 +114,8 @@ pub fn finish(edit state: State, id: Id, step_name: Str, ended: Moment?, now: Mo
 }
 
 pub fn move(edit state: State, source_id: Id, target_id: Id, sheet_ids: [Id]) {
+  claim if succeeds and (old state).is_valid() { state.is_valid() }
+
   if source_id == target_id {
     fail error.bad_request("that's the same carrier", code: "same_carrier")
   }
@@ -95,13 +123,23 @@ pub fn move(edit state: State, source_id: Id, target_id: Id, sheet_ids: [Id]) {
   var source = error.found(state.carriers.get(source_id))
   var target = state.carriers.get(target_id) else Carrier { ..source, sheets: [] }
   carrier.move_sheets(edit source, edit target, sheet_ids)
-  for sheet_id in sheet_ids { state.places.put(sheet_id, :in_carrier(target_id)) }
+  for done, sheet_id in sheet_ids {
+    invariant every i in 0..done { state.places.row(sheet_ids[i]) == :in_carrier(target_id) }
+    invariant every key: Text {
+      state.places.row(key) == (old state).places.row(key)
+        or any i in 0..done { sheet_ids[i] == key }
+    }
+
+    state.places.put(sheet_id, :in_carrier(target_id))
+  }
 
   save(edit state, source_id, source)
   save(edit state, target_id, target)
 }
 
 pub fn rework(edit state: State, id: Id, step_name: Str, now: Moment) {
+  claim if succeeds and (old state).is_valid() { state.is_valid() }
+
   var returning = error.found(state.carriers.get(id))
   its_route = state.route_of(returning)
   step = its_route.steps.find_where(each => each.name == step_name)
@@ -111,9 +149,17 @@ pub fn rework(edit state: State, id: Id, step_name: Str, now: Moment) {
 }
 
 pub fn scrap(edit state: State, id: Id, sheet_ids: [Id], reason: ScrapReason, now: Moment) {
+  claim if succeeds and (old state).is_valid() { state.is_valid() }
+
   var holder = error.found(state.carriers.get(id))
   scrapped = holder.scrap(sheet_ids, reason, state.route_of(holder).max_reworks, now)
-  for each in scrapped {
+  for done, each in scrapped {
+    invariant every i in 0..done { state.places.row(scrapped[i].id) is some(:scrapped(_, _)) }
+    invariant every key: Text {
+      state.places.row(key) == (old state).places.row(key)
+        or any i in 0..done { scrapped[i].id == key }
+    }
+
     state.places.put(each.id, :scrapped(ending(holder, each, now), reason))
   }
 
@@ -132,6 +178,8 @@ pub fn stop(edit state: State, machine_id: Id, until: Moment?, now: Moment) {
 }
 
 pub fn resume(edit state: State, machine_id: Id, now: Moment) {
+  claim if succeeds and (old state).is_valid() { state.is_valid() }
+
   var machine = error.found(state.machines.get(machine_id))
   stoppage = machine.stoppage.take()
     else fail error.conflict("that machine isn't stopped", code: "not_stopped")

@@ -59,7 +59,7 @@ pub State is saved_state.Stored {
 
   fn rules(before: State, after: State, edit tx: Tx) {
     // A new table won't compile until it's listed here.
-    State { machines, routes, carriers, places: _, totals } = after
+    State { machines, routes, carriers, places, totals } = after
     is_engineer = tx.role >= roles.rank(:engineer)
 
     machines_are_defined = machines.all_changes(before.machines, (_, was, now) => {
@@ -88,7 +88,16 @@ pub State is saved_state.Stored {
     kept_in_time = tx.keeps_rule("expired glass never starts a step", starts_in_time)
     proved require kept_in_time
 
-    tx.guard_rule("each sheet is in exactly one place", places_are_true(before, after))
+    is_in_one_place = places_are_true(before, after)
+    tx.guard_rule("each sheet is in exactly one place", is_in_one_place)
+
+    ends_once = places.all_changes(before.places, (_, was, now) => match was {
+      none => now is some(:in_carrier(_))
+      some(:in_carrier(_)) => now is not none
+      some(:finished(_) | :scrapped(_, _)) => false
+    })
+
+    tx.guard_rule("a sheet starts in a carrier, is never forgotten, and ends only once", ends_once)
 
     sheets_are_kept = carriers.all_changes(before.carriers, (id, _, now) => {
       holder = now else return true
@@ -119,8 +128,38 @@ pub State is saved_state.Stored {
       machines.size() <= max_machines,
       message: "There are too many machines.",
     )
+
+    // These proofs rest on rows that the change doesn't read, so they start from a valid state.
+    if not tx.skips_proof {
+      proved require if before.is_valid() { after.is_valid() and is_in_one_place }
+      proved require if before.is_valid() { ends_once }
+    }
   }
 }
+
+// Each sheet is in exactly one place. A new server starts like this, and every change is proved to
+// keep it so.
+pub spec fn State.is_valid(self) -> Bool {
+  every id: Text {
+    if @carriers.row(id) is some(holder) {
+      has_no_repeats(holder.sheets)
+        and every each in holder.sheets { @places.row(each.id) == :in_carrier(id) }
+    }
+  }
+    and every sheet_id: Text {
+      if @places.row(sheet_id) is some(:in_carrier(id)) {
+        @carriers.row(id) is some(holder) and any each in holder.sheets { each.id == sheet_id }
+      }
+    }
+}
+
+pub spec fn has_no_repeats(sheets: [Sheet]) -> Bool {
+  every j in 0..sheets.size {
+    every i in 0..j { sheets[i].id != sheets[j].id }
+  }
+}
+
+pub proof fn new_state_is_valid() { claim State {}.is_valid() }
 
 fn Totals.outstanding(self) -> i128 { i128(@started) - i128(@finished) - i128(@scrapped) }
 
@@ -141,6 +180,8 @@ fn keeps_its_history(before: State, kept: Sheet, id: Str, holder: Carrier) -> Bo
 
 // Whether the carriers and the places still agree about every sheet that the change touched.
 fn places_are_true(before: State, after: State) -> Bool {
+  claim if after.is_valid() { result }
+
   carriers_agree = after.carriers.all_changes(before.carriers, (id, was, now) => {
     (old_ids, ids) = (sheet_ids(was), sheet_ids(now))
     is_here =
@@ -151,14 +192,12 @@ fn places_are_true(before: State, after: State) -> Bool {
   places_agree = after.places.all_changes(before.places, (id, was, now) => {
     has_left = match was {
       some(:in_carrier(source)) => not sheet_ids(after.carriers.get(source)).has(id)
-      some(:finished(_) | :scrapped(_, _)) => false  // That's final.
-      none => true
+      else => true
     }
 
     has_arrived = match now {
       some(:in_carrier(target)) => sheet_ids(after.carriers.get(target)).has(id)
-      some(:finished(_) | :scrapped(_, _)) => was is not none
-      none => false
+      else => true
     }
 
     has_left and has_arrived

@@ -80,7 +80,17 @@ test "each sheet is in exactly one place" {
   expect broken_rule(:operator, state => state.places.remove("a1")) == rule
   expect broken_rule(:operator, state => state.places.put("a1", :in_carrier("B"))) == rule
   expect broken_rule(:operator, state => state.places.put("new", :in_carrier("B"))) == rule
-  expect broken_rule(:operator, state => state.places.put(each("a1", "new"), finished)) == rule
+  expect broken_rule(:operator, state => state.places.put("a1", finished)) == rule
+  expect rule == broken_rule(:operator, state => {
+    change_carrier(edit state, each("A", "B"), found => found.sheets.push(Sheet { id: "a1" }))
+    state.totals.started += 1
+  })
+}
+
+test "a sheet starts in a carrier, is never forgotten, and ends only once" {
+  rule = "a sheet starts in a carrier, is never forgotten, and ends only once"
+  expect broken_rule(:operator, state => state.places.put("new", finished)) == rule
+  expect broken_rule(:operator, state => state.places.remove("done")) == rule
   expect rule == broken_rule(:operator, state => {
     change_carrier(edit state, "B", found => found.sheets.push(Sheet { id: "done" }))
     state.places.put("done", :in_carrier("B"))
@@ -88,8 +98,9 @@ test "each sheet is in exactly one place" {
   })
 
   expect rule == broken_rule(:operator, state => {
-    change_carrier(edit state, each("A", "B"), found => found.sheets.push(Sheet { id: "a1" }))
-    state.totals.started += 1
+    change_carrier(edit state, "A", found => found.sheets.truncate(1))
+    state.places.remove("a2")
+    state.totals.started -= 1
   })
 }
 
