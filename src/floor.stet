@@ -20,6 +20,7 @@ pub fn load(edit state: State, id: Id, route: Id, sheet_ids: [Id], now: Moment) 
   }
 
   for done, sheet_id in sheet_ids {
+    invariant state.has_gained(old state, done, 0, 0)
     invariant every i in 0..done { (old state).places.row(sheet_ids[i]) is none }
     invariant every j in 0..done {
       every i in 0..j { sheet_ids[i] != sheet_ids[j] }
@@ -97,6 +98,7 @@ pub fn finish(edit state: State, id: Id, step_name: Str, ended: Moment?, now: Mo
   }
 
   for done, each in finishing.sheets {
+    invariant if (old state).is_valid() { state.has_gained(old state, 0, done, 0) }
     invariant every i in 0..done {
       state.places.row(finishing.sheets[i].id) is some(:finished(_))
     }
@@ -124,6 +126,7 @@ pub fn move(edit state: State, source_id: Id, target_id: Id, sheet_ids: [Id]) {
   var target = state.carriers.get(target_id) else Carrier { ..source, sheets: [] }
   carrier.move_sheets(edit source, edit target, sheet_ids)
   for done, sheet_id in sheet_ids {
+    invariant if (old state).is_valid() { state.has_gained(old state, 0, 0, 0) }
     invariant every i in 0..done { state.places.row(sheet_ids[i]) == :in_carrier(target_id) }
     invariant every key: Text {
       state.places.row(key) == (old state).places.row(key)
@@ -154,6 +157,7 @@ pub fn scrap(edit state: State, id: Id, sheet_ids: [Id], reason: ScrapReason, no
   var holder = error.found(state.carriers.get(id))
   scrapped = holder.scrap(sheet_ids, reason, state.route_of(holder).max_reworks, now)
   for done, each in scrapped {
+    invariant if (old state).is_valid() { state.has_gained(old state, 0, 0, done) }
     invariant every i in 0..done { state.places.row(scrapped[i].id) is some(:scrapped(_, _)) }
     invariant every key: Text {
       state.places.row(key) == (old state).places.row(key)

@@ -99,6 +99,14 @@ pub State is saved_state.Stored {
 
     tx.guard_rule("a sheet starts in a carrier, is never forgotten, and ends only once", ends_once)
 
+    totals_are_counts = i128(places.size() - before.places.size())
+        == i128(totals.started) - i128(before.totals.started)
+      and places.total_change(before.places, finished_count)
+        == i128(totals.finished) - i128(before.totals.finished)
+      and places.total_change(before.places, scrapped_count)
+        == i128(totals.scrapped) - i128(before.totals.scrapped)
+    tx.guard_rule("each total counts the sheets that it names", totals_are_counts)
+
     sheets_are_kept = carriers.all_changes(before.carriers, (id, _, now) => {
       holder = now else return true
       holder.sheets.all(each => keeps_its_history(before, each, id, holder))
@@ -133,6 +141,7 @@ pub State is saved_state.Stored {
     if not tx.skips_proof {
       proved require if before.is_valid() { after.is_valid() and is_in_one_place }
       proved require if before.is_valid() { ends_once }
+      proved require if before.is_valid() { totals_are_counts }
     }
   }
 }
@@ -153,6 +162,21 @@ pub spec fn State.is_valid(self) -> Bool {
     }
 }
 
+// Whether a change has added so many sheets to `places`, and so many that are finished or scrapped.
+pub spec fn State.has_gained(
+  self,
+  before: State,
+  started: Int,
+  finished: Int,
+  scrapped: Int,
+) -> Bool {
+  @places.size() == before.places.size() + started
+    and @places.sum_change(before.places, finished_count) is some(f)
+    and f == finished
+    and @places.sum_change(before.places, scrapped_count) is some(s)
+    and s == scrapped
+}
+
 pub spec fn has_no_repeats(sheets: [Sheet]) -> Bool {
   every j in 0..sheets.size {
     every i in 0..j { sheets[i].id != sheets[j].id }
@@ -162,6 +186,14 @@ pub spec fn has_no_repeats(sheets: [Sheet]) -> Bool {
 pub proof fn new_state_is_valid() { claim State {}.is_valid() }
 
 fn Totals.outstanding(self) -> i128 { i128(@started) - i128(@finished) - i128(@scrapped) }
+
+pub fn finished_count(place: Place) -> Int {
+  if place is :finished(_) { 1 } else { 0 }
+}
+
+pub fn scrapped_count(place: Place) -> Int {
+  if place is :scrapped(_, _) { 1 } else { 0 }
+}
 
 // This doesn't call the code that refuses a start, since a slip there would then be here too.
 fn is_in_time(waiting: Carrier, now: Moment) -> Bool {

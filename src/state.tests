@@ -104,6 +104,27 @@ test "a sheet starts in a carrier, is never forgotten, and ends only once" {
   })
 }
 
+test "each total counts the sheets that it names" {
+  rule = "each total counts the sheets that it names"
+  expect broken_rule(:operator, state => scrap_damaged(edit state, "A", "a1")) == ""
+
+  // Each of these leaves the sum as it should be.
+  expect rule == broken_rule(:operator, state => {
+    scrap_damaged(edit state, "A", "a1")
+    state.totals.scrapped -= 1
+    if each(true, false) { state.totals.finished += 1 } else { state.totals.started -= 1 }
+  })
+
+  expect rule == broken_rule(:operator, state => {
+    state.totals.started += 1
+    if each(true, false) { state.totals.finished += 1 } else { state.totals.scrapped += 1 }
+  })
+}
+
+fn scrap_damaged(edit state: State, id: Str, sheet_id: Str) {
+  floor.scrap(edit state, id, [sheet_id], :damaged, Moment.epoch())
+}
+
 fn load_carriers(edit state: State, count: Int) {
   for i in 0..count {
     floor.load(edit state, "c{i}", "panel", ["s{i}"], Moment.epoch())
