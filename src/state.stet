@@ -139,16 +139,30 @@ pub State is saved_state.Stored {
 
     // These proofs rest on rows that the change doesn't read, so they start from a valid state.
     if not tx.skips_proof {
-      proved require if before.is_valid() { after.is_valid() and is_in_one_place }
+      proved require if before.is_valid() {
+        after.is_valid() and is_in_one_place and within_allowance
+      }
+
       proved require if before.is_valid() { ends_once }
       proved require if before.is_valid() { totals_are_counts }
     }
   }
 }
 
-// Each sheet is in exactly one place. A new server starts like this, and every change is proved to
-// keep it so.
-pub spec fn State.is_valid(self) -> Bool {
+// A new server starts like this, and every change is proved to keep it so.
+pub spec fn State.is_valid(self) -> Bool { @has_each_sheet_once() and @is_within_allowances() }
+
+spec fn State.is_within_allowances(self) -> Bool {
+  every id: Text {
+    if @carriers.row(id) is some(holder) {
+      @routes.row(holder.route) is some(its_route)
+        and every each in holder.sheets { each.reworks <= its_route.max_reworks }
+    }
+  }
+}
+
+// A carrier holds a sheet exactly when that's the sheet's place, and doesn't hold it twice.
+spec fn State.has_each_sheet_once(self) -> Bool {
   every id: Text {
     if @carriers.row(id) is some(holder) {
       has_no_repeats(holder.sheets)
