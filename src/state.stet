@@ -5,6 +5,7 @@ import ./factory/carrier { Carrier, ScrapReason }
 import ./factory/machine { Machine }
 import ./factory/route { Route, StepNumber }
 import ./factory/sheet { Sheet }
+import ./history
 import ./roles
 
 pub data MachineIndexes { group: store.Index<Text> }
@@ -109,11 +110,11 @@ pub State is saved_state.Stored {
 
     sheets_are_kept = carriers.all_changes(before.carriers, (id, _, now) => {
       holder = now else return true
-      holder.sheets.all(each => keeps_its_history(before, each, id, holder))
+      holder.sheets.all(each => history.is_kept(before, each, id, holder, tx.now))
     })
 
     tx.guard_rule(
-      "a sheet keeps its clocks and rework count when carriers split or merge",
+      "a sheet's clocks and rework count change only as its own step or rework requires",
       sheets_are_kept,
     )
 
@@ -145,6 +146,7 @@ pub State is saved_state.Stored {
 
       proved require if before.is_valid() { ends_once }
       proved require if before.is_valid() { totals_are_counts }
+      proved require if before.is_valid() { sheets_are_kept }
     }
   }
 }
@@ -212,16 +214,6 @@ pub fn scrapped_count(place: Place) -> Int {
 // This doesn't call the code that refuses a start, since a slip there would then be here too.
 fn is_in_time(waiting: Carrier, now: Moment) -> Bool {
   waiting.sheets.all(each => each.clocks.all(clock => now <= clock.started + clock.limit.max_wait))
-}
-
-// A sheet may only change along with its own carrier, as that starts a step or moves to another.
-fn keeps_its_history(before: State, kept: Sheet, id: Str, holder: Carrier) -> Bool {
-  some(:in_carrier(source_id)) = before.places.get(kept.id) else return true
-  some(true) == before.carriers.read(source_id, source => {
-    is_same_stage = source.step == holder.step and (source.run is none) == (holder.run is none)
-    source.route == holder.route
-      and if is_same_stage { source.sheets.has(kept) } else { source_id == id }
-  })
 }
 
 // Whether the carriers and the places still agree about every sheet that the change touched.

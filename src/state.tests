@@ -28,7 +28,10 @@ fn factory() -> State {
 
 // Returns the rule that someone in this role would break by the edit, or "" if there's none.
 fn broken_rule(role: Role, make_edit: fn(edit State)) -> Text {
-  before = factory()
+  broken_from(factory(), role, state => make_edit(edit state))
+}
+
+fn broken_from(before: State, role: Role, make_edit: fn(edit State)) -> Text {
   var after = copy before, tx = saved_state.fake_tx("ann", Moment.epoch(), role: roles.rank(role))
   make_edit(edit after)
   saved_state.run_rules(before, after, edit tx)
@@ -148,7 +151,7 @@ test "expired glass never starts a step" {
 }
 
 test "a sheet keeps its clocks and rework count when carriers split or merge" {
-  rule = "a sheet keeps its clocks and rework count when carriers split or merge"
+  rule = "a sheet's clocks and rework count change only as its own step or rework requires"
   target = each("B", "new")
   expect broken_rule(:operator, state => floor.move(edit state, "A", target, ["a2"])) == ""
   expect rule == broken_rule(:operator, state => {
@@ -162,15 +165,19 @@ test "a sheet keeps its clocks and rework count when carriers split or merge" {
   })
 }
 
-fn set_reworks(edit state: State, reworks: Size) {
-  change_carrier(edit state, "B", found => {
-    found.step = 1  // A sheet can only change when its carrier's step does.
-    found.sheets[0].reworks = reworks
+// Returns the rule that's broken by reworking a sheet that has been reworked so many times before.
+fn broken_by_rework(reworks: Size) -> Text {
+  var before = factory()
+  change_carrier(edit before, "B", found => {
+    found.sheets[0] = Sheet { id: "b1", reworks, clocks: [expired_clock] }
+  })
+
+  broken_from(before, :admin, state => {
+    change_carrier(edit state, "B", found => found.sheets[0].send_back(0))
   })
 }
 
 test "no sheet is reworked more often than its route allows" {
-  rule = "no sheet is reworked more often than its route allows"
-  expect broken_rule(:operator, state => set_reworks(edit state, 1)) == ""
-  expect broken_rule(:admin, state => set_reworks(edit state, 2)) == rule
+  expect broken_by_rework(0) == ""
+  expect broken_by_rework(1) == "no sheet is reworked more often than its route allows"
 }

@@ -1,0 +1,57 @@
+// What one change may do to a sheet, for `State.rules`. None of this calls the code that makes the
+// changes, since a slip there would then be here too.
+import ./factory/carrier { Carrier }
+import ./factory/route { Limit }
+import ./factory/sheet { Sheet, WaitClock }
+import ./state { State }
+
+// Whether `kept`, which is now in the carrier `id`, follows from what that sheet was before.
+pub fn is_kept(before: State, kept: Sheet, id: Str, holder: Carrier, now: Moment) -> Bool {
+  some(:in_carrier(source_id)) = before.places.get(kept.id) else return is_new(kept, holder)
+  some(true) == before.carriers.read(source_id, source => {
+    was = source.sheets.first_where(each => each.id == kept.id) else return false
+    if source.route != holder.route { return false }
+    is_same_step = source.step == holder.step
+    if source_id != id {
+      return is_same_step and source.run is none and holder.run is none and kept == was
+    }
+
+    match (source.run, holder.run) {
+      (none, none) => (is_same_step and kept == was) or is_reworked(was, kept, holder.step, now)
+      (none, some(_)) => is_same_step and has_started(was, kept, source.step)
+      (some(_), some(_)) => is_same_step and kept == was
+      (some(run), none) => holder.step == source.step + 1
+        and min(run.started, now) <= holder.waiting_since <= now
+        and some(true) == before.routes.read(source.route, its_route => {
+          has_finished(was, kept, its_route.limits, source.step, holder.waiting_since)
+        })
+    }
+  })
+}
+
+fn is_new(sheet: Sheet, holder: Carrier) -> Bool {
+  sheet.reworks == 0 and sheet.clocks.is_empty() and holder.step == 0 and holder.run is none
+}
+
+fn has_started(was: Sheet, kept: Sheet, step: Int) -> Bool {
+  kept.reworks == was.reworks and kept.clocks == was.clocks.filter(clock => clock.limit.to != step)
+}
+
+fn has_finished(was: Sheet, kept: Sheet, limits: [Limit], step: Int, at: Moment) -> Bool {
+  begun = limits.filter(limit => limit.from == step).map(limit => WaitClock { limit, started: at })
+  kept.reworks == was.reworks and kept.clocks == was.clocks + begun
+}
+
+// Rework is only for expired glass, and goes back to the earliest step that its limits ask for.
+fn is_reworked(was: Sheet, kept: Sheet, step: Int, now: Moment) -> Bool {
+  was.clocks.any(
+    clock => is_over(clock, now) and clock.limit.rework_at is some(needed) and step == needed
+  )
+    and was.clocks.all(clock => {
+      not is_over(clock, now) or (clock.limit.rework_at is some(needed) and step <= needed)
+    })
+    and kept.reworks - was.reworks == 1
+    and kept.clocks == was.clocks.filter(clock => clock.limit.from < step)
+}
+
+fn is_over(clock: WaitClock, now: Moment) -> Bool { now > clock.started + clock.limit.max_wait }
