@@ -100,7 +100,10 @@ pub fn finish(edit state: State, id: Id, step_name: Str, ended: Moment?, now: Mo
   for done, each in finishing.sheets {
     invariant if (old state).is_valid() { state.has_gained(old state, 0, done, 0) }
     invariant every i in 0..done {
-      state.places.row(finishing.sheets[i].id) is some(:finished(_))
+      if (old state).is_valid() {
+        state.places.row(finishing.sheets[i].id)
+          == :finished(ending(finishing, finishing.sheets[i], at))
+      }
     }
 
     invariant every key: Text {
@@ -158,7 +161,12 @@ pub fn scrap(edit state: State, id: Id, sheet_ids: [Id], reason: ScrapReason, no
   scrapped = holder.scrap(sheet_ids, reason, state.route_of(holder).max_reworks, now)
   for done, each in scrapped {
     invariant if (old state).is_valid() { state.has_gained(old state, 0, 0, done) }
-    invariant every i in 0..done { state.places.row(scrapped[i].id) is some(:scrapped(_, _)) }
+    invariant every i in 0..done {
+      if (old state).is_valid() {
+        state.places.row(scrapped[i].id) == :scrapped(ending(holder, scrapped[i], now), reason)
+      }
+    }
+
     invariant every key: Text {
       state.places.row(key) == (old state).places.row(key)
         or any i in 0..done { scrapped[i].id == key }

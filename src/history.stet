@@ -1,9 +1,9 @@
 // What one change may do to a sheet, for `State.rules`. None of this calls the code that makes the
 // changes, since a slip there would then be here too.
 import ./factory/carrier { Carrier }
-import ./factory/route { Limit }
+import ./factory/route { Limit, Route }
 import ./factory/sheet { Sheet, WaitClock }
-import ./state { State }
+import ./state { Place, State }
 
 // Whether `kept`, which is now in the carrier `id`, follows from what that sheet was before.
 pub fn is_kept(before: State, kept: Sheet, id: Str, holder: Carrier, now: Moment) -> Bool {
@@ -52,6 +52,39 @@ fn is_reworked(was: Sheet, kept: Sheet, step: Int, now: Moment) -> Bool {
     })
     and kept.reworks - was.reworks == 1
     and kept.clocks == was.clocks.filter(clock => clock.limit.from < step)
+}
+
+// Whether the sheet `id` may go to `place`, as far as its route is concerned.
+pub fn may_go_to(before: State, id: Str, place: Place, now: Moment) -> Bool {
+  if place is :in_carrier(_) { return true }
+  some(:in_carrier(source_id)) = before.places.get(id) else return false
+  some(true) == before.carriers.read(source_id, source => {
+    was = source.sheets.first_where(each => each.id == id) else return false
+    some(true)
+      == before.routes.read(source.route, its_route => is_due(place, was, source, its_route, now))
+  })
+}
+
+// Whether `place` is a right ending for a sheet in `holder`, and records it truly.
+fn is_due(place: Place, was: Sheet, holder: Carrier, its_route: Route, now: Moment) -> Bool {
+  (ending, has_reason) = match place {
+    :in_carrier(_) => return false
+    :finished(ending) =>
+      (ending, holder.run is not none and holder.step + 1 >= its_route.steps.size)
+    :scrapped(ending, :damaged) => (ending, true)
+    :scrapped(ending, :expired) => (ending, is_past_saving(was, its_route.max_reworks, now))
+  }
+
+  has_reason
+    and ending.route == holder.route
+    and ending.step == holder.step
+    and ending.reworks == was.reworks
+}
+
+fn is_past_saving(was: Sheet, max_reworks: Int, now: Moment) -> Bool {
+  was.clocks.any(
+    clock => is_over(clock, now) and (clock.limit.rework_at is none or was.reworks >= max_reworks)
+  )
 }
 
 fn is_over(clock: WaitClock, now: Moment) -> Bool { now > clock.started + clock.limit.max_wait }

@@ -3,6 +3,7 @@ import server/saved_state
 import ./factory/machine { Machine }
 import ./factory/route { Route, Step }
 import ./floor
+import ./state { Ending }
 
 const noon = Moment.from_seconds(1_800_000_000)
 
@@ -139,5 +140,50 @@ test "a new sheet starts at the first step, with no clock and no rework" {
       "C",
       found => spoil(edit found, each(:add_clock, :miscount, :skip_step)),
     )
+  })
+}
+
+const ending_rule = "no sheet finishes early, or is scrapped as expired if rework could save it"
+
+// The rule that's broken if sheet A1 is scrapped as damaged, and its place is then rewritten.
+fn broken_by_ending(before: State, now: Moment, rewrite: fn(Ending) -> Place) -> Text {
+  broken_rule(before, now, state => {
+    floor.scrap(edit state, "A", ["A1"], :damaged, now)
+    some(:scrapped(ending, _)) = state.places.get("A1") else panic("it has just been scrapped")
+    place = rewrite(ending)
+    if place is :finished(_) {
+      state.totals.scrapped -= 1
+      state.totals.finished += 1
+    }
+
+    state.places.put("A1", place)
+  })
+}
+
+test "a sheet finishes only from the machine of its last step" {
+  expect broken_by_ending(factory(7), noon, ending => :finished(ending)) == ""
+  expect broken_by_ending(factory(each(5, 6)), noon, ending => :finished(ending)) == ending_rule
+}
+
+fn as_expired(ending: Ending) -> Place { :scrapped(ending, :expired) }
+
+test "a sheet is scrapped as expired only if its limit or its rework count forbids rework" {
+  expect broken_by_ending(factory(6), noon + 10m, as_expired) == ending_rule
+  expect broken_by_ending(factory(6), noon + 11m, as_expired) == ""
+
+  var before = factory(4)
+  expect broken_by_ending(before, noon + 31m, as_expired) == ending_rule
+  change_carrier(edit before, "A", found => found.sheets[0].reworks = 1)
+  expect broken_by_ending(before, noon + 31m, as_expired) == ""
+}
+
+test "a sheet's ending records its route, its step and its rework count" {
+  expect ending_rule == broken_by_ending(factory(4), noon, ending => {
+    wrong = each(
+      Ending { ..ending, route: "x" },
+      Ending { ..ending, step: 1 },
+      Ending { ..ending, reworks: 1 },
+    )
+    :scrapped(wrong, :damaged)
   })
 }

@@ -118,6 +118,15 @@ pub State is saved_state.Stored {
       sheets_are_kept,
     )
 
+    endings_are_due = places.all_changes(before.places, (id, _, now) => {
+      history.may_go_to(before, id, now else return true, tx.now)
+    })
+
+    tx.guard_rule(
+      "no sheet finishes early, or is scrapped as expired if rework could save it",
+      endings_are_due,
+    )
+
     within_allowance = carriers.all_changes(before.carriers, (_, _, now) => {
       holder = now else return true
       allowed = routes.read(holder.route, its => its.max_reworks) else return false
@@ -147,6 +156,7 @@ pub State is saved_state.Stored {
       proved require if before.is_valid() { ends_once }
       proved require if before.is_valid() { totals_are_counts }
       proved require if before.is_valid() { sheets_are_kept }
+      proved require if before.is_valid() { endings_are_due }
     }
   }
 }
