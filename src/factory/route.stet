@@ -21,9 +21,18 @@ pub data Route { steps: List<Step>, limits: List<Limit>, max_reworks: Size }
 
 pub fn Step.duration(self, sheets: Int) -> Duration { @per_carrier + @per_sheet * sheets }
 
+// The machine time of all the steps before `step`. It's for claims, so it doesn't call `duration`.
+pub spec fn Route.work_before(self, step: Int, sheets: Int) -> Duration {
+  last = @steps.get(step - 1) else return 0s
+  @work_before(step - 1, sheets) + (last.per_carrier + last.per_sheet * sheets)
+}
+
 // When each step would start, and lastly when the route would end, for a carrier of so many sheets
 // that never had to queue.
 pub fn Route.timeline(self, sheets: Int) -> List<Duration> {
+  claim result.size == @steps.size + 1
+  claim every step, time in result { time == @work_before(step, sheets) }
+
   var times: List<Duration> = [0s]
   for at, step in @steps { times.push(times[at] + step.duration(sheets)) }
 

@@ -1,7 +1,7 @@
 // The order in which a machine should take the carriers that are waiting for it.
 import ./carrier { Carrier }
 import ./route { Route, StepNumber, max_steps }
-import ./sheet { WaitClock }
+import ./sheet { Sheet, WaitClock, has_run_out }
 
 // A carrier, cut down to what planning needs. `timeline` is its route's, for its number of sheets.
 pub type Job {
@@ -14,14 +14,120 @@ pub type Job {
   pub readonly start_by: Moment?,
 }
 
+pub spec fn is_in_time(each: Sheet, now: Moment) -> Bool {
+  every clock in each.clocks { not has_run_out(clock, now) }
+}
+
+// The last moment at which a carrier can start its step and keep this clock: the deadline, less the
+// machine time of the steps before the limit ends. Only sheets that are in time take machine time.
+pub spec fn start_needed_for(
+  clock: WaitClock,
+  holder: Carrier,
+  its_route: Route,
+  now: Moment,
+) -> Moment {
+  sheets = holder.sheets.count(each => is_in_time(each, now))
+  clock.started
+    + clock.limit.max_wait
+    - (its_route.work_before(clock.limit.to, sheets) - its_route.work_before(holder.step, sheets))
+}
+
+// Whether `start_by` is the last start that keeps every clock of every sheet that's still in time.
+pub spec fn is_latest_start(
+  start_by: Moment?,
+  holder: Carrier,
+  its_route: Route,
+  now: Moment,
+) -> Bool {
+  every each in holder.sheets {
+    every clock in each.clocks {
+      if is_in_time(each, now) {
+        start_by is some(time) and time <= start_needed_for(clock, holder, its_route, now)
+      }
+    }
+  }
+    and (start_by is none or any each in holder.sheets {
+      is_in_time(each, now)
+        and any clock in each.clocks { start_by == start_needed_for(clock, holder, its_route, now) }
+    })
+}
+
+// Whether the job is a true picture of the carrier.
+pub spec fn Job.stands_for(self, holder: Carrier, its_route: Route, now: Moment) -> Bool {
+  @route == its_route
+    and @step == holder.step
+    and @waiting_since == holder.waiting_since
+    and is_latest_start(@start_by, holder, its_route, now)
+    and @timeline.size == its_route.steps.size + 1
+    and every step, time in @timeline {
+      time == its_route.work_before(step, holder.sheets.count(each => is_in_time(each, now)))
+    }
+    and are_tightest(@clocks, holder.sheets, now)
+}
+
+// Each of these clocks is on a sheet that's in time, and no such sheet has to reach a step sooner
+// than they say.
+pub spec fn are_tightest(clocks: [WaitClock], sheets: [Sheet], now: Moment) -> Bool {
+  every kept in clocks {
+    any each in sheets { is_in_time(each, now) and each.clocks.has(kept) }
+  }
+    and every each in sheets {
+      every clock in each.clocks {
+        if is_in_time(each, now) {
+          any kept in clocks { covers(kept, clock) }
+        }
+      }
+    }
+}
+
+spec fn covers(kept: WaitClock, clock: WaitClock) -> Bool {
+  kept.limit.to == clock.limit.to
+    and kept.started + kept.limit.max_wait <= clock.started + clock.limit.max_wait
+}
+
 // Expired sheets are leaving the queue, so they're left out. Returns none if there are no others.
 pub fn job_for(id: Str, from: Carrier, its_route: Frozen<Route>, now: Moment) -> Job? {
+  claim (result is none) == every each in from.sheets { not is_in_time(each, now) }
+  claim if result is some(job) { job.id == id and job.stands_for(from, its_route, now) }
+
   // Of the clocks that end at one step, only the first to run out matters.
   var tightest = List<WaitClock?>.filled(max_steps, none), sheet_count = 0
-  for each in from.sheets {
+  for done, each in from.sheets {
+    invariant tightest.size == max_steps
+    invariant sheet_count == from.sheets[..done].count(other => is_in_time(other, now))
+    invariant every to, slot in tightest {
+      if slot is some(kept) {
+        kept.limit.to == to and any i in 0..done {
+          is_in_time(from.sheets[i], now) and from.sheets[i].clocks.has(kept)
+        }
+      }
+    }
+
+    invariant every i in 0..done {
+      every clock in from.sheets[i].clocks {
+        if is_in_time(from.sheets[i], now) {
+          tightest[clock.limit.to] is some(kept) and covers(kept, clock)
+        }
+      }
+    }
+
     if each.has_expired(now) { continue }
     sheet_count += 1
-    for clock in each.clocks {
+    spec earlier = tightest
+    for at, clock in each.clocks {
+      invariant tightest.size == max_steps
+      invariant every to, slot in tightest {
+        slot == earlier[to]
+          or (slot is some(kept)
+            and kept.limit.to == to
+            and each.clocks.has(kept)
+            and if earlier[to] is some(was) { covers(kept, was) })
+      }
+
+      invariant every i in 0..at {
+        tightest[each.clocks[i].limit.to] is some(kept) and covers(kept, each.clocks[i])
+      }
+
       if tightest[clock.limit.to] is some(kept) and kept.deadline() <= clock.deadline() { continue }
       tightest[clock.limit.to] = clock
     }
@@ -64,6 +170,13 @@ pub fn Job.after_step(take self, ended: Moment) -> Job? {
 // The last moment at which `step` can start and every clock still be kept, if no later step has a
 // queue. It's none if no clock is running.
 fn latest_start(clocks: [WaitClock], timeline: [Duration], step: StepNumber) -> Moment? {
+  claim (result is none) == clocks.is_empty()
+  claim every clock in clocks {
+    result is some(time) and time <= start_for(clock, timeline, step)
+  }
+
+  claim result is none or any clock in clocks { result == start_for(clock, timeline, step) }
+
   var latest: Moment? = none
   for clock in clocks {
     needed = clock.deadline() - (timeline[clock.limit.to] - timeline[step])
@@ -73,9 +186,29 @@ fn latest_start(clocks: [WaitClock], timeline: [Duration], step: StepNumber) -> 
   latest
 }
 
+spec fn start_for(clock: WaitClock, timeline: [Duration], step: Int) -> Moment {
+  clock.started
+    + clock.limit.max_wait
+    - ((timeline.get(clock.limit.to) else 0s) - (timeline.get(step) else 0s))
+}
+
 // Carriers with a running clock come first, by their latest start. Then the longest wait wins, and
 // the id settles a tie.
-pub fn is_ahead(a: Job, b: Job) -> Bool { a.rank() < b.rank() }
+pub spec fn goes_before(a: Job, b: Job) -> Bool {
+  if a.start_by != b.start_by {
+    a.start_by is some(time) and if b.start_by is some(other) { time < other }
+  } else if a.waiting_since != b.waiting_since {
+    a.waiting_since < b.waiting_since
+  } else {
+    a.id < b.id
+  }
+}
+
+pub fn is_ahead(a: Job, b: Job) -> Bool {
+  claim result == goes_before(a, b)
+
+  a.rank() < b.rank()
+}
 
 fn Job.rank(self) -> (Bool, Moment, Moment, Str) {
   (@start_by is none, @start_by else @waiting_since, @waiting_since, @id)
@@ -91,6 +224,11 @@ pub fn in_order(jobs: [Job]) -> List<Job> {
         result[earlier].start_by is some(time) and time <= its_time
       }
     }
+  }
+
+  // Ties are settled too.
+  claim every later in 0..result.size {
+    every earlier in 0..later { not goes_before(result[later], result[earlier]) }
   }
 
   jobs.sorted_by(job => job.rank())
