@@ -74,9 +74,7 @@ pub fn queue(state: State, group: Str, now: Moment) -> Queue {
     }
 
     invariant every job in jobs { not _rest.rows_left().has(job.id) }
-    invariant every j in 0..jobs.size {
-      every i in 0..j { jobs[i].id != jobs[j].id }
-    }
+    invariant has_no_repeats(jobs)
 
     (id, carrier) = (row.key(), row.value())
     its_route = routes.get(state, carrier)
@@ -91,9 +89,80 @@ pub fn queue(state: State, group: Str, now: Moment) -> Queue {
   Queue { in_order: urgency.in_order(jobs), expired }
 }
 
+spec fn is_in_machine(state: State, id: Text, machine_id: Text) -> Bool {
+  state.carriers.row(id) is some(holder) and holder.run is some(run) and run.machine == machine_id
+}
+
+// Whether the station is the stored machine with the carrier `id` in it.
+spec fn shows_run(station: Station, state: State, machine_id: Text, id: Text, now: Moment) -> Bool {
+  state.machines.row(machine_id) is some(machine)
+    and state.carriers.row(id) is some(holder)
+    and is_in_machine(state, id, machine_id)
+    and station.group == machine.group
+    and station.free_at == machine.free_at(holder.run, now)
+    and if station.job is some(job) {
+      job.id == id and is_stored(job, state, now)
+    } else {
+      every each in holder.sheets { not is_in_time(each, now) }
+    }
+}
+
+spec fn shows_idle(station: Station, state: State, machine_id: Text, now: Moment) -> Bool {
+  state.machines.row(machine_id) is some(machine)
+    and station.group == machine.group
+    and station.free_at == machine.free_at(none, now)
+    and station.job is none
+}
+
+spec fn waits_under_a_limit(state: State, id: Text, now: Moment) -> Bool {
+  state.carriers.row(id) is some(holder)
+    and holder.run is none
+    and any each in holder.sheets { is_in_time(each, now) and not each.clocks.is_empty() }
+}
+
+// Whether the snapshot has just the stored machines, what's in each, and each carrier that's
+// waiting under a limit, once.
+spec fn is_true_picture(floor: Snapshot, state: State, now: Moment) -> Bool {
+  floor.now == now
+    and every machine_id: Text {
+      floor.stations.has(machine_id) == (state.machines.row(machine_id) is not none)
+    }
+    and every machine_id, station in floor.stations {
+      any id: Text { shows_run(station, state, machine_id, id, now) }
+        or (shows_idle(station, state, machine_id, now)
+          and every id: Text { not is_in_machine(state, id, machine_id) })
+    }
+    and every job in floor.waiting {
+      is_stored(job, state, now) and waits_under_a_limit(state, job.id, now)
+    }
+    and every id: Text {
+      if waits_under_a_limit(state, id, now) {
+        any job in floor.waiting { job.id == id }
+      }
+    }
+    and has_no_repeats(floor.waiting)
+}
+
+spec fn has_no_repeats(jobs: [Job]) -> Bool {
+  every j in 0..jobs.size {
+    every i in 0..j { jobs[i].id != jobs[j].id }
+  }
+}
+
 pub fn snapshot(state: State, now: Moment) -> Snapshot {
+  claim is_true_picture(result, state, now)
+
   var routes = RouteCache {}, result = Snapshot { now, stations: Map(), waiting: [] }
   for row in state.machines.all() {
+    invariant every machine_id: Text {
+      result.stations.has(machine_id)
+        == (state.machines.row(machine_id) is not none and not _rest.rows_left().has(machine_id))
+    }
+
+    invariant every machine_id, station in result.stations {
+      shows_idle(station, state, machine_id, now)
+    }
+
     machine = row.value()
     result.stations[row.key()] = Station {
       group: machine.group,
@@ -103,6 +172,30 @@ pub fn snapshot(state: State, now: Moment) -> Snapshot {
 
   for row in state.carriers.all() {
     invariant routes.agrees_with(state)
+    invariant every machine_id: Text {
+      result.stations.has(machine_id) == (state.machines.row(machine_id) is not none)
+    }
+
+    invariant every machine_id, station in result.stations {
+      any id: Text { shows_run(station, state, machine_id, id, now) }
+        or (shows_idle(station, state, machine_id, now) and every id: Text {
+          not is_in_machine(state, id, machine_id) or _rest.rows_left().has(id)
+        })
+    }
+
+    invariant every job in result.waiting {
+      is_stored(job, state, now)
+        and waits_under_a_limit(state, job.id, now)
+        and not _rest.rows_left().has(job.id)
+    }
+
+    invariant every id: Text {
+      if waits_under_a_limit(state, id, now) {
+        _rest.rows_left().has(id) or any job in result.waiting { job.id == id }
+      }
+    }
+
+    invariant has_no_repeats(result.waiting)
 
     carrier = row.value()
     job = urgency.job_for(row.key(), carrier, routes.get(state, carrier), now)
@@ -123,6 +216,14 @@ pub fn snapshot(state: State, now: Moment) -> Snapshot {
 
 // Returns why a waiting carrier that's in time may not start on a free machine, if it may not.
 pub fn hold(state: State, id: Str, machine_id: Str, now: Moment) -> Breach? {
+  claim any holds.hold(floor, job, machine) returned answer {
+    answer == result
+      and machine == machine_id
+      and job.id == id
+      and is_stored(job, state, now)
+      and is_true_picture(floor, state, now)
+  }
+
   waiting = state.carriers.get(id) else panic("the caller has found the carrier")
   job = urgency.job_for(id, waiting, Frozen.of(state.route_of(waiting)), now)
     else panic("no sheet has expired")

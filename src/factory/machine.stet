@@ -21,6 +21,24 @@ pub fn Stoppage.delayed_end(self, run: Run, back: Moment) -> Moment {
 // none if it's stopped with no estimate, or with one that it has already missed.
 pub fn Machine.free_at(self, run: Run?, now: Moment) -> Moment? {
   claim if result is some(free) { free >= now }
+  claim (result is none)
+    == (@stoppage is some(stopped)
+      and (stopped.until is none or (stopped.until is some(back) and back < now)))
+
+  // A step that's overdue is taken to end now.
+  claim if @stoppage is none {
+    result == if run is some(busy) and busy.ends > now { busy.ends } else { now }
+  }
+
+  // What was left of the step when the machine stopped is still to do when it's back.
+  claim if result is some(free) and @stoppage is some(stopped) and stopped.until is some(back) {
+    free
+      == if run is some(paused) and paused.ends > stopped.since {
+        back + (paused.ends - stopped.since)
+      } else {
+        back
+      }
+  }
 
   stoppage = @stoppage else return max(run?.ends else now, now)
   back = try stoppage.until
