@@ -6,6 +6,7 @@ import ./factory/machine { Machine }
 import ./factory/route { Route, StepNumber }
 import ./factory/sheet { Sheet }
 import ./history
+import ./planning
 import ./roles
 
 pub data MachineIndexes { group: store.Index<Text> }
@@ -157,6 +158,13 @@ pub State is saved_state.Stored {
       proved require if before.is_valid() { totals_are_counts }
       proved require if before.is_valid() { sheets_are_kept }
       proved require if before.is_valid() { endings_are_due }
+
+      // This is only proved, since checking it would take a second forecast.
+      proved require every id: Text {
+        if before.carriers.row(id)?.run is none and after.carriers.row(id)?.run is some(run) {
+          planning.hold(before, id, run.machine, tx.now) is none
+        }
+      }
     }
   }
 }

@@ -16,8 +16,17 @@ pub data Snapshot { now: Moment, stations: Map<Text, Station>, waiting: List<Job
 // its last step starts, or none if a stopped machine keeps that from ever happening.
 pub data Breach { carrier: Text, limit: Limit, wait: Duration? }
 
+// Whether each breach is under its carrier's id, and has a wait that's over its limit.
+spec fn are_broken(found: Map<Text, Breach>) -> Bool {
+  every id, breach in found {
+    breach.carrier == id and if breach.wait is some(wait) { wait > breach.limit.max_wait }
+  }
+}
+
 // Returns the first limit that each carrier would break, under the carrier's id.
 pub fn breaches(snapshot: Snapshot) -> Map<Text, Breach> {
+  claim are_broken(result)
+
   var play = Play {}
   for job in snapshot.waiting { _ = play.join_queue(job) }
 

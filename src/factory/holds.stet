@@ -24,6 +24,12 @@ pub fn hold(floor: Snapshot, job: Job, machine_id: Str) -> Breach? {
     result is none
   }
 
+  // The limit that's named is the job's own, or one that only this start would break.
+  claim if result is some(breach) {
+    late_if_started.get(breach.carrier) == breach
+      and (breach.carrier == job.id or not breaches(floor).has(breach.carrier))
+  }
+
   can_wait = job.clocks.is_empty()
   if not can_wait and job.route.limits.all(limit => limit.from != job.step) { return none }
 
@@ -40,6 +46,19 @@ pub fn hold(floor: Snapshot, job: Job, machine_id: Str) -> Breach? {
 }
 
 fn after_start(floor: Snapshot, job: Job, machine_id: Str) -> Snapshot {
+  // The job leaves the queue for the machine, for its planned time, and nothing else changes.
+  claim result.now == floor.now
+  claim result.waiting == floor.waiting.filter(other => other.id != job.id)
+  claim every id: Text {
+    id == machine_id or result.stations.get(id) == floor.stations.get(id)
+  }
+
+  claim result.stations.get(machine_id) is some(station)
+    and station.group == job.route.steps[job.step].group
+    and station.free_at == floor.now + job.duration()
+    and station.job is some(inside)
+    and inside.is_started(job)
+
   var after = copy floor, started = copy job
   started.start_step()
   after.waiting.retain(other => other.id != job.id)

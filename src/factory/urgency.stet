@@ -1,7 +1,7 @@
 // The order in which a machine should take the carriers that are waiting for it.
 import ./carrier { Carrier }
 import ./route { Route, StepNumber, max_steps }
-import ./sheet { Sheet, WaitClock, has_run_out }
+import ./sheet { Sheet, WaitClock, clocks_started_by, has_run_out }
 
 // A carrier, cut down to what planning needs. `timeline` is its route's, for its number of sheets.
 pub type Job {
@@ -151,10 +151,31 @@ pub fn Job.group(self) -> Str { @route.steps[@step].group }
 
 pub fn Job.duration(self) -> Duration { @timeline[@step + 1] - @timeline[@step] }
 
-pub fn Job.start_step(edit self) { @clocks.retain(clock => clock.limit.to != @step) }
+// Whether this is `waiting`, without the clocks that its step stops.
+pub spec fn Job.is_started(self, waiting: Job) -> Bool {
+  self == Job { ..waiting, clocks: @clocks }
+    and @clocks == waiting.clocks.filter(clock => clock.limit.to != waiting.step)
+}
+
+pub fn Job.start_step(edit self) {
+  claim @is_started(old self)
+
+  @clocks.retain(clock => clock.limit.to != @step)
+}
 
 // The job as it waits for its next step, or none if no clock is running by then.
 pub fn Job.after_step(take self, ended: Moment) -> Job? {
+  spec running =
+    (old self).clocks + clocks_started_by((old self).route.limits, (old self).step, ended)
+  claim (result is none) == running.is_empty()
+  claim if result is some(job) {
+    job.clocks == running
+      and job.id == (old self).id
+      and job.step == (old self).step + 1
+      and job.waiting_since == ended
+      and job.start_by == latest_start(job.clocks, (old self).timeline, job.step)
+  }
+
   var next = self
   for limit in next.route.limits {
     if limit.from == next.step { next.clocks.push(WaitClock { limit, started: ended }) }
