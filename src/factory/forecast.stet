@@ -23,7 +23,8 @@ spec fn are_broken(found: Map<Text, Breach>) -> Bool {
   }
 }
 
-// Returns the first limit that each carrier would break, under the carrier's id.
+// Returns a limit that each late carrier would break, under the carrier's id. It's one that ends at
+// the first step that the carrier would reach too late.
 pub fn breaches(snapshot: Snapshot) -> Map<Text, Breach> {
   claim are_broken(result)
 

@@ -1,0 +1,298 @@
+// Compares forecasts and holds with a model, on floors that random reports have led to. The model
+// keeps every sheet's clocks apart, counts down each machine's work a minute at a time, and shares
+// no code with the forecast. It reads the carriers from the state, whose history is proved.
+import error
+import random
+import ./factory/forecast
+import ./factory/names { Id }
+import ./factory/route { Limit }
+import ./factory/sheet { WaitClock }
+import ./floor
+import ./random_factories { random_factory }
+
+const noon = Moment.from_seconds(1_800_000_000)
+
+// A carrier, with the clocks of each sheet that was in time when the forecast began.
+data Load { id: Text, route: Route, step: Int, since: Moment, sheets: List<List<WaitClock>> }
+
+fn load_of(state: State, id: Str, now: Moment) -> Load {
+  holder = state.carriers.get(id) else panic("the test only asks about loaded carriers")
+  sheets = holder.sheets
+    .map(each => each.clocks)
+    .filter(clocks => clocks.all(clock => now - clock.started <= clock.limit.max_wait))
+  Load { id, route: state.route_of(holder), step: holder.step, since: holder.waiting_since, sheets }
+}
+
+fn Load.clocks(self) -> List<WaitClock> { @sheets.flat_map(clocks => clocks) }
+
+fn Load.time_for(self, step: Int) -> Duration {
+  @route.steps[step].per_carrier + @route.steps[step].per_sheet * @sheets.size
+}
+
+fn Load.latest_start(self) -> Moment? {
+  @clocks()
+    .map(clock => {
+      var latest = clock.started + clock.limit.max_wait
+      for step in @step..clock.limit.to { latest -= @time_for(step) }
+
+      latest
+    })
+    .min()
+}
+
+data Tool {
+  group: Text,
+  is_stopped: Bool = false,
+  until: Moment? = none,
+  work_left: Duration = 0s,
+  load: Load? = none,
+}
+
+fn Tool.work_a_minute(edit self) {
+  if not @is_stopped { @work_left = max(@work_left - 1m, 0s) }
+}
+
+// `late` has, for each late carrier, the breaches that it would be right to name.
+data World {
+  now: Moment,
+  tools: Map<Text, Tool>,
+  waiting: List<Load> = [],
+  late: Map<Text, List<Breach>> = Map(),
+}
+
+// `tools` has what the model has kept track of, which is everything but their loads.
+fn world_of(state: State, tools: Map<Text, Tool>, now: Moment) -> World {
+  var world = World { now, tools }
+  for (id, holder) in state.carriers.all().to_list() {
+    load = load_of(state, id, now)
+    if holder.run is some(run) {
+      world.tools[run.machine].load = load
+    } else if not load.clocks().is_empty() {
+      world.waiting.push(load)
+    }
+  }
+
+  world
+}
+
+fn World.start(edit self, take load: Load, tool_id: Str) {
+  ending = load.clocks().filter(clock => clock.limit.to == load.step)
+  broken = ending.filter(clock => @now - clock.started > clock.limit.max_wait).map(clock => {
+    // A limit's wait is that of the sheet that has been under it for longest.
+    first = ending.filter(other => other.limit == clock.limit).map(other => other.started).min()
+    Breach { carrier: load.id, limit: clock.limit, wait: first.map(started => @now - started) }
+  })
+
+  if not broken.is_empty() and not @late.has(load.id) { @late[load.id] = broken }
+  @waiting.retain(other => other.id != load.id)
+  sheets = load.sheets.map(clocks => clocks.filter(clock => clock.limit.to != load.step))
+  @tools[tool_id].work_left = load.time_for(load.step)
+  @tools[tool_id].load = Load { ..load, sheets }
+}
+
+fn World.pass_minute(edit self) {
+  for _, edit tool in @tools {
+    if tool.until == @now { (tool.is_stopped, tool.until) = (false, none) }
+    if tool.is_stopped or tool.work_left > 0s { continue }
+    done = tool.load.take() else continue
+    begun = done.route.limits
+      .filter(limit => limit.from == done.step)
+      .map(limit => WaitClock { limit, started: @now })
+    sheets = done.sheets.map(clocks => clocks + begun)
+    next = Load { ..done, step: done.step + 1, since: @now, sheets }
+    if not next.clocks().is_empty() { @waiting.push(next) }
+  }
+
+  for id in @tools.keys() {
+    if @tools[id].is_stopped or @tools[id].load is not none { continue }
+    line = @waiting.filter(load => load.route.steps[load.step].group == @tools[id].group)
+    first = line.min_by(load => (load.latest_start() else @now, load.since, load.id[..]))
+    @start(first else continue, id)
+  }
+
+  for _, edit tool in @tools { tool.work_a_minute() }
+
+  @now += 1m
+}
+
+fn World.is_moving(self) -> Bool {
+  @tools.any((_, tool) => {
+    if tool.is_stopped { tool.until is some(back) and back >= @now } else { tool.load is not none }
+  })
+}
+
+// Plays on until nothing more can happen. Any clock that's still running then will run out.
+fn late_carriers(take start: World) -> Map<Text, List<Breach>> {
+  var world = start
+  world.pass_minute()
+  while world.is_moving() { world.pass_minute() }
+
+  for load in world.waiting + world.tools.values().filter_map(tool => tool.load) {
+    first = load.clocks().map(clock => clock.started + clock.limit.max_wait).min() else continue
+    if world.late.has(load.id) { continue }
+    world.late[load.id] = load.clocks()
+      .filter(clock => clock.started + clock.limit.max_wait == first)
+      .map(clock => Breach { carrier: load.id, limit: clock.limit, wait: none })
+  }
+
+  world.late
+}
+
+// The breaches that a hold may name, as NOTES.md has it. There are none if the carrier may start.
+fn reasons_to_hold(world: World, load: Load, tool_id: Str) -> List<Breach> {
+  var started = copy world
+  started.start(load, tool_id)
+  late = late_carriers(started)
+  starts_a_limit = load.route.limits.any(limit => limit.from == load.step)
+  if starts_a_limit and late.get(load.id) is some(own) { return own }
+  if not load.clocks().is_empty() { return [] }
+
+  late_anyway = late_carriers(world)
+  late.values().flat_map(found => found).filter(breach => not late_anyway.has(breach.carrier))
+}
+
+// What the comparisons have met, so that the test can tell that it reaches the hard cases.
+type Case =
+  | started
+  | held_for_itself
+  | held_for_another
+  | held_with_a_clock
+  | late_with_mixed_clocks
+  | late_and_partly_expired
+  | late_after_a_pause
+  | stranded
+
+data Trial {
+  state: State,
+  tools: Map<Text, Tool>,
+  now: Moment = noon,
+  seen: Map<Case, Int> = Map(),
+}
+
+fn Trial.compare_forecasts(edit self) {
+  found = forecast.breaches(snapshot(@state, @now))
+  expected = late_carriers(world_of(@state, @tools, @now))
+  expect found.keys().sorted() == expected.keys().sorted()
+  for id, breach in found {
+    expect expected[id].has(breach)
+
+    holder = @state.carriers.get(id) else panic("only a loaded carrier can be late")
+    sheets = load_of(@state, id, @now).sheets
+    if breach.wait is none {
+      @seen.increment(:stranded)
+      continue
+    }
+
+    if sheets.any(clocks => clocks != sheets[0]) { @seen.increment(:late_with_mixed_clocks) }
+    if sheets.size < holder.sheets.size { @seen.increment(:late_and_partly_expired) }
+    if holder.run is some(run)
+        and @tools[run.machine].is_stopped
+        and @tools[run.machine].work_left > 0s {
+      @seen.increment(:late_after_a_pause)
+    }
+  }
+}
+
+// A start has to be accepted, unless the carrier holds expired glass or the model would hold it.
+fn Trial.compare_starts(edit self, id: Id, holder: Carrier, tool_id: Id) {
+  load = load_of(@state, id, @now)
+  if load.sheets.size < holder.sheets.size {
+    expect floor.start(edit @state, id, "step{holder.step}", tool_id, @now) fails error.Error { .. }
+    return
+  }
+
+  reasons = reasons_to_hold(world_of(@state, @tools, @now), load, tool_id)
+  floor.start(edit @state, id, "step{holder.step}", tool_id, @now) catch Breach(breach) {
+    expect reasons.has(breach)
+    @seen.increment(if breach.carrier == id { :held_for_itself } else { :held_for_another })
+    if not load.clocks().is_empty() { @seen.increment(:held_with_a_clock) }
+    return
+  }
+
+  expect reasons.is_empty()
+  @tools[tool_id].work_left = load.time_for(load.step)
+  @seen.increment(:started)
+}
+
+fn Trial.stop_or_resume(edit self, edit rng: random.Rng) {
+  id: Id = "m{rng.below(@tools.size)}"
+  edit tool = @tools[id]
+  if tool.is_stopped and rng.below(4) > 0 {
+    floor.resume(edit @state, id, @now)
+    (tool.is_stopped, tool.until) = (false, none)
+  } else if rng.below(3) == 0 {
+    until = if rng.below(5) == 0 { none } else { some(@now + (1 + rng.below(12)) * 1m) }
+    floor.stop(edit @state, id, until, @now)
+    (tool.is_stopped, tool.until) = (true, until)
+  }
+}
+
+// Makes a report that suits the carrier. Steps end early or late, and nobody follows the order.
+fn Trial.report_on(edit self, id: Id, edit rng: random.Rng) {
+  holder = @state.carriers.get(id) else {
+    sheet_ids = List<Id>.filled_by(1 + rng.below(3), at => "s{@state.totals.started + at}")
+    return floor.load(edit @state, id, "r{rng.below(4) / 3}", sheet_ids, @now)
+  }
+
+  its_route = @state.route_of(holder)
+  one = holder.sheets[rng.below(holder.sheets.size)]
+  verdict = one.verdict(its_route.max_reworks, @now)
+  if holder.run is some(run) {
+    if @tools[run.machine].work_left > 0s and rng.below(3) > 0 { return }
+    @tools[run.machine].work_left = 0s
+    floor.finish(edit @state, id, "step{holder.step}", none, @now)
+  } else if verdict is :rework(step)
+      and holder.sheets.all(each => each.verdict(its_route.max_reworks, @now) == verdict) {
+    floor.rework(edit @state, id, "step{step}", @now)
+  } else if verdict is not :in_time and rng.below(2) == 0 {
+    floor.scrap(edit @state, id, [one.id], :damaged, @now)
+  } else if rng.below(2) == 0 {
+    peers = @state.carriers.all().to_list().filter(((peer_id, peer)) => {
+      peer_id != id and peer.run is none and peer.route == holder.route and peer.step == holder.step
+    })
+
+    (target, _) = rng.choice(peers) else return
+    floor.move(edit @state, id, target, [one.id])
+  } else {
+    free = @tools.keys().filter(tool_id => {
+      @tools[tool_id].group == its_route.steps[holder.step].group
+        and not @tools[tool_id].is_stopped
+        and @state.carrier_in(tool_id) is none
+    })
+
+    @compare_starts(id, holder, rng.choice(free) else return)
+  }
+}
+
+fn run_trial(edit rng: random.Rng) -> Map<Case, Int> {
+  state = random_factory(edit rng)
+  tools = Map.of(state.machines.all().to_list(), ((id, each)) => (id, Tool { group: each.group }))
+  var trial = Trial { state, tools }
+  for _ in 0..80 {
+    trial.stop_or_resume(edit rng)
+    for _ in 0..8 { trial.report_on("c{rng.below(8)}", edit rng) }
+
+    trial.compare_forecasts()
+    for _, edit tool in trial.tools { tool.work_a_minute() }
+
+    trial.now += 1m
+  }
+
+  trial.seen
+}
+
+test "forecasts and holds match a minute-by-minute model, in who is late and for how long" {
+  set_time_limit(120s)
+  var rng = random.new(4), seen = Map<Case, Int>()
+  for _ in 0..100 {
+    for case, count in run_trial(edit rng) { seen.get_or_insert(case, 0) += count }
+  }
+
+  for case in Case.all { expect (seen.get(case) else 0) >= 30 }
+}
+
+// `stet test --for` gives this new seeds.
+test "forecasts and holds match the model in any factory" (seed: u32) {
+  var rng = random.new(seed)
+  _ = run_trial(edit rng)
+}
