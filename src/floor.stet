@@ -4,6 +4,7 @@ import error
 import ./factory/carrier { Carrier, Run, ScrapReason }
 import ./factory/names { Id }
 import ./factory/sheet { Sheet }
+import ./history
 import ./planning
 import ./state { Ending, State }
 
@@ -120,6 +121,14 @@ pub fn finish(edit state: State, id: Id, step_name: Str, ended: Moment?, now: Mo
 
 pub fn move(edit state: State, source_id: Id, target_id: Id, sheet_ids: [Id]) {
   claim if succeeds and (old state).is_valid() { state.is_valid() }
+
+  claim if succeeds and (old state).is_valid() {
+    every id: Text {
+      if (id == source_id or id == target_id) and state.carriers.row(id) is some(holder) {
+        every each in holder.sheets { history.is_unchanged(old state, each, holder) }
+      }
+    }
+  }
 
   if source_id == target_id {
     fail error.bad_request("that's the same carrier", code: "same_carrier")

@@ -7,6 +7,8 @@ import ./state { Place, State }
 
 // Whether `kept`, which is now in the carrier `id`, follows from what that sheet was before.
 pub fn is_kept(before: State, kept: Sheet, id: Str, holder: Carrier, now: Moment) -> Bool {
+  claim if before.is_valid() and is_unchanged(before, kept, holder) { result }
+
   some(:in_carrier(source_id)) = before.places.get(kept.id) else return is_new(kept, holder)
   some(true) == before.carriers.read(source_id, source => {
     was = source.sheets.first_where(each => each.id == kept.id) else return false
@@ -27,6 +29,17 @@ pub fn is_kept(before: State, kept: Sheet, id: Str, holder: Carrier, now: Moment
         })
     }
   })
+}
+
+// Whether the sheet was waiting at the same step of the same route, just as it is now.
+pub spec fn is_unchanged(before: State, kept: Sheet, holder: Carrier) -> Bool {
+  before.places.row(kept.id) is some(:in_carrier(source_id))
+    and before.carriers.row(source_id) is some(source)
+    and source.sheets.has(kept)
+    and source.route == holder.route
+    and source.step == holder.step
+    and source.run is none
+    and holder.run is none
 }
 
 fn is_new(sheet: Sheet, holder: Carrier) -> Bool {

@@ -17,7 +17,7 @@ spec fn is_stored(job: Job, state: State, now: Moment) -> Bool {
     and job.stands_for(holder, its_route, now)
 }
 
-spec fn waits_for(state: State, id: Text, group: Str) -> Bool {
+pub spec fn waits_for(state: State, id: Text, group: Str) -> Bool {
   state.carriers.row(id) is some(holder)
     and holder.run is none
     and state.routes.row(holder.route) is some(its_route)
@@ -89,7 +89,7 @@ pub fn queue(state: State, group: Str, now: Moment) -> Queue {
   Queue { in_order: urgency.in_order(jobs), expired }
 }
 
-spec fn is_in_machine(state: State, id: Text, machine_id: Text) -> Bool {
+pub spec fn is_in_machine(state: State, id: Text, machine_id: Text) -> Bool {
   state.carriers.row(id) is some(holder) and holder.run is some(run) and run.machine == machine_id
 }
 

@@ -53,6 +53,10 @@ pub fn State.route_of(self, carrier: Carrier) -> Route {
 }
 
 pub fn State.carrier_in(self, machine_id: Str) -> (Text, Carrier)? {
+  claim if result is none {
+    every id: Text { not planning.is_in_machine(self, id, machine_id) }
+  }
+
   @carriers.find(it => it.machine, machine_id)
 }
 
@@ -159,14 +163,27 @@ pub State is saved_state.Stored {
       proved require if before.is_valid() { sheets_are_kept }
       proved require if before.is_valid() { endings_are_due }
 
+      proved require every id: Text {
+        before.routes.row(id) is none or routes.row(id) == before.routes.row(id)
+      }
+
       // This is only proved, since checking it would take a second forecast.
       proved require every id: Text {
-        if before.carriers.row(id)?.run is none and after.carriers.row(id)?.run is some(run) {
+        if before.carriers.row(id)?.run is none and carriers.row(id)?.run is some(run) {
           planning.hold(before, id, run.machine, tx.now) is none
+            and before.can_take(run.machine, id)
         }
       }
     }
   }
+}
+
+// Whether the machine is running, empty, and in the group that the carrier is waiting for.
+spec fn State.can_take(self, machine_id: Text, id: Text) -> Bool {
+  @machines.row(machine_id) is some(machine)
+    and machine.stoppage is none
+    and planning.waits_for(self, id, machine.group)
+    and every other: Text { not planning.is_in_machine(self, other, machine_id) }
 }
 
 // A new server starts like this, and every change is proved to keep it so.

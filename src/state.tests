@@ -144,6 +144,13 @@ fn put_in_washer(edit state: State, id: Str) {
   change_carrier(edit state, id, found => found.run = run)
 }
 
+test "no machine holds two carriers" {
+  var state = factory()
+  put_in_washer(edit state, "A")
+  inside = state.carriers.get("A") else panic("A is loaded")
+  expect state.carriers.has_conflict("B", inside) and not state.carriers.has_conflict("A", inside)
+}
+
 test "expired glass never starts a step" {
   expect broken_rule(:operator, state => put_in_washer(edit state, "B")) == ""
   expect broken_rule(:admin, state => put_in_washer(edit state, "A"))

@@ -21,6 +21,8 @@ pub data Carrier {
 }
 
 pub fn Carrier.expired_count(self, now: Moment) -> Int {
+  claim result == @sheets.count(each => each.clocks.any(clock => has_run_out(clock, now)))
+
   @sheets.count(each => each.has_expired(now))
 }
 
@@ -128,6 +130,12 @@ pub fn move_sheets(edit source: Carrier, edit target: Carrier, ids: [Id]) {
   // No sheet gets past a step, or off its route, by changing carriers.
   claim if succeeds {
     target.route == old source.route and target.step == old source.step
+  }
+
+  // A merged carrier has waited as long as the older of the two.
+  claim if succeeds {
+    target.waiting_since == min(old target.waiting_since, old source.waiting_since)
+      and source.waiting_since == old source.waiting_since
   }
 
   // It's refused only for one of these reasons.
