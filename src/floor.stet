@@ -123,11 +123,8 @@ pub fn move(edit state: State, source_id: Id, target_id: Id, sheet_ids: [Id]) {
   claim if succeeds and (old state).is_valid() { state.is_valid() }
 
   claim if succeeds and (old state).is_valid() {
-    every id: Text {
-      if (id == source_id or id == target_id) and state.carriers.row(id) is some(holder) {
-        every each in holder.sheets { history.is_unchanged(old state, each, holder) }
-      }
-    }
+    history.has_unchanged_sheets(old state, state, source_id)
+      and history.has_unchanged_sheets(old state, state, target_id)
   }
 
   if source_id == target_id {
@@ -165,6 +162,9 @@ pub fn rework(edit state: State, id: Id, step_name: Str, now: Moment) {
 
 pub fn scrap(edit state: State, id: Id, sheet_ids: [Id], reason: ScrapReason, now: Moment) {
   claim if succeeds and (old state).is_valid() { state.is_valid() }
+  claim if succeeds and (old state).is_valid() {
+    history.has_unchanged_sheets(old state, state, id)
+  }
 
   var holder = error.found(state.carriers.get(id))
   scrapped = holder.scrap(sheet_ids, reason, state.route_of(holder).max_reworks, now)

@@ -7,7 +7,7 @@ import ./state { Place, State }
 
 // Whether `kept`, which is now in the carrier `id`, follows from what that sheet was before.
 pub fn is_kept(before: State, kept: Sheet, id: Str, holder: Carrier, now: Moment) -> Bool {
-  claim if before.is_valid() and is_unchanged(before, kept, holder) { result }
+  claim if before.is_valid() and is_unchanged(before, kept, id, holder) { result }
 
   some(:in_carrier(source_id)) = before.places.get(kept.id) else return is_new(kept, holder)
   some(true) == before.carriers.read(source_id, source => {
@@ -31,15 +31,22 @@ pub fn is_kept(before: State, kept: Sheet, id: Str, holder: Carrier, now: Moment
   })
 }
 
-// Whether the sheet was waiting at the same step of the same route, just as it is now.
-pub spec fn is_unchanged(before: State, kept: Sheet, holder: Carrier) -> Bool {
+// Whether the sheet is just as it was, and at most has gone from one waiting carrier to another.
+spec fn is_unchanged(before: State, kept: Sheet, id: Str, holder: Carrier) -> Bool {
   before.places.row(kept.id) is some(:in_carrier(source_id))
     and before.carriers.row(source_id) is some(source)
     and source.sheets.has(kept)
     and source.route == holder.route
     and source.step == holder.step
-    and source.run is none
-    and holder.run is none
+    and source.run == holder.run
+    and (source_id == id or holder.run is none)
+}
+
+// Whether that's so of every sheet that the carrier `id` now holds.
+pub spec fn has_unchanged_sheets(before: State, after: State, id: Text) -> Bool {
+  if after.carriers.row(id) is some(holder) {
+    every each in holder.sheets { is_unchanged(before, each, id, holder) }
+  }
 }
 
 fn is_new(sheet: Sheet, holder: Carrier) -> Bool {
