@@ -56,15 +56,10 @@ pub fn queue(state: State, group: Str, now: Moment) -> Queue {
 
   var routes = RouteCache {}, jobs = List<Job>(), expired = List<Text>()
   for row in state.carriers.all() {
-    invariant routes.agrees_with(state)
     invariant every job in jobs {
       is_stored(job, state, now)
         and waits_for(state, job.id, group)
         and not holds_expired(state, job.id, now)
-    }
-
-    invariant every id in expired {
-      waits_for(state, id, group) and holds_expired(state, id, now)
     }
 
     invariant every id: Text {

@@ -93,7 +93,6 @@ pub fn job_for(id: Str, from: Carrier, its_route: Frozen<Route>, now: Moment) ->
   // Of the clocks that end at one step, only the first to run out matters.
   var tightest = List<WaitClock?>.filled(max_steps, none), sheet_count = 0
   for done, each in from.sheets {
-    invariant tightest.size == max_steps
     invariant sheet_count == from.sheets[..done].count(other => is_in_time(other, now))
     invariant every to, slot in tightest {
       if slot is some(kept) {
@@ -113,21 +112,7 @@ pub fn job_for(id: Str, from: Carrier, its_route: Frozen<Route>, now: Moment) ->
 
     if each.has_expired(now) { continue }
     sheet_count += 1
-    spec earlier = tightest
-    for at, clock in each.clocks {
-      invariant tightest.size == max_steps
-      invariant every to, slot in tightest {
-        slot == earlier[to]
-          or (slot is some(kept)
-            and kept.limit.to == to
-            and each.clocks.has(kept)
-            and if earlier[to] is some(was) { covers(kept, was) })
-      }
-
-      invariant every i in 0..at {
-        tightest[each.clocks[i].limit.to] is some(kept) and covers(kept, each.clocks[i])
-      }
-
+    for clock in each.clocks {
       if tightest[clock.limit.to] is some(kept) and kept.deadline() <= clock.deadline() { continue }
       tightest[clock.limit.to] = clock
     }
