@@ -136,6 +136,14 @@ pub fn Job.group(self) -> Str { @route.steps[@step].group }
 
 pub fn Job.duration(self) -> Duration { @timeline[@step + 1] - @timeline[@step] }
 
+pub proof fn duration_is_planned(job: Job, holder: Carrier, its_route: Route, now: Moment) {
+  require job.stands_for(holder, its_route, now) and holder.step < its_route.steps.size
+
+  spec sheets = holder.sheets.count(each => is_in_time(each, now))
+  claim job.duration()
+    == its_route.work_before(holder.step + 1, sheets) - its_route.work_before(holder.step, sheets)
+}
+
 // Whether this is `waiting`, without the clocks that its step stops.
 pub spec fn Job.is_started(self, waiting: Job) -> Bool {
   self == Job { ..waiting, clocks: @clocks }
