@@ -36,6 +36,9 @@
   group share one order. Carriers that hold expired sheets are listed apart from it.
 - A carrier with no running clock is also held if starting it would make other glass expire. So it
   can wait for as long as more urgent glass keeps coming. A hold isn't stored, and lifts by itself.
+- A hold names a limit that ends at the first step that the late carrier would reach too late, with
+  the wait of its oldest sheet. If the carrier would never get there, it names the first to run out.
+- The forecast leaves out expired sheets, and expects the rest of their carrier to go ahead.
 - The forecast follows each carrier until no clock is running on it, through limits that follow on
   from each other. It allows no time for transport, so engineers should put that in a step's time.
 - The forecast takes an overdue step to end now. It takes a stoppage with no `until`, or one that

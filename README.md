@@ -73,31 +73,55 @@ did each entry on a page of the urgency order.
 
 ## How it's checked
 
-**Proved of every endpoint**
-- No step starts on a carrier that holds a sheet whose clock has run out.
-- Sheets started always change by exactly as much as those in progress, finished and scrapped.
+The numbers are those of the rules in NOTES.md. The proofs take the store's word for how its tables
+work, and they're about the reports that are saved. That a valid report is accepted by its endpoint,
+that it acts on the carrier and sheets that were asked for, and what a reply shows, are only tested.
 
-**Proved of the functions that decide.** That the endpoints pass them the right values is only tested.
-- Finishing a step gives each sheet a clock for every limit that begins there.
-- A split or a merge moves exactly the named sheets, with their clocks and rework counts unchanged.
-- A verdict is scrap exactly when a limit has run out and either that limit or the sheet's rework
-  count forbids rework. Otherwise rework goes back just far enough, and leaves no sheet expired or
-  over the allowance. Only a sheet whose verdict is scrap is scrapped as expired.
-- A carrier doesn't start a limit if the forecast says that it would break one, and none is held if
-  the forecast finds no broken limit. The forecast, and gathering its data, are only tested.
-- The urgency order is sorted by latest start, and drops no carrier that it's given. Working out the
-  latest start, and finding the carriers, are only tested.
+**Proved of every endpoint,** for data that this server has saved from an empty start
+- (1) No step starts on a carrier that holds a sheet whose clock has run out.
+- (2) No step starts unless the hold decision, below, has let it. Its machine is in the step's group,
+  running and empty.
+- (3) A split or a merge changes no sheet's route, step, clocks or rework count. A start stops just
+  the clocks that end at its step. A finish adds just those that begin there, and keeps the rest. A
+  rework counts once, and drops just the clocks of the steps that it repeats. Nothing else changes
+  them, and a new sheet has none.
+- (4) Each sheet is in exactly one place, and finishing or scrapping is final. `started`, `finished`
+  and `scrapped` each count the sheets that really did, and with those in carriers they add up. A
+  sheet finishes only from a machine at its route's last step.
+- (5) No sheet is over its route's rework allowance. Only expired glass is reworked, and it goes back
+  just far enough. A sheet is scrapped as expired only if a limit has run out and rework isn't
+  allowed. That a sheet is damaged is the operator's word.
+- (7) A route never changes, and is never removed.
+
+**Proved of the functions that decide**
+- (2) A carrier doesn't start a limit if the forecast says that it would break one. One with no clock
+  doesn't start if the forecast says that this would make other glass late. None is held if the
+  forecast finds no broken limit, and a hold's projected wait, if it has one, is over its limit.
+- (2) The forecast is given every stored machine, what's in it and when it will be free, and every
+  carrier that waits under a limit, with the tightest clocks of its sheets that are in time. It's
+  told of the start as that carrier taking the machine for its planned time. **How the forecast
+  plays that forward is only tested,** and so is the stored estimate of when a running step ends.
+- (5) A verdict is scrap exactly when a limit has run out and either that limit or the sheet's rework
+  count forbids rework. Otherwise rework leaves no sheet expired.
+- (6) A machine's order has each carrier that waits for its group exactly once, apart from those that
+  hold expired sheets, which are listed apart. It's sorted by latest start, then by the longest wait,
+  then by id. The latest start is the last at which every clock of every sheet can be kept if no
+  later step has a queue. Cutting the order into pages, and each entry's status, are only tested.
+- A move takes exactly the named sheets.
 
 **Checked on every change,** which is refused if it fails
-- Each sheet is in exactly one place, and finishing or scrapping is final.
-- A sheet that changes carriers keeps its route, step, clocks and rework count.
-- No sheet is over its route's rework allowance, and no machine holds two carriers.
-- Only engineers add machines and routes, and a route never changes.
+- (7) Only engineers add machines and routes, and a machine stays in its group. These aren't proved.
+- No machine holds two carriers, and there are at most 1,000 machines and 5,000 loaded carriers.
+- Rules 1, 3, 4 and 5, and that a route never changes, are checked as well as proved. The tests break
+  each of these checks on purpose.
 
 **Only tested**
-- The forecast names the same late carriers as a minute-by-minute model, in 1,000 random factories.
+- In 100 random factories, driven by real reports, each forecast and each hold matches a
+  minute-by-minute model in who is late, under which limit and after how long a wait. The test
+  requires merged carriers with mixed clocks, partly expired carriers and paused steps to come up.
+  In 1,000 more, built by hand, the forecast names the same late carriers as a second model.
 - In 100 more, where steps take their planned time and operators follow the order, every sheet
   finishes and none expires.
 - Clocks, verdicts and rework counts match a plain model through random reports.
-- Who may call each endpoint, operators who act at once, and that an acknowledged report survives
-  crashes, power failures and a bad disk.
+- Which routes are refused, who may call each endpoint, operators who act at once, and that an
+  acknowledged report survives crashes, power failures and a bad disk.
