@@ -1,8 +1,9 @@
+import json
 import tasks
 import server/scenarios { TestClient, wait }
 import /src/scenes {
   add_machine, finish_at, load_carrier, logged_in, outcome, run_step, stop_for, load_cleaned,
-  move_to, open_factory, start_on, with_server,
+  move_to, open_factory, scrap_as, start_on, with_server,
 }
 
 with scenarios
@@ -93,13 +94,21 @@ test "a carrier whose clock is running isn't held from a step that starts no lim
   })
 }
 
+// Loads the carrier T, which has no limits, and needs a machine in the group for so long.
+fn load_trial(operator: TestClient, group: Str, length: Duration) {
+  step = json.object()
+    .put("name", "trial")
+    .put("group", group)
+    .put("seconds_per_carrier", length.seconds())
+  route = "\{\"id\":\"trial\",\"steps\":[{step.finish()}],\"limits\":[],\"max_reworks\":0}"
+  expect logged_in("boss").post("/routes", route).status() == 201
+  expect operator.post("/carriers", `{"id":"T","route":"trial","sheets":["t1"]}`).status() == 201
+}
+
 test "a carrier that can wait is held if it would make cleaned glass expire" {
   with_server(() => {
     operator = open_factory()
-    steps = `[{"name":"trial","group":"coaters","seconds_per_carrier":3600}]`
-    _ = logged_in("boss")
-      .post("/routes", "\{\"id\":\"trial\",\"steps\":{steps},\"limits\":[],\"max_reworks\":0}")
-    _ = operator.post("/carriers", `{"id":"T","route":"trial","sheets":["t1"]}`)
+    load_trial(operator, "coaters", 1h)
     _ = load_carrier(operator, "A", ["a1"])
     _ = start_on(operator, "A", "clean", "washer")
     expect start_on(operator, "T", "trial", "coater").text_at("hold.carrier") == "A"
@@ -107,6 +116,40 @@ test "a carrier that can wait is held if it would make cleaned glass expire" {
     _ = finish_at(operator, "A", "clean")
     run_step(operator, "A", "coat", "coater")
     expect outcome(start_on(operator, "T", "trial", "coater")) == "200"
+  })
+}
+
+test "a sheet that's late anyway doesn't cost the rest of its carrier their protection" {
+  with_server(() => {
+    operator = open_factory()
+    load_trial(operator, "ovens", 3h)
+    load_cleaned(operator, "A", ["old"])
+    wait(25m)
+    load_cleaned(operator, "B", sheets("b", 19))
+    _ = move_to(operator, "B", "A", sheets("b", 19))
+
+    // Coating takes 100 minutes. The old sheet has 95 left to reach the oven, and the rest
+    // have 120.
+    expect outcome(start_on(operator, "A", "coat", "coater")) == "200"
+    held = start_on(operator, "T", "trial", "oven")
+    expect outcome(held) == "409 held" and held.text_at("hold.carrier") == "A"
+    expect held.int_at("hold.projected_seconds") / 60 == 180
+
+    // Once only the old sheet is left, there's nothing that a hold could save.
+    _ = scrap_as(operator, "A", "damaged", sheets("b", 19))
+    expect outcome(start_on(operator, "T", "trial", "oven")) == "200"
+  })
+}
+
+test "a stoppage further on doesn't cost cleaned glass its place in the coater" {
+  with_server(() => {
+    operator = open_factory()
+    load_trial(operator, "coaters", 1h)
+    _ = load_carrier(operator, "A", ["a1"])
+    _ = start_on(operator, "A", "clean", "washer")
+    _ = operator.post("/machines/oven/stop", `{}`)
+    held = start_on(operator, "T", "trial", "coater")
+    expect outcome(held) == "409 held" and held.text_at("hold.to") == "coat"
   })
 }
 
