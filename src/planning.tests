@@ -52,12 +52,38 @@ fn Tool.work_a_minute(edit self) {
   if not @is_stopped { @work_left = max(@work_left - 1m, 0s) }
 }
 
-// `late` has, for each late carrier, the breaches that it would be right to name.
+// A clock that runs out on one of a carrier's sheets, at the first step that the sheet can't reach
+// in time. It has no `wait` if the sheet never gets through that step.
+data Lapse { carrier: Text, sheet: Int, step: Int, clock: WaitClock, wait: Duration? }
+
+fn Lapse.deadline(self) -> Moment { @clock.started + @clock.limit.max_wait }
+
+fn Lapse.is_on_sheet_of(self, other: Lapse) -> Bool {
+  @carrier == other.carrier and @sheet == other.sheet
+}
+
+// The breaches that it would be right to name for these lapses, as NOTES.md has it.
+fn nameable(lapses: [Lapse]) -> List<Breach> {
+  lapses
+    .filter(lapse => lapses.all(other => {
+      if other.carrier != lapse.carrier { return true }
+      if other.step != lapse.step { return other.step > lapse.step }
+      is_rival = lapse.wait is none or other.clock.limit == lapse.clock.limit
+      not is_rival or other.deadline() >= lapse.deadline()
+    }))
+    .map(lapse => Breach { carrier: lapse.carrier, limit: lapse.clock.limit, wait: lapse.wait })
+}
+
 data World {
   now: Moment,
   tools: Map<Text, Tool>,
   waiting: List<Load> = [],
-  late: Map<Text, List<Breach>> = Map(),
+  lapses: List<Lapse> = [],
+}
+
+fn World.note(edit self, take lapse: Lapse) {
+  if @lapses.any(earlier => earlier.is_on_sheet_of(lapse) and earlier.step < lapse.step) { return }
+  @lapses.push(lapse)
 }
 
 // `tools` has what the model has kept track of, which is everything but their loads.
@@ -76,14 +102,15 @@ fn world_of(state: State, tools: Map<Text, Tool>, now: Moment) -> World {
 }
 
 fn World.start(edit self, take load: Load, tool_id: Str) {
-  ending = load.clocks().filter(clock => clock.limit.to == load.step)
-  broken = ending.filter(clock => @now - clock.started > clock.limit.max_wait).map(clock => {
-    // A limit's wait is that of the sheet that has been under it for longest.
-    first = ending.filter(other => other.limit == clock.limit).map(other => other.started).min()
-    Breach { carrier: load.id, limit: clock.limit, wait: first.map(started => @now - started) }
-  })
+  for sheet, clocks in load.sheets {
+    for clock in clocks {
+      wait = @now - clock.started
+      if clock.limit.to == load.step and wait > clock.limit.max_wait {
+        @note(Lapse { carrier: load.id, sheet, step: load.step, clock, wait })
+      }
+    }
+  }
 
-  if not broken.is_empty() and not @late.has(load.id) { @late[load.id] = broken }
   @waiting.retain(other => other.id != load.id)
   sheets = load.sheets.map(clocks => clocks.filter(clock => clock.limit.to != load.step))
   @tools[tool_id].work_left = load.time_for(load.step)
@@ -122,33 +149,37 @@ fn World.is_moving(self) -> Bool {
 }
 
 // Plays on until nothing more can happen. Any clock that's still running then will run out.
-fn late_carriers(take start: World) -> Map<Text, List<Breach>> {
+fn lapses_in(take start: World) -> List<Lapse> {
   var world = start
   world.pass_minute()
   while world.is_moving() { world.pass_minute() }
 
   for load in world.waiting + world.tools.values().filter_map(tool => tool.load) {
-    first = load.clocks().map(clock => clock.started + clock.limit.max_wait).min() else continue
-    if world.late.has(load.id) { continue }
-    world.late[load.id] = load.clocks()
-      .filter(clock => clock.started + clock.limit.max_wait == first)
-      .map(clock => Breach { carrier: load.id, limit: clock.limit, wait: none })
+    for sheet, clocks in load.sheets {
+      for clock in clocks {
+        world.note(Lapse { carrier: load.id, sheet, step: load.step, clock, wait: none })
+      }
+    }
   }
 
-  world.late
+  world.lapses
 }
 
-// The breaches that a hold may name, as NOTES.md has it. There are none if the carrier may start.
+// The breaches that a hold may name. There are none if the carrier may start.
 fn reasons_to_hold(world: World, load: Load, tool_id: Str) -> List<Breach> {
   var started = copy world
   started.start(load, tool_id)
-  late = late_carriers(started)
+  lapses = lapses_in(started)
+  own = lapses.filter(lapse => lapse.carrier == load.id)
   starts_a_limit = load.route.limits.any(limit => limit.from == load.step)
-  if starts_a_limit and late.get(load.id) is some(own) { return own }
+  if starts_a_limit and not own.is_empty() { return nameable(own) }
   if not load.clocks().is_empty() { return [] }
 
-  late_anyway = late_carriers(world)
-  late.values().flat_map(found => found).filter(breach => not late_anyway.has(breach.carrier))
+  // A carrier that can wait mustn't cost any sheet a step that it would have reached in time.
+  anyway = lapses_in(world)
+  nameable(lapses.filter(lapse => {
+    not anyway.any(other => other.is_on_sheet_of(lapse) and other.step <= lapse.step)
+  }))
 }
 
 // What the comparisons have met, so that the test can tell that it reaches the hard cases.
@@ -157,6 +188,9 @@ type Case =
   | held_for_itself
   | held_for_another
   | held_with_a_clock
+  | held_beside_a_late_sheet
+  | held_for_a_sheet_late_further_on
+  | started_beside_late_glass
   | late_with_mixed_clocks
   | late_and_partly_expired
   | late_after_a_pause
@@ -171,10 +205,10 @@ data Trial {
 
 fn Trial.compare_forecasts(edit self) {
   found = forecast.breaches(snapshot(@state, @now))
-  expected = late_carriers(world_of(@state, @tools, @now))
-  expect found.keys().sorted() == expected.keys().sorted()
+  expected = nameable(lapses_in(world_of(@state, @tools, @now)))
+  expect Set.of(found.keys()) == Set.of(expected.map(breach => breach.carrier))
   for id, breach in found {
-    expect expected[id].has(breach)
+    expect breach.carrier == id and expected.has(breach)
 
     holder = @state.carriers.get(id) else panic("only a loaded carrier can be late")
     sheets = load_of(@state, id, @now).sheets
@@ -201,17 +235,30 @@ fn Trial.compare_starts(edit self, id: Id, holder: Carrier, tool_id: Id) {
     return
   }
 
-  reasons = reasons_to_hold(world_of(@state, @tools, @now), load, tool_id)
+  world = world_of(@state, @tools, @now)
+  (reasons, anyway) = (reasons_to_hold(world, load, tool_id), lapses_in(world))
   floor.start(edit @state, id, "step{holder.step}", tool_id, @now) catch Breach(breach) {
     expect reasons.has(breach)
     @seen.increment(if breach.carrier == id { :held_for_itself } else { :held_for_another })
     if not load.clocks().is_empty() { @seen.increment(:held_with_a_clock) }
+    late_sheets =
+      Set.of(anyway.filter(each => each.carrier == breach.carrier).map(each => each.sheet))
+    if breach.carrier != id and not late_sheets.is_empty() {
+      are_all_late = late_sheets.size == load_of(@state, breach.carrier, @now).sheets.size
+      @seen.increment(
+        if are_all_late { :held_for_a_sheet_late_further_on } else { :held_beside_a_late_sheet }
+      )
+    }
+
     return
   }
 
   expect reasons.is_empty()
   @tools[tool_id].work_left = load.time_for(load.step)
   @seen.increment(:started)
+  if load.clocks().is_empty() and not anyway.is_empty() {
+    @seen.increment(:started_beside_late_glass)
+  }
 }
 
 fn Trial.stop_or_resume(edit self, edit rng: random.Rng) {
@@ -284,7 +331,7 @@ fn run_trial(edit rng: random.Rng) -> Map<Case, Int> {
 test "forecasts and holds match a minute-by-minute model, in who is late and for how long" {
   set_time_limit(120s)
   var rng = random.new(4), seen = Map<Case, Int>()
-  for _ in 0..100 {
+  for _ in 0..250 {
     for case, count in run_trial(edit rng) { seen.get_or_insert(case, 0) += count }
   }
 
