@@ -34,10 +34,12 @@
   limit ends. Carriers with no clock come last. Ties go to the longest wait, and then to the id.
 - The order is advice, and an operator may start any carrier that isn't held. All machines in a
   group share one order. Carriers that hold expired sheets are listed apart from it.
-- A carrier with no running clock is also held if starting it would make other glass expire. So it
-  can wait for as long as more urgent glass keeps coming. A hold isn't stored, and lifts by itself.
-- A hold names a limit that ends at the first step that the late carrier would reach too late, with
-  the wait of its oldest sheet. If the carrier would never get there, it names the first to run out.
+- A carrier with no running clock is also held if starting it would make any other sheet late, or
+  make a late one miss an earlier step. So it can wait for as long as more urgent glass keeps coming.
+- A hold isn't stored, and lifts as soon as the forecast allows the start.
+- A hold names a limit that ends at the first step that the late sheets would reach too late, with
+  the wait of the oldest. If they would never get there, it names the first to run out. Sheets in
+  other carriers that would miss that step anyway don't count.
 - The forecast leaves out expired sheets, and expects the rest of their carrier to go ahead.
 - The forecast follows each carrier until no clock is running on it, through limits that follow on
   from each other. It allows no time for transport, so engineers should put that in a step's time.

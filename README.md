@@ -95,10 +95,11 @@ that it acts on the carrier and sheets that were asked for, and what a reply sho
 
 **Proved of the functions that decide**
 - (2) A carrier doesn't start a limit if the forecast says that it would break one. One with no clock
-  doesn't start if the forecast says that this would make other glass late. None is held if the
-  forecast finds no broken limit, and a hold's projected wait, if it has one, is over its limit.
+  doesn't start if the forecast says that this would make any other sheet late, or late at an
+  earlier step. None is held if the forecast finds no broken limit, and a hold's projected wait, if
+  it has one, is over its limit.
 - (2) The forecast is given every stored machine, what's in it and when it will be free, and every
-  carrier that waits under a limit, with the tightest clocks of its sheets that are in time. It's
+  carrier that waits under a limit, with the clocks of each of its sheets that is in time. It's
   told of the start as that carrier taking the machine for its planned time. **How the forecast
   plays that forward is only tested,** and so is the stored estimate of when a running step ends.
 - (5) A verdict is scrap exactly when a limit has run out and either that limit or the sheet's rework
@@ -116,9 +117,10 @@ that it acts on the carrier and sheets that were asked for, and what a reply sho
   each of these checks on purpose.
 
 **Only tested**
-- In 100 random factories, driven by real reports, each forecast and each hold matches a
-  minute-by-minute model in who is late, under which limit and after how long a wait. The test
-  requires merged carriers with mixed clocks, partly expired carriers and paused steps to come up.
+- In 250 random factories, driven by real reports, each forecast and each hold matches a
+  minute-by-minute model of each sheet in who is late, under which limit and after how long a wait.
+  The test requires merged carriers with mixed clocks, partly expired carriers, paused steps and
+  holds for carriers that are already late to come up.
   In 1,000 more, built by hand, the forecast names the same late carriers as a second model.
 - In 100 more, where steps take their planned time and operators follow the order, every sheet
   finishes and none expires.

@@ -204,11 +204,14 @@ data Trial {
 }
 
 fn Trial.compare_forecasts(edit self) {
-  found = forecast.breaches(snapshot(@state, @now))
+  found = forecast.misses(snapshot(@state, @now)).values()
   expected = nameable(lapses_in(world_of(@state, @tools, @now)))
-  expect Set.of(found.keys()) == Set.of(expected.map(breach => breach.carrier))
-  for id, breach in found {
-    expect breach.carrier == id and expected.has(breach)
+  late = Set.of(found.map(miss => miss.breach.carrier))
+  expect late == Set.of(expected.map(breach => breach.carrier))
+  for id in late {
+    breach = forecast.first_breach(found.filter(miss => miss.breach.carrier == id))
+      else panic("a late carrier has a miss")
+    expect expected.has(breach)
 
     holder = @state.carriers.get(id) else panic("only a loaded carrier can be late")
     sheets = load_of(@state, id, @now).sheets

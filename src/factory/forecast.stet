@@ -3,7 +3,7 @@
 //
 // A carrier is followed only until no clock is running on it. It then ranks behind every carrier
 // that has one, and can wait for as long as it has to.
-import ./route { Limit }
+import ./route { Limit, StepNumber }
 import ./urgency { Job, is_ahead }
 
 // A machine, and the job that's in it. `free_at` is none if nobody can say when it will run again.
@@ -16,16 +16,22 @@ pub data Snapshot { now: Moment, stations: Map<Text, Station>, waiting: List<Job
 // its last step starts, or none if a stopped machine keeps that from ever happening.
 pub data Breach { carrier: Text, limit: Limit, wait: Duration? }
 
-// Whether each breach is under its carrier's id, and has a wait that's over its limit.
-spec fn are_broken(found: Map<Text, Breach>) -> Bool {
-  every id, breach in found {
-    breach.carrier == id and if breach.wait is some(wait) { wait > breach.limit.max_wait }
+// The sheets in a carrier that have the same clocks. `number` is which of its job's they are.
+pub data Cohort { carrier: Text, number: Size }
+
+// The first step that a cohort can't get through in time, and the first clock to run out there.
+pub data Miss { step: StepNumber, deadline: Moment, breach: Breach }
+
+// Whether each miss is under its own carrier, and has a wait that's over its limit.
+spec fn are_broken(found: Map<Cohort, Miss>) -> Bool {
+  every cohort, miss in found {
+    miss.breach.carrier == cohort.carrier
+      and if miss.breach.wait is some(wait) { wait > miss.breach.limit.max_wait }
   }
 }
 
-// Returns a limit that each late carrier would break, under the carrier's id. It's one that ends at
-// the first step that the carrier would reach too late.
-pub fn breaches(snapshot: Snapshot) -> Map<Text, Breach> {
+// Returns a miss for each cohort that would be late.
+pub fn misses(snapshot: Snapshot) -> Map<Cohort, Miss> {
   claim are_broken(result)
 
   var play = Play {}
@@ -35,7 +41,7 @@ pub fn breaches(snapshot: Snapshot) -> Map<Text, Breach> {
     if station.free_at is some(at) {
       play.schedule(Release { at, group: play.group_number(station.group), job: station.job })
     } else if station.job is some(job) {
-      play.strand(job)
+      play.record(job, none)
     }
   }
 
@@ -45,10 +51,20 @@ pub fn breaches(snapshot: Snapshot) -> Map<Text, Breach> {
   }
 
   for group in copy play.groups {
-    for job in group.queue.unordered() { play.strand(job) }
+    for job in group.queue.unordered() { play.record(job, none) }
   }
 
   play.found
+}
+
+// The breach to name for these misses: the first to run out, at the earliest step.
+pub fn first_breach(found: [Miss]) -> Breach? {
+  claim (result is none) == found.is_empty()
+  claim if result is some(breach) {
+    any miss in found { miss.breach == breach }
+  }
+
+  found.min_by(miss => (miss.step, miss.deadline))?.breach
 }
 
 // A machine in `group` comes free, and lets out `job`.
@@ -60,7 +76,7 @@ type Play {
   group_numbers: Map<Text, Size> = Map(),
   groups: List<Group> = [],
   releases: Heap<Release> = Heap(),
-  found: Map<Text, Breach> = Map(),
+  found: Map<Cohort, Miss> = Map(),
 }
 
 fn is_sooner(a: Release, b: Release) -> Bool { a.at < b.at }
@@ -99,9 +115,8 @@ fn Play.release_all(edit self, now: Moment) -> List<Size> {
 fn Play.fill_machines(edit self, group: Size, now: Moment) {
   while @groups[group].idle > 0 {
     var job = @groups[group].queue.pop(is_ahead) else return
-    if job.clocks.first_where(each => each.limit.to == job.step and each.deadline() < now)
-        is some(clock) {
-      @record(job, clock.limit, now - clock.started)
+    if job.clocks.any(clock => clock.limit.to == job.step and clock.deadline() < now) {
+      @record(job, now)
     }
 
     job.start_step()
@@ -110,11 +125,20 @@ fn Play.fill_machines(edit self, group: Size, now: Moment) {
   }
 }
 
-// Records a job that can't get any further, so that its running clocks will all run out.
-fn Play.strand(edit self, job: Job) {
-  if job.clocks.min_by(each => each.deadline()) is some(clock) { @record(job, clock.limit, none) }
-}
+// Records the cohorts that are late if the job starts its step at `start`, which is none if it
+// can't get any further, so that its running clocks will all run out.
+fn Play.record(edit self, job: Job, start: Moment?) {
+  for number in 0..job.cohort_count() {
+    cohort = Cohort { carrier: job.id, number }
+    if @found.has(cohort) { continue }
+    var missed = job.clocks_on(number)
+    if start is some(at) {
+      missed.retain(clock => clock.limit.to == job.step and clock.deadline() < at)
+    }
 
-fn Play.record(edit self, job: Job, limit: Limit, wait: Duration?) {
-  if not @found.has(job.id) { @found[job.id] = Breach { carrier: job.id, limit, wait } }
+    first = missed.min_by(clock => clock.deadline()) else continue
+    wait = start.map(at => at - first.started)
+    breach = Breach { carrier: job.id, limit: first.limit, wait }
+    @found[cohort] = Miss { step: job.step, deadline: first.deadline(), breach }
+  }
 }

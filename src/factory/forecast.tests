@@ -172,11 +172,11 @@ test "the forecast names the same late carriers as a minute-by-minute model" {
   var rng = random.new(1), late_count = 0, in_time_count = 0
   for _ in 0..1_000 {
     var world = random_world(edit rng)
-    found = breaches(world.snapshot())
+    late = misses(world.snapshot()).keys().map(cohort => cohort.carrier)
     for now in 0..horizon { world.pass_minute(now) }
 
     for number, carrier in world.carriers {
-      expect found.has("c{number}") == carrier.is_late
+      expect late.has("c{number}") == carrier.is_late
       if carrier.is_late { late_count += 1 } else { in_time_count += 1 }
     }
   }

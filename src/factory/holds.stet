@@ -1,5 +1,5 @@
 // Decides whether a carrier has to be held back from a machine that's free for it.
-import ./forecast { Breach, Snapshot, Station, breaches }
+import ./forecast { Breach, Cohort, Miss, Snapshot, Station, first_breach, misses }
 import ./urgency { Job }
 
 // Returns the limit that would break if the job started now, or none if it may start.
@@ -7,42 +7,62 @@ import ./urgency { Job }
 // Holding can't stop a clock. So a job that has one is only held from starting another limit, and
 // is never held for the sake of other jobs.
 pub fn hold(floor: Snapshot, job: Job, machine_id: Str) -> Breach? {
-  spec late_if_started = breaches(after_start(floor, job, machine_id))
+  spec late_if_started = misses(after_start(floor, job, machine_id))
+  spec is_late = any cohort, _ in late_if_started { cohort.carrier == job.id }
   spec starts_a_limit = any limit in job.route.limits { limit.from == job.step }
 
   // A job doesn't start a limit if it's projected to break one.
-  claim if starts_a_limit and late_if_started.has(job.id) { result is not none }
+  claim if starts_a_limit and is_late { result is not none }
 
-  // A job that can safely wait never starts if that's projected to make other glass expire.
+  // A job that can safely wait never starts if that's projected to make any sheet late, or to make
+  // a late one miss an earlier step.
   claim if result is none and job.clocks.is_empty() {
-    every id, _ in late_if_started { breaches(floor).has(id) }
+    every cohort, miss in late_if_started { is_missed_anyway(misses(floor), cohort, miss) }
   }
 
   // No job is held unless some limit is projected to break, or where holding can only do harm.
   claim if late_if_started.is_empty() { result is none }
-  claim if not job.clocks.is_empty() and not (starts_a_limit and late_if_started.has(job.id)) {
-    result is none
-  }
+  claim if not job.clocks.is_empty() and not (starts_a_limit and is_late) { result is none }
 
   // The limit that's named is the job's own, or one that only this start would break.
   claim if result is some(breach) {
-    late_if_started.get(breach.carrier) == breach
-      and (breach.carrier == job.id or not breaches(floor).has(breach.carrier))
+    any cohort, miss in late_if_started {
+      miss.breach == breach
+        and (cohort.carrier == job.id or not is_missed_anyway(misses(floor), cohort, miss))
+    }
   }
 
   can_wait = job.clocks.is_empty()
   if not can_wait and job.route.limits.all(limit => limit.from != job.step) { return none }
 
-  late = breaches(after_start(floor, job, machine_id))
-  if late.get(job.id) is some(own) { return own }
-  if not can_wait or late.is_empty() { return none }
-
-  late_anyway = breaches(floor)
-  for id, breach in late {
-    if not late_anyway.has(id) { return breach }
+  late = misses(after_start(floor, job, machine_id))
+  var own = List<Miss>()
+  for cohort, miss in late {
+    if cohort.carrier == job.id { own.push(miss) }
   }
 
-  none
+  if not own.is_empty() { return first_breach(own) }
+  if not can_wait or late.is_empty() { return none }
+
+  late_anyway = misses(floor)
+  var caused = List<Miss>()
+  for cohort, miss in late {
+    invariant every each in caused {
+      any key, found in late {
+        found == each and not is_missed_anyway(late_anyway, key, found)
+      }
+    }
+
+    if late_anyway.get(cohort) is some(other) and other.step <= miss.step { continue }
+    caused.push(miss)
+  }
+
+  first_breach(caused)
+}
+
+// Whether these sheets would get no further in time if the job didn't start.
+spec fn is_missed_anyway(unstarted: Map<Cohort, Miss>, cohort: Cohort, miss: Miss) -> Bool {
+  unstarted.get(cohort) is some(other) and other.step <= miss.step
 }
 
 fn after_start(floor: Snapshot, job: Job, machine_id: Str) -> Snapshot {

@@ -4,6 +4,8 @@ import ./route { Route, StepNumber, max_steps }
 import ./sheet { Sheet, WaitClock, clocks_started_by, has_run_out }
 
 // A carrier, cut down to what planning needs. `timeline` is its route's, for its number of sheets.
+// Sheets that have the same clocks are a cohort, and `cohorts` has each one's clocks as they were
+// at `stored_step`, before any forecast moved the job on.
 pub type Job {
   pub readonly id: Text,
   pub readonly route: Frozen<Route>,
@@ -12,6 +14,8 @@ pub type Job {
   pub readonly waiting_since: Moment,
   pub readonly clocks: List<WaitClock>,
   pub readonly start_by: Moment?,
+  cohorts: Frozen<List<List<WaitClock>>>,
+  stored_step: StepNumber,
 }
 
 pub spec fn is_in_time(each: Sheet, now: Moment) -> Bool {
@@ -63,6 +67,18 @@ pub spec fn Job.stands_for(self, holder: Carrier, its_route: Route, now: Moment)
       time == its_route.work_before(step, holder.sheets.count(each => is_in_time(each, now)))
     }
     and are_tightest(@clocks, holder.sheets, now)
+    and @stored_step == holder.step
+    and are_cohorts(@cohorts, holder.sheets, now)
+}
+
+// Whether these are just the clocks of each sheet that's in time.
+pub spec fn are_cohorts(cohorts: [List<WaitClock>], sheets: [Sheet], now: Moment) -> Bool {
+  every clocks in cohorts {
+    any each in sheets { is_in_time(each, now) and each.clocks == clocks }
+  }
+    and every each in sheets {
+      if is_in_time(each, now) { cohorts.has(each.clocks) }
+    }
 }
 
 // Each of these clocks is on a sheet that's in time, and no such sheet has to reach a step sooner
@@ -92,8 +108,10 @@ pub fn job_for(id: Str, from: Carrier, its_route: Frozen<Route>, now: Moment) ->
 
   // Of the clocks that end at one step, only the first to run out matters.
   var tightest = List<WaitClock?>.filled(max_steps, none), sheet_count = 0
+  var cohorts = List<List<WaitClock>>()
   for done, each in from.sheets {
     invariant sheet_count == from.sheets[..done].count(other => is_in_time(other, now))
+    invariant are_cohorts(cohorts, from.sheets[..done], now)
     invariant every to, slot in tightest {
       if slot is some(kept) {
         kept.limit.to == to and any i in 0..done {
@@ -110,8 +128,14 @@ pub fn job_for(id: Str, from: Carrier, its_route: Frozen<Route>, now: Moment) ->
       }
     }
 
+    if cohorts.has(each.clocks) {
+      sheet_count += 1
+      continue
+    }
+
     if each.has_expired(now) { continue }
     sheet_count += 1
+    cohorts.push(each.clocks)
     for clock in each.clocks {
       if tightest[clock.limit.to] is some(kept) and kept.deadline() <= clock.deadline() { continue }
       tightest[clock.limit.to] = clock
@@ -129,7 +153,17 @@ pub fn job_for(id: Str, from: Carrier, its_route: Frozen<Route>, now: Moment) ->
     start_by: latest_start(clocks, timeline, from.step),
     timeline: Frozen.of(timeline),
     clocks,
+    cohorts: Frozen.of(cohorts),
+    stored_step: from.step,
   }
+}
+
+pub fn Job.cohort_count(self) -> Size { @cohorts.size }
+
+// The clocks that a cohort hasn't met yet. Those that began in the forecast are on every sheet.
+pub fn Job.clocks_on(self, cohort: Size) -> List<WaitClock> {
+  @cohorts[cohort].filter(clock => clock.limit.to >= @step)
+    + @clocks.filter(clock => clock.limit.from >= @stored_step)
 }
 
 pub fn Job.group(self) -> Str { @route.steps[@step].group }
