@@ -1,3 +1,5 @@
+import json
+import time
 import server/scenarios { anonymous, kill, start, wait }
 import /src/scenes {
   hire, load_carrier, load_cleaned, open_factory, outcome, start_on, stop_for, with_server,
@@ -55,8 +57,16 @@ test "a stoppage may last until the last time that can be written" {
     operator = open_factory()
     load_cleaned(operator, "A", ["a1", "a2"])
     _ = start_on(operator, "A", "coat", "coater")
-    expect operator.post("/machines/coater/stop", `{"until":"9999-12-31T23:59:59Z"}`).status()
+
+    // The paused step would end after that, and so would a stoppage in a zone that's behind UTC.
+    until = each("9999-12-31T23:59:59Z", "9999-12-31T23:59:59-05:00")
+    expect operator.post("/machines/coater/stop", json.object().put("until", until).finish())
+        .status()
       == 200
-    expect operator.get("/machines").status() == 200
+    listed = operator.get("/machines")
+    expect listed.status() == 200
+    for field in ["stoppage.until", "free_at"] {
+      expect time.parse(listed.text_at("machines.0.{field}"))?.seconds() == 253_402_300_799
+    }
   })
 }
