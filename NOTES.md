@@ -55,5 +55,6 @@
 - Ids are 1 to 64 ASCII letters, digits, `-` or `_`. Step and group names may be in any language.
 - A route is refused if a group has no machine, if one sheet couldn't keep a limit even with no
   queue, or if rework wouldn't repeat the limit's `from` step. No time in it may be over a year.
+- A machine's `until` or `free_at` that's after the year 9999 is shown as the end of that year.
 - To revise a route, add it under a new id. To retire a machine, stop it with no `until`.
 - Every member sees the whole factory. An admin can remove any member but themselves.

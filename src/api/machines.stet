@@ -1,9 +1,10 @@
 // The endpoints for machines.
 import error
 import json { Json }
+import time
 import server/http { Request, Response, SignedIn }
 import server/verbs { Verbs }
-import /src/factory/machine { Machine, Stoppage }
+import /src/factory/machine { Machine }
 import /src/factory/names { Id, Name }
 import /src/floor
 import /src/roles { Engineer }
@@ -16,12 +17,16 @@ pub fn add_routes(edit router: http.Router<Text>) {
   router.write("POST /machines/:id/resume", resume)
 }
 
+// A client chooses `until`, so it and `free_at` may be after the year 9999. `time.format` keeps
+// them within RFC 3339, where a Moment's JSON wouldn't.
+data StoppageView { since: Moment, until: Text? }
+
 data MachineView is Json {
   id: Text,
   group: Text,
-  stoppage: Stoppage?,
+  stoppage: StoppageView?,
   carrier: Text?,
-  free_at: Moment?,
+  free_at: Text?,
 }
 
 fn view(state: State, id: Str, now: Moment) -> MachineView {
@@ -30,9 +35,12 @@ fn view(state: State, id: Str, now: Moment) -> MachineView {
   MachineView {
     id,
     group: shown.group,
-    stoppage: shown.stoppage,
+    stoppage: shown.stoppage.map(stopped => StoppageView {
+      since: stopped.since,
+      until: stopped.until.map(back => time.format(back)),
+    }),
     carrier: inside?.0,
-    free_at: shown.free_at(inside?.1.run, now),
+    free_at: shown.free_at(inside?.1.run, now).map(free => time.format(free)),
   }
 }
 
