@@ -1,13 +1,30 @@
 # Notes
 
 ## Open questions
-- **Should a carrier be held when its limit is already running?** Holding can't stop a clock, so a
-  carrier's own limits hold it only at a step that would start a limit. There, every limit counts,
-  running or still to come. At any other step it goes ahead, however late it looks.
+- **May a carrier whose clock is running be held for the sake of other glass?** Here it never is, so
+  the forecast expects it to take any free machine. That can lose glass in two ways:
+  - **Two carriers can hold each other while every machine is idle.** Say both are under a one-day
+    limit, and need one washer for 10 minutes, a coater for 5, and then the washer again within 2.
+    Whichever went first would find the other in the washer, so both are held until the day is up.
+    Merging them frees them, if they fit in one carrier.
+  - A carrier with a week to spare may take a machine for an hour, though glass with 30 minutes is
+    about to need it.
+
+  The alternative is to hold such a carrier until its latest start, which uses up its spare time.
+- **Should a carrier be held for its own sake when its limit is already running?** Here it is, but
+  only at a step that would start a limit. There, every limit counts, running or still to come. So
+  it may be held until it has to be scrapped, to avoid breaking a limit that would only mean rework.
+  The alternative is to let it go at its latest start.
+- **Should a stoppage with no `until` make glass count as lost?** Here it does. If that glass has no
+  earlier limit left to miss, another carrier may take a machine that it needs, and it can then
+  expire even though the stoppage turns out to be short. Giving an `until` avoids that. The
+  alternative is to hold other carriers as if the machine were about to come back.
 - **Does rework reopen a limit that the sheet has already met?** Here it doesn't, unless the sheet
   goes back far enough to repeat the step that starts that limit. So if recoating needs a fresh
   cleaning, the engineer has to name cleaning as the rework step.
 - **May anyone override a hold or an expiry?** The brief names nobody, so nobody can.
+- **May a start be reported late, as a finish may?** Here it can't, so glass that really started in
+  time is refused as expired if the report comes after the deadline.
 
 ## Rules that must always hold
 1. Expired glass never starts another step until it has been sent back for rework.
@@ -46,13 +63,15 @@
 - The forecast takes an overdue step to end now. It takes a stoppage with no `until`, or one that
   has passed, never to end, and a hold then has no `projected_seconds`.
 - A step takes `seconds_per_carrier`, plus `seconds_per_sheet` for each sheet. A stoppage pauses it,
-  but its finish may still be reported. A step that has started can't be abandoned.
+  but its finish may still be reported. A step that has started can't be abandoned, and scrapping
+  some of its sheets doesn't shorten it.
 - Sheets only move between carriers that are waiting at the same step of the same route. A merged
   carrier has waited as long as the older of the two.
 - Damaged sheets may be scrapped at any time, even in a machine.
 - A report that leaves its carrier empty gets 204, and the carrier's id is free again. A move replies
   with the carrier that received the sheets. A sheet's id is never free again.
 - Ids are 1 to 64 ASCII letters, digits, `-` or `_`. Step and group names may be in any language.
+  They're compared exactly, so composed and decomposed Hangul make different names.
 - A route is refused if a group has no machine, if one sheet couldn't keep a limit even with no
   queue, or if rework wouldn't repeat the limit's `from` step. No time in it may be over a year.
 - A machine's `until` or `free_at` that's after the year 9999 is shown as the end of that year.

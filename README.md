@@ -69,7 +69,8 @@ Send an `Idempotency-Key` header with a report to make it safe to retry.
 It allows 1,000 machines, 5,000 loaded carriers, 100 sheets in a carrier, and 100 steps and 50
 limits in a route. With 495,000 sheets under four limits each, a start took about 40 ms, and the
 server 180 MB. With 5,000 carriers each under 50 limits for 100 steps, a start took 0.3 s, and so
-did each entry on a page of the urgency order.
+did each entry on a page of the urgency order. If those carriers are also full, a start takes about
+0.6 s, and the server 1.4 GB. It takes longer if the sheets in each carrier have different clocks.
 
 ## How it's checked
 
@@ -97,7 +98,7 @@ that it acts on the carrier and sheets that were asked for, and what a reply sho
 - (2) A carrier doesn't start a limit if the forecast says that it would break one. One with no clock
   doesn't start if the forecast says that this would make any other sheet late, or late at an
   earlier step. None is held if the forecast finds no broken limit, and a hold's projected wait, if
-  it has one, is over its limit.
+  it has one, is over its limit. **A hold may never lift:** see the first question in NOTES.md.
 - (2) The forecast is given every stored machine, what's in it and when it will be free, and every
   carrier that waits under a limit, with the clocks of each of its sheets that is in time. It's
   told of the start as that carrier taking the machine for its planned time. **How the forecast
@@ -122,8 +123,8 @@ that it acts on the carrier and sheets that were asked for, and what a reply sho
   The test requires merged carriers with mixed clocks, partly expired carriers, paused steps and
   holds for carriers that are already late to come up.
   In 1,000 more, built by hand, the forecast names the same late carriers as a second model.
-- In 100 more, where steps take their planned time and operators follow the order, every sheet
-  finishes and none expires.
+- In 100 more, where steps take their planned time, operators follow the order, and there are no
+  splits, merges or stoppages, every sheet finishes and none expires.
 - Clocks, verdicts and rework counts match a plain model through random reports.
 - Which routes are refused, who may call each endpoint, operators who act at once, and that an
   acknowledged report survives crashes, power failures and a bad disk.
