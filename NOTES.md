@@ -11,20 +11,6 @@
     about to need it.
 
   The alternative is to hold such a carrier until its latest start, which uses up its spare time.
-- **Should a carrier be held for its own sake when its limit is already running?** Here it is, but
-  only at a step that would start a limit. There, every limit counts, running or still to come. So
-  it may be held until it has to be scrapped, to avoid breaking a limit that would only mean rework.
-  The alternative is to let it go at its latest start.
-- **Should a stoppage with no `until` make glass count as lost?** Here it does. If that glass has no
-  earlier limit left to miss, another carrier may take a machine that it needs, and it can then
-  expire even though the stoppage turns out to be short. Giving an `until` avoids that. The
-  alternative is to hold other carriers as if the machine were about to come back.
-- **Does rework reopen a limit that the sheet has already met?** Here it doesn't, unless the sheet
-  goes back far enough to repeat the step that starts that limit. So if recoating needs a fresh
-  cleaning, the engineer has to name cleaning as the rework step.
-- **May anyone override a hold or an expiry?** The brief names nobody, so nobody can.
-- **May a start be reported late, as a finish may?** Here it can't, so glass that really started in
-  time is refused as expired if the report comes after the deadline.
 
 ## Rules that must always hold
 1. Expired glass never starts another step until it has been sent back for rework.
@@ -45,12 +31,19 @@
   rework. The allowance, `max_reworks`, is for each sheet over its whole route.
 - Rework drops the clocks of the steps that it repeats, even a clock whose limit would scrap.
   Clocks from earlier steps run on.
+- Rework doesn't reopen a limit that the sheet has met, unless it repeats the step that starts it.
+  So if recoating needs a fresh cleaning, the engineer has to name cleaning as the rework step.
+- Nobody overrides a hold or an expiry.
+- A start can't be reported late, as a finish can. If the report comes after the deadline, the glass
+  is refused as expired.
 - A verdict is worked out when it's asked for, so it can worsen until an operator acts on it. A
   sheet counts as in progress until its scrapping is reported.
 - A carrier's latest start is its tightest deadline, less the machine time of the steps before that
   limit ends. Carriers with no clock come last. Ties go to the longest wait, and then to the id.
 - The order is advice, and an operator may start any carrier that isn't held. All machines in a
   group share one order. Carriers that hold expired sheets are listed apart from it.
+- A carrier is held for its own sake only at a step that starts a limit. There, every limit counts,
+  running or still to come. So it may be held even until a running limit scraps it.
 - A carrier with no running clock is also held if starting it would make any other sheet late, or
   make a late one miss an earlier step. So it can wait for as long as more urgent glass keeps coming.
 - A hold isn't stored, and lifts as soon as the forecast allows the start.
@@ -61,7 +54,8 @@
 - The forecast follows each carrier until no clock is running on it, through limits that follow on
   from each other. It allows no time for transport, so engineers should put that in a step's time.
 - The forecast takes an overdue step to end now. It takes a stoppage with no `until`, or one that
-  has passed, never to end, and a hold then has no `projected_seconds`.
+  has passed, never to end, and a hold then has no `projected_seconds`. Glass that can't get past
+  such a stoppage counts as lost, so another carrier may take a machine that it needs.
 - A step takes `seconds_per_carrier`, plus `seconds_per_sheet` for each sheet. A stoppage pauses it,
   but its finish may still be reported. A step that has started can't be abandoned, and scrapping
   some of its sheets doesn't shorten it.

@@ -66,6 +66,10 @@ Send an `Idempotency-Key` header with a report to make it safe to retry.
 | operator | `GET /carriers/:id`, `GET /sheets/:id` | | Each sheet's clocks, rework count and `verdict`: `in_time`, `rework` or `scrap` |
 | operator | `GET /totals` | | Sheets started, in progress, finished and scrapped |
 
+**When you report a stoppage, give an `until` whenever you can.** Without one, glass that can't get
+past the machine counts as lost, and other carriers may take the machines that it needs. It can then
+expire even though the stoppage turns out to be short.
+
 It allows 1,000 machines, 5,000 loaded carriers, 100 sheets in a carrier, and 100 steps and 50
 limits in a route. With 495,000 sheets under four limits each, a start took about 40 ms, and the
 server 180 MB. With 5,000 carriers each under 50 limits for 100 steps, a start took 0.3 s, and so
