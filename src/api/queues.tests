@@ -1,8 +1,8 @@
 import json
 import tasks
-import server/scenarios { TestClient, wait }
+import server/scenarios { Reply, TestClient, kill, start, wait }
 import /src/scenes {
-  add_machine, finish_at, load_carrier, logged_in, outcome, run_step, stop_for, load_cleaned,
+  add_machine, finish_at, hire, load_carrier, logged_in, outcome, run_step, stop_for, load_cleaned,
   move_to, open_factory, scrap_as, start_on, with_server,
 }
 
@@ -166,5 +166,104 @@ test "when two operators go for the last place in a queue, one is held" {
     })
 
     expect outcomes.sorted() == ["200", "409 held"]
+  })
+}
+
+// Adds a route whose steps are (name, group, seconds), and whose limits are (from, to, seconds).
+fn add_route(id: Str, steps: [(Text, Text, Int)], limits: [(Text, Text, Int)]) {
+  step_forms = steps.map(((name, group, seconds)) => {
+    json.object().put("name", name).put("group", group).put("seconds_per_carrier", seconds).finish()
+  })
+
+  limit_forms = limits.map(((from, to, seconds)) => {
+    json.object()
+      .put("from", from)
+      .put("to", to)
+      .put("max_seconds", seconds)
+      .put("on_expiry", "scrap")
+      .finish()
+  })
+
+  route = """
+    \{"id":"{id}","max_reworks":0,
+    "steps":[{step_forms.join(",")}],"limits":[{limit_forms.join(",")}]}
+    """
+  expect logged_in("boss").post("/routes", route).status() == 201
+}
+
+// Sets up routes that share one machine of each kind, and returns an operator.
+fn open_mixed_factory() -> TestClient {
+  for id in ["cutter", "washer", "coater", "oven"] { add_machine(id, id) }
+
+  add_route("fast", [("wash", "washer", 300), ("bake", "oven", 600)], [("wash", "bake", 1_800)])
+  for (id, seconds) in [("slow", 604_800), ("tight", 300)] {
+    add_route(id, [("cut", "cutter", 60), ("anneal", "oven", 3_600)], [("cut", "anneal", seconds)])
+  }
+
+  hire("oh", "operator")
+}
+
+fn load_on(operator: TestClient, route: Str, id: Str, sheet_ids: [Text]) {
+  load = json.object().put("id", id).put("route", route).put("sheets", sheet_ids)
+  expect operator.post("/carriers", load.finish()).status() == 201
+}
+
+// Loads the carrier F on `fast`, and washes it.
+fn load_washed(operator: TestClient) {
+  load_on(operator, "fast", "F", ["f"])
+  run_step(operator, "F", "wash", "washer")
+}
+
+fn load_cut(operator: TestClient, route: Str, id: Str, sheet_ids: [Text]) {
+  load_on(operator, route, id, sheet_ids)
+  run_step(operator, id, "cut", "cutter")
+}
+
+// A machine's order, as in "A ready, B held".
+fn statuses(operator: TestClient, machine: Str) -> Text {
+  path = "/machines/{machine}/queue"
+  (ids, found) = (column(operator, path, "carrier"), column(operator, path, "status"))
+  List.filled_by(ids.size, at => "{ids[at]} {found[at]}").join(", ")
+}
+
+// The limit that a held start names, as in "A coat-rinse 120".
+fn held_for(reply: Reply) -> Text {
+  expect outcome(reply) == "409 held"
+  limit = "{reply.text_at("hold.from")}-{reply.text_at("hold.to")}"
+  "{reply.text_at("hold.carrier")} {limit} {reply.int_at("hold.max_seconds")}"
+}
+
+test "a carrier with a week to spare leaves the oven to glass with 30 minutes" {
+  with_server(() => {
+    operator = open_mixed_factory()
+    load_washed(operator)
+    washed = Clock.now()
+    load_cut(operator, "slow", "S", ["s"])
+    for _ in 0..2 {
+      wait(1m)
+      expect statuses(operator, "oven") == "F ready, S held"
+      held = start_on(operator, "S", "anneal", "oven")
+      expect held_for(held) == "F wash-bake 1800"
+      waited = (Clock.now() - washed).seconds()
+      expect waited <= held.int_at("hold.projected_seconds") - 3_600 <= waited + 1
+      kill()
+      start([])
+    }
+
+    run_step(operator, "F", "bake", "oven")
+    expect outcome(start_on(operator, "S", "anneal", "oven")) == "200"
+  })
+}
+
+test "a carrier that can't afford to wait isn't held, even if other glass will then be late" {
+  with_server(() => {
+    operator = open_mixed_factory()
+    add_machine("oven-2", "oven")
+    load_washed(operator)
+    load_cut(operator, "tight", "T", ["t"])
+    _ = operator.post("/machines/oven-2/stop", `{}`)
+    expect statuses(operator, "oven") == "T ready, F ready"
+    (id, step) = each(("T", "anneal"), ("F", "bake"))
+    expect outcome(start_on(operator, id, step, "oven")) == "200"
   })
 }
