@@ -20,6 +20,11 @@ pub fn hold(floor: Snapshot, job: Job, machine_id: Str) -> Breach? {
     every cohort, miss in late_if_started { is_missed_anyway(misses(floor), cohort, miss) }
   }
 
+  // If all the glass would be in time, no start of any job may change that for another carrier.
+  claim if result is none and misses(floor).is_empty() {
+    every cohort, _ in late_if_started { cohort.carrier == job.id }
+  }
+
   // No job is held unless some limit is projected to break, or where holding can only do harm.
   claim if late_if_started.is_empty() { result is none }
   claim if not job.clocks.is_empty() and not (starts_a_limit and is_late) { result is none }
