@@ -1,16 +1,8 @@
 # Notes
 
 ## Open questions
-- **May a carrier whose clock is running be held for the sake of other glass?** Here it never is, so
-  the forecast expects it to take any free machine. That can lose glass in two ways:
-  - **Two carriers can hold each other while every machine is idle.** Say both are under a one-day
-    limit, and need one washer for 10 minutes, a coater for 5, and then the washer again within 2.
-    Whichever went first would find the other in the washer, so both are held until the day is up.
-    Merging them frees them, if they fit in one carrier.
-  - A carrier with a week to spare may take a machine for an hour, though glass with 30 minutes is
-    about to need it.
-
-  The alternative is to hold such a carrier until its latest start, which uses up its spare time.
+- **Two carriers can hold each other while every machine is idle,** since the forecast expects a
+  carrier with a running clock to take any free machine.
 
 ## Rules that must always hold
 1. Expired glass never starts another step until it has been sent back for rework.
@@ -22,6 +14,8 @@
    rework could save it.
 6. A machine's urgency order never puts a carrier ahead of one that has less time to spare.
 7. Only engineers define routes and machines, and a route never changes under its glass.
+8. A carrier is held for other glass only while the forecast says that its own sheets lose nothing
+   by waiting.
 
 ## Other rules
 - A limit runs from the end of its `from` step to the start of its `to` step, through stoppages and
@@ -44,8 +38,10 @@
   group share one order. Carriers that hold expired sheets are listed apart from it.
 - A carrier is held for its own sake only at a step that starts a limit. There, every limit counts,
   running or still to come. So it may be held even until a running limit scraps it.
-- A carrier with no running clock is also held if starting it would make any other sheet late, or
-  make a late one miss an earlier step. So it can wait for as long as more urgent glass keeps coming.
+- A carrier that can afford to wait is also held, at any step, if starting it would make another's
+  sheet late, or make a late one miss an earlier step. One with no running clock always can, so it
+  may wait for as long as more urgent glass keeps coming.
+- A carrier that can't afford to wait is never held for other glass, even if that glass is then late.
 - A hold isn't stored, and lifts as soon as the forecast allows the start.
 - A hold names a limit that ends at the first step that the late sheets would reach too late, with
   the wait of the oldest. If they would never get there, it names the first to run out. Sheets in

@@ -173,12 +173,13 @@ fn reasons_to_hold(world: World, load: Load, tool_id: Str) -> List<Breach> {
   own = lapses.filter(lapse => lapse.carrier == load.id)
   starts_a_limit = load.route.limits.any(limit => limit.from == load.step)
   if starts_a_limit and not own.is_empty() { return nameable(own) }
-  if not load.clocks().is_empty() { return [] }
-
-  // A carrier that can wait mustn't cost any sheet a step that it would have reached in time.
   anyway = lapses_in(world)
+  if anyway.any(lapse => lapse.carrier == load.id and lapse.wait is not none) { return [] }
+
+  // A carrier that can wait mustn't cost other glass a step that it would have reached in time.
   nameable(lapses.filter(lapse => {
-    not anyway.any(other => other.is_on_sheet_of(lapse) and other.step <= lapse.step)
+    lapse.carrier != load.id
+      and not anyway.any(other => other.is_on_sheet_of(lapse) and other.step <= lapse.step)
   }))
 }
 
@@ -188,6 +189,7 @@ type Case =
   | held_for_itself
   | held_for_another
   | held_with_a_clock
+  | gave_way_with_a_clock
   | held_beside_a_late_sheet
   | held_for_a_sheet_late_further_on
   | started_beside_late_glass
@@ -243,7 +245,12 @@ fn Trial.compare_starts(edit self, id: Id, holder: Carrier, tool_id: Id) {
   floor.start(edit @state, id, "step{holder.step}", tool_id, @now) catch Breach(breach) {
     expect reasons.has(breach)
     @seen.increment(if breach.carrier == id { :held_for_itself } else { :held_for_another })
-    if not load.clocks().is_empty() { @seen.increment(:held_with_a_clock) }
+    if not load.clocks().is_empty() {
+      @seen.increment(
+        if breach.carrier == id { :held_with_a_clock } else { :gave_way_with_a_clock }
+      )
+    }
+
     late_sheets =
       Set.of(anyway.filter(each => each.carrier == breach.carrier).map(each => each.sheet))
     if breach.carrier != id and not late_sheets.is_empty() {

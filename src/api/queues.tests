@@ -85,7 +85,7 @@ test "a stoppage downstream holds a carrier, unless it ends in time or there's a
   })
 }
 
-test "a carrier whose clock is running isn't held from a step that starts no limit" {
+test "a carrier isn't held for its own sake from a step that starts no limit" {
   with_server(() => {
     operator = open_factory()
     load_cleaned(operator, "A", ["a1"])

@@ -4,65 +4,85 @@ import ./urgency { Job }
 
 // Returns the limit that would break if the job started now, or none if it may start.
 //
-// Holding can't stop a clock. So a job that has one is only held from starting another limit, and
-// is never held for the sake of other jobs.
+// Holding can't stop a clock. So a job is only held for its own sake from starting a limit, and
+// only for the sake of other jobs while it can afford to wait.
 pub fn hold(floor: Snapshot, job: Job, machine_id: Str) -> Breach? {
   spec late_if_started = misses(after_start(floor, job, machine_id))
+  spec late_if_held = misses(floor)
   spec is_late = any cohort, _ in late_if_started { cohort.carrier == job.id }
   spec starts_a_limit = any limit in job.route.limits { limit.from == job.step }
+
+  // Glass that never gets past a stopped machine has no wait, and is lost whenever it starts.
+  spec loses_by_waiting = not job.clocks.is_empty() and any cohort, miss in late_if_held {
+    cohort.carrier == job.id and miss.breach.wait is not none
+  }
 
   // A job doesn't start a limit if it's projected to break one.
   claim if starts_a_limit and is_late { result is not none }
 
-  // A job that can safely wait never starts if that's projected to make any sheet late, or to make
-  // a late one miss an earlier step.
-  claim if result is none and job.clocks.is_empty() {
-    every cohort, miss in late_if_started { is_missed_anyway(misses(floor), cohort, miss) }
-  }
-
-  // If all the glass would be in time, no start of any job may change that for another carrier.
-  claim if result is none and misses(floor).is_empty() {
-    every cohort, _ in late_if_started { cohort.carrier == job.id }
-  }
-
-  // No job is held unless some limit is projected to break, or where holding can only do harm.
-  claim if late_if_started.is_empty() { result is none }
-  claim if not job.clocks.is_empty() and not (starts_a_limit and is_late) { result is none }
-
-  // The limit that's named is the job's own, or one that only this start would break.
-  claim if result is some(breach) {
-    any cohort, miss in late_if_started {
-      miss.breach == breach
-        and (cohort.carrier == job.id or not is_missed_anyway(misses(floor), cohort, miss))
+  // A job that can afford to wait never starts if that's projected to make another's sheet late, or
+  // to make a late one miss an earlier step.
+  claim if result is none and not loses_by_waiting {
+    every cohort, miss in late_if_started {
+      cohort.carrier == job.id or is_missed_anyway(late_if_held, cohort, miss)
     }
   }
 
-  can_wait = job.clocks.is_empty()
-  if not can_wait and job.route.limits.all(limit => limit.from != job.step) { return none }
-
-  late = misses(after_start(floor, job, machine_id))
-  var own = List<Miss>()
-  for cohort, miss in late {
-    if cohort.carrier == job.id { own.push(miss) }
+  // If all the glass would be in time, no start of any job may change that for another carrier.
+  claim if result is none and late_if_held.is_empty() {
+    every cohort, _ in late_if_started { cohort.carrier == job.id }
   }
 
-  if not own.is_empty() { return first_breach(own) }
-  if not can_wait or late.is_empty() { return none }
+  // No job is held unless some limit is projected to break, or for other glass at a cost to its
+  // own.
+  claim if late_if_started.is_empty() { result is none }
+  claim if loses_by_waiting and not (starts_a_limit and is_late) { result is none }
+
+  // The limit that's named is the job's own, or another's that only this start would break.
+  claim if result is some(breach) {
+    any cohort, miss in late_if_started {
+      miss.breach == breach
+        and if cohort.carrier == job.id {
+          starts_a_limit
+        } else {
+          not is_missed_anyway(late_if_held, cohort, miss)
+        }
+    }
+  }
+
+  late = misses(after_start(floor, job, machine_id))
+  if late.is_empty() { return none }
+  if job.route.limits.any(limit => limit.from == job.step) {
+    var own = List<Miss>()
+    for cohort, miss in late {
+      if cohort.carrier == job.id { own.push(miss) }
+    }
+
+    if not own.is_empty() { return first_breach(own) }
+  }
 
   late_anyway = misses(floor)
+  if not can_afford_to_wait(job, late_anyway) { return none }
   var caused = List<Miss>()
   for cohort, miss in late {
     invariant every each in caused {
       any key, found in late {
-        found == each and not is_missed_anyway(late_anyway, key, found)
+        found == each and key.carrier != job.id and not is_missed_anyway(late_anyway, key, found)
       }
     }
 
+    if cohort.carrier == job.id { continue }
     if late_anyway.get(cohort) is some(other) and other.step <= miss.step { continue }
     caused.push(miss)
   }
 
   first_breach(caused)
+}
+
+// `unstarted` is the forecast in which the job waits its turn.
+fn can_afford_to_wait(job: Job, unstarted: Map<Cohort, Miss>) -> Bool {
+  job.clocks.is_empty()
+    or unstarted.all((cohort, miss) => cohort.carrier != job.id or miss.breach.wait is none)
 }
 
 // Whether these sheets would get no further in time if the job didn't start.
