@@ -3,7 +3,7 @@ import tasks
 import server/scenarios { Reply, TestClient, kill, start, wait }
 import /src/scenes {
   add_machine, finish_at, hire, load_carrier, logged_in, outcome, run_step, stop_for, load_cleaned,
-  move_to, open_factory, scrap_as, start_on, with_server,
+  move_to, open_factory, scrap_as, sheet_totals, start_on, with_server,
 }
 
 with scenarios
@@ -195,6 +195,17 @@ fn add_route(id: Str, steps: [(Text, Text, Int)], limits: [(Text, Text, Int)]) {
 fn open_mixed_factory() -> TestClient {
   for id in ["cutter", "washer", "coater", "oven"] { add_machine(id, id) }
 
+  add_route(
+    "loop",
+    [
+      ("cut", "cutter", 60),
+      ("wash", "washer", 600),
+      ("coat", "coater", 300),
+      ("rinse", "washer", 60),
+    ],
+    [("cut", "rinse", 86_400), ("wash", "coat", 300), ("coat", "rinse", 120)],
+  )
+
   add_route("fast", [("wash", "washer", 300), ("bake", "oven", 600)], [("wash", "bake", 1_800)])
   for (id, seconds) in [("slow", 604_800), ("tight", 300)] {
     add_route(id, [("cut", "cutter", 60), ("anneal", "oven", 3_600)], [("cut", "anneal", seconds)])
@@ -265,5 +276,106 @@ test "a carrier that can't afford to wait isn't held, even if other glass will t
     expect statuses(operator, "oven") == "T ready, F ready"
     (id, step) = each(("T", "anneal"), ("F", "bake"))
     expect outcome(start_on(operator, id, step, "oven")) == "200"
+  })
+}
+
+// Cuts a carrier on `loop`, and splits it so that each of these carriers has one sheet.
+fn cut_and_split(operator: TestClient, ids: [Text]) {
+  load_cut(operator, "loop", ids[0], ids.map(id => id.lower_ascii()))
+  for id in ids[1..] {
+    expect move_to(operator, ids[0], id, [id.lower_ascii()]).status() == 200
+  }
+}
+
+test "the halves of a split carrier take turns on a route that returns to its washer" {
+  with_server(() => {
+    operator = open_mixed_factory()
+    cut_and_split(operator, ["A", "B"])
+    expect statuses(operator, "washer") == "A ready, B ready"
+    run_step(operator, "A", "wash", "washer")
+
+    held = start_on(operator, "B", "wash", "washer")
+    expect held_for(held) == "A coat-rinse 120" and held.int_at("hold.projected_seconds") == 300
+    run_step(operator, "A", "coat", "coater")
+    expect statuses(operator, "washer") == "A ready, B held"
+    expect held_for(start_on(operator, "B", "wash", "washer")) == "A coat-rinse 120"
+    run_step(operator, "A", "rinse", "washer")
+
+    for (step, machine) in [("wash", "washer"), ("coat", "coater"), ("rinse", "washer")] {
+      run_step(operator, "B", step, machine)
+    }
+
+    expect sheet_totals(operator) == "2 = 0 + 2 + 0"
+  })
+}
+
+// Starts the first carrier that's ready in a machine's order, and returns it with its step.
+fn start_first_ready(operator: TestClient, machine: Str) -> (Text, Text)? {
+  path = "/machines/{machine}/queue"
+  at = try column(operator, path, "status").find("ready")
+  (id, step) = (column(operator, path, "carrier")[at], column(operator, path, "step")[at])
+  expect outcome(start_on(operator, id, step, machine)) == "200"
+  (id, step)
+}
+
+test "five carriers from one split all get through, one at a time" {
+  with_server(() => {
+    operator = open_mixed_factory()
+    cut_and_split(operator, ["A", "B", "C", "D", "E"])
+    var done = List<Text>()
+    while sheet_totals(operator) != "5 = 0 + 5 + 0" {
+      running = ["washer", "coater"].filter_map(machine => start_first_ready(operator, machine))
+      expect not running.is_empty()
+      for (id, step) in running {
+        expect finish_at(operator, id, step).status() < 300
+        done.push("{id} {step}")
+      }
+    }
+
+    expect done
+      == ["A", "B", "C", "D", "E"].flat_map(id => ["{id} wash", "{id} coat", "{id} rinse"])
+  })
+}
+
+test "a carrier with time to spare is still held from starting a limit that it would break" {
+  with_server(() => {
+    operator = open_mixed_factory()
+    cut_and_split(operator, ["A", "B"])
+    _ = operator.post("/machines/coater/stop", `{}`)
+    expect start_on(operator, "A", "wash", "washer").json_at("hold")
+      == `{"carrier":"A","from":"wash","to":"coat","max_seconds":300}`
+    _ = operator.post("/machines/coater/resume", "")
+    expect outcome(start_on(operator, "A", "wash", "washer")) == "200"
+  })
+}
+
+test "a carrier with a week to spare leaves the oven to glass that's still on its way" {
+  with_server(() => {
+    operator = open_mixed_factory()
+    load_cut(operator, "slow", "S", ["s"])
+    load_on(operator, "fast", "F", ["f"])
+    expect outcome(start_on(operator, "F", "wash", "washer")) == "200"
+    expect held_for(start_on(operator, "S", "anneal", "oven")) == "F wash-bake 1800"
+  })
+}
+
+test "when operators start both halves of a split carrier at once, one is held" {
+  with_server(() => {
+    operator = open_mixed_factory()
+    add_machine("washer-2", "washer")
+    add_route(
+      "long-coat",
+      [("cut", "cutter", 60), ("wash", "washer", 60), ("coat", "coater", 900)],
+      [("cut", "coat", 86_400), ("wash", "coat", 300)],
+    )
+
+    load_cut(operator, "long-coat", "A", ["a", "b"])
+    _ = move_to(operator, "A", "B", ["b"])
+    starts = [("A", "washer"), ("B", "washer-2")]
+    outcomes = simulate(only: [], () => {
+      tasks.map_index(2, i => outcome(start_on(operator, starts[i].0, "wash", starts[i].1)))
+    })
+
+    expect outcomes.sorted() == ["200", "409 held"]
   })
 }
