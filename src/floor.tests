@@ -51,6 +51,46 @@ test "if steps take their planned time and operators follow the order, all glass
   expect held > 1_000  // It was the holds that kept it in time.
 }
 
+// A random factory in which no limit but a long one starts at the first step.
+fn factory_with_time_to_spare(edit rng: random.Rng) -> State {
+  var state = random_factory(edit rng)
+  for (id, max_wait) in [("r0", 10h), ("r1", 168h)] {
+    var changed = state.routes.get(id) else panic("the factory has two routes")
+    changed.limits.retain(limit => limit.from > 0)
+    changed.limits.push(Limit { from: 0, to: step_count - 1, max_wait, rework_at: none })
+    state.routes.put(id, changed)
+  }
+
+  state
+}
+
+// Adds a carrier that has just finished its first step, and perhaps splits it.
+fn load_and_split(edit state: State, id: Id, edit rng: random.Rng) {
+  (route_id, sheet_ids) = ("r{rng.below(2)}", List<Id>.filled_by(3, at => "{id}-{at}"))
+  load(edit state, id, route_id, sheet_ids, noon)
+  its_route = state.routes.get(route_id) else panic("the factory has two routes")
+  _ = state.carriers.update(id, loaded => loaded.advance(its_route, noon))
+  for each in sheet_ids[..rng.below(3)] { move(edit state, id, each, [each]) }
+}
+
+test "carriers that have time to go one after another never leave every machine idle" {
+  var rng = random.new(5), held = 0
+  for _ in 0..100 {
+    var state = factory_with_time_to_spare(edit rng), now = noon
+    for number in 0..1 + rng.below(5) { load_and_split(edit state, "c{number}", edit rng) }
+
+    while state.totals.finished < state.totals.started {
+      held += follow_the_order(edit state, now)
+      carriers = state.carriers.all().values()
+      expect carriers.is_empty() or carriers.any(each => each.run is not none)
+      expect carriers.all(each => each.expired_count(now) == 0)
+      now += 1m
+    }
+  }
+
+  expect held > 1_000  // They did have to give way to each other.
+}
+
 // A sheet as the spec describes it. It has no clocks, but only the time at which each step so far
 // ended, and the limits that it has met since the steps that started them.
 data ModelSheet {
