@@ -1,8 +1,7 @@
 # Notes
 
 ## Open questions
-- **Two carriers can hold each other while every machine is idle,** since the forecast expects a
-  carrier with a running clock to take any free machine.
+None.
 
 ## Rules that must always hold
 1. Expired glass never starts another step until it has been sent back for rework.
@@ -16,6 +15,10 @@
 7. Only engineers define routes and machines, and a route never changes under its glass.
 8. A carrier is held for other glass only while the forecast says that its own sheets lose nothing
    by waiting.
+9. Carriers that have ample time to go one after another never hold each other while the machines
+   stand idle.
+10. When steps take their planned time, operators follow the order, and nothing is split, merged or
+    stopped, every sheet finishes and none expires.
 
 ## Other rules
 - A limit runs from the end of its `from` step to the start of its `to` step, through stoppages and
@@ -42,7 +45,10 @@
   sheet late, or make a late one miss an earlier step. One with no running clock always can, so it
   may wait for as long as more urgent glass keeps coming.
 - A carrier that can't afford to wait is never held for other glass, even if that glass is then late.
-- A hold isn't stored, and lifts as soon as the forecast allows the start.
+- The forecast expects that giving way, whether or not the carrier that asks to start has a clock.
+  So new glass may be let in ahead of glass that has time to spare, until that time is needed.
+- A hold isn't stored, and lifts as soon as the forecast allows the start. A start at one machine
+  can lift a hold at another.
 - A hold names a limit that ends at the first step that the late sheets would reach too late, with
   the wait of the oldest. If they would never get there, it names the first to run out. Sheets in
   other carriers that would miss that step anyway don't count.

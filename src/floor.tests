@@ -8,32 +8,38 @@ import ./random_factories { random_factory, step_count }
 const noon = Moment.from_seconds(1_800_000_000)
 
 // Reports each step that's due, and gives each free machine the first carrier in its order that
-// isn't held. Returns how many were held.
+// isn't held. A start can lift a hold at another machine, so it goes round until nothing is ready.
+// Returns how many were held.
 fn follow_the_order(edit state: State, now: Moment) -> Int {
   for (id, each) in state.carriers.all().to_list() {
     if each.run?.ends == now { finish(edit state, id, "step{each.step}", none, now) }
   }
 
   var held = 0
-  for (machine_id, free) in state.machines.all().to_list() {
-    if state.carrier_in(machine_id) is not none { continue }
-    for job in planning.queue(state, free.group, now).in_order {
-      start(edit state, job.id, "step{job.step}", machine_id, now) catch Breach(_) {
-        held += 1
-        continue
+  loop {
+    var has_started = false
+    for (machine_id, free) in state.machines.all().to_list() {
+      if state.carrier_in(machine_id) is not none { continue }
+      for job in planning.queue(state, free.group, now).in_order {
+        start(edit state, job.id, "step{job.step}", machine_id, now) catch Breach(_) {
+          held += 1
+          continue
+        }
+
+        has_started = true
+        break
       }
-
-      break
     }
-  }
 
-  held
+    if not has_started { return held }
+  }
 }
 
 test "if steps take their planned time and operators follow the order, all glass gets through" {
   var rng = random.new(2), held = 0
+  has_long_limits = each(false, true)
   for _ in 0..100 {
-    var state = random_factory(edit rng)
+    var state = random_factory(edit rng, has_long_limits)
     for minute in 0..500 {
       now = noon + minute * 1m
       if minute < 12 {

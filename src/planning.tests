@@ -40,6 +40,18 @@ fn Load.latest_start(self) -> Moment? {
     .min()
 }
 
+// The machine time of this step and later ones, for as long as a clock would be running.
+fn Load.work_from(self, first: Int) -> Duration {
+  limits = @clocks().map(clock => clock.limit) + @route.limits.filter(limit => limit.from >= @step)
+  var work = 0s, step = first
+  while limits.any(limit => limit.from < step <= limit.to) {
+    work += @time_for(step)
+    step += 1
+  }
+
+  work
+}
+
 data Tool {
   group: Text,
   is_stopped: Bool = false,
@@ -78,6 +90,7 @@ data World {
   now: Moment,
   tools: Map<Text, Tool>,
   waiting: List<Load> = [],
+  giving_way: List<Load> = [],
   lapses: List<Lapse> = [],
 }
 
@@ -117,7 +130,55 @@ fn World.start(edit self, take load: Load, tool_id: Str) {
   @tools[tool_id].load = Load { ..load, sheets }
 }
 
-fn World.pass_minute(edit self) {
+// How long it is until a tool is running, if anyone knows.
+fn Tool.back_in(self, now: Moment) -> Duration? {
+  if not @is_stopped { return 0s }
+  if @until is some(back) and back >= now { back - now } else { none }
+}
+
+// How long it is until each group has a tool at work or free, for the groups that ever will.
+fn World.all_back_in(self) -> Duration {
+  waits = @tools.values().group_by(tool => tool.group).values().filter_map(tools => {
+    tools
+      .filter_map(tool => {
+        back_in = try tool.back_in(@now)
+        if tool.load is some(load) and not load.sheets.is_empty() { return 0s }
+        back_in + tool.work_left
+      })
+      .min()
+  })
+
+  waits.max() else 0s
+}
+
+// How long it would take to do all the work but this carrier's, one step at a time.
+fn World.work_besides(self, id: Str) -> Duration {
+  var work = 0s
+  for load in @waiting {
+    if load.id != id { work += load.work_from(load.step) }
+  }
+
+  for _, tool in @tools {
+    if tool.load is some(load)
+        and not load.sheets.is_empty()
+        and tool.back_in(@now) is some(delay) {
+      work += delay + tool.work_left + load.work_from(load.step + 1)
+    }
+  }
+
+  work
+}
+
+// Sets aside each carrier that could go after all the rest, if no work began before `open`.
+fn World.give_way(edit self, open: Moment) {
+  while @waiting.find_where(load => {
+    load.latest_start() is some(latest) and latest >= max(@now, open) + @work_besides(load.id)
+  }) is some(at) {
+    @giving_way.push(@waiting.remove(at))
+  }
+}
+
+fn World.end_steps(edit self) {
   for _, edit tool in @tools {
     if tool.until == @now { (tool.is_stopped, tool.until) = (false, none) }
     if tool.is_stopped or tool.work_left > 0s { continue }
@@ -129,7 +190,9 @@ fn World.pass_minute(edit self) {
     next = Load { ..done, step: done.step + 1, since: @now, sheets }
     if not next.clocks().is_empty() { @waiting.push(next) }
   }
+}
 
+fn World.work_a_minute(edit self) {
   for id in @tools.keys() {
     if @tools[id].is_stopped or @tools[id].load is not none { continue }
     line = @waiting.filter(load => load.route.steps[load.step].group == @tools[id].group)
@@ -148,11 +211,37 @@ fn World.is_moving(self) -> Bool {
   })
 }
 
-// Plays on until nothing more can happen. Any clock that's still running then will run out.
+// The floor that a carrier which gave way has to itself, with every tool that's ever back.
+fn World.alone_with(self, load: Load, now: Moment) -> World {
+  var world = World { now: max(now, load.since), tools: Map(), waiting: [load] }
+  for id, tool in @tools {
+    if tool.back_in(@now) is not none { world.tools[id] = Tool { group: tool.group } }
+  }
+
+  world
+}
+
 fn lapses_in(take start: World) -> List<Lapse> {
   var world = start
-  world.pass_minute()
-  while world.is_moving() { world.pass_minute() }
+  (began, open) = (world.now, world.now + world.all_back_in())
+  play_out(edit world, each => each.give_way(open))
+  for load in copy world.giving_way {
+    var alone = world.alone_with(load, began)
+    play_out(edit alone, _ => {})
+    for lapse in alone.lapses { world.note(lapse) }
+  }
+
+  world.lapses
+}
+
+// Plays on until nothing more can happen. Any clock that's still running then will run out.
+fn play_out(edit world: World, before_starts: fn(edit World)) {
+  loop {
+    world.end_steps()
+    before_starts(edit world)
+    world.work_a_minute()
+    if not world.is_moving() { break }
+  }
 
   for load in world.waiting + world.tools.values().filter_map(tool => tool.load) {
     for sheet, clocks in load.sheets {
@@ -161,8 +250,6 @@ fn lapses_in(take start: World) -> List<Lapse> {
       }
     }
   }
-
-  world.lapses
 }
 
 // The breaches that a hold may name. There are none if the carrier may start.
@@ -321,8 +408,8 @@ fn Trial.report_on(edit self, id: Id, edit rng: random.Rng) {
   }
 }
 
-fn run_trial(edit rng: random.Rng) -> Map<Case, Int> {
-  state = random_factory(edit rng)
+fn run_trial(edit rng: random.Rng, has_long_limits: Bool) -> Map<Case, Int> {
+  state = random_factory(edit rng, has_long_limits)
   tools = Map.of(state.machines.all().to_list(), ((id, each)) => (id, Tool { group: each.group }))
   var trial = Trial { state, tools }
   for _ in 0..80 {
@@ -341,15 +428,15 @@ fn run_trial(edit rng: random.Rng) -> Map<Case, Int> {
 test "forecasts and holds match a minute-by-minute model, in who is late and for how long" {
   set_time_limit(120s)
   var rng = random.new(4), seen = Map<Case, Int>()
-  for _ in 0..250 {
-    for case, count in run_trial(edit rng) { seen.get_or_insert(case, 0) += count }
+  for number in 0..350 {
+    for case, count in run_trial(edit rng, number >= 250) { seen.get_or_insert(case, 0) += count }
   }
 
   for case in Case.all { expect (seen.get(case) else 0) >= 30 }
 }
 
 // `stet test --for` gives this new seeds.
-test "forecasts and holds match the model in any factory" (seed: u32) {
+test "forecasts and holds match the model in any factory" (seed: u32, has_long_limits: Bool) {
   var rng = random.new(seed)
-  _ = run_trial(edit rng)
+  _ = run_trial(edit rng, has_long_limits)
 }

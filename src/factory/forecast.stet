@@ -3,6 +3,10 @@
 //
 // A carrier is followed only until no clock is running on it. It then ranks behind every carrier
 // that has one, and can wait for as long as it has to.
+//
+// A carrier that has the time to go after all the others is expected to give way to them, since
+// it would be held if it got in their way. So it takes no machine from them.
+import ./backlog { Backlog, Ticket }
 import ./route { Limit, StepNumber }
 import ./urgency { Job, is_ahead }
 
@@ -34,11 +38,16 @@ spec fn are_broken(found: Map<Cohort, Miss>) -> Bool {
 pub fn misses(snapshot: Snapshot) -> Map<Cohort, Miss> {
   claim are_broken(result)
 
-  var play = Play {}
-  for job in snapshot.waiting { _ = play.join_queue(job) }
+  back = machines_back(snapshot)
+  var play = Play { backlog: Backlog(snapshot.now, back.values().max() else snapshot.now) }
+  for job in snapshot.waiting {
+    play.backlog.add_waiting(job)
+    _ = play.join_queue(job)
+  }
 
   for _, station in snapshot.stations {
     if station.free_at is some(at) {
+      if station.job is some(job) { play.backlog.add_running(job, at) }
       play.schedule(Release { at, group: play.group_number(station.group), job: station.job })
     } else if station.job is some(job) {
       play.record(job, none)
@@ -47,12 +56,17 @@ pub fn misses(snapshot: Snapshot) -> Map<Cohort, Miss> {
 
   while play.releases.peek()?.at is some(now) {
     // Everything that happens at one moment is taken in before any machine chooses.
-    for group in play.release_all(now) { play.fill_machines(group, now) }
+    play.backlog.move_on_to(now)
+    changed = play.release_all(now)
+    play.backlog.set_aside()
+    for group in changed { play.fill_machines(group, now) }
   }
 
   for group in copy play.groups {
-    for job in group.queue.unordered() { play.record(job, none) }
+    for queued in group.queue.unordered() { play.record(queued.job, none) }
   }
+
+  for job in replace(edit play.giving_way, []) { play.run_alone(job, snapshot.now, back) }
 
   play.found
 }
@@ -67,12 +81,28 @@ pub fn first_breach(found: [Miss]) -> Breach? {
   found.min_by(miss => (miss.step, miss.deadline))?.breach
 }
 
+// When each group will first have a machine at work or free. One that never will is left out.
+fn machines_back(snapshot: Snapshot) -> Map<Text, Moment> {
+  var back = Map<Text, Moment>()
+  for _, station in snapshot.stations {
+    free_at = station.free_at else continue
+    at = if station.job is none { free_at } else { snapshot.now }
+    back[station.group] = min(back.get(station.group) else at, at)
+  }
+
+  back
+}
+
 // A machine in `group` comes free, and lets out `job`.
 type Release { at: Moment, group: Size, job: Job? }
 
-type Group { idle: Size = 0, queue: Heap<Job> = Heap() }
+type Queued { job: Job, ticket: Ticket }
+
+type Group { idle: Size = 0, queue: Heap<Queued> = Heap() }
 
 type Play {
+  backlog: Backlog,
+  giving_way: List<Job> = [],
   group_numbers: Map<Text, Size> = Map(),
   groups: List<Group> = [],
   releases: Heap<Release> = Heap(),
@@ -80,6 +110,8 @@ type Play {
 }
 
 fn is_sooner(a: Release, b: Release) -> Bool { a.at < b.at }
+
+fn is_next(a: Queued, b: Queued) -> Bool { is_ahead(a.job, b.job) }
 
 fn Play.schedule(edit self, take release: Release) { @releases.push(release, is_sooner) }
 
@@ -92,7 +124,8 @@ fn Play.group_number(edit self, name: Str) -> Size {
 // Returns the group whose queue it joined.
 fn Play.join_queue(edit self, take job: Job) -> Size {
   group = @group_number(job.group())
-  @groups[group].queue.push(job, is_ahead)
+  ticket = @backlog.begin_wait(job)
+  @groups[group].queue.push(Queued { job, ticket }, is_next)
   group
 }
 
@@ -104,6 +137,7 @@ fn Play.release_all(edit self, now: Moment) -> List<Size> {
     @groups[group].idle += 1
     changed.push(group)
     finished = job else continue
+    @backlog.end_step()
     if finished.after_step(now) is some(next) { changed.push(@join_queue(next)) }
   }
 
@@ -114,15 +148,37 @@ fn Play.release_all(edit self, now: Moment) -> List<Size> {
 // toward longer queues.
 fn Play.fill_machines(edit self, group: Size, now: Moment) {
   while @groups[group].idle > 0 {
-    var job = @groups[group].queue.pop(is_ahead) else return
-    if job.clocks.any(clock => clock.limit.to == job.step and clock.deadline() < now) {
-      @record(job, now)
+    var next = @groups[group].queue.pop(is_next) else return
+    if not @backlog.start_step(next.ticket) {
+      @giving_way.push(next.job)
+      continue
     }
 
-    job.start_step()
+    @start_step(edit next.job, now)
     @groups[group].idle -= 1
-    @schedule(Release { at: now + job.duration(), group, job })
+    @schedule(Release { at: now + next.job.duration(), group, job: next.job })
   }
+}
+
+// A job that gives way has the machines to itself when its turn comes. It can still be late, if one
+// of its groups is stopped for good, or it has too many sheets for a limit that's still to start.
+fn Play.run_alone(edit self, take waiting: Job, now: Moment, back: Map<Text, Moment>) {
+  var job = waiting, at = max(job.waiting_since, now)
+  while back.has(job.group()) {
+    @start_step(edit job, at)
+    at += job.duration()
+    job = job.after_step(at) else return
+  }
+
+  @record(job, none)
+}
+
+fn Play.start_step(edit self, edit job: Job, now: Moment) {
+  if job.clocks.any(clock => clock.limit.to == job.step and clock.deadline() < now) {
+    @record(job, now)
+  }
+
+  job.start_step()
 }
 
 // Records the cohorts that are late if the job starts its step at `start`, which is none if it

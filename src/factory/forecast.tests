@@ -15,7 +15,13 @@ data ModelLimit { from: Int, to: Int, minutes: Int }
 data ModelMachine { group: Text, free_at: Int, holds: Int? = none }
 
 // `ended` has the time at which each earlier step ended, so its size is the carrier's step.
-data ModelCarrier { sheets: Int, ended: List<Int>, is_running: Bool = false, is_late: Bool = false }
+data ModelCarrier {
+  sheets: Int,
+  ended: List<Int>,
+  is_running: Bool = false,
+  is_late: Bool = false,
+  gives_way: Bool = false,
+}
 
 data World {
   steps: List<ModelStep>,
@@ -25,6 +31,7 @@ data World {
 }
 
 fn World.running_limits(self, carrier: ModelCarrier) -> List<ModelLimit> {
+  if carrier.gives_way { return [] }
   step = carrier.ended.size
   @limits.filter(
     limit => limit.from < step
@@ -61,7 +68,72 @@ fn World.most_urgent(self, group: Str) -> Int? {
   ranks.min()?.2
 }
 
-fn World.pass_minute(edit self, now: Int) {
+// The minutes of work that a carrier has left under its limits. It's 0 if it's stuck in a machine.
+fn World.work_left(self, number: Int, now: Int) -> Int {
+  carrier = @carriers[number]
+  var work = 0, step = carrier.ended.size
+  if carrier.gives_way { return 0 }
+  if @machines.first_where(machine => machine.holds == number) is some(machine) {
+    if machine.free_at == horizon { return 0 }
+    (work, step) = (machine.free_at - now, step + 1)
+  }
+
+  while @limits.any(limit => limit.from < step <= limit.to) {
+    work += @minutes_for(carrier, step)
+    step += 1
+  }
+
+  work
+}
+
+// The minute by which each group that ever has a machine at work or free will have had one.
+fn World.open_at(self) -> Int {
+  groups = @machines.filter(machine => machine.free_at < horizon).group_by(machine => machine.group)
+  firsts = groups.values().filter_map(machines => {
+    machines.map(machine => if machine.holds is none { machine.free_at } else { 0 }).min()
+  })
+
+  firsts.max() else 0
+}
+
+// Marks a carrier that could go after all the rest. Returns false if there's none.
+fn World.give_way(edit self, now: Int, open_at: Int) -> Bool {
+  for number in 0..@carriers.size {
+    latest = @latest_start(@carriers[number]) else continue
+    var done_at = max(now, open_at)
+    for other in 0..@carriers.size {
+      if other != number { done_at += @work_left(other, now) }
+    }
+
+    if latest >= done_at {
+      @carriers[number].gives_way = true
+      return true
+    }
+  }
+
+  false
+}
+
+// Whether a carrier that gave way is late even though it has the machines to itself.
+fn World.is_late_alone(self, carrier: ModelCarrier) -> Bool {
+  var alone = ModelCarrier { ..carrier, gives_way: false }, now = 0
+  while not @running_limits(alone).is_empty() {
+    step = alone.ended.size
+    if @machines.all(each => each.group != @steps[step].group or each.free_at == horizon)
+        or @running_limits(alone).any(limit => {
+          limit.from >= carrier.ended.size and now > alone.ended[limit.from] + limit.minutes
+        }) {
+      return true
+    }
+
+    now += @minutes_for(alone, step)
+    alone.ended.push(now)
+  }
+
+  false
+}
+
+fn World.pass_minute(edit self, now: Int, open_at: Int) {
   for number in 0..@carriers.size {
     carrier = copy @carriers[number]
     if @running_limits(carrier).any(limit => now > carrier.ended[limit.from] + limit.minutes) {
@@ -75,6 +147,8 @@ fn World.pass_minute(edit self, now: Int) {
       @carriers[number].is_running = false
     }
   }
+
+  while @give_way(now, open_at) {}
 
   for at in 0..@machines.size {
     if @machines[at].free_at > now { continue }
@@ -169,17 +243,21 @@ fn World.snapshot(self) -> Snapshot {
 }
 
 test "the forecast names the same late carriers as a minute-by-minute model" {
-  var rng = random.new(1), late_count = 0, in_time_count = 0
+  var rng = random.new(1), late_count = 0, in_time_count = 0, gave_way_count = 0
   for _ in 0..1_000 {
     var world = random_world(edit rng)
     late = misses(world.snapshot()).keys().map(cohort => cohort.carrier)
-    for now in 0..horizon { world.pass_minute(now) }
+    open_at = world.open_at()
+    for now in 0..horizon { world.pass_minute(now, open_at) }
 
     for number, carrier in world.carriers {
-      expect late.has("c{number}") == carrier.is_late
-      if carrier.is_late { late_count += 1 } else { in_time_count += 1 }
+      is_late = carrier.is_late or (carrier.gives_way and world.is_late_alone(carrier))
+      expect late.has("c{number}") == is_late
+      if is_late { late_count += 1 } else { in_time_count += 1 }
+      if carrier.gives_way { gave_way_count += 1 }
     }
   }
 
   expect late_count > 500 and in_time_count > 500  // The worlds aren't all alike.
+  expect gave_way_count > 500
 }

@@ -5,7 +5,7 @@ import ./sheet { Sheet, WaitClock, clocks_started_by, has_run_out }
 
 // A carrier, cut down to what planning needs. `timeline` is its route's, for its number of sheets.
 // Sheets that have the same clocks are a cohort, and `cohorts` has each one's clocks as they were
-// at `stored_step`, before any forecast moved the job on.
+// at `stored_step`, before any forecast moved the job on. No clock runs after `last_step`.
 pub type Job {
   pub readonly id: Text,
   pub readonly route: Frozen<Route>,
@@ -16,6 +16,7 @@ pub type Job {
   pub readonly start_by: Moment?,
   cohorts: Frozen<List<List<WaitClock>>>,
   stored_step: StepNumber,
+  last_step: StepNumber,
 }
 
 pub spec fn is_in_time(each: Sheet, now: Moment) -> Bool {
@@ -151,11 +152,22 @@ pub fn job_for(id: Str, from: Carrier, its_route: Frozen<Route>, now: Moment) ->
     step: from.step,
     waiting_since: from.waiting_since,
     start_by: latest_start(clocks, timeline, from.step),
+    last_step: last_step_under_a_limit(its_route, from.step, clocks),
     timeline: Frozen.of(timeline),
     clocks,
     cohorts: Frozen.of(cohorts),
     stored_step: from.step,
   }
+}
+
+// Where the clocks all stop, through any limits that follow on from them or start at `step`.
+fn last_step_under_a_limit(its_route: Route, step: StepNumber, clocks: [WaitClock]) -> StepNumber {
+  var last = clocks.map(clock => clock.limit.to).max() else step
+  while its_route.limits.first_where(limit => step <= limit.from <= last < limit.to) is some(next) {
+    last = next.to
+  }
+
+  last
 }
 
 pub fn Job.cohort_count(self) -> Size { @cohorts.size }
@@ -169,6 +181,9 @@ pub fn Job.clocks_on(self, cohort: Size) -> List<WaitClock> {
 pub fn Job.group(self) -> Str { @route.steps[@step].group }
 
 pub fn Job.duration(self) -> Duration { @timeline[@step + 1] - @timeline[@step] }
+
+// The machine time of its step, and of each later one that it will wait for under a limit.
+pub fn Job.work_left(self) -> Duration { @timeline[@last_step + 1] - @timeline[@step] }
 
 pub proof fn duration_is_planned(job: Job, holder: Carrier, its_route: Route, now: Moment) {
   require job.stands_for(holder, its_route, now) and holder.step < its_route.steps.size
