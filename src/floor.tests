@@ -7,14 +7,17 @@ import ./random_factories { random_factory, step_count }
 
 const noon = Moment.from_seconds(1_800_000_000)
 
+fn finish_due_steps(edit state: State, now: Moment) {
+  for (id, each) in state.carriers.all().to_list() {
+    if each.run?.ends == now { finish(edit state, id, "step{each.step}", none, now) }
+  }
+}
+
 // Reports each step that's due, and gives each free machine the first carrier in its order that
 // isn't held. A start can lift a hold at another machine, so it goes round until nothing is ready.
 // Returns how many were held.
 fn follow_the_order(edit state: State, now: Moment) -> Int {
-  for (id, each) in state.carriers.all().to_list() {
-    if each.run?.ends == now { finish(edit state, id, "step{each.step}", none, now) }
-  }
-
+  finish_due_steps(edit state, now)
   var held = 0
   loop {
     var has_started = false
@@ -95,6 +98,32 @@ test "carriers that have time to go one after another never leave every machine 
   }
 
   expect held > 1_000  // They did have to give way to each other.
+}
+
+test "carriers that have time to spare cost no glass, whichever of them an operator starts" {
+  var rng = random.new(6), held = 0
+  for _ in 0..100 {
+    var state = factory_with_time_to_spare(edit rng), now = noon
+    for number in 0..1 + rng.below(5) { load_and_split(edit state, "c{number}", edit rng) }
+
+    while state.totals.finished < state.totals.started {
+      finish_due_steps(edit state, now)
+
+      // Any carrier that has over two hours to spare is tried out of its turn.
+      for (machine_id, free) in state.machines.all().to_list() {
+        if state.carrier_in(machine_id) is not none { continue }
+        in_order = planning.queue(state, free.group, now).in_order
+        job = rng.choice(in_order.filter(each => (each.start_by else now) > now + 2h)) else continue
+        start(edit state, job.id, "step{job.step}", machine_id, now) catch Breach(_) { held += 1 }
+      }
+
+      _ = follow_the_order(edit state, now)
+      expect state.carriers.all().values().all(each => each.expired_count(now) == 0)
+      now += 1m
+    }
+  }
+
+  expect held > 500  // Many of those starts would have done harm.
 }
 
 // A sheet as the spec describes it. It has no clocks, but only the time at which each step so far

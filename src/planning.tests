@@ -260,6 +260,9 @@ fn reasons_to_hold(world: World, load: Load, tool_id: Str) -> List<Breach> {
   own = lapses.filter(lapse => lapse.carrier == load.id)
   starts_a_limit = load.route.limits.any(limit => limit.from == load.step)
   if starts_a_limit and not own.is_empty() { return nameable(own) }
+  var sorted = copy world
+  sorted.give_way(world.now + world.all_back_in())
+  if sorted.waiting.any(other => other.id == load.id) { return [] }
   anyway = lapses_in(world)
   if anyway.any(lapse => lapse.carrier == load.id and lapse.wait is not none) { return [] }
 

@@ -6,6 +6,7 @@
 // That moment never gets later while steps take their planned time, and a start doesn't move it.
 // So a later forecast lets the same jobs give way, whichever machine is started first. Keeping
 // glass in time rests on that, so take care with any less cautious estimate.
+import ./forecast { Snapshot }
 import ./urgency { Job }
 
 // One job's wait for one step.
@@ -23,17 +24,38 @@ pub type Backlog {
   is_waiting: List<Bool> = [],
 }
 
-// No work is counted on before `machines_back`.
-pub fn Backlog.new(now: Moment, machines_back: Moment) -> Backlog { Backlog { now, machines_back } }
+// Counts all the work on the floor, and none of it as done before every group has a machine back.
+pub fn Backlog.of(floor: Snapshot) -> Backlog {
+  var result = Backlog {
+    now: floor.now,
+    machines_back: floor.machines_back().values().max() else floor.now,
+  }
 
-pub fn Backlog.add_waiting(edit self, job: Job) { @work_micros += job.work_left().micros() }
+  for job in floor.waiting { result.work_micros += job.work_left().micros() }
 
-pub fn Backlog.add_running(edit self, job: Job, ends: Moment) {
-  @work_micros += (job.work_left() - job.duration() + (ends - @now)).micros()
-  @running += 1
+  for _, station in floor.stations {
+    if station.job is some(job) and station.free_at is some(ends) {
+      result.work_micros += (job.work_left() - job.duration() + (ends - floor.now)).micros()
+      result.running += 1
+    }
+  }
+
+  result
 }
 
-// Notes that a job whose work has been added is now in a queue.
+// Whether a job that's waiting under a limit has the time to give way now. It takes no forecast.
+pub fn has_time_to_give_way(floor: Snapshot, id: Str) -> Bool {
+  var backlog = Backlog.of(floor), ticket: Ticket? = none
+  for job in floor.waiting {
+    next = backlog.begin_wait(job)
+    if job.id == id { ticket = next }
+  }
+
+  backlog.set_aside()
+  ticket is some(its) and not backlog.is_waiting[its]
+}
+
+// Notes that a job whose work has been counted is now in a queue.
 pub fn Backlog.begin_wait(edit self, job: Job) -> Ticket {
   (ticket, work) = (@is_waiting.size, job.work_left())
   start_by = job.start_by else panic("a job in a queue has a running clock")

@@ -16,6 +16,18 @@ pub data Station { group: Text, free_at: Moment?, job: Job? = none }
 // The floor at one moment. `waiting` has only the carriers that have a running clock.
 pub data Snapshot { now: Moment, stations: Map<Text, Station>, waiting: List<Job> }
 
+// When each group will first have a machine at work or free. One that never will is left out.
+pub fn Snapshot.machines_back(self) -> Map<Text, Moment> {
+  var back = Map<Text, Moment>()
+  for _, station in @stations {
+    free_at = station.free_at else continue
+    at = if station.job is none { free_at } else { @now }
+    back[station.group] = min(back.get(station.group) else at, at)
+  }
+
+  back
+}
+
 // A limit that's projected to break. `wait` is how long its clock would have run by the time that
 // its last step starts, or none if a stopped machine keeps that from ever happening.
 pub data Breach { carrier: Text, limit: Limit, wait: Duration? }
@@ -38,16 +50,11 @@ spec fn are_broken(found: Map<Cohort, Miss>) -> Bool {
 pub fn misses(snapshot: Snapshot) -> Map<Cohort, Miss> {
   claim are_broken(result)
 
-  back = machines_back(snapshot)
-  var play = Play { backlog: Backlog(snapshot.now, back.values().max() else snapshot.now) }
-  for job in snapshot.waiting {
-    play.backlog.add_waiting(job)
-    _ = play.join_queue(job)
-  }
+  var play = Play { backlog: Backlog.of(snapshot) }
+  for job in snapshot.waiting { _ = play.join_queue(job) }
 
   for _, station in snapshot.stations {
     if station.free_at is some(at) {
-      if station.job is some(job) { play.backlog.add_running(job, at) }
       play.schedule(Release { at, group: play.group_number(station.group), job: station.job })
     } else if station.job is some(job) {
       play.record(job, none)
@@ -66,6 +73,7 @@ pub fn misses(snapshot: Snapshot) -> Map<Cohort, Miss> {
     for queued in group.queue.unordered() { play.record(queued.job, none) }
   }
 
+  back = snapshot.machines_back()
   for job in replace(edit play.giving_way, []) { play.run_alone(job, snapshot.now, back) }
 
   play.found
@@ -79,18 +87,6 @@ pub fn first_breach(found: [Miss]) -> Breach? {
   }
 
   found.min_by(miss => (miss.step, miss.deadline))?.breach
-}
-
-// When each group will first have a machine at work or free. One that never will is left out.
-fn machines_back(snapshot: Snapshot) -> Map<Text, Moment> {
-  var back = Map<Text, Moment>()
-  for _, station in snapshot.stations {
-    free_at = station.free_at else continue
-    at = if station.job is none { free_at } else { snapshot.now }
-    back[station.group] = min(back.get(station.group) else at, at)
-  }
-
-  back
 }
 
 // A machine in `group` comes free, and lets out `job`.

@@ -1,4 +1,5 @@
 // Decides whether a carrier has to be held back from a machine that's free for it.
+import ./backlog { has_time_to_give_way }
 import ./forecast { Breach, Cohort, Miss, Snapshot, Station, first_breach, misses }
 import ./urgency { Job }
 
@@ -17,26 +18,26 @@ pub fn hold(floor: Snapshot, job: Job, machine_id: Str) -> Breach? {
     cohort.carrier == job.id and miss.breach.wait is not none
   }
 
+  spec can_afford_to_wait =
+    job.clocks.is_empty() or (has_time_to_give_way(floor, job.id) and not loses_by_waiting)
+
   // A job doesn't start a limit if it's projected to break one.
   claim if starts_a_limit and is_late { result is not none }
 
   // A job that can afford to wait never starts if that's projected to make another's sheet late, or
   // to make a late one miss an earlier step.
-  claim if result is none and not loses_by_waiting {
+  claim if result is none and can_afford_to_wait {
     every cohort, miss in late_if_started {
       cohort.carrier == job.id or is_missed_anyway(late_if_held, cohort, miss)
     }
   }
 
-  // If all the glass would be in time, no start of any job may change that for another carrier.
-  claim if result is none and late_if_held.is_empty() {
-    every cohort, _ in late_if_started { cohort.carrier == job.id }
-  }
-
-  // No job is held unless some limit is projected to break, or for other glass at a cost to its
-  // own.
+  // No job is held unless some limit is projected to break.
   claim if late_if_started.is_empty() { result is none }
-  claim if loses_by_waiting and not (starts_a_limit and is_late) { result is none }
+  claim if not can_afford_to_wait and not (starts_a_limit and is_late) { result is none }
+
+  // No glass is given up for another carrier's.
+  claim if result is some(breach) and breach.carrier != job.id { not loses_by_waiting }
 
   // The limit that's named is the job's own, or another's that only this start would break.
   claim if result is some(breach) {
@@ -50,9 +51,13 @@ pub fn hold(floor: Snapshot, job: Job, machine_id: Str) -> Breach? {
     }
   }
 
+  // A forecast is slow, and most starts on a crowded floor don't need one.
+  has_time = job.clocks.is_empty() or has_time_to_give_way(floor, job.id)
+  is_first_of_a_limit = job.route.limits.any(limit => limit.from == job.step)
+  if not has_time and not is_first_of_a_limit { return none }
+
   late = misses(after_start(floor, job, machine_id))
-  if late.is_empty() { return none }
-  if job.route.limits.any(limit => limit.from == job.step) {
+  if is_first_of_a_limit {
     var own = List<Miss>()
     for cohort, miss in late {
       if cohort.carrier == job.id { own.push(miss) }
@@ -61,8 +66,9 @@ pub fn hold(floor: Snapshot, job: Job, machine_id: Str) -> Breach? {
     if not own.is_empty() { return first_breach(own) }
   }
 
+  if not has_time or late.is_empty() { return none }
   late_anyway = misses(floor)
-  if not can_afford_to_wait(job, late_anyway) { return none }
+  if is_late_if_held(job, late_anyway) { return none }
   var caused = List<Miss>()
   for cohort, miss in late {
     invariant every each in caused {
@@ -79,10 +85,9 @@ pub fn hold(floor: Snapshot, job: Job, machine_id: Str) -> Breach? {
   first_breach(caused)
 }
 
-// `unstarted` is the forecast in which the job waits its turn.
-fn can_afford_to_wait(job: Job, unstarted: Map<Cohort, Miss>) -> Bool {
-  job.clocks.is_empty()
-    or unstarted.all((cohort, miss) => cohort.carrier != job.id or miss.breach.wait is none)
+fn is_late_if_held(job: Job, unstarted: Map<Cohort, Miss>) -> Bool {
+  not job.clocks.is_empty()
+    and unstarted.any((cohort, miss) => cohort.carrier == job.id and miss.breach.wait is not none)
 }
 
 // Whether these sheets would get no further in time if the job didn't start.
