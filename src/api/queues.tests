@@ -379,3 +379,44 @@ test "when operators start both halves of a split carrier at once, one is held" 
     expect outcomes.sorted() == ["200", "409 held"]
   })
 }
+
+type OvenTrouble = long_queue | long_step | long_stoppage | stopped_for_good
+
+test "split carriers take turns at the washer, whatever is going on at the oven" {
+  with_server(() => {
+    operator = open_mixed_factory()
+    add_route(
+      "kiln",
+      [("cut", "cutter", 60), ("fire", "oven", 100_000), ("cool", "oven", 60)],
+      [("cut", "fire", 600), ("fire", "cool", 600)],
+    )
+
+    load_cut(operator, "kiln", "K", ["k1", "k2"])
+    match each(OvenTrouble.all) {
+      :long_queue => expect move_to(operator, "K", "L", ["k2"]).status() == 200
+      :long_step => expect start_on(operator, "K", "fire", "oven").status() == 200
+      :long_stoppage => expect stop_for(operator, "oven", 1_000h).status() == 200
+      :stopped_for_good => expect operator.post("/machines/oven/stop", `{}`).status() == 200
+    }
+
+    cut_and_split(operator, ["A", "B"])
+    run_step(operator, "A", "wash", "washer")
+    expect held_for(start_on(operator, "B", "wash", "washer")) == "A coat-rinse 120"
+  })
+}
+
+test "split carriers take turns beside a spare washer that's down, and work that's less urgent" {
+  with_server(() => {
+    operator = open_mixed_factory()
+    add_machine("washer-2", "washer")
+    _ = stop_for(operator, "washer-2", 1_000h)
+    add_route(
+      "soak",
+      [("cut", "cutter", 60), ("soak", "washer", 100_000)],
+      [("cut", "soak", 604_800)],
+    )
+    load_cut(operator, "soak", "K", ["k"])
+    cut_and_split(operator, ["A", "B"])
+    expect statuses(operator, "washer") == "A ready, B ready, K held"
+  })
+}
