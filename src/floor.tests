@@ -3,7 +3,7 @@ import random
 import server/saved_state
 import ./factory/forecast { Breach }
 import ./factory/route { Limit, Route }
-import ./random_factories { random_factory, step_count }
+import ./random_factories { bridged_factory, random_factory, step_count }
 
 const noon = Moment.from_seconds(1_800_000_000)
 
@@ -38,16 +38,23 @@ fn follow_the_order(edit state: State, now: Moment) -> Int {
   }
 }
 
+type FactoryKind = short_limits | long_limits | bridged
+
 test "if steps take their planned time and operators follow the order, all glass gets through" {
   var rng = random.new(2), held = 0
-  has_long_limits = each(false, true)
+  kind = each(FactoryKind.all)
   for _ in 0..100 {
-    var state = random_factory(edit rng, has_long_limits)
+    var state = match kind {
+      :short_limits => random_factory(edit rng)
+      :long_limits => random_factory(edit rng, has_long_limits: true)
+      :bridged => bridged_factory(edit rng)
+    }
+
     for minute in 0..500 {
       now = noon + minute * 1m
       if minute < 12 {
         sheet_ids = List<Id>.filled_by(1 + rng.below(3), at => "s{minute}-{at}")
-        load(edit state, "c{minute}", "r{rng.below(2)}", sheet_ids, now)
+        load(edit state, "c{minute}", "r{rng.below(state.routes.size())}", sheet_ids, now)
       }
 
       held += follow_the_order(edit state, now)

@@ -136,43 +136,76 @@ fn Tool.back_in(self, now: Moment) -> Duration? {
   if @until is some(back) and back >= now { back - now } else { none }
 }
 
-// How long it is until each group has a tool at work or free, for the groups that ever will.
-fn World.all_back_in(self) -> Duration {
-  waits = @tools.values().group_by(tool => tool.group).values().filter_map(tools => {
-    tools
-      .filter_map(tool => {
-        back_in = try tool.back_in(@now)
-        if tool.load is some(load) and not load.sheets.is_empty() { return 0s }
-        back_in + tool.work_left
-      })
-      .min()
-  })
-
-  waits.max() else 0s
+// What's in a tool, unless all of it has expired.
+fn Tool.live_load(self) -> Load? {
+  if @load is some(load) and not load.sheets.is_empty() { load } else { none }
 }
 
-// How long it would take to do all the work but this carrier's, one step at a time.
-fn World.work_besides(self, id: Str) -> Duration {
+// Groups of tools whose queues can delay each other. No work there is counted on before `open`.
+data Area { groups: Set<Text>, open: Moment }
+
+fn World.area_of(self, group: Text) -> Area {
+  var area = Area { groups: Set.of([group]), open: @now }
+  for _ in 0..@tools.size {
+    for load in @waiting + @tools.values().filter_map(tool => tool.live_load()) {
+      for step in 1..load.route.steps.size {
+        pair = [step - 1, step]
+        groups = pair.map(at => load.route.steps[at].group)
+        if pair.all(at => load.route.limits.any(limit => limit.from < at <= limit.to))
+            and groups.any(each => area.groups.has(each)) {
+          for each in groups { area.groups.add(each) }
+        }
+      }
+    }
+  }
+
+  // It's open once each of its groups has a tool at work or free, and its work has all arrived.
+  for name, tools in @tools.values().group_by(tool => tool.group) {
+    var firsts = List<Moment>()
+    for tool in tools {
+      free = @now + (tool.back_in(@now) else continue) + tool.work_left
+      firsts.push(if tool.live_load() is none { free } else { @now })
+      if not area.groups.has(name) and tool.later_work_in(area) > 0s {
+        area.open = max(area.open, free)
+      }
+    }
+
+    if area.groups.has(name) { area.open = max(area.open, firsts.min() else @now) }
+  }
+
+  area
+}
+
+fn Tool.later_work_in(self, area: Area) -> Duration {
+  load = @live_load() else return 0s
+  next = load.route.steps.get(load.step + 1) else return 0s
+  if area.groups.has(next.group) { load.work_from(load.step + 1) } else { 0s }
+}
+
+fn Load.is_in(self, area: Area) -> Bool { area.groups.has(@route.steps[@step].group) }
+
+// How long it would take to do all of an area's work but this carrier's, one step at a time.
+fn World.work_besides(self, id: Str, area: Area) -> Duration {
   var work = 0s
   for load in @waiting {
-    if load.id != id { work += load.work_from(load.step) }
+    if load.id != id and load.is_in(area) { work += load.work_from(load.step) }
   }
 
   for _, tool in @tools {
-    if tool.load is some(load)
-        and not load.sheets.is_empty()
-        and tool.back_in(@now) is some(delay) {
-      work += delay + tool.work_left + load.work_from(load.step + 1)
-    }
+    delay = tool.back_in(@now) else continue
+    if tool.live_load() is some(load) and load.is_in(area) { work += delay + tool.work_left }
+    work += tool.later_work_in(area)
   }
 
   work
 }
 
-// Sets aside each carrier that could go after all the rest, if no work began before `open`.
-fn World.give_way(edit self, open: Moment) {
+// Sets aside each carrier in the area that could go after all the rest.
+fn World.give_way(edit self, area: Area) {
   while @waiting.find_where(load => {
-    load.latest_start() is some(latest) and latest >= max(@now, open) + @work_besides(load.id)
+    load.is_in(area)
+      and load.latest_start() is some(latest)
+      and latest >= max(@now, area.open) + @work_besides(load.id, area)
   }) is some(at) {
     @giving_way.push(@waiting.remove(at))
   }
@@ -223,8 +256,13 @@ fn World.alone_with(self, load: Load, now: Moment) -> World {
 
 fn lapses_in(take start: World) -> List<Lapse> {
   var world = start
-  (began, open) = (world.now, world.now + world.all_back_in())
-  play_out(edit world, each => each.give_way(open))
+  began = world.now
+  areas =
+    Set.of(world.tools.values().map(tool => tool.group)).keys().map(each => world.area_of(each))
+  play_out(edit world, each => {
+    for area in areas { each.give_way(area) }
+  })
+
   for load in copy world.giving_way {
     var alone = world.alone_with(load, began)
     play_out(edit alone, _ => {})
@@ -261,7 +299,7 @@ fn reasons_to_hold(world: World, load: Load, tool_id: Str) -> List<Breach> {
   starts_a_limit = load.route.limits.any(limit => limit.from == load.step)
   if starts_a_limit and not own.is_empty() { return nameable(own) }
   var sorted = copy world
-  sorted.give_way(world.now + world.all_back_in())
+  sorted.give_way(world.area_of(load.route.steps[load.step].group))
   if sorted.waiting.any(other => other.id == load.id) { return [] }
   anyway = lapses_in(world)
   if anyway.any(lapse => lapse.carrier == load.id and lapse.wait is not none) { return [] }

@@ -7,10 +7,10 @@ import ./state { State }
 pub const step_count = 5
 
 // Groups recur along a route, and limits overlap and follow on from each other.
-fn random_route(edit rng: random.Rng, has_long_limits: Bool) -> Route {
+fn random_route(edit rng: random.Rng, groups: [Int], has_long_limits: Bool) -> Route {
   steps = List.filled_by(step_count, at => Step {
     name: "step{at}",
-    group: "g{rng.below(3)}",
+    group: "g{groups[rng.below(groups.size)]}",
     per_carrier: (1 + rng.below(4)) * 1m,
     per_sheet: rng.below(2) * 1m,
   })
@@ -39,8 +39,19 @@ pub fn random_factory(edit rng: random.Rng, has_long_limits: Bool = false) -> St
   for at in 0..3 + rng.below(3) { state.machines.put("m{at}", Machine { group: "g{at % 3}" }) }
 
   for id in ["r0", "r1"] {
-    state.routes.put(id, random_route(edit rng, has_long_limits))
+    state.routes.put(id, random_route(edit rng, [0, 1, 2], has_long_limits))
   }
 
+  state
+}
+
+// Two routes that share no machine, and a third that joins their areas while it's in use.
+pub fn bridged_factory(edit rng: random.Rng) -> State {
+  var state = State {}
+  for at in 0..4 + rng.below(2) { state.machines.put("m{at}", Machine { group: "g{at % 4}" }) }
+
+  state.routes.put("r0", random_route(edit rng, [0, 1], true))
+  state.routes.put("r1", random_route(edit rng, [2, 3], true))
+  state.routes.put("r2", random_route(edit rng, [0, 1, 2, 3], true))
   state
 }

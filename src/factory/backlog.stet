@@ -1,11 +1,12 @@
 // Works out which jobs have the time to give way to all the others, as a forecast goes on.
 //
-// A waiting job has, if its latest start would still be ahead after the rest of the work had been
-// done one step at a time. Its own work then stops counting, since it will go after the rest.
+// A waiting job has, if its latest start would still be ahead after the rest of the work in its
+// area had been done one step at a time. Its own work then stops counting, since it will go last.
 //
 // That moment never gets later while steps take their planned time, and a start doesn't move it.
 // So a later forecast lets the same jobs give way, whichever machine is started first. Keeping
 // glass in time rests on that, so take care with any less cautious estimate.
+import ./areas { Areas }
 import ./forecast { Snapshot }
 import ./urgency { Job }
 
@@ -15,45 +16,58 @@ pub type Ticket = Size
 // `end_by` is when the job's `work` would end if it began at its latest start.
 type Wait { ticket: Ticket, end_by: Moment, work: Duration }
 
+// The work in one area. None of it is counted as done before `begins`.
 pub type Backlog {
   now: Moment,
-  machines_back: Moment,
+  begins: Moment,
   work_micros: i128 = 0,  // The sum for a whole floor may not fit in a Duration.
   running: Int = 0,
   waits: Heap<Wait> = Heap(),
   is_waiting: List<Bool> = [],
 }
 
-// Counts all the work on the floor, and none of it as done before every group has a machine back.
-pub fn Backlog.of(floor: Snapshot) -> Backlog {
-  var result = Backlog {
-    now: floor.now,
-    machines_back: floor.machines_back().values().max() else floor.now,
-  }
+// Returns each area's backlog, by its number.
+pub fn backlogs_of(floor: Snapshot, areas: Areas) -> List<Backlog> {
+  var result = List.filled(areas.bound(), Backlog { now: floor.now, begins: floor.now })
+  for group, back in floor.machines_back() { result[areas.number_of(group)].put_off(back) }
 
-  for job in floor.waiting { result.work_micros += job.work_left().micros() }
+  for job in floor.waiting { result[areas.number_of(job.group())].add(job.work_left()) }
 
   for _, station in floor.stations {
-    if station.job is some(job) and station.free_at is some(ends) {
-      result.work_micros += (job.work_left() - job.duration() + (ends - floor.now)).micros()
-      result.running += 1
-    }
+    (job, ends) = (station.job else continue, station.free_at else continue)
+    here = areas.number_of(station.group)
+    result[here].add(ends - floor.now)
+    result[here].running += 1
+
+    later_work = job.work_left() - job.duration()
+    if later_work == 0s { continue }
+    next = areas.number_of(job.route.steps[job.step + 1].group)
+    result[next].add(later_work)
+    if next != here { result[next].put_off(ends) }
   }
 
   result
 }
 
 // Whether a job that's waiting under a limit has the time to give way now. It takes no forecast.
-pub fn has_time_to_give_way(floor: Snapshot, id: Str) -> Bool {
-  var backlog = Backlog.of(floor), ticket: Ticket? = none
-  for job in floor.waiting {
-    next = backlog.begin_wait(job)
-    if job.id == id { ticket = next }
+pub fn has_time_to_give_way(floor: Snapshot, job: Job) -> Bool {
+  areas = Areas.of(floor)
+  area = areas.number_of(job.group())
+  var backlog = copy backlogs_of(floor, areas)[area]
+  for other in floor.waiting {
+    if other.id != job.id and areas.number_of(other.group()) == area {
+      _ = backlog.begin_wait(other)
+    }
   }
 
-  backlog.set_aside()
-  ticket is some(its) and not backlog.is_waiting[its]
+  ticket = backlog.begin_wait(job)
+  backlog.set_aside(floor.now)
+  not backlog.is_waiting[ticket]
 }
+
+fn Backlog.add(edit self, work: Duration) { @work_micros += work.micros() }
+
+fn Backlog.put_off(edit self, until: Moment) { @begins = max(@begins, until) }
 
 // Notes that a job whose work has been counted is now in a queue.
 pub fn Backlog.begin_wait(edit self, job: Job) -> Ticket {
@@ -72,18 +86,22 @@ pub fn Backlog.start_step(edit self, ticket: Ticket) -> Bool {
   true
 }
 
-pub fn Backlog.end_step(edit self) { @running -= 1 }
+pub fn Backlog.end_step(edit self, now: Moment) {
+  @move_on_to(now)
+  @running -= 1
+}
 
-pub fn Backlog.move_on_to(edit self, now: Moment) {
+fn Backlog.move_on_to(edit self, now: Moment) {
   @work_micros -= i128((now - @now).micros()) * @running
   @now = now
 }
 
-// Takes out each waiting job that could go last.
-pub fn Backlog.set_aside(edit self) {
+// Takes out each waiting job that could go last. This comes before the starts at each moment.
+pub fn Backlog.set_aside(edit self, now: Moment) {
+  @move_on_to(now)
   while @waits.peek() is some(last) {
     if @is_waiting[last.ticket] {
-      if (last.end_by - max(@now, @machines_back)).micros() < @work_micros { return }
+      if (last.end_by - max(@now, @begins)).micros() < @work_micros { return }
       @is_waiting[last.ticket] = false
       @work_micros -= last.work.micros()
     }

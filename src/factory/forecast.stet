@@ -6,7 +6,8 @@
 //
 // A carrier that has the time to go after all the others is expected to give way to them, since
 // it would be held if it got in their way. So it takes no machine from them.
-import ./backlog { Backlog, Ticket }
+import ./areas { Areas }
+import ./backlog { Backlog, Ticket, backlogs_of }
 import ./route { Limit, StepNumber }
 import ./urgency { Job, is_ahead }
 
@@ -50,7 +51,8 @@ spec fn are_broken(found: Map<Cohort, Miss>) -> Bool {
 pub fn misses(snapshot: Snapshot) -> Map<Cohort, Miss> {
   claim are_broken(result)
 
-  var play = Play { backlog: Backlog.of(snapshot) }
+  areas = Areas.of(snapshot)
+  var play = Play { backlogs: backlogs_of(snapshot, areas), areas }
   for job in snapshot.waiting { _ = play.join_queue(job) }
 
   for _, station in snapshot.stations {
@@ -63,10 +65,7 @@ pub fn misses(snapshot: Snapshot) -> Map<Cohort, Miss> {
 
   while play.releases.peek()?.at is some(now) {
     // Everything that happens at one moment is taken in before any machine chooses.
-    play.backlog.move_on_to(now)
-    changed = play.release_all(now)
-    play.backlog.set_aside()
-    for group in changed { play.fill_machines(group, now) }
+    for group in play.release_all(now) { play.fill_machines(group, now) }
   }
 
   for group in copy play.groups {
@@ -94,10 +93,11 @@ type Release { at: Moment, group: Size, job: Job? }
 
 type Queued { job: Job, ticket: Ticket }
 
-type Group { idle: Size = 0, queue: Heap<Queued> = Heap() }
+type Group { area: Size, idle: Size = 0, queue: Heap<Queued> = Heap() }
 
 type Play {
-  backlog: Backlog,
+  areas: Areas,
+  backlogs: List<Backlog>,
   giving_way: List<Job> = [],
   group_numbers: Map<Text, Size> = Map(),
   groups: List<Group> = [],
@@ -113,14 +113,14 @@ fn Play.schedule(edit self, take release: Release) { @releases.push(release, is_
 
 fn Play.group_number(edit self, name: Str) -> Size {
   number = @group_numbers.get_or_insert(name, @groups.size)
-  if number == @groups.size { @groups.push(Group {}) }
+  if number == @groups.size { @groups.push(Group { area: @areas.number_of(name) }) }
   number
 }
 
 // Returns the group whose queue it joined.
 fn Play.join_queue(edit self, take job: Job) -> Size {
   group = @group_number(job.group())
-  ticket = @backlog.begin_wait(job)
+  ticket = @backlogs[@groups[group].area].begin_wait(job)
   @groups[group].queue.push(Queued { job, ticket }, is_next)
   group
 }
@@ -133,7 +133,7 @@ fn Play.release_all(edit self, now: Moment) -> List<Size> {
     @groups[group].idle += 1
     changed.push(group)
     finished = job else continue
-    @backlog.end_step()
+    @backlogs[@groups[group].area].end_step(now)
     if finished.after_step(now) is some(next) { changed.push(@join_queue(next)) }
   }
 
@@ -143,9 +143,11 @@ fn Play.release_all(edit self, now: Moment) -> List<Size> {
 // A job that's late stays in the play, since some of its sheets may still be in time. That errs
 // toward longer queues.
 fn Play.fill_machines(edit self, group: Size, now: Moment) {
+  area = @groups[group].area
+  @backlogs[area].set_aside(now)
   while @groups[group].idle > 0 {
     var next = @groups[group].queue.pop(is_next) else return
-    if not @backlog.start_step(next.ticket) {
+    if not @backlogs[area].start_step(next.ticket) {
       @giving_way.push(next.job)
       continue
     }

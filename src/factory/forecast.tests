@@ -68,17 +68,14 @@ fn World.most_urgent(self, group: Str) -> Int? {
   ranks.min()?.2
 }
 
-// The minutes of work that a carrier has left under its limits. It's 0 if it's stuck in a machine.
-fn World.work_left(self, number: Int, now: Int) -> Int {
-  carrier = @carriers[number]
-  var work = 0, step = carrier.ended.size
-  if carrier.gives_way { return 0 }
-  if @machines.first_where(machine => machine.holds == number) is some(machine) {
-    if machine.free_at == horizon { return 0 }
-    (work, step) = (machine.free_at - now, step + 1)
-  }
+fn World.is_under_a_limit(self, step: Int) -> Bool {
+  @limits.any(limit => limit.from < step <= limit.to)
+}
 
-  while @limits.any(limit => limit.from < step <= limit.to) {
+// The minutes that a carrier's steps take, from `first` until no clock is running on it.
+fn World.work_from(self, carrier: ModelCarrier, first: Int) -> Int {
+  var work = 0, step = first
+  while @is_under_a_limit(step) {
     work += @minutes_for(carrier, step)
     step += 1
   }
@@ -86,32 +83,73 @@ fn World.work_left(self, number: Int, now: Int) -> Int {
   work
 }
 
-// The minute by which each group that ever has a machine at work or free will have had one.
-fn World.open_at(self) -> Int {
-  groups = @machines.filter(machine => machine.free_at < horizon).group_by(machine => machine.group)
-  firsts = groups.values().filter_map(machines => {
-    machines.map(machine => if machine.holds is none { machine.free_at } else { 0 }).min()
-  })
+// Groups whose queues can delay each other. No work there is counted on before `open_at`.
+data Area { groups: Set<Text>, open_at: Int = 0 }
 
-  firsts.max() else 0
-}
-
-// Marks a carrier that could go after all the rest. Returns false if there's none.
-fn World.give_way(edit self, now: Int, open_at: Int) -> Bool {
-  for number in 0..@carriers.size {
-    latest = @latest_start(@carriers[number]) else continue
-    var done_at = max(now, open_at)
-    for other in 0..@carriers.size {
-      if other != number { done_at += @work_left(other, now) }
-    }
-
-    if latest >= done_at {
-      @carriers[number].gives_way = true
-      return true
+fn World.area_of(self, group: Text) -> Area {
+  var area = Area { groups: Set.of([group]) }
+  for _ in 0..step_count {
+    for step in 1..step_count {
+      pair = [@steps[step - 1].group, @steps[step].group]
+      if @is_under_a_limit(step - 1)
+          and @is_under_a_limit(step)
+          and pair.any(each => area.groups.has(each)) {
+        for each in pair { area.groups.add(each) }
+      }
     }
   }
 
-  false
+  for name, machines in @machines
+      .filter(each => each.free_at < horizon)
+      .group_by(each => each.group) {
+    times = if area.groups.has(name) {
+      machines.map(each => if each.holds is none { each.free_at } else { 0 }).min()
+    } else {
+      machines.filter(each => @later_work_in(area, each) > 0).map(each => each.free_at).max()
+    }
+
+    area.open_at = max(area.open_at, times else 0)
+  }
+
+  area
+}
+
+// What the carrier in a machine will need from an area once it's out.
+fn World.later_work_in(self, area: Area, machine: ModelMachine) -> Int {
+  carrier = @carriers[machine.holds else return 0]
+  next = carrier.ended.size + 1
+  if next < step_count and area.groups.has(@steps[next].group) {
+    @work_from(carrier, next)
+  } else {
+    0
+  }
+}
+
+fn World.waits_in(self, area: Area, carrier: ModelCarrier) -> Bool {
+  @latest_start(carrier) is not none and area.groups.has(@steps[carrier.ended.size].group)
+}
+
+// Marks a carrier that could go after all the rest in its area. Returns false if there's none.
+fn World.give_way(edit self, now: Int, area: Area) -> Bool {
+  var done_at = max(now, area.open_at)
+  for machine in @machines {
+    if machine.holds is none or machine.free_at == horizon { continue }
+    if area.groups.has(machine.group) { done_at += machine.free_at - now }
+    done_at += @later_work_in(area, machine)
+  }
+
+  for carrier in @carriers {
+    if @waits_in(area, carrier) { done_at += @work_from(carrier, carrier.ended.size) }
+  }
+
+  last = @carriers.find_where(carrier => {
+    @waits_in(area, carrier)
+      and @latest_start(carrier) is some(latest)
+      and latest >= done_at - @work_from(carrier, carrier.ended.size)
+  })
+
+  @carriers[last else return false].gives_way = true
+  true
 }
 
 // Whether a carrier that gave way is late even though it has the machines to itself.
@@ -133,7 +171,7 @@ fn World.is_late_alone(self, carrier: ModelCarrier) -> Bool {
   false
 }
 
-fn World.pass_minute(edit self, now: Int, open_at: Int) {
+fn World.pass_minute(edit self, now: Int, areas: [Area]) {
   for number in 0..@carriers.size {
     carrier = copy @carriers[number]
     if @running_limits(carrier).any(limit => now > carrier.ended[limit.from] + limit.minutes) {
@@ -148,7 +186,9 @@ fn World.pass_minute(edit self, now: Int, open_at: Int) {
     }
   }
 
-  while @give_way(now, open_at) {}
+  for area in areas {
+    while @give_way(now, area) {}
+  }
 
   for at in 0..@machines.size {
     if @machines[at].free_at > now { continue }
@@ -247,8 +287,8 @@ test "the forecast names the same late carriers as a minute-by-minute model" {
   for _ in 0..1_000 {
     var world = random_world(edit rng)
     late = misses(world.snapshot()).keys().map(cohort => cohort.carrier)
-    open_at = world.open_at()
-    for now in 0..horizon { world.pass_minute(now, open_at) }
+    areas = ["g0", "g1", "g2"].map(group => world.area_of(group))
+    for now in 0..horizon { world.pass_minute(now, areas) }
 
     for number, carrier in world.carriers {
       is_late = carrier.is_late or (carrier.gives_way and world.is_late_alone(carrier))

@@ -19,7 +19,7 @@ pub fn hold(floor: Snapshot, job: Job, machine_id: Str) -> Breach? {
   }
 
   spec can_afford_to_wait =
-    job.clocks.is_empty() or (has_time_to_give_way(floor, job.id) and not loses_by_waiting)
+    job.clocks.is_empty() or (has_time_to_give_way(floor, job) and not loses_by_waiting)
 
   // A job doesn't start a limit if it's projected to break one.
   claim if starts_a_limit and is_late { result is not none }
@@ -52,7 +52,7 @@ pub fn hold(floor: Snapshot, job: Job, machine_id: Str) -> Breach? {
   }
 
   // A forecast is slow, and most starts on a crowded floor don't need one.
-  has_time = job.clocks.is_empty() or has_time_to_give_way(floor, job.id)
+  has_time = job.clocks.is_empty() or has_time_to_give_way(floor, job)
   is_first_of_a_limit = job.route.limits.any(limit => limit.from == job.step)
   if not has_time and not is_first_of_a_limit { return none }
 

@@ -8,6 +8,7 @@ import ./sheet { Sheet, WaitClock, clocks_started_by, has_run_out }
 // at `stored_step`, before any forecast moved the job on. No clock runs after `last_step`.
 pub type Job {
   pub readonly id: Text,
+  pub readonly route_id: Text,
   pub readonly route: Frozen<Route>,
   timeline: Frozen<List<Duration>>,
   pub readonly step: StepNumber,
@@ -148,6 +149,7 @@ pub fn job_for(id: Str, from: Carrier, its_route: Frozen<Route>, now: Moment) ->
   timeline = its_route.timeline(sheet_count)
   Job {
     id,
+    route_id: from.route,
     route: its_route,
     step: from.step,
     waiting_since: from.waiting_since,
