@@ -172,7 +172,8 @@ fn Play.run_alone(edit self, take waiting: Job, now: Moment, back: Map<Text, Mom
 }
 
 fn Play.start_step(edit self, edit job: Job, now: Moment) {
-  if job.clocks.any(clock => clock.limit.to == job.step and clock.deadline() < now) {
+  is_behind = job.start_by is some(latest) and latest < now
+  if is_behind and job.clocks.any(clock => clock.limit.to == job.step and clock.deadline() < now) {
     @record(job, now)
   }
 
