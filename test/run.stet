@@ -133,5 +133,6 @@ fn main() {
   }
 
   start_first_step(api, "spare0")
+  post(api, "/carriers/c0/start", json.object().put("step", name(1)).put("machine", "m1").finish())
   if exec.stop(server, :term, 10s) is not :exited(0) { panic("the server didn't stop cleanly") }
 }

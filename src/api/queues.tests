@@ -420,3 +420,28 @@ test "split carriers take turns beside a spare washer that's down, and work that
     expect statuses(operator, "washer") == "A ready, B ready, K held"
   })
 }
+
+test "as many carriers can take turns as there's time for" {
+  with_server(() => {
+    // The last of 90 would start after 85,440 seconds, and its latest start is after 85,500.
+    operator = open_mixed_factory()
+    cut_and_split(operator, sheets("C", 90))
+    run_step(operator, "C0", "wash", "washer")
+    expect held_for(start_on(operator, "C1", "wash", "washer")) == "C0 coat-rinse 120"
+  })
+}
+
+test "a carrier gives way until it has no more time to" {
+  with_server(() => {
+    operator = open_mixed_factory()
+    load_cut(operator, "slow", "S", ["s"])
+    wait(168h - 20m)
+    load_washed(operator)
+    wait(9m)
+    expect statuses(operator, "oven") == "S held, F ready"
+
+    // Nobody has started F. After its 10 minutes in the oven, S would now be too late.
+    wait(2m)
+    expect statuses(operator, "oven") == "S ready, F ready"
+  })
+}
