@@ -161,6 +161,8 @@ fn Play.fill_machines(edit self, group: Size, now: Moment) {
 // A job that gives way has the machines to itself when its turn comes. It can still be late, if one
 // of its groups is stopped for good, or it has too many sheets for a limit that's still to start.
 fn Play.run_alone(edit self, take waiting: Job, now: Moment, back: Map<Text, Moment>) {
+  claim if are_broken(old @found) { are_broken(@found) }
+
   var job = waiting, at = max(job.waiting_since, now)
   while back.has(job.group()) {
     @start_step(edit job, at)

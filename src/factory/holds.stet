@@ -57,27 +57,53 @@ pub fn hold(floor: Snapshot, job: Job, machine_id: Str) -> Breach? {
   if not has_time and not is_first_of_a_limit { return none }
 
   late = misses(after_start(floor, job, machine_id))
-  if is_first_of_a_limit {
-    var own = List<Miss>()
-    for cohort, miss in late {
-      if cohort.carrier == job.id { own.push(miss) }
-    }
-
-    if not own.is_empty() { return first_breach(own) }
-  }
-
+  if is_first_of_a_limit and own_breach(job.id, late) is some(breach) { return breach }
   if not has_time or late.is_empty() { return none }
+
   late_anyway = misses(floor)
   if is_late_if_held(job, late_anyway) { return none }
+  caused_breach(job.id, late, late_anyway)
+}
+
+fn own_breach(id: Text, late: Map<Cohort, Miss>) -> Breach? {
+  claim (result is none) == every cohort, _ in late { cohort.carrier != id }
+  claim if result is some(breach) {
+    any cohort, miss in late { miss.breach == breach and cohort.carrier == id }
+  }
+
+  var own = List<Miss>()
+  for cohort, miss in late {
+    if cohort.carrier == id { own.push(miss) }
+  }
+
+  first_breach(own)
+}
+
+// The breach to name for the other carriers' sheets that only the start of `id` makes miss a step.
+fn caused_breach(id: Text, late: Map<Cohort, Miss>, late_anyway: Map<Cohort, Miss>) -> Breach? {
+  claim if result is none {
+    every cohort, miss in late {
+      cohort.carrier == id or is_missed_anyway(late_anyway, cohort, miss)
+    }
+  }
+
+  claim if result is some(breach) {
+    any cohort, miss in late {
+      miss.breach == breach
+        and cohort.carrier != id
+        and not is_missed_anyway(late_anyway, cohort, miss)
+    }
+  }
+
   var caused = List<Miss>()
   for cohort, miss in late {
     invariant every each in caused {
       any key, found in late {
-        found == each and key.carrier != job.id and not is_missed_anyway(late_anyway, key, found)
+        found == each and key.carrier != id and not is_missed_anyway(late_anyway, key, found)
       }
     }
 
-    if cohort.carrier == job.id { continue }
+    if cohort.carrier == id { continue }
     if late_anyway.get(cohort) is some(other) and other.step <= miss.step { continue }
     caused.push(miss)
   }
