@@ -49,6 +49,7 @@ pub fn load(edit state: State, id: Id, route: Id, sheet_ids: [Id], now: Moment) 
 // Fails with a Breach if the carrier is held.
 pub fn start(edit state: State, id: Id, step_name: Str, machine_id: Id, now: Moment) {
   claim if succeeds and (old state).is_valid() { state.is_valid() }
+  claim if succeeds { history.has_started_sheets(old state, state, id) }
   claim if succeeds {
     planning.hold(id: id, machine_id: machine_id, now: now) returned none
   }

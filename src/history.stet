@@ -8,6 +8,7 @@ import ./state { Place, State }
 // Whether `kept`, which is now in the carrier `id`, follows from what that sheet was before.
 pub fn is_kept(before: State, kept: Sheet, id: Str, holder: Carrier, now: Moment) -> Bool {
   claim if before.is_valid() and is_unchanged(before, kept, id, holder) { result }
+  claim if before.is_valid() and is_just_started(before, kept, id, holder) { result }
 
   some(:in_carrier(source_id)) = before.places.get(kept.id) else return is_new(kept, holder)
   some(true) == before.carriers.read(source_id, source => {
@@ -46,6 +47,24 @@ spec fn is_unchanged(before: State, kept: Sheet, id: Str, holder: Carrier) -> Bo
 pub spec fn has_unchanged_sheets(before: State, after: State, id: Text) -> Bool {
   if after.carriers.row(id) is some(holder) {
     every each in holder.sheets { is_unchanged(before, each, id, holder) }
+  }
+}
+
+// Whether the sheet has gone into a machine in its carrier, and lost just the clocks that end
+// there.
+spec fn is_just_started(before: State, kept: Sheet, id: Text, holder: Carrier) -> Bool {
+  before.carriers.row(id) is some(source)
+    and source.route == holder.route
+    and source.step == holder.step
+    and source.run is none
+    and holder.run is not none
+    and any was in source.sheets { was.id == kept.id and has_started(was, kept, source.step) }
+}
+
+// Whether that's so of every sheet that the carrier `id` now holds.
+pub spec fn has_started_sheets(before: State, after: State, id: Text) -> Bool {
+  if after.carriers.row(id) is some(holder) {
+    every each in holder.sheets { is_just_started(before, each, id, holder) }
   }
 }
 

@@ -143,6 +143,8 @@ fn Play.release_all(edit self, now: Moment) -> List<Size> {
 // A job that's late stays in the play, since some of its sheets may still be in time. That errs
 // toward longer queues.
 fn Play.fill_machines(edit self, group: Size, now: Moment) {
+  claim if are_broken(old @found) { are_broken(@found) }
+
   area = @groups[group].area
   @backlogs[area].set_aside(now)
   while @groups[group].idle > 0 {
@@ -185,6 +187,8 @@ fn Play.start_step(edit self, edit job: Job, now: Moment) {
 // Records the cohorts that are late if the job starts its step at `start`, which is none if it
 // can't get any further, so that its running clocks will all run out.
 fn Play.record(edit self, job: Job, start: Moment?) {
+  claim if are_broken(old @found) { are_broken(@found) }
+
   for number in 0..job.cohort_count() {
     cohort = Cohort { carrier: job.id, number }
     if @found.has(cohort) { continue }
