@@ -1,7 +1,10 @@
 # Notes
 
 ## Open questions
-None.
+- **What should happen when more carriers wait than have time to go one after another?** Here they
+  may all hold each other until they expire, though most could have got through. Saving those would
+  mean choosing which glass to give up, and a carrier that can't afford to wait is never held for
+  other glass. README.md says when this happens.
 
 ## Rules that must always hold
 1. Expired glass never starts another step until it has been sent back for rework.

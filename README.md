@@ -36,6 +36,32 @@ The last call gets 409, because B would wait behind A for longer than its limit:
     {"error":"held","message":"A limit is projected to break.",
      "hold":{"carrier":"B","from":"clean","to":"coat","max_seconds":1800,"projected_seconds":1940}}
 
+## Giving way
+
+A carrier is held for other glass if it can afford to wait, and its start would make another
+carrier's sheet late, or make a late one miss an earlier step. The forecast expects that, so no
+carrier is held on account of one that would be held for it. One with no clock can always wait.
+
+**A carrier with a running clock can afford to wait if it could go last:** its latest start is no
+sooner than the time at which all the other work in its area would be over, done one step at a time.
+A carrier that could go last is left out of that work for the rest, so any number can line up.
+
+- The work is what's left of each step that's running, and each step that a carrier has still to
+  wait for under a limit. It's counted from when every group in the area has a machine back from its
+  stoppage, and any glass that's being worked on for it elsewhere has arrived.
+- An area is the groups of machines that the routes in use pass between while a limit is running.
+- If the forecast has one of the carrier's own sheets late all the same, it isn't held for other
+  glass. A sheet that's only stranded by a stoppage with no `until` doesn't count, as it's lost
+  either way.
+
+The rule is cautious, since it takes no credit for machines that work side by side. **Carriers can
+still hold each other** when none of them could go last, and each would break a limit if the other
+went on too. That happens if there are too many for the time: 90 carriers that each need 16 minutes
+get through in a day, but 91 all hold each other. It also happens if the area has other work that
+takes longer than they can spare, such as a long step or a long stoppage, or more carriers than
+could go one after another. Merging them may free them. For the same reasons, a carrier in a crowded
+area may be let onto a machine that more urgent glass needs, so follow the order there.
+
 ## Endpoints
 
 An engineer may do all that an operator may, and an admin all that an engineer may. Times are RFC
@@ -72,9 +98,10 @@ expire even though the stoppage turns out to be short.
 
 It allows 1,000 machines, 5,000 loaded carriers, 100 sheets in a carrier, and 100 steps and 50
 limits in a route. With 495,000 sheets under four limits each, a start took about 40 ms, and the
-server 180 MB. With 5,000 carriers each under 50 limits for 100 steps, a start took 0.3 s, and so
-did each entry on a page of the urgency order. If those carriers are also full, a start takes about
-0.6 s, and the server 1.4 GB. It takes longer if the sheets in each carrier have different clocks.
+server 180 MB. With 5,000 carriers each under 50 limits for 100 steps, a start took up to 0.3 s, or
+0.5 s if any glass would be late, and so did each entry on a page of the urgency order. If those
+carriers are also full, a start takes up to 0.8 s, and the server 1.4 GB. It takes longer if the
+sheets in each carrier have different clocks.
 
 ## How it's checked
 
@@ -99,10 +126,13 @@ that it acts on the carrier and sheets that were asked for, and what a reply sho
 - (7) A route never changes, and is never removed.
 
 **Proved of the functions that decide**
-- (2) A carrier doesn't start a limit if the forecast says that it would break one. One with no clock
-  doesn't start if the forecast says that this would make any other sheet late, or late at an
-  earlier step. None is held if the forecast finds no broken limit, and a hold's projected wait, if
-  it has one, is over its limit. **A hold may never lift:** see the first question in NOTES.md.
+- (2) A carrier doesn't start a limit if the forecast says that it would break one. One that can
+  afford to wait doesn't start if the forecast says that this would make another carrier's sheet
+  late, or late at an earlier step. One that can't is never held for other glass. None is held if the
+  forecast finds no broken limit, and a hold's projected wait, if it has one, is over its limit.
+  **Working out who could go last is only tested,** and nothing proves that a hold lifts.
+- (8) A carrier with a running clock is held for other glass only if the forecast, without its start,
+  has none of its sheets late, apart from any that a stoppage with no `until` strands.
 - (2) The forecast is given every stored machine, what's in it and when it will be free, and every
   carrier that waits under a limit, with the clocks of each of its sheets that is in time. It's
   told of the start as that carrier taking the machine for its planned time. **How the forecast
@@ -122,13 +152,16 @@ that it acts on the carrier and sheets that were asked for, and what a reply sho
   each of these checks on purpose.
 
 **Only tested**
-- In 250 random factories, driven by real reports, each forecast and each hold matches a
+- In 350 random factories, driven by real reports, each forecast and each hold matches a
   minute-by-minute model of each sheet in who is late, under which limit and after how long a wait.
-  The test requires merged carriers with mixed clocks, partly expired carriers, paused steps and
-  holds for carriers that are already late to come up.
-  In 1,000 more, built by hand, the forecast names the same late carriers as a second model.
-- In 100 more, where steps take their planned time, operators follow the order, and there are no
-  splits, merges or stoppages, every sheet finishes and none expires.
+  The test requires merged carriers with mixed clocks, partly expired carriers, paused steps,
+  carriers that give way with a clock running, and holds for carriers that are already late to come
+  up. In 1,000 more, built by hand, the forecast names the same late carriers as a second model.
+- (9) In 100 factories of split carriers with time to spare, some machine is always at work until all
+  the glass has finished. In 100 more, none expires when operators also try carriers out of turn.
+- (10) In 300 more, where steps take their planned time, operators start each carrier as soon as the
+  order has it first and ready, and there are no splits, merges or stoppages, every sheet finishes
+  and none expires.
 - Clocks, verdicts and rework counts match a plain model through random reports.
 - Which routes are refused, who may call each endpoint, operators who act at once, and that an
   acknowledged report survives crashes, power failures and a bad disk.

@@ -5,7 +5,8 @@
 //
 // That moment never gets later while steps take their planned time, and a start doesn't move it.
 // So a later forecast lets the same jobs give way, whichever machine is started first. Keeping
-// glass in time rests on that, so take care with any less cautious estimate.
+// glass in time rests on that, so take care with any less cautious estimate. The one exception is
+// that an area comes apart when a route goes out of use, and more jobs may then give way.
 import ./areas { Areas }
 import ./forecast { Snapshot }
 import ./urgency { Job }
