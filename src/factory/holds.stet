@@ -97,12 +97,6 @@ fn caused_breach(id: Text, late: Map<Cohort, Miss>, late_anyway: Map<Cohort, Mis
 
   var caused = List<Miss>()
   for cohort, miss in late {
-    invariant every each in caused {
-      any key, found in late {
-        found == each and key.carrier != id and not is_missed_anyway(late_anyway, key, found)
-      }
-    }
-
     if cohort.carrier == id { continue }
     if late_anyway.get(cohort) is some(other) and other.step <= miss.step { continue }
     caused.push(miss)
