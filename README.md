@@ -56,11 +56,11 @@ A carrier that could go last is left out of that work for the rest, so any numbe
 
 The rule is cautious, since it takes no credit for machines that work side by side. **Carriers can
 still hold each other** when none of them could go last, and each would break a limit if the other
-went on too. That happens if there are too many for the time: 90 carriers that each need 16 minutes
-get through in a day, but 91 all hold each other. It also happens if the area has other work that
-takes longer than they can spare, such as a long step or a long stoppage, or more carriers than
-could go one after another. Merging them may free them. For the same reasons, a carrier in a crowded
-area may be let onto a machine that more urgent glass needs, so follow the order there.
+went on too. That happens if there are too many for the time: with a day to spare, 90 carriers that
+each need 16 minutes take turns, but 91 all hold each other. It also happens if the area has other
+work that takes longer than they can spare, such as a long step or a long stoppage, or more carriers
+than could go one after another. Merging them may free them. For the same reasons, a carrier in a
+crowded area may be let onto a machine that more urgent glass needs, so follow the order there.
 
 ## Endpoints
 
