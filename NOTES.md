@@ -1,10 +1,7 @@
 # Notes
 
 ## Open questions
-- **What should happen when more carriers wait than have time to go one after another?** Here they
-  may all hold each other until they expire, though most could have got through. Saving those would
-  mean choosing which glass to give up, and a carrier that can't afford to wait is never held for
-  other glass. README.md says when this happens.
+None.
 
 ## Rules that must always hold
 1. Expired glass never starts another step until it has been sent back for rework.
@@ -15,13 +12,17 @@
 5. No sheet is reworked more often than its route allows, and none is scrapped as expired while
    rework could save it.
 6. A machine's urgency order never puts a carrier ahead of one that has less time to spare.
-7. Only engineers define routes and machines, and a route never changes under its glass.
+7. Only engineers define routes and machines and set margins, and a route's definition never changes.
 8. A carrier is held for other glass only while the forecast says that its own sheets lose nothing
    by waiting.
 9. Carriers that have ample time to go one after another never hold each other while the machines
    stand idle.
-10. When steps take their planned time, operators follow the order, and nothing is split, merged or
-    stopped, every sheet finishes and none expires.
+10. Whatever the margins, when steps take their planned time, operators follow the order, and nothing
+    is split, merged or stopped, every sheet finishes and none expires.
+11. A margin only delays glass that has time to spare. It never holds a carrier that can't afford to
+    wait, or one that would have the floor to itself with every machine running.
+12. Setting a margin changes no clock, verdict or place in an order, and lets no start through that
+    would be held without margins.
 
 ## Other rules
 - A limit runs from the end of its `from` step to the start of its `to` step, through stoppages and
@@ -48,6 +49,8 @@
   sheet late, or make a late one miss an earlier step. One with no running clock always can, so it
   may wait for as long as more urgent glass keeps coming.
 - A carrier that can't afford to wait is never held for other glass, even if that glass is then late.
+- When carriers haven't time to go one after another, the service gives none up, so they may all
+  hold each other. People see them in `/risks`, and merge or scrap.
 - The forecast expects that giving way, whether or not the carrier that asks to start has a clock.
   So new glass may be let in ahead of glass that has time to spare, until that time is needed.
 - A hold isn't stored, and lifts as soon as the forecast allows the start. A start at one machine
@@ -55,6 +58,17 @@
 - A hold names a limit that ends at the first step that the late sheets would reach too late, with
   the wait of the oldest. If they would never get there, it names the first to run out. Sheets in
   other carriers that would miss that step anyway don't count.
+- A margin is for every limit between its two steps, and can't be over the shortest of them. It's 0
+  until it's set, and applies at once, also to glass under way.
+- A margin is no part of a route's definition. Every reply with a route shows `margin_seconds`, but
+  `POST /routes` refuses it, and a route that's added under a new id starts with no margins.
+- A carrier's own machine time, for its target, goes by the sheets in time that it holds now. So a
+  split or a merge can change its target. A wait equal to the target keeps it.
+- A hold by targets may name a limit whose `margin_seconds` is 0, since another limit's margin can
+  change who gives way. So may an `in_margin` entry.
+- Glass that's past its target is still in time, and still takes its machines in the forecast.
+- By targets, "the first to run out" is the first to pass its target. A risk's `deadline` is when
+  that limit would really run out, and is an estimate if its clock hasn't started.
 - The forecast leaves out expired sheets, and expects the rest of their carrier to go ahead.
 - The forecast follows each carrier until no clock is running on it, through limits that follow on
   from each other. It allows no time for transport, so engineers should put that in a step's time.
@@ -73,6 +87,6 @@
   They're compared exactly, so composed and decomposed Hangul make different names.
 - A route is refused if a group has no machine, if one sheet couldn't keep a limit even with no
   queue, or if rework wouldn't repeat the limit's `from` step. No time in it may be over a year.
-- A machine's `until` or `free_at` that's after the year 9999 is shown as the end of that year.
+- An `until`, a `free_at` or a risk's `deadline` after the year 9999 is shown as the end of that year.
 - To revise a route, add it under a new id. To retire a machine, stop it with no `until`.
 - Every member sees the whole factory. An admin can remove any member but themselves.
