@@ -8,7 +8,8 @@ import server/request_search
 import server/scenarios { Reply, TestClient, wait }
 import ./scenes {
   add_machine, add_member, hire, load_carrier, load_cleaned, logged_in, move_to, open_factory,
-  panel_route, rework_at, run_step, scrap_as, sheet_totals, start_on, stop_for, with_server,
+  panel_route, rework_at, run_step, scrap_as, set_margin, sheet_totals, start_on, stop_for,
+  with_server,
 }
 
 with scenarios
@@ -57,6 +58,7 @@ fn set_up_crew(name: Str) -> Customer {
 
   own_groups = panel_route.replace(`"group":"`, `"group":"` + "{name}-")
   _ = engineer.post("/routes", own_groups.replace("1800", "60").replace("panel", name))
+  _ = set_margin(engineer, name, "clean", "굽기", 300)
   (first, second, washer) = ("{name}-1", "{name}-2", "{name}-washer")
   sheets = List.filled_by(7, i => "{name}-s{i}")
   load = json.object().put("id", first).put("route", name).put("sheets", sheets)
@@ -87,7 +89,7 @@ fn set_up_crew(name: Str) -> Customer {
   Customer {
     people: [admin, engineer, operator],
     refused: [
-      (operator, "POST /routes /machines"),
+      (operator, "POST /routes /routes/:id/margins /machines"),
       (operator, "/members/*"),
       (engineer, "/members/*"),
       (leaver, "/* except /login /healthz"),

@@ -106,3 +106,8 @@ pub fn stop_for(operator: TestClient, machine: Str, length: Duration) -> Reply {
   stop = json.object().put("until", time.format(Clock.now() + length))
   operator.post("/machines/{machine}/stop", stop.finish())
 }
+
+pub fn set_margin(engineer: TestClient, route: Str, from: Str, to: Str, seconds: Int) -> Reply {
+  margin = json.object().put("from", from).put("to", to).put("margin_seconds", seconds)
+  engineer.post("/routes/{route}/margins", margin.finish())
+}

@@ -3,6 +3,7 @@ import server/saved_state { Tx }
 import server/store
 import ./factory/carrier { Carrier, ScrapReason }
 import ./factory/machine { Machine }
+import ./factory/margins { Margins }
 import ./factory/route { Route, StepNumber }
 import ./factory/sheet { Sheet }
 import ./history
@@ -36,6 +37,7 @@ pub data Totals { started: Int = 0, finished: Int = 0, scrapped: Int = 0 }
 pub type State {
   pub machines: store.Table<Text, Machine, store.InMemory, MachineIndexes> = store.Table(),
   pub routes: store.Table<Text, Route> = store.Table(),
+  pub margins: store.Table<Text, Margins> = store.Table(),  // by route
   pub carriers: store.Table<Text, Carrier, store.InMemory, CarrierIndexes> = store.Table(),
   pub places: store.Table<Text, Place> = store.Table(),
   pub totals: Totals = Totals {},
@@ -52,6 +54,8 @@ pub fn State.route_of(self, carrier: Carrier) -> Route {
   @routes.get(carrier.route) else panic("a route is never removed")
 }
 
+pub fn State.margins_of(self, route_id: Str) -> Margins { @margins.get(route_id) else Margins {} }
+
 pub fn State.carrier_in(self, machine_id: Str) -> (Text, Carrier)? {
   claim if result is none {
     every id: Text { not planning.is_in_machine(self, id, machine_id) }
@@ -65,7 +69,7 @@ pub State is saved_state.Stored {
 
   fn rules(before: State, after: State, edit tx: Tx) {
     // A new table won't compile until it's listed here.
-    State { machines, routes, carriers, places, totals } = after
+    State { machines, routes, margins, carriers, places, totals } = after
     is_engineer = tx.role >= roles.rank(:engineer)
 
     machines_are_defined = machines.all_changes(before.machines, (_, was, now) => {
@@ -79,6 +83,12 @@ pub State is saved_state.Stored {
 
     routes_are_fixed = routes.all_changes(before.routes, (_, was, _) => was is none and is_engineer)
     tx.guard_rule("only an engineer adds a route, and it never changes", routes_are_fixed)
+
+    margins_fit = margins.all_changes(before.margins, (id, _, now) => {
+      is_engineer and now is some(set) and routes.read(id, its => set.fit(its)) == true
+    })
+
+    tx.guard_rule("only an engineer sets a margin, and it's within its limits", margins_fit)
 
     totals_add_up = carriers.total_change(before.carriers, each => each.sheets.size)
       == totals.outstanding() - before.totals.outstanding()

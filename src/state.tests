@@ -66,6 +66,23 @@ test "only an engineer adds a route, and it never changes" {
   })) == rule
 }
 
+// Returns the rule that's broken by a margin from step 0, where a limit of an hour ends at step 1.
+fn broken_by_margin(role: Role, route_id: Str, to: StepNumber, margin: Duration) -> Text {
+  var before = factory(), changed = Margins {}
+  before.routes.put("timed", Route { ..empty_route, limits: [expired_clock.limit] })
+  changed.set(0, to, margin)
+  broken_from(before, role, state => state.margins.put(route_id, changed))
+}
+
+test "only an engineer sets a margin, and it's within its limits" {
+  rule = "only an engineer sets a margin, and it's within its limits"
+  expect broken_by_margin(:engineer, "timed", 1, each(0s, 1s, 1h)) == ""
+  expect broken_by_margin(:operator, "timed", 1, each(0s, 1h)) == rule
+  expect broken_by_margin(:admin, "timed", 1, each(-1s, 1h + 1s)) == rule
+  expect broken_by_margin(:admin, "timed", 2, 1s) == rule
+  expect broken_by_margin(:admin, "nope", 1, 1s) == rule
+}
+
 fn change_carrier(edit state: State, id: Str, change: fn(edit Carrier)) {
   expect state.carriers.update(id, found => change(edit found))
 }

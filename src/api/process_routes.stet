@@ -1,15 +1,17 @@
 // The endpoints for process routes. Clients refer to a step by its name, and give times in seconds.
 import error
+import format
 import json { Json }
 import server/http { Request, Response, SignedIn }
 import server/verbs { Verbs }
 import /src/factory/names { Id, Name }
 import /src/factory/route { Limit, Route, Step, StepNumber, max_steps }
 import /src/roles { Engineer }
-import /src/state { database }
+import /src/state { State, database }
 
 pub fn add_routes(edit router: http.Router<Text>) {
   router.read("GET /routes/:id", show)
+  router.write("POST /routes/:id/margins", change_margin)
 
   // The largest route is over the usual limit, if its names are long and not ASCII.
   router.with(http.Options { max_body: 512 << 10 }, group => group.write("POST /routes", add))
@@ -48,12 +50,41 @@ fn add(engineer: Engineer, request: Request, form: RouteForm) -> Response {
     }
 
     state.routes.insert(form.id, new)
-    http.json_of(201, form)
+    http.json_of(201, view(state, form.id))
   })
 }
 
 fn show(_: SignedIn<Text>, request: Request, id: Str) -> Response {
-  database.read(request, state => http.json_of(200, view(id, error.found(state.routes.get(id)))))
+  database.read(request, state => http.json_of(200, view(state, id)))
+}
+
+data MarginForm is Json { from: Name, to: Name, margin_seconds: Seconds }
+
+fn change_margin(engineer: Engineer, request: Request, id: Id, form: MarginForm) -> Response {
+  database.write(request, engineer.caller, (state, _) => {
+    form.apply(edit state, id)
+    http.json_of(200, view(state, id))
+  })
+}
+
+fn MarginForm.apply(self, edit state: State, route_id: Id) {
+  // Nothing but margins changes, so no clock, verdict or place in an order does.
+  claim identical(state, State { ..old state, margins: state.margins })
+
+  its_route = error.found(state.routes.get(route_id))
+  steps = its_route.steps
+  shortest = its_route.limits
+      .filter(limit => steps[limit.from].name == @from and steps[limit.to].name == @to)
+      .min_by(limit => limit.max_wait)
+    else fail error.bad_request("the route has no limit between those steps", code: "no_limit")
+  margin = @margin_seconds * 1s
+  if margin > shortest.max_wait {
+    fail error.bad_request("a margin can't be over its limit", code: "bad_margin")
+  }
+
+  var changed = state.margins_of(route_id)
+  changed.set(shortest.from, shortest.to, margin)
+  state.margins.put(route_id, changed)
 }
 
 fn invalid(field: Str, reason: error.Sentence) -> error.Error {
@@ -105,7 +136,17 @@ fn step_named(steps: [Step], name: Str, field: Str) -> StepNumber {
   steps.find_where(step => step.name == name) else fail invalid(field, "no step has that name")
 }
 
-fn view(id: Str, shown: Route) -> RouteForm {
+data LimitView { defined: format.Flat<LimitForm>, margin_seconds: Int }
+
+data RouteView is Json {
+  id: Text,
+  steps: List<StepForm>,
+  limits: List<LimitView>,
+  max_reworks: Int,
+}
+
+fn view(state: State, id: Str) -> RouteView {
+  (shown, its_margins) = (error.found(state.routes.get(id)), state.margins_of(id))
   steps = shown.steps.map(step => StepForm {
     name: step.name,
     group: step.group,
@@ -113,12 +154,15 @@ fn view(id: Str, shown: Route) -> RouteForm {
     seconds_per_sheet: step.per_sheet.seconds(),
   })
 
-  limits = shown.limits.map(limit => LimitForm {
-    from: steps[limit.from].name,
-    to: steps[limit.to].name,
-    max_seconds: limit.max_wait.seconds(),
-    on_expiry: if limit.rework_at is some(at) { :rework_at(steps[at].name) } else { :scrap },
+  limits = shown.limits.map(limit => LimitView {
+    defined: format.Flat(LimitForm {
+      from: steps[limit.from].name,
+      to: steps[limit.to].name,
+      max_seconds: limit.max_wait.seconds(),
+      on_expiry: if limit.rework_at is some(at) { :rework_at(steps[at].name) } else { :scrap },
+    }),
+    margin_seconds: its_margins.on(limit).seconds(),
   })
 
-  RouteForm { id, steps, limits, max_reworks: shown.max_reworks }
+  RouteView { id, steps, limits, max_reworks: shown.max_reworks }
 }

@@ -1,18 +1,24 @@
-import server/scenarios
-import /src/scenes { hire, open_factory, outcome, panel_route, with_server }
+import tasks
+import server/scenarios { Reply, kill, start }
+import /src/scenes { hire, open_factory, outcome, panel_route, set_margin, with_server }
 
 with scenarios
 
-test "only an engineer defines a route, and it reads back as it was sent" {
+test "only an engineer defines a route, and it reads back as it was sent, with no margins" {
   with_server(() => {
     (operator, engineer) = (open_factory(), hire("eun", "engineer"))
-    expect operator.get("/routes/panel").body == panel_route.replace("\n", "")
+    shown = panel_route
+      .replace("\n", "")
+      .replace(`"clean"}}`, `"clean"},"margin_seconds":0}`)
+      .replace(`"scrap"}`, `"scrap","margin_seconds":0}`)
+    expect operator.get("/routes/panel").body == shown
     expect outcome(engineer.post("/routes", panel_route)) == "409 id_taken"
 
     revised = panel_route.replace("panel", "panel-2")
     expect operator.post("/routes", revised).status() == 403
     expect operator.get("/routes/panel-2").status() == 404
-    expect engineer.post("/routes", revised).status() == 201
+    added = engineer.post("/routes", revised)
+    expect added.status() == 201 and added.body == shown.replace("panel", "panel-2")
   })
 }
 
@@ -30,6 +36,7 @@ test "a route that no glass could follow is refused, with the field that's at fa
       (`"rework_at":"clean"`, `"rework_at":"coat"`, "limits[0].on_expiry"),
       (`,"on_expiry":"scrap"`, "", "limits[1].on_expiry"),
       ("7200", "299", "limits[1]"),
+      ("7200", `7200,"margin_seconds":60`, "limits[1].margin_seconds"),
     ] {
       reply = engineer.post("/routes", panel_route.replace("panel", "bad").replace(right, wrong))
       expect reply.status() == 400 and reply.text_at("field") == field
@@ -37,5 +44,62 @@ test "a route that no glass could follow is refused, with the field that's at fa
 
     just_enough = panel_route.replace("panel", "tight").replace("7200", "300")
     expect engineer.post("/routes", just_enough).status() == 201
+  })
+}
+
+fn margins_in(route: Reply) -> List<Int> {
+  expect route.status() == 200
+  List.filled_by(route.int_at("limits.size"), at => route.int_at("limits.{at}.margin_seconds"))
+}
+
+test "only an engineer sets a margin, on a limit that the route has, and from 0 to that limit" {
+  with_server(() => {
+    (operator, engineer) = (open_factory(), hire("eun", "engineer"))
+    expect set_margin(operator, "panel", "clean", "coat", 300).status() == 403
+    expect set_margin(engineer, "nope", "clean", "coat", 300).status() == 404
+    for (from, to) in [("coat", "clean"), ("coat", "굽기"), ("clean", "etch")] {
+      for seconds in [0, 300] {
+        expect outcome(set_margin(engineer, "panel", from, to, seconds)) == "400 no_limit"
+      }
+    }
+
+    for seconds in [-1, 1_801, Int.max_value()] {
+      expect set_margin(engineer, "panel", "clean", "coat", seconds).status() == 400
+    }
+
+    expect margins_in(operator.get("/routes/panel")) == [0, 0]
+    expect margins_in(set_margin(engineer, "panel", "clean", "coat", 1_800)) == [1_800, 0]
+    expect margins_in(set_margin(engineer, "panel", "clean", "coat", 0)) == [0, 0]
+  })
+}
+
+test "a margin is for each limit between its steps, on just its route, and survives a restart" {
+  with_server(() => {
+    (operator, engineer) = (open_factory(), hire("eun", "engineer"))
+    twice = panel_route.replace("panel", "twice").replace(`"to":"굽기"`, `"to":"coat"`)
+    expect engineer.post("/routes", twice).status() == 201
+    expect outcome(set_margin(engineer, "twice", "clean", "coat", 1_801)) == "400 bad_margin"
+    set = set_margin(engineer, "twice", "clean", "coat", 300)
+    expect margins_in(set) == [300, 300]
+
+    kill()
+    start([])
+    expect operator.get("/routes/twice").body == set.body
+    expect margins_in(operator.get("/routes/panel")) == [0, 0]
+  })
+}
+
+test "when engineers set two of a route's margins at once, both are kept" {
+  with_server(() => {
+    (operator, engineer) = (open_factory(), hire("eun", "engineer"))
+    wanted = [("coat", 300), ("굽기", 600)]
+    statuses = simulate(only: [], () => {
+      tasks.map_index(
+        2,
+        i => set_margin(engineer, "panel", "clean", wanted[i].0, wanted[i].1).status(),
+      )
+    })
+
+    expect statuses == [200, 200] and margins_in(operator.get("/routes/panel")) == [300, 600]
   })
 }
