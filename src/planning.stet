@@ -2,6 +2,7 @@
 import ./factory/carrier { Carrier }
 import ./factory/forecast { Breach, Snapshot, Station }
 import ./factory/holds
+import ./factory/margins { Margins }
 import ./factory/route { Route }
 import ./factory/urgency { Job, goes_before, is_in_time }
 import ./state { State }
@@ -15,6 +16,7 @@ spec fn is_stored(job: Job, state: State, now: Moment) -> Bool {
   state.carriers.row(job.id) is some(holder)
     and state.routes.row(holder.route) is some(its_route)
     and job.stands_for(holder, its_route, now)
+    and job.margins == state.margins_of(holder.route)
 }
 
 pub spec fn waits_for(state: State, id: Text, group: Str) -> Bool {
@@ -77,7 +79,8 @@ pub fn queue(state: State, group: Str, now: Moment) -> Queue {
     if carrier.expired_count(now) > 0 {
       expired.push(id)
     } else {
-      jobs.push(urgency.job_for(id, carrier, its_route, now) else panic("no sheet has expired"))
+      job = urgency.job_for(id, carrier, its_route, routes.margins(state, carrier), now)
+      jobs.push(job else panic("no sheet has expired"))
     }
   }
 
@@ -193,7 +196,8 @@ pub fn snapshot(state: State, now: Moment) -> Snapshot {
     invariant has_no_repeats(result.waiting)
 
     carrier = row.value()
-    job = urgency.job_for(row.key(), carrier, routes.get(state, carrier), now)
+    (its_route, its_margins) = (routes.get(state, carrier), routes.margins(state, carrier))
+    job = urgency.job_for(row.key(), carrier, its_route, its_margins, now)
     if carrier.run is some(run) {
       machine = state.machines.get(run.machine) else panic("a machine is never removed")
       result.stations[run.machine] = Station {
@@ -220,16 +224,21 @@ pub fn hold(state: State, id: Str, machine_id: Str, now: Moment) -> Breach? {
   }
 
   waiting = state.carriers.get(id) else panic("the caller has found the carrier")
-  job = urgency.job_for(id, waiting, Frozen.of(state.route_of(waiting)), now)
+  its_margins = Frozen.of(state.margins_of(waiting.route))
+  job = urgency.job_for(id, waiting, Frozen.of(state.route_of(waiting)), its_margins, now)
     else panic("no sheet has expired")
   holds.hold(snapshot(state, now), job, machine_id)
 }
 
-// Lets the jobs on a route share one copy of it.
-type RouteCache { by_id: Map<Text, Frozen<Route>> = Map() }
+// Lets the jobs on a route share one copy of it, and of its margins.
+type RouteCache {
+  by_id: Map<Text, Frozen<Route>> = Map(),
+  margins_by_id: Map<Text, Frozen<Margins>> = Map(),
+}
 
 spec fn RouteCache.agrees_with(self, state: State) -> Bool {
   every id, cached in @by_id { state.routes.row(id) is some(stored) and cached == stored }
+    and every id, cached in @margins_by_id { cached == state.margins_of(id) }
 }
 
 fn RouteCache.get(edit self, state: State, holder: Carrier) -> Frozen<Route> {
@@ -237,4 +246,11 @@ fn RouteCache.get(edit self, state: State, holder: Carrier) -> Frozen<Route> {
   claim @agrees_with(state) and state.routes.row(holder.route) is some(stored) and result == stored
 
   @by_id.get_or_insert_by(holder.route, () => Frozen.of(state.route_of(holder)))
+}
+
+fn RouteCache.margins(edit self, state: State, holder: Carrier) -> Frozen<Margins> {
+  proved require @agrees_with(state)
+  claim @agrees_with(state) and result == state.margins_of(holder.route)
+
+  @margins_by_id.get_or_insert_by(holder.route, () => Frozen.of(state.margins_of(holder.route)))
 }

@@ -4,23 +4,40 @@
 import error
 import random
 import ./factory/forecast
+import ./factory/margins { Yardstick }
 import ./factory/names { Id }
 import ./factory/route { Limit }
 import ./factory/sheet { WaitClock }
 import ./floor
-import ./random_factories { random_factory }
+import ./random_factories { random_factory, set_random_margins }
 
 const noon = Moment.from_seconds(1_800_000_000)
 
-// A carrier, with the clocks of each sheet that was in time when the forecast began.
-data Load { id: Text, route: Route, step: Int, since: Moment, sheets: List<List<WaitClock>> }
+// A carrier, with the clocks of each sheet that was in time when the forecast began. It has its
+// route's `margins` only if it's judged by targets.
+data Load {
+  id: Text,
+  route: Route,
+  margins: Margins?,
+  step: Int,
+  since: Moment,
+  sheets: List<List<WaitClock>>,
+}
 
-fn load_of(state: State, id: Str, now: Moment) -> Load {
+fn load_of(state: State, id: Str, now: Moment, yardstick: Yardstick = :limits) -> Load {
   holder = state.carriers.get(id) else panic("the test only asks about loaded carriers")
   sheets = holder.sheets
     .map(each => each.clocks)
     .filter(clocks => clocks.all(clock => now - clock.started <= clock.limit.max_wait))
-  Load { id, route: state.route_of(holder), step: holder.step, since: holder.waiting_since, sheets }
+  margins = if yardstick is :targets { some(state.margins_of(holder.route)) } else { none }
+  Load {
+    id,
+    route: state.route_of(holder),
+    margins,
+    step: holder.step,
+    since: holder.waiting_since,
+    sheets,
+  }
 }
 
 fn Load.clocks(self) -> List<WaitClock> { @sheets.flat_map(clocks => clocks) }
@@ -29,10 +46,30 @@ fn Load.time_for(self, step: Int) -> Duration {
   @route.steps[step].per_carrier + @route.steps[step].per_sheet * @sheets.size
 }
 
-fn Load.latest_start(self) -> Moment? {
+fn Load.margin_on(self, limit: Limit) -> Duration? {
+  @margins.map(set => set.by_steps.get((limit.from, limit.to)) else 0s)
+}
+
+// The limit less its margin, or the carrier's own time between the steps, up to the limit.
+fn Load.allowed(self, limit: Limit) -> Duration {
+  aimed = limit.max_wait - (@margin_on(limit) else return limit.max_wait)
+  var own = 0s
+  for step in limit.from + 1..limit.to { own += @time_for(step) }
+
+  if own <= aimed { aimed } else if own <= limit.max_wait { own } else { limit.max_wait }
+}
+
+fn Load.lapse(self, sheet: Int, clock: WaitClock, wait: Duration?) -> Lapse {
+  (due, margin) = (clock.started + @allowed(clock.limit), @margin_on(clock.limit))
+  Lapse { carrier: @id, sheet, step: @step, clock, due, margin, wait }
+}
+
+// The order goes by the real limits, whatever the load is judged by.
+fn Load.latest_start(self, is_for_order: Bool = false) -> Moment? {
   @clocks()
     .map(clock => {
-      var latest = clock.started + clock.limit.max_wait
+      var latest = clock.started
+        + if is_for_order { clock.limit.max_wait } else { @allowed(clock.limit) }
       for step in @step..clock.limit.to { latest -= @time_for(step) }
 
       latest
@@ -66,9 +103,15 @@ fn Tool.work_a_minute(edit self) {
 
 // A clock that runs out on one of a carrier's sheets, at the first step that the sheet can't reach
 // in time. It has no `wait` if the sheet never gets through that step.
-data Lapse { carrier: Text, sheet: Int, step: Int, clock: WaitClock, wait: Duration? }
-
-fn Lapse.deadline(self) -> Moment { @clock.started + @clock.limit.max_wait }
+data Lapse {
+  carrier: Text,
+  sheet: Int,
+  step: Int,
+  clock: WaitClock,
+  due: Moment,
+  margin: Duration?,
+  wait: Duration?,
+}
 
 fn Lapse.is_on_sheet_of(self, other: Lapse) -> Bool {
   @carrier == other.carrier and @sheet == other.sheet
@@ -81,9 +124,14 @@ fn nameable(lapses: [Lapse]) -> List<Breach> {
       if other.carrier != lapse.carrier { return true }
       if other.step != lapse.step { return other.step > lapse.step }
       is_rival = lapse.wait is none or other.clock.limit == lapse.clock.limit
-      not is_rival or other.deadline() >= lapse.deadline()
+      not is_rival or other.due >= lapse.due
     }))
-    .map(lapse => Breach { carrier: lapse.carrier, limit: lapse.clock.limit, wait: lapse.wait })
+    .map(lapse => Breach {
+      carrier: lapse.carrier,
+      limit: lapse.clock.limit,
+      wait: lapse.wait,
+      margin: lapse.margin,
+    })
 }
 
 data World {
@@ -100,10 +148,15 @@ fn World.note(edit self, take lapse: Lapse) {
 }
 
 // `tools` has what the model has kept track of, which is everything but their loads.
-fn world_of(state: State, tools: Map<Text, Tool>, now: Moment) -> World {
+fn world_of(
+  state: State,
+  tools: Map<Text, Tool>,
+  now: Moment,
+  yardstick: Yardstick = :limits,
+) -> World {
   var world = World { now, tools }
   for (id, holder) in state.carriers.all().to_list() {
-    load = load_of(state, id, now)
+    load = load_of(state, id, now, yardstick)
     if holder.run is some(run) {
       world.tools[run.machine].load = load
     } else if not load.clocks().is_empty() {
@@ -118,8 +171,8 @@ fn World.start(edit self, take load: Load, tool_id: Str) {
   for sheet, clocks in load.sheets {
     for clock in clocks {
       wait = @now - clock.started
-      if clock.limit.to == load.step and wait > clock.limit.max_wait {
-        @note(Lapse { carrier: load.id, sheet, step: load.step, clock, wait })
+      if clock.limit.to == load.step and wait > load.allowed(clock.limit) {
+        @note(load.lapse(sheet, clock, wait))
       }
     }
   }
@@ -229,7 +282,9 @@ fn World.work_a_minute(edit self) {
   for id in @tools.keys() {
     if @tools[id].is_stopped or @tools[id].load is not none { continue }
     line = @waiting.filter(load => load.route.steps[load.step].group == @tools[id].group)
-    first = line.min_by(load => (load.latest_start() else @now, load.since, load.id[..]))
+    first = line.min_by(
+      load => (load.latest_start(is_for_order: true) else @now, load.since, load.id[..])
+    )
     @start(first else continue, id)
   }
 
@@ -283,9 +338,7 @@ fn play_out(edit world: World, before_starts: fn(edit World)) {
 
   for load in world.waiting + world.tools.values().filter_map(tool => tool.load) {
     for sheet, clocks in load.sheets {
-      for clock in clocks {
-        world.note(Lapse { carrier: load.id, sheet, step: load.step, clock, wait: none })
-      }
+      for clock in clocks { world.note(load.lapse(sheet, clock, none)) }
     }
   }
 }
@@ -325,6 +378,9 @@ type Case =
   | late_and_partly_expired
   | late_after_a_pause
   | stranded
+  | past_a_target_only
+
+const margin_cases: List<Case> = [:past_a_target_only]
 
 data Trial {
   state: State,
@@ -333,15 +389,22 @@ data Trial {
   seen: Map<Case, Int> = Map(),
 }
 
-fn Trial.compare_forecasts(edit self) {
-  found = forecast.misses(snapshot(@state, @now)).values()
-  expected = nameable(lapses_in(world_of(@state, @tools, @now)))
+fn Trial.compare_forecasts(edit self, yardstick: Yardstick) {
+  found = forecast.misses(snapshot(@state, @now), yardstick).values()
+  expected = nameable(lapses_in(world_of(@state, @tools, @now, yardstick)))
   late = Set.of(found.map(miss => miss.breach.carrier))
   expect late == Set.of(expected.map(breach => breach.carrier))
   for id in late {
     breach = forecast.first_breach(found.filter(miss => miss.breach.carrier == id))
       else panic("a late carrier has a miss")
     expect expected.has(breach)
+    if yardstick is :targets {
+      if breach.wait is some(wait) and wait <= breach.limit.max_wait {
+        @seen.increment(:past_a_target_only)
+      }
+
+      continue
+    }
 
     holder = @state.carriers.get(id) else panic("only a loaded carrier can be late")
     sheets = load_of(@state, id, @now).sheets
@@ -449,15 +512,21 @@ fn Trial.report_on(edit self, id: Id, edit rng: random.Rng) {
   }
 }
 
-fn run_trial(edit rng: random.Rng, has_long_limits: Bool) -> Map<Case, Int> {
+fn run_trial(
+  edit rng: random.Rng,
+  has_long_limits: Bool,
+  has_margins: Bool = false,
+) -> Map<Case, Int> {
   state = random_factory(edit rng, has_long_limits)
   tools = Map.of(state.machines.all().to_list(), ((id, each)) => (id, Tool { group: each.group }))
   var trial = Trial { state, tools }
-  for _ in 0..80 {
+  for minute in 0..80 {
+    if has_margins and minute % 20 == 5 { set_random_margins(edit trial.state, edit rng) }
     trial.stop_or_resume(edit rng)
     for _ in 0..8 { trial.report_on("c{rng.below(8)}", edit rng) }
 
-    trial.compare_forecasts()
+    trial.compare_forecasts(:limits)
+    if has_margins { trial.compare_forecasts(:targets) }
     for _, edit tool in trial.tools { tool.work_a_minute() }
 
     trial.now += 1m
@@ -473,11 +542,29 @@ test "forecasts and holds match a minute-by-minute model, in who is late and for
     for case, count in run_trial(edit rng, number >= 250) { seen.get_or_insert(case, 0) += count }
   }
 
-  for case in Case.all { expect (seen.get(case) else 0) >= 30 }
+  for case in Case.all {
+    if not margin_cases.has(case) { expect (seen.get(case) else 0) >= 30 }
+  }
+}
+
+test "they match the model with margins too, which change while the glass is under way" {
+  set_time_limit(120s)
+  var rng = random.new(7), seen = Map<Case, Int>()
+  for number in 0..150 {
+    for case, count in run_trial(edit rng, number >= 50, has_margins: true) {
+      seen.get_or_insert(case, 0) += count
+    }
+  }
+
+  for case in margin_cases { expect (seen.get(case) else 0) >= 30 }
 }
 
 // `stet test --for` gives this new seeds.
-test "forecasts and holds match the model in any factory" (seed: u32, has_long_limits: Bool) {
+test "forecasts and holds match the model in any factory" (
+  seed: u32,
+  has_long_limits: Bool,
+  has_margins: Bool,
+) {
   var rng = random.new(seed)
-  _ = run_trial(edit rng, has_long_limits)
+  _ = run_trial(edit rng, has_long_limits, has_margins)
 }

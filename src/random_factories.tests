@@ -1,6 +1,7 @@
 // Small random factories with no glass in them yet, for tests to share.
 import random
 import ./factory/machine { Machine }
+import ./factory/margins { Margins }
 import ./factory/route { Limit, Route, Step }
 import ./state { State }
 
@@ -54,4 +55,25 @@ pub fn bridged_factory(edit rng: random.Rng) -> State {
   state.routes.put("r1", random_route(edit rng, [2, 3], true))
   state.routes.put("r2", random_route(edit rng, [0, 1, 2, 3], true))
   state
+}
+
+// Gives most limits a margin, which may be small, or anything up to the whole limit.
+pub fn set_random_margins(edit state: State, edit rng: random.Rng) {
+  for (id, its_route) in state.routes.all().to_list() {
+    var chosen = Margins {}
+    for limit in its_route.limits {
+      alike = its_route.limits.filter(other => other.from == limit.from and other.to == limit.to)
+      most = alike.map(other => other.max_wait.seconds() / 60).min() else panic("it's like itself")
+      minutes = match rng.below(6) {
+        0 => 0
+        1 => most
+        2 | 3 => rng.below(min(most, 5) + 1)
+        else => rng.below(most + 1)
+      }
+
+      chosen.set(limit.from, limit.to, minutes * 1m)
+    }
+
+    state.margins.put(id, chosen)
+  }
 }

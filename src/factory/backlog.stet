@@ -9,6 +9,7 @@
 // that an area comes apart when a route goes out of use, and more jobs may then give way.
 import ./areas { Areas }
 import ./forecast { Snapshot }
+import ./margins { Yardstick }
 import ./urgency { Job }
 
 // One job's wait for one step.
@@ -51,17 +52,17 @@ pub fn backlogs_of(floor: Snapshot, areas: Areas) -> List<Backlog> {
 }
 
 // Whether a job that's waiting under a limit has the time to give way now. It takes no forecast.
-pub fn has_time_to_give_way(floor: Snapshot, job: Job) -> Bool {
+pub fn has_time_to_give_way(floor: Snapshot, job: Job, yardstick: Yardstick) -> Bool {
   areas = Areas.of(floor)
   area = areas.number_of(job.group())
   var backlog = copy backlogs_of(floor, areas)[area]
   for other in floor.waiting {
     if other.id != job.id and areas.number_of(other.group()) == area {
-      _ = backlog.begin_wait(other)
+      _ = backlog.begin_wait(other, yardstick)
     }
   }
 
-  ticket = backlog.begin_wait(job)
+  ticket = backlog.begin_wait(job, yardstick)
   backlog.set_aside(floor.now)
   not backlog.is_waiting[ticket]
 }
@@ -71,9 +72,9 @@ fn Backlog.add(edit self, work: Duration) { @work_micros += work.micros() }
 fn Backlog.put_off(edit self, until: Moment) { @begins = max(@begins, until) }
 
 // Notes that a job whose work has been counted is now in a queue.
-pub fn Backlog.begin_wait(edit self, job: Job) -> Ticket {
+pub fn Backlog.begin_wait(edit self, job: Job, yardstick: Yardstick) -> Ticket {
   (ticket, work) = (@is_waiting.size, job.work_left())
-  start_by = job.start_by else panic("a job in a queue has a running clock")
+  start_by = job.last_start(yardstick) else panic("a job in a queue has a running clock")
   @waits.push(Wait { ticket, end_by: start_by + work, work }, has_more_time)
   @is_waiting.push(true)
   ticket

@@ -6,9 +6,14 @@
 //
 // A carrier that has the time to go after all the others is expected to give way to them, since
 // it would be held if it got in their way. So it takes no machine from them.
+//
+// A forecast by targets judges each wait, and who has the time to give way, by targets in place of
+// limits. Its machines still choose by the real limits.
 import ./areas { Areas }
 import ./backlog { Backlog, Ticket, backlogs_of }
+import ./margins { Yardstick }
 import ./route { Limit, StepNumber }
+import ./sheet { WaitClock }
 import ./urgency { Job, is_ahead }
 
 // A machine, and the job that's in it. `free_at` is none if nobody can say when it will run again.
@@ -30,29 +35,36 @@ pub fn Snapshot.machines_back(self) -> Map<Text, Moment> {
 }
 
 // A limit that's projected to break. `wait` is how long its clock would have run by the time that
-// its last step starts, or none if a stopped machine keeps that from ever happening.
-pub data Breach { carrier: Text, limit: Limit, wait: Duration? }
+// its last step starts, or none if a stopped machine keeps that from ever happening. It has the
+// limit's `margin` if it was judged by its target.
+pub data Breach { carrier: Text, limit: Limit, wait: Duration?, margin: Duration? = none }
 
 // The sheets in a carrier that have the same clocks. `number` is which of its job's they are.
 pub data Cohort { carrier: Text, number: Size }
 
 // The first step that a cohort can't get through in time, and the first clock to run out there.
-pub data Miss { step: StepNumber, deadline: Moment, breach: Breach }
+// That's at `due` by the forecast's yardstick, and really at `deadline`.
+pub data Miss { step: StepNumber, due: Moment, deadline: Moment, breach: Breach }
 
-// Whether each miss is under its own carrier, and has a wait that's over its limit.
-spec fn are_broken(found: Map<Cohort, Miss>) -> Bool {
+// Whether each miss is under its own carrier, and has a wait that's over its limit, less its
+// margin if it's judged by targets.
+spec fn are_broken(found: Map<Cohort, Miss>, yardstick: Yardstick) -> Bool {
   every cohort, miss in found {
     miss.breach.carrier == cohort.carrier
-      and if miss.breach.wait is some(wait) { wait > miss.breach.limit.max_wait }
+      and (miss.breach.margin is none) == (yardstick is :limits)
+      and if miss.breach.wait is some(wait) {
+        wait > miss.breach.limit.max_wait
+          or (miss.breach.margin is some(margin) and wait > miss.breach.limit.max_wait - margin)
+      }
   }
 }
 
 // Returns a miss for each cohort that would be late.
-pub fn misses(snapshot: Snapshot) -> Map<Cohort, Miss> {
-  claim are_broken(result)
+pub fn misses(snapshot: Snapshot, yardstick: Yardstick) -> Map<Cohort, Miss> {
+  claim are_broken(result, yardstick)
 
   areas = Areas.of(snapshot)
-  var play = Play { backlogs: backlogs_of(snapshot, areas), areas }
+  var play = Play { yardstick, backlogs: backlogs_of(snapshot, areas), areas }
   for job in snapshot.waiting { _ = play.join_queue(job) }
 
   for _, station in snapshot.stations {
@@ -85,7 +97,7 @@ pub fn first_breach(found: [Miss]) -> Breach? {
     any miss in found { miss.breach == breach }
   }
 
-  found.min_by(miss => (miss.step, miss.deadline))?.breach
+  found.min_by(miss => (miss.step, miss.due, miss.deadline))?.breach
 }
 
 // A machine in `group` comes free, and lets out `job`.
@@ -96,6 +108,7 @@ type Queued { job: Job, ticket: Ticket }
 type Group { area: Size, idle: Size = 0, queue: Heap<Queued> = Heap() }
 
 type Play {
+  yardstick: Yardstick,
   areas: Areas,
   backlogs: List<Backlog>,
   giving_way: List<Job> = [],
@@ -120,7 +133,7 @@ fn Play.group_number(edit self, name: Str) -> Size {
 // Returns the group whose queue it joined.
 fn Play.join_queue(edit self, take job: Job) -> Size {
   group = @group_number(job.group())
-  ticket = @backlogs[@groups[group].area].begin_wait(job)
+  ticket = @backlogs[@groups[group].area].begin_wait(job, @yardstick)
   @groups[group].queue.push(Queued { job, ticket }, is_next)
   group
 }
@@ -143,7 +156,7 @@ fn Play.release_all(edit self, now: Moment) -> List<Size> {
 // A job that's late stays in the play, since some of its sheets may still be in time. That errs
 // toward longer queues.
 fn Play.fill_machines(edit self, group: Size, now: Moment) {
-  claim if are_broken(old @found) { are_broken(@found) }
+  claim if are_broken(old @found, @yardstick) { are_broken(@found, @yardstick) }
 
   area = @groups[group].area
   @backlogs[area].set_aside(now)
@@ -163,7 +176,7 @@ fn Play.fill_machines(edit self, group: Size, now: Moment) {
 // A job that gives way has the machines to itself when its turn comes. It can still be late, if one
 // of its groups is stopped for good, or it has too many sheets for a limit that's still to start.
 fn Play.run_alone(edit self, take waiting: Job, now: Moment, back: Map<Text, Moment>) {
-  claim if are_broken(old @found) { are_broken(@found) }
+  claim if are_broken(old @found, @yardstick) { are_broken(@found, @yardstick) }
 
   var job = waiting, at = max(job.waiting_since, now)
   while back.has(job.group()) {
@@ -176,30 +189,36 @@ fn Play.run_alone(edit self, take waiting: Job, now: Moment, back: Map<Text, Mom
 }
 
 fn Play.start_step(edit self, edit job: Job, now: Moment) {
-  is_behind = job.start_by is some(latest) and latest < now
-  if is_behind and job.clocks.any(clock => clock.limit.to == job.step and clock.deadline() < now) {
-    @record(job, now)
-  }
-
+  if job.is_overdue(now, @yardstick) { @record(job, now) }
   job.start_step()
 }
 
 // Records the cohorts that are late if the job starts its step at `start`, which is none if it
 // can't get any further, so that its running clocks will all run out.
 fn Play.record(edit self, job: Job, start: Moment?) {
-  claim if are_broken(old @found) { are_broken(@found) }
+  claim if are_broken(old @found, @yardstick) { are_broken(@found, @yardstick) }
 
   for number in 0..job.cohort_count() {
     cohort = Cohort { carrier: job.id, number }
     if @found.has(cohort) { continue }
     var missed = job.clocks_on(number)
     if start is some(at) {
-      missed.retain(clock => clock.limit.to == job.step and clock.deadline() < at)
+      missed.retain(clock => clock.limit.to == job.step and @due(job, clock) < at)
     }
 
-    first = missed.min_by(clock => clock.deadline()) else continue
+    first = missed.min_by(clock => (@due(job, clock), clock.deadline())) else continue
     wait = start.map(at => at - first.started)
-    breach = Breach { carrier: job.id, limit: first.limit, wait }
-    @found[cohort] = Miss { step: job.step, deadline: first.deadline(), breach }
+    margin = if @yardstick is :targets { some(job.margins.on(first.limit)) } else { none }
+    breach = Breach { carrier: job.id, limit: first.limit, wait, margin }
+    @found[cohort] = Miss {
+      step: job.step,
+      due: @due(job, first),
+      deadline: first.deadline(),
+      breach,
+    }
   }
+}
+
+fn Play.due(self, job: Job, clock: WaitClock) -> Moment {
+  clock.started + job.allowed_wait(clock.limit, @yardstick)
 }

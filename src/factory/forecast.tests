@@ -1,6 +1,7 @@
 // Compares the forecast with a model that steps through a small factory a minute at a time.
 import random
 import ./carrier { Carrier }
+import ./margins { Margins }
 import ./route { Route, Step }
 import ./sheet { Sheet, WaitClock }
 
@@ -261,7 +262,7 @@ fn World.job(self, number: Int) -> Job {
     sheets: List.filled(model.sheets, Sheet { id: "s", clocks }),
   }
 
-  urgency.job_for("c{number}", carrier, Frozen.of(route), noon)
+  urgency.job_for("c{number}", carrier, Frozen.of(route), Frozen.of(Margins {}), noon)
     else panic("nothing has expired yet")
 }
 
@@ -286,7 +287,7 @@ test "the forecast names the same late carriers as a minute-by-minute model" {
   var rng = random.new(1), late_count = 0, in_time_count = 0, gave_way_count = 0
   for _ in 0..1_000 {
     var world = random_world(edit rng)
-    late = misses(world.snapshot()).keys().map(cohort => cohort.carrier)
+    late = misses(world.snapshot(), :limits).keys().map(cohort => cohort.carrier)
     areas = ["g0", "g1", "g2"].map(group => world.area_of(group))
     for now in 0..horizon { world.pass_minute(now, areas) }
 

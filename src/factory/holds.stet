@@ -8,8 +8,8 @@ import ./urgency { Job }
 // Holding can't stop a clock. So a job is only held for its own sake from starting a limit, and
 // only for the sake of other jobs while it can afford to wait.
 pub fn hold(floor: Snapshot, job: Job, machine_id: Str) -> Breach? {
-  spec late_if_started = misses(after_start(floor, job, machine_id))
-  spec late_if_held = misses(floor)
+  spec late_if_started = misses(after_start(floor, job, machine_id), :limits)
+  spec late_if_held = misses(floor, :limits)
   spec is_late = any cohort, _ in late_if_started { cohort.carrier == job.id }
   spec starts_a_limit = any limit in job.route.limits { limit.from == job.step }
 
@@ -19,7 +19,7 @@ pub fn hold(floor: Snapshot, job: Job, machine_id: Str) -> Breach? {
   }
 
   spec can_afford_to_wait =
-    job.clocks.is_empty() or (has_time_to_give_way(floor, job) and not loses_by_waiting)
+    job.clocks.is_empty() or (has_time_to_give_way(floor, job, :limits) and not loses_by_waiting)
 
   // A job doesn't start a limit if it's projected to break one.
   claim if starts_a_limit and is_late { result is not none }
@@ -52,15 +52,15 @@ pub fn hold(floor: Snapshot, job: Job, machine_id: Str) -> Breach? {
   }
 
   // A forecast is slow, and most starts on a crowded floor don't need one.
-  has_time = job.clocks.is_empty() or has_time_to_give_way(floor, job)
+  has_time = job.clocks.is_empty() or has_time_to_give_way(floor, job, :limits)
   is_first_of_a_limit = job.route.limits.any(limit => limit.from == job.step)
   if not has_time and not is_first_of_a_limit { return none }
 
-  late = misses(after_start(floor, job, machine_id))
+  late = misses(after_start(floor, job, machine_id), :limits)
   if is_first_of_a_limit and own_breach(job.id, late) is some(breach) { return breach }
   if not has_time or late.is_empty() { return none }
 
-  late_anyway = misses(floor)
+  late_anyway = misses(floor, :limits)
   if is_late_if_held(job, late_anyway) { return none }
   caused_breach(job.id, late, late_anyway)
 }

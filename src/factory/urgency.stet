@@ -1,24 +1,31 @@
 // The order in which a machine should take the carriers that are waiting for it.
 import ./carrier { Carrier }
-import ./route { Route, StepNumber, max_steps }
+import ./margins { Margins, Yardstick, target }
+import ./route { Limit, Route, StepNumber, max_steps }
 import ./sheet { Sheet, WaitClock, clocks_started_by, has_run_out }
 
 // A carrier, cut down to what planning needs. `timeline` is its route's, for its number of sheets.
 // Sheets that have the same clocks are a cohort, and `cohorts` has each one's clocks as they were
 // at `stored_step`, before any forecast moved the job on. No clock runs after `last_step`.
+// `clocks` and `start_by` go by the real limits, and `aims` is for the clocks that have a margin.
 pub type Job {
   pub readonly id: Text,
   pub readonly route_id: Text,
   pub readonly route: Frozen<Route>,
+  pub readonly margins: Frozen<Margins>,
   timeline: Frozen<List<Duration>>,
   pub readonly step: StepNumber,
   pub readonly waiting_since: Moment,
   pub readonly clocks: List<WaitClock>,
   pub readonly start_by: Moment?,
+  aims: List<Aim>,
   cohorts: Frozen<List<List<WaitClock>>>,
   stored_step: StepNumber,
   last_step: StepNumber,
 }
+
+// To keep a target, step `to` has to start by `due`.
+type Aim { to: StepNumber, due: Moment }
 
 pub spec fn is_in_time(each: Sheet, now: Moment) -> Bool {
   every clock in each.clocks { not has_run_out(clock, now) }
@@ -104,9 +111,16 @@ spec fn covers(kept: WaitClock, clock: WaitClock) -> Bool {
 }
 
 // Expired sheets are leaving the queue, so they're left out. Returns none if there are no others.
-pub fn job_for(id: Str, from: Carrier, its_route: Frozen<Route>, now: Moment) -> Job? {
+pub fn job_for(
+  id: Str,
+  from: Carrier,
+  its_route: Frozen<Route>,
+  its_margins: Frozen<Margins>,
+  now: Moment,
+) -> Job? {
   claim (result is none) == every each in from.sheets { not is_in_time(each, now) }
   claim if result is some(job) { job.id == id and job.stands_for(from, its_route, now) }
+  claim if result is some(job) { job.margins == its_margins }
 
   // Of the clocks that end at one step, only the first to run out matters.
   var tightest = List<WaitClock?>.filled(max_steps, none), sheet_count = 0
@@ -151,6 +165,8 @@ pub fn job_for(id: Str, from: Carrier, its_route: Frozen<Route>, now: Moment) ->
     id,
     route_id: from.route,
     route: its_route,
+    aims: tightest_aims(cohorts, its_margins, timeline),
+    margins: its_margins,
     step: from.step,
     waiting_since: from.waiting_since,
     start_by: latest_start(clocks, timeline, from.step),
@@ -160,6 +176,37 @@ pub fn job_for(id: Str, from: Carrier, its_route: Frozen<Route>, now: Moment) ->
     cohorts: Frozen.of(cohorts),
     stored_step: from.step,
   }
+}
+
+// The first target to pass at each step. Its clock needn't be the first to run out there.
+fn tightest_aims(
+  cohorts: [List<WaitClock>],
+  its_margins: Margins,
+  timeline: [Duration],
+) -> List<Aim> {
+  if its_margins.is_empty() { return [] }
+  var tightest = List<Aim?>.filled(max_steps, none)
+  for clocks in cohorts {
+    for clock in clocks {
+      aim = aim_for(clock, its_margins, timeline) else continue
+      if tightest[aim.to] is some(kept) and kept.due <= aim.due { continue }
+      tightest[aim.to] = aim
+    }
+  }
+
+  tightest.filter_map(aim => aim)
+}
+
+fn aim_for(clock: WaitClock, its_margins: Margins, timeline: [Duration]) -> Aim? {
+  margin = its_margins.on(clock.limit)
+  if margin == 0s { return none }
+  wait = target(clock.limit, margin, time_inside(clock.limit, timeline))
+  Aim { to: clock.limit.to, due: clock.started + wait }
+}
+
+// The machine time between a limit's two steps.
+fn time_inside(limit: Limit, timeline: [Duration]) -> Duration {
+  timeline[limit.to] - timeline[limit.from + 1]
 }
 
 // Where the clocks all stop, through any limits that follow on from them or start at `step`.
@@ -178,6 +225,35 @@ pub fn Job.cohort_count(self) -> Size { @cohorts.size }
 pub fn Job.clocks_on(self, cohort: Size) -> List<WaitClock> {
   @cohorts[cohort].filter(clock => clock.limit.to >= @step)
     + @clocks.filter(clock => clock.limit.from >= @stored_step)
+}
+
+// The longest that a clock may run on this carrier.
+pub fn Job.allowed_wait(self, limit: Limit, yardstick: Yardstick) -> Duration {
+  match yardstick {
+    :limits => limit.max_wait
+    :targets => target(limit, @margins.on(limit), time_inside(limit, @timeline))
+  }
+}
+
+// Like `start_by`, but by either yardstick. It has no say in the order.
+pub fn Job.last_start(self, yardstick: Yardstick) -> Moment? {
+  // A margin never gives a carrier more time.
+  claim if @start_by is some(real) { result is some(time) and time <= real }
+
+  var latest = try @start_by
+  if yardstick is :limits { return latest }
+  for aim in @aims {
+    latest = min(latest, aim.due - (@timeline[aim.to] - @timeline[@step]))
+  }
+
+  latest
+}
+
+// Whether it's too late for a clock that ends at the job's step.
+pub fn Job.is_overdue(self, now: Moment, yardstick: Yardstick) -> Bool {
+  if yardstick is :targets and @aims.any(aim => aim.to == @step and aim.due < now) { return true }
+  is_behind = @start_by is some(latest) and latest < now
+  is_behind and @clocks.any(clock => clock.limit.to == @step and clock.deadline() < now)
 }
 
 pub fn Job.group(self) -> Str { @route.steps[@step].group }
@@ -221,8 +297,12 @@ pub fn Job.after_step(take self, ended: Moment) -> Job? {
   }
 
   var next = self
+  next.aims.retain(aim => aim.to != next.step)
   for limit in next.route.limits {
-    if limit.from == next.step { next.clocks.push(WaitClock { limit, started: ended }) }
+    if limit.from != next.step { continue }
+    clock = WaitClock { limit, started: ended }
+    next.clocks.push(clock)
+    if aim_for(clock, next.margins, next.timeline) is some(aim) { next.aims.push(aim) }
   }
 
   if next.clocks.is_empty() { return none }

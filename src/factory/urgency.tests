@@ -11,7 +11,7 @@ fn job(id: Str, waited: Duration, sheets: [Sheet]) -> Job? {
   step = Step { name: "s", group: "g", per_carrier: 0s, per_sheet: 10m }
   three_steps = Route { steps: [step, step, step], limits: [next_step, step_after], max_reworks: 1 }
   waiting = Carrier { route: "r", step: 1, waiting_since: noon - waited, sheets }
-  job_for(id, waiting, Frozen.of(three_steps), noon)
+  job_for(id, waiting, Frozen.of(three_steps), Frozen.of(Margins {}), noon)
 }
 
 fn sheet_under(limit: Limit, age: Duration) -> Sheet {
