@@ -111,3 +111,50 @@ pub fn set_margin(engineer: TestClient, route: Str, from: Str, to: Str, seconds:
   margin = json.object().put("from", from).put("to", to).put("margin_seconds", seconds)
   engineer.post("/routes/{route}/margins", margin.finish())
 }
+
+// One field of each entry in a machine's order.
+pub fn column(operator: TestClient, path: Str, field: Str) -> List<Text> {
+  reply = operator.get(path)
+  List.filled_by(reply.int_at("order.size"), i => reply.text_at("order.{i}.{field}"))
+}
+
+// Adds a route whose steps are (name, group, seconds), and whose limits are (from, to, seconds).
+pub fn add_route(id: Str, steps: [(Text, Text, Int)], limits: [(Text, Text, Int)]) {
+  step_forms = steps.map(((name, group, seconds)) => {
+    json.object().put("name", name).put("group", group).put("seconds_per_carrier", seconds).finish()
+  })
+
+  limit_forms = limits.map(((from, to, seconds)) => {
+    json.object()
+      .put("from", from)
+      .put("to", to)
+      .put("max_seconds", seconds)
+      .put("on_expiry", "scrap")
+      .finish()
+  })
+
+  route = """
+    \{"id":"{id}","max_reworks":0,
+    "steps":[{step_forms.join(",")}],"limits":[{limit_forms.join(",")}]}
+    """
+  expect logged_in("boss").post("/routes", route).status() == 201
+}
+
+pub fn load_on(operator: TestClient, route: Str, id: Str, sheet_ids: [Text]) {
+  load = json.object().put("id", id).put("route", route).put("sheets", sheet_ids)
+  expect operator.post("/carriers", load.finish()).status() == 201
+}
+
+// A machine's order, as in "A ready, B held".
+pub fn statuses(operator: TestClient, machine: Str) -> Text {
+  path = "/machines/{machine}/queue"
+  (ids, found) = (column(operator, path, "carrier"), column(operator, path, "status"))
+  List.filled_by(ids.size, at => "{ids[at]} {found[at]}").join(", ")
+}
+
+// The limit that a held start names, as in "A coat-rinse 120".
+pub fn held_for(reply: Reply) -> Text {
+  expect outcome(reply) == "409 held"
+  limit = "{reply.text_at("hold.from")}-{reply.text_at("hold.to")}"
+  "{reply.text_at("hold.carrier")} {limit} {reply.int_at("hold.max_seconds")}"
+}

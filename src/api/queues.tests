@@ -3,16 +3,11 @@ import tasks
 import server/scenarios { Reply, TestClient, kill, start, wait }
 import /src/scenes {
   add_machine, finish_at, hire, load_carrier, logged_in, outcome, run_step, stop_for, load_cleaned,
-  move_to, open_factory, scrap_as, sheet_totals, start_on, with_server,
+  move_to, open_factory, scrap_as, sheet_totals, start_on, with_server, add_route, column, held_for,
+  load_on, statuses,
 }
 
 with scenarios
-
-// One field of each entry in a machine's order.
-fn column(operator: TestClient, path: Str, field: Str) -> List<Text> {
-  reply = operator.get(path)
-  List.filled_by(reply.int_at("order.size"), i => reply.text_at("order.{i}.{field}"))
-}
 
 test "a machine's order has the carriers that wait for it, with the most urgent first" {
   with_server(() => {
@@ -169,28 +164,6 @@ test "when two operators go for the last place in a queue, one is held" {
   })
 }
 
-// Adds a route whose steps are (name, group, seconds), and whose limits are (from, to, seconds).
-fn add_route(id: Str, steps: [(Text, Text, Int)], limits: [(Text, Text, Int)]) {
-  step_forms = steps.map(((name, group, seconds)) => {
-    json.object().put("name", name).put("group", group).put("seconds_per_carrier", seconds).finish()
-  })
-
-  limit_forms = limits.map(((from, to, seconds)) => {
-    json.object()
-      .put("from", from)
-      .put("to", to)
-      .put("max_seconds", seconds)
-      .put("on_expiry", "scrap")
-      .finish()
-  })
-
-  route = """
-    \{"id":"{id}","max_reworks":0,
-    "steps":[{step_forms.join(",")}],"limits":[{limit_forms.join(",")}]}
-    """
-  expect logged_in("boss").post("/routes", route).status() == 201
-}
-
 // Sets up routes that share one machine of each kind, and returns an operator.
 fn open_mixed_factory() -> TestClient {
   for id in ["cutter", "washer", "coater", "oven"] { add_machine(id, id) }
@@ -214,11 +187,6 @@ fn open_mixed_factory() -> TestClient {
   hire("oh", "operator")
 }
 
-fn load_on(operator: TestClient, route: Str, id: Str, sheet_ids: [Text]) {
-  load = json.object().put("id", id).put("route", route).put("sheets", sheet_ids)
-  expect operator.post("/carriers", load.finish()).status() == 201
-}
-
 // Loads the carrier F on `fast`, and washes it.
 fn load_washed(operator: TestClient) {
   load_on(operator, "fast", "F", ["f"])
@@ -228,20 +196,6 @@ fn load_washed(operator: TestClient) {
 fn load_cut(operator: TestClient, route: Str, id: Str, sheet_ids: [Text]) {
   load_on(operator, route, id, sheet_ids)
   run_step(operator, id, "cut", "cutter")
-}
-
-// A machine's order, as in "A ready, B held".
-fn statuses(operator: TestClient, machine: Str) -> Text {
-  path = "/machines/{machine}/queue"
-  (ids, found) = (column(operator, path, "carrier"), column(operator, path, "status"))
-  List.filled_by(ids.size, at => "{ids[at]} {found[at]}").join(", ")
-}
-
-// The limit that a held start names, as in "A coat-rinse 120".
-fn held_for(reply: Reply) -> Text {
-  expect outcome(reply) == "409 held"
-  limit = "{reply.text_at("hold.from")}-{reply.text_at("hold.to")}"
-  "{reply.text_at("hold.carrier")} {limit} {reply.int_at("hold.max_seconds")}"
 }
 
 test "a carrier with a week to spare leaves the oven to glass with 30 minutes" {
