@@ -364,6 +364,15 @@ fn reasons_to_hold(world: World, load: Load, tool_id: Str) -> List<Breach> {
   }))
 }
 
+// Whether the carrier could go last, and would lose nothing by it.
+fn can_afford_to_wait(world: World, load: Load) -> Bool {
+  if load.clocks().is_empty() { return true }
+  var sorted = copy world
+  sorted.give_way(world.area_of(load.route.steps[load.step].group))
+  not sorted.waiting.any(other => other.id == load.id)
+    and not lapses_in(world).any(lapse => lapse.carrier == load.id and lapse.wait is not none)
+}
+
 // What the comparisons have met, so that the test can tell that it reaches the hard cases.
 type Case =
   | started
@@ -379,8 +388,18 @@ type Case =
   | late_after_a_pause
   | stranded
   | past_a_target_only
+  | held_for_its_own_margin
+  | held_for_another_margin
+  | held_for_a_margin_with_a_clock
+  | too_urgent_for_its_margin
 
-const margin_cases: List<Case> = [:past_a_target_only]
+const margin_cases: List<Case> = [
+  :past_a_target_only,
+  :held_for_its_own_margin,
+  :held_for_another_margin,
+  :held_for_a_margin_with_a_clock,
+  :too_urgent_for_its_margin,
+]
 
 data Trial {
   state: State,
@@ -423,6 +442,16 @@ fn Trial.compare_forecasts(edit self, yardstick: Yardstick) {
   }
 }
 
+// The targets that a hold may name, for a start that the limits allow.
+fn Trial.margin_reasons(edit self, id: Id, tool_id: Id) -> List<Breach> {
+  if @state.margins.size() == 0 { return [] }
+  (world, load) = (world_of(@state, @tools, @now, :targets), load_of(@state, id, @now, :targets))
+  reasons = reasons_to_hold(world, load, tool_id)
+  if reasons.is_empty() or can_afford_to_wait(world, load) { return reasons }
+  @seen.increment(:too_urgent_for_its_margin)
+  []
+}
+
 // A start has to be accepted, unless the carrier holds expired glass or the model would hold it.
 fn Trial.compare_starts(edit self, id: Id, holder: Carrier, tool_id: Id) {
   load = load_of(@state, id, @now)
@@ -433,7 +462,18 @@ fn Trial.compare_starts(edit self, id: Id, holder: Carrier, tool_id: Id) {
 
   world = world_of(@state, @tools, @now)
   (reasons, anyway) = (reasons_to_hold(world, load, tool_id), lapses_in(world))
+  margin_reasons = if reasons.is_empty() { @margin_reasons(id, tool_id) } else { [] }
   floor.start(edit @state, id, "step{holder.step}", tool_id, @now) catch Breach(breach) {
+    if reasons.is_empty() {
+      expect margin_reasons.has(breach)
+      expect can_afford_to_wait(world, load)  // by the real limits too
+      @seen.increment(
+        if breach.carrier == id { :held_for_its_own_margin } else { :held_for_another_margin }
+      )
+      if not load.clocks().is_empty() { @seen.increment(:held_for_a_margin_with_a_clock) }
+      return
+    }
+
     expect reasons.has(breach)
     @seen.increment(if breach.carrier == id { :held_for_itself } else { :held_for_another })
     if not load.clocks().is_empty() {
@@ -454,7 +494,7 @@ fn Trial.compare_starts(edit self, id: Id, holder: Carrier, tool_id: Id) {
     return
   }
 
-  expect reasons.is_empty()
+  expect reasons.is_empty() and margin_reasons.is_empty()
   @tools[tool_id].work_left = load.time_for(load.step)
   @seen.increment(:started)
   if load.clocks().is_empty() and not anyway.is_empty() {

@@ -59,8 +59,16 @@ pub fn sheet_view(shown: Sheet, its_route: Route, now: Moment) -> SheetView {
   }
 }
 
-// Why a carrier is held. `carrier` is the one whose limit would break, which may be another.
-pub data HoldView { carrier: Text, from: Text, to: Text, max_seconds: Int, projected_seconds: Int? }
+// Why a carrier is held. `carrier` is the one whose limit would break, which may be another. It has
+// `margin_seconds` if it's the limit's target that would.
+pub data HoldView {
+  carrier: Text,
+  from: Text,
+  to: Text,
+  max_seconds: Int,
+  margin_seconds: Int?,
+  projected_seconds: Int?,
+}
 
 pub fn hold_view(state: State, breach: Breach) -> HoldView {
   late = state.carriers.get(breach.carrier) else panic("a forecast only has stored carriers")
@@ -70,6 +78,7 @@ pub fn hold_view(state: State, breach: Breach) -> HoldView {
     from: steps[breach.limit.from].name,
     to: steps[breach.limit.to].name,
     max_seconds: breach.limit.max_wait.seconds(),
+    margin_seconds: breach.margin.map(margin => margin.seconds()),
     projected_seconds: breach.wait.map(wait => wait.micros().ceil_div(1_000_000)),
   }
 }

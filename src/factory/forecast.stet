@@ -22,6 +22,12 @@ pub data Station { group: Text, free_at: Moment?, job: Job? = none }
 // The floor at one moment. `waiting` has only the carriers that have a running clock.
 pub data Snapshot { now: Moment, stations: Map<Text, Station>, waiting: List<Job> }
 
+// Whether any of its jobs is on a route that has a margin. If not, each target is its limit.
+pub fn Snapshot.has_margins(self) -> Bool {
+  @waiting.any(job => not job.margins.is_empty())
+    or @stations.any((_, station) => station.job is some(job) and not job.margins.is_empty())
+}
+
 // When each group will first have a machine at work or free. One that never will is left out.
 pub fn Snapshot.machines_back(self) -> Map<Text, Moment> {
   var back = Map<Text, Moment>()

@@ -3,11 +3,20 @@ import ./backlog { has_time_to_give_way }
 import ./forecast { Breach, Cohort, Miss, Snapshot, Station, first_breach, misses }
 import ./urgency { Job }
 
-// Returns the limit that would break if the job started now, or none if it may start.
-//
+// Returns the limit or target that would break if the job started now, or none if it may start.
+pub fn hold(floor: Snapshot, job: Job, machine_id: Str) -> Breach? {
+  spec by_limits = hold_by_limits(floor, job, machine_id)
+
+  // A margin neither lifts a hold nor changes what it names.
+  claim if by_limits is not none { result == by_limits }
+  claim if by_limits is none { result == hold_by_targets(floor, job, machine_id) }
+
+  hold_by_limits(floor, job, machine_id) else hold_by_targets(floor, job, machine_id)
+}
+
 // Holding can't stop a clock. So a job is only held for its own sake from starting a limit, and
 // only for the sake of other jobs while it can afford to wait.
-pub fn hold(floor: Snapshot, job: Job, machine_id: Str) -> Breach? {
+fn hold_by_limits(floor: Snapshot, job: Job, machine_id: Str) -> Breach? {
   spec late_if_started = misses(after_start(floor, job, machine_id), :limits)
   spec late_if_held = misses(floor, :limits)
   spec is_late = any cohort, _ in late_if_started { cohort.carrier == job.id }
@@ -63,6 +72,58 @@ pub fn hold(floor: Snapshot, job: Job, machine_id: Str) -> Breach? {
   late_anyway = misses(floor, :limits)
   if is_late_if_held(job, late_anyway) { return none }
   caused_breach(job.id, late, late_anyway)
+}
+
+// The same rules, but a target is never worth real glass. So a job that can't afford to wait isn't
+// held even for its own sake.
+fn hold_by_targets(floor: Snapshot, job: Job, machine_id: Str) -> Breach? {
+  spec late_if_started = misses(after_start(floor, job, machine_id), :targets)
+  spec late_if_held = misses(floor, :targets)
+  spec starts_a_limit = any limit in job.route.limits { limit.from == job.step }
+  spec has_margins = not job.margins.is_empty() or floor.has_margins()
+  spec can_afford_to_wait = job.clocks.is_empty()
+    or (has_time_to_give_way(floor, job, :targets) and every cohort, miss in late_if_held {
+      cohort.carrier != job.id or miss.breach.wait is none
+    })
+
+  // Only a margin holds a job here, and only if it can afford to wait.
+  claim if result is not none { has_margins and can_afford_to_wait }
+
+  // Such a job doesn't start a limit if it would miss a target, or make other glass miss one.
+  claim if result is none and has_margins and can_afford_to_wait {
+    every cohort, miss in late_if_started {
+      if cohort.carrier == job.id {
+        not starts_a_limit
+      } else {
+        is_missed_anyway(late_if_held, cohort, miss)
+      }
+    }
+  }
+
+  // The target that's named is the job's own, or another's that only this start would break.
+  claim if result is some(breach) {
+    any cohort, miss in late_if_started {
+      miss.breach == breach
+        and if cohort.carrier == job.id {
+          starts_a_limit
+        } else {
+          not is_missed_anyway(late_if_held, cohort, miss)
+        }
+    }
+  }
+
+  if job.margins.is_empty() and not floor.has_margins() { return none }
+  if not job.clocks.is_empty() and not has_time_to_give_way(floor, job, :targets) { return none }
+
+  late = misses(after_start(floor, job, machine_id), :targets)
+  if late.is_empty() { return none }
+  is_first_of_a_limit = job.route.limits.any(limit => limit.from == job.step)
+  own = if is_first_of_a_limit { own_breach(job.id, late) } else { none }
+  if own is not none and job.clocks.is_empty() { return own }
+
+  late_anyway = misses(floor, :targets)
+  if is_late_if_held(job, late_anyway) { return none }
+  own else caused_breach(job.id, late, late_anyway)
 }
 
 fn own_breach(id: Text, late: Map<Cohort, Miss>) -> Breach? {

@@ -1,0 +1,145 @@
+// Scenes in which margins hold glass back.
+import tasks
+import server/scenarios { Reply, TestClient, kill, start }
+import /src/scenes {
+  add_machine, add_route, held_for, hire, load_on, logged_in, outcome, run_step, set_margin,
+  start_on, statuses, with_server, finish_at, sheet_totals, move_to,
+}
+
+with scenarios
+
+const dry_route = """
+  \{"id":"dry","max_reworks":0,"steps":[
+  \{"name":"wash","group":"washer","seconds_per_carrier":60},
+  \{"name":"dry","group":"oven","seconds_per_sheet":100},
+  \{"name":"coat","group":"coater","seconds_per_carrier":300}],
+  "limits":[\{"from":"wash","to":"coat","max_seconds":1000,"on_expiry":"scrap"}]}
+  """
+
+// Sets up routes that share one machine of each kind, and returns an operator.
+fn open_small_factory() -> TestClient {
+  for id in ["cutter", "washer", "coater", "oven"] { add_machine(id, id) }
+
+  add_route(
+    "panel",
+    [("clean", "washer", 60), ("coat", "coater", 1_000)],
+    [("clean", "coat", 1_800)],
+  )
+  add_route("fast", [("wash", "washer", 300), ("bake", "oven", 600)], [("wash", "bake", 1_800)])
+  add_route(
+    "slow",
+    [("cut", "cutter", 60), ("anneal", "oven", 1_500)],
+    [("cut", "anneal", 604_800)],
+  )
+  expect logged_in("boss").post("/routes", dry_route).status() == 201
+  hire("oh", "operator")
+}
+
+fn keep_in_hand(route: Str, from: Str, to: Str, seconds: Int) {
+  expect set_margin(logged_in("boss"), route, from, to, seconds).status() == 200
+}
+
+// Loads a carrier with one sheet, and takes it through its first step.
+fn load_past(operator: TestClient, route: Str, id: Str, step: Str, machine: Str) {
+  load_on(operator, route, id, [id.lower_ascii()])
+  run_step(operator, id, step, machine)
+}
+
+// The target that a held start names, as in "A clean-coat 1800 less 900".
+fn held_for_margin(reply: Reply) -> Text {
+  "{held_for(reply)} less {reply.int_at("hold.margin_seconds")}"
+}
+
+test "a margin holds a carrier whose wait would be over its target, and moves no deadline" {
+  with_server(() => {
+    operator = open_small_factory()
+    load_on(operator, "panel", "B", ["b"])
+    load_past(operator, "panel", "A", "clean", "washer")
+    expect statuses(operator, "washer") == "B ready"
+    (carrier, queue) = (operator.get("/carriers/A"), operator.get("/machines/coater/queue"))
+
+    keep_in_hand("panel", "clean", "coat", 900)
+    for _ in 0..2 {
+      expect operator.get("/carriers/A").body == carrier.body
+      expect operator.get("/machines/coater/queue").body == queue.body
+      expect statuses(operator, "washer") == "B held"
+      held = start_on(operator, "B", "clean", "washer")
+      expect held_for_margin(held) == "B clean-coat 1800 less 900"
+      expect held.int_at("hold.projected_seconds") == 940
+      expect operator.get("/machines/washer/queue").json_at("order.0.hold") == held.json_at("hold")
+      kill()
+      start([])
+    }
+
+    keep_in_hand("panel", "clean", "coat", 861)
+    expect outcome(start_on(operator, "B", "clean", "washer")) == "409 held"
+    keep_in_hand("panel", "clean", "coat", 860)
+    expect outcome(start_on(operator, "B", "clean", "washer")) == "200"
+  })
+}
+
+test "a start that the limits hold gets the same reply with a margin" {
+  with_server(() => {
+    operator = open_small_factory()
+    keep_in_hand("panel", "clean", "coat", 900)
+    load_on(operator, "panel", "B", ["b"])
+    load_past(operator, "panel", "A", "clean", "washer")
+    _ = operator.post("/machines/coater/stop", `{}`)
+    expect start_on(operator, "B", "clean", "washer").json_at("hold")
+      == `{"carrier":"B","from":"clean","to":"coat","max_seconds":1800}`
+  })
+}
+
+test "a carrier gives way for another's margin, unless it's past its own target" {
+  with_server(() => {
+    operator = open_small_factory()
+    load_past(operator, "fast", "F", "wash", "washer")
+    washed = Clock.now()
+    load_past(operator, "slow", "S", "cut", "cutter")
+    expect statuses(operator, "oven") == "F ready, S ready"
+
+    keep_in_hand("fast", "wash", "bake", 600)
+    expect statuses(operator, "oven") == "F ready, S held"
+    held = start_on(operator, "S", "anneal", "oven")
+    expect held_for_margin(held) == "F wash-bake 1800 less 600"
+    waited = (Clock.now() - washed).seconds()
+    expect waited <= held.int_at("hold.projected_seconds") - 1_500 <= waited + 1
+
+    keep_in_hand("slow", "cut", "anneal", 604_800)
+    expect operator.get("/sheets/s").text_at("verdict") == "in_time"
+    expect statuses(operator, "oven") == "F ready, S ready"
+    expect outcome(start_on(operator, "S", "anneal", "oven")) == "200"
+    expect finish_at(operator, "S", "anneal").status() == 204
+    expect outcome(start_on(operator, "F", "bake", "oven")) == "200"
+  })
+}
+
+test "a carrier's own machine time is its target, if the margin leaves less" {
+  with_server(() => {
+    operator = open_small_factory()
+    keep_in_hand("dry", "wash", "coat", 800)
+    load_on(operator, "dry", "D", ["d1", "d2", "d3", "d4", "d5"])
+    expect outcome(start_on(operator, "D", "wash", "washer")) == "200"
+    expect finish_at(operator, "D", "wash").status() == 200
+    run_step(operator, "D", "dry", "oven")
+    run_step(operator, "D", "coat", "coater")
+    expect sheet_totals(operator) == "5 = 0 + 5 + 0"
+  })
+}
+
+test "when two operators go for the last place within a target, one is held" {
+  with_server(() => {
+    operator = open_small_factory()
+    keep_in_hand("panel", "clean", "coat", 900)
+    for i in 0..2 {
+      add_machine("w{i}", "washer")
+      load_on(operator, "panel", "c{i}", ["s{i}"])
+    }
+
+    outcomes = simulate(only: [], () => {
+      tasks.map_index(2, i => outcome(start_on(operator, "c{i}", "clean", "w{i}")))
+    })
+
+    expect outcomes.sorted() == ["200", "409 held"]
+  })
+}
