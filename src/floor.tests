@@ -3,7 +3,7 @@ import random
 import server/saved_state
 import ./factory/forecast { Breach }
 import ./factory/route { Limit, Route }
-import ./random_factories { bridged_factory, random_factory, step_count }
+import ./random_factories { bridged_factory, random_factory, set_random_margins, step_count }
 
 const noon = Moment.from_seconds(1_800_000_000)
 
@@ -39,10 +39,12 @@ fn follow_the_order(edit state: State, now: Moment) -> Int {
 }
 
 type FactoryKind = short_limits | long_limits | bridged
+type MarginKind = unset | steady | changing
 
 test "if steps take their planned time and operators follow the order, all glass gets through" {
+  set_time_limit(120s)
   var rng = random.new(2), held = 0
-  kind = each(FactoryKind.all)
+  (kind, margins) = (each(FactoryKind.all), each(MarginKind.all))
   for _ in 0..100 {
     var state = match kind {
       :short_limits => random_factory(edit rng)
@@ -50,8 +52,10 @@ test "if steps take their planned time and operators follow the order, all glass
       :bridged => bridged_factory(edit rng)
     }
 
+    if margins is :steady { set_random_margins(edit state, edit rng) }
     for minute in 0..500 {
       now = noon + minute * 1m
+      if margins is :changing and minute % 7 == 0 { set_random_margins(edit state, edit rng) }
       if minute < 12 {
         sheet_ids = List<Id>.filled_by(1 + rng.below(3), at => "s{minute}-{at}")
         load(edit state, "c{minute}", "r{rng.below(state.routes.size())}", sheet_ids, now)
@@ -91,8 +95,10 @@ fn load_and_split(edit state: State, id: Id, edit rng: random.Rng) {
 
 test "carriers that have time to go one after another never leave every machine idle" {
   var rng = random.new(5), held = 0
+  has_margins = each(false, true)
   for _ in 0..100 {
     var state = factory_with_time_to_spare(edit rng), now = noon
+    if has_margins { set_random_margins(edit state, edit rng) }
     for number in 0..1 + rng.below(5) { load_and_split(edit state, "c{number}", edit rng) }
 
     while state.totals.finished < state.totals.started {
@@ -109,8 +115,10 @@ test "carriers that have time to go one after another never leave every machine 
 
 test "carriers that have time to spare cost no glass, whichever of them an operator starts" {
   var rng = random.new(6), held = 0
+  has_margins = each(false, true)
   for _ in 0..100 {
     var state = factory_with_time_to_spare(edit rng), now = noon
+    if has_margins { set_random_margins(edit state, edit rng) }
     for number in 0..1 + rng.below(5) { load_and_split(edit state, "c{number}", edit rng) }
 
     while state.totals.finished < state.totals.started {
@@ -131,6 +139,51 @@ test "carriers that have time to spare cost no glass, whichever of them an opera
   }
 
   expect held > 500  // Many of those starts would have done harm.
+}
+
+test "no margin holds a carrier that has the floor to itself, however large or slow it is" {
+  var rng = random.new(8), started = 0
+  for _ in 0..1_000 {
+    var state = random_factory(edit rng, has_long_limits: true), now = noon
+    set_random_margins(edit state, edit rng)
+    load(edit state, "c", "r0", List<Id>.filled_by(1 + rng.below(6), at => "s{at}"), now)
+    while state.carriers.get("c") is some(alone) and alone.expired_count(now) == 0 {
+      step = state.route_of(alone).steps[alone.step]
+      start(edit state, "c", step.name, step.group.replace("g", "m"), now) catch Breach(breach) {
+        expect breach.margin is none  // It would break a real limit.
+        break
+      }
+
+      started += 1
+      now += step.duration(alone.sheets.size)
+      finish(edit state, "c", step.name, none, now)
+      now += rng.below(3) * 1m
+    }
+  }
+
+  expect started > 3_000
+}
+
+test "margins change no place in an order, and no latest start" {
+  var rng = random.new(9)
+  for _ in 0..30 {
+    var state = factory_with_time_to_spare(edit rng)
+    for number in 0..5 { load_and_split(edit state, "c{number}", edit rng) }
+
+    for minute in 0..30 {
+      now = noon + minute * 1m
+      _ = follow_the_order(edit state, now)
+      before = orders(state, now)
+      set_random_margins(edit state, edit rng)
+      expect orders(state, now) == before
+    }
+  }
+}
+
+fn orders(state: State, now: Moment) -> List<(Text, Moment?)> {
+  ["g0", "g1", "g2"].flat_map(
+    group => planning.queue(state, group, now).in_order.map(job => (job.id, job.start_by))
+  )
 }
 
 // A sheet as the spec describes it. It has no clocks, but only the time at which each step so far
