@@ -15,6 +15,7 @@ import ./api/carriers
 import ./api/machines
 import ./api/process_routes
 import ./api/queues
+import ./api/risks
 import ./api/sheets
 import ./roles
 import ./state { database }
@@ -25,6 +26,7 @@ fn add_routes(edit router: http.Router<Text>) {
   process_routes.add_routes(edit router)
   carriers.add_routes(edit router)
   queues.add_routes(edit router)
+  risks.add_routes(edit router)
   sheets.add_routes(edit router)
   router.health("/healthz", () => true)
 }

@@ -6,6 +6,7 @@ import random
 import ./factory/forecast
 import ./factory/margins { Yardstick }
 import ./factory/names { Id }
+import ./factory/risks
 import ./factory/route { Limit }
 import ./factory/sheet { WaitClock }
 import ./floor
@@ -442,6 +443,31 @@ fn Trial.compare_forecasts(edit self, yardstick: Yardstick) {
   }
 }
 
+fn Trial.compare_risks(self) {
+  late = lapses_in(world_of(@state, @tools, @now))
+  in_margin = lapses_in(world_of(@state, @tools, @now, :targets))
+    .filter(lapse => late.all(other => other.carrier != lapse.carrier))
+  listed = risks.at_risk(snapshot(@state, @now))
+  expect listed.map(risk => risk.miss.breach.carrier).sorted()
+    == Set.of((late + in_margin).map(lapse => lapse.carrier)).keys().sorted()
+
+  for risk in listed {
+    breach = risk.miss.breach
+    own = (if risk.level is :late { late } else { in_margin }).filter(
+      lapse => lapse.carrier == breach.carrier
+    )
+    expect nameable(own).has(breach)
+    expect own.any(lapse => {
+      lapse.clock.limit == breach.limit
+        and lapse.clock.started + breach.limit.max_wait == risk.miss.deadline
+    })
+  }
+
+  expect listed
+    .map(risk => (Int(risk.level), risk.miss.deadline, risk.miss.breach.carrier))
+    .is_sorted()
+}
+
 // The targets that a hold may name, for a start that the limits allow.
 fn Trial.margin_reasons(edit self, id: Id, tool_id: Id) -> List<Breach> {
   if @state.margins.size() == 0 { return [] }
@@ -566,7 +592,11 @@ fn run_trial(
     for _ in 0..8 { trial.report_on("c{rng.below(8)}", edit rng) }
 
     trial.compare_forecasts(:limits)
-    if has_margins { trial.compare_forecasts(:targets) }
+    if has_margins {
+      trial.compare_forecasts(:targets)
+      trial.compare_risks()
+    }
+
     for _, edit tool in trial.tools { tool.work_a_minute() }
 
     trial.now += 1m

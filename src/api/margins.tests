@@ -1,6 +1,8 @@
-// Scenes in which margins hold glass back.
+// Scenes in which margins hold glass back, and glass is listed as at risk.
+import json
 import tasks
-import server/scenarios { Reply, TestClient, kill, start }
+import time
+import server/scenarios { Reply, TestClient, kill, start, wait }
 import /src/scenes {
   add_machine, add_route, held_for, hire, load_on, logged_in, outcome, run_step, set_margin,
   start_on, statuses, with_server, finish_at, sheet_totals, move_to,
@@ -50,6 +52,16 @@ fn held_for_margin(reply: Reply) -> Text {
   "{held_for(reply)} less {reply.int_at("hold.margin_seconds")}"
 }
 
+// A page of the list of glass at risk, as in "2: F late, P in_margin".
+fn risks(operator: TestClient, query: Str = "") -> Text {
+  reply = operator.get("/risks{query}")
+  entries = List.filled_by(reply.int_at("risks.size"), at => {
+    "{reply.text_at("risks.{at}.carrier")} {reply.text_at("risks.{at}.risk")}"
+  })
+
+  "{reply.int_at("count")}: {entries.join(", ")}"
+}
+
 test "a margin holds a carrier whose wait would be over its target, and moves no deadline" {
   with_server(() => {
     operator = open_small_factory()
@@ -67,6 +79,7 @@ test "a margin holds a carrier whose wait would be over its target, and moves no
       expect held_for_margin(held) == "B clean-coat 1800 less 900"
       expect held.int_at("hold.projected_seconds") == 940
       expect operator.get("/machines/washer/queue").json_at("order.0.hold") == held.json_at("hold")
+      expect risks(operator) == "0: "
       kill()
       start([])
     }
@@ -109,6 +122,7 @@ test "a carrier gives way for another's margin, unless it's past its own target"
     expect operator.get("/sheets/s").text_at("verdict") == "in_time"
     expect statuses(operator, "oven") == "F ready, S ready"
     expect outcome(start_on(operator, "S", "anneal", "oven")) == "200"
+    expect risks(operator) == "1: F in_margin"
     expect finish_at(operator, "S", "anneal").status() == 204
     expect outcome(start_on(operator, "F", "bake", "oven")) == "200"
   })
@@ -120,6 +134,7 @@ test "a carrier's own machine time is its target, if the margin leaves less" {
     keep_in_hand("dry", "wash", "coat", 800)
     load_on(operator, "dry", "D", ["d1", "d2", "d3", "d4", "d5"])
     expect outcome(start_on(operator, "D", "wash", "washer")) == "200"
+    expect risks(operator) == "0: "
     expect finish_at(operator, "D", "wash").status() == 200
     run_step(operator, "D", "dry", "oven")
     run_step(operator, "D", "coat", "coater")
@@ -141,5 +156,124 @@ test "when two operators go for the last place within a target, one is held" {
     })
 
     expect outcomes.sorted() == ["200", "409 held"]
+  })
+}
+
+// Stops a machine until so long after the sheet's clock started.
+fn stop_until(operator: TestClient, machine: Str, sheet: Str, seconds: Int) {
+  started = time.parse(operator.get("/sheets/{sheet}").text_at("clocks.0.started"))
+    else panic("a time is RFC 3339")
+  stop = json.object().put("until", time.format(started + seconds * 1s))
+  expect operator.post("/machines/{machine}/stop", stop.finish()).status() == 200
+}
+
+test "glass behind a stoppage is late, in its margin or safe, by when the stoppage ends" {
+  with_server(() => {
+    operator = open_small_factory()
+    keep_in_hand("panel", "clean", "coat", 900)
+    load_on(operator, "panel", "B", ["b"])
+    load_past(operator, "panel", "A", "clean", "washer")
+    _ = operator.post("/machines/coater/stop", `{}`)
+    expected = json.object()
+      .put("risk", "late")
+      .put("carrier", "A")
+      .put("from", "clean")
+      .put("to", "coat")
+      .put("max_seconds", 1_800)
+      .put("margin_seconds", 900)
+      .put("deadline", operator.get("/sheets/a").text_at("clocks.0.deadline"))
+      .finish()
+    expect operator.get("/risks").body == "\{\"count\":1,\"risks\":[{expected}]}"
+
+    for (seconds, risk) in [
+      (1_200, "in_margin"),
+      (2_000, "late"),
+      (901, "in_margin"),
+      (1_800, "in_margin"),
+    ] {
+      stop_until(operator, "coater", "a", seconds)
+      expect operator.get("/risks").json_at("risks.0") == expected
+        .replace("late", risk)
+        .replace(`"deadline"`, "\"projected_seconds\":{seconds},\"deadline\"")
+    }
+
+    stop_until(operator, "coater", "a", 900)
+    expect risks(operator) == "0: "
+    stop_until(operator, "coater", "a", 2_000)
+    _ = operator.post("/machines/coater/resume", "")
+    expect risks(operator) == "0: "
+  })
+}
+
+test "late glass is listed first, even in a machine, and the list comes in pages" {
+  with_server(() => {
+    operator = open_small_factory()
+    load_past(operator, "panel", "P", "clean", "washer")
+    load_on(operator, "fast", "F", ["f"])
+    expect outcome(start_on(operator, "F", "wash", "washer")) == "200"
+    keep_in_hand("panel", "clean", "coat", 900)
+    stop_until(operator, "coater", "p", 1_200)
+    _ = operator.post("/machines/oven/stop", `{}`)
+
+    listed = operator.get("/risks")
+    expect risks(operator) == "2: F late, P in_margin"
+    expect listed.int_at("risks.0.margin_seconds") == 0
+    expect listed.is_time_near("risks.0.deadline", 2_100s)
+      and listed.is_time_near("risks.1.deadline", 1_800s)
+    expect risks(operator, "?skip=1&limit=1") == "2: P in_margin"
+    expect risks(operator, "?limit=1") == "2: F late" and risks(operator, "?skip=9") == "2: "
+    expect operator.get("/risks?limit=21").status() == 400
+  })
+}
+
+test "risks go by deadline and then by id, with each carrier once, until its sheets expire" {
+  with_server(() => {
+    operator = open_small_factory()
+    load_on(operator, "fast", "Z", ["z1", "z2", "z3"])
+    run_step(operator, "Z", "wash", "washer")
+    wait(10m)
+    load_past(operator, "fast", "A", "wash", "washer")
+    load_past(operator, "fast", "B", "wash", "washer")
+    _ = move_to(operator, "Z", "Y", ["z1"])
+    _ = move_to(operator, "Z", "B", ["z2"])
+    _ = operator.post("/machines/oven/stop", `{}`)
+    expect risks(operator) == "4: B late, Y late, Z late, A late"
+    wait(21m)
+    expect risks(operator) == "2: A late, B late"
+    wait(10m)
+    expect risks(operator) == "0: "
+  })
+}
+
+test "a risk names the first target to pass, even if another limit runs out sooner" {
+  with_server(() => {
+    operator = open_small_factory()
+    add_route(
+      "nested",
+      [("cut", "cutter", 60), ("wash", "washer", 60), ("bake", "oven", 60)],
+      [("cut", "bake", 3_600), ("wash", "bake", 1_800)],
+    )
+
+    load_past(operator, "nested", "N", "cut", "cutter")
+    run_step(operator, "N", "wash", "washer")
+    keep_in_hand("nested", "cut", "bake", 3_000)
+    keep_in_hand("nested", "wash", "bake", 900)
+    stop_until(operator, "oven", "n", each(700, 1_200))
+    listed = operator.get("/risks")
+    expect risks(operator) == "1: N in_margin" and listed.text_at("risks.0.from") == "cut"
+    expect listed.text_at("risks.0.deadline")
+      == operator.get("/sheets/n").text_at("clocks.0.deadline")
+  })
+}
+
+test "a risk's deadline is RFC 3339 even if it's after the year 9999" {
+  with_server(() => {
+    operator = open_small_factory()
+    load_on(operator, "fast", "F", ["f"])
+    _ = start_on(operator, "F", "wash", "washer")
+    _ = operator.post("/machines/washer/stop", `{"until":"9999-12-31T23:59:59Z"}`)
+    _ = operator.post("/machines/oven/stop", `{}`)
+    expect time.parse(operator.get("/risks").text_at("risks.0.deadline"))?.seconds()
+      == 253_402_300_799
   })
 }

@@ -13,7 +13,11 @@ import ./views { HoldView }
 pub fn add_routes(edit router: http.Router<Text>) { router.read("GET /machines/:id/queue", show) }
 
 type PageSize = Int where 1 <= it <= 20
-data Wanted is http.Query { skip: Size = 0, limit: PageSize = 10 }
+pub data Wanted is http.Query { skip: Size = 0, limit: PageSize = 10 }
+
+pub fn Wanted.page_of<T>(self, items: [T]) -> [T] {
+  items[min(@skip, items.size)..].first_items(@limit)
+}
 
 // What a start would be told now. While the machine is busy or stopped, every carrier is `waiting`.
 type Status = ready | held | waiting
@@ -28,8 +32,7 @@ fn show(_: SignedIn<Text>, request: Request, id: Id, wanted: Wanted) -> QueueVie
     is_free = machine.stoppage is none and state.carrier_in(id) is none
     queue = planning.queue(state, machine.group, now)
     snapshot = planning.snapshot(state, now)
-    page = queue.in_order[min(wanted.skip, queue.in_order.size)..].first_items(wanted.limit)
-    order = page.map(job => {
+    order = wanted.page_of(queue.in_order).map(job => {
       breach = if is_free { holds.hold(snapshot, job, id) } else { none }
       Entry {
         carrier: job.id,

@@ -103,7 +103,11 @@ pub fn first_breach(found: [Miss]) -> Breach? {
     any miss in found { miss.breach == breach }
   }
 
-  found.min_by(miss => (miss.step, miss.due, miss.deadline))?.breach
+  first_miss(found)?.breach
+}
+
+pub fn first_miss(found: [Miss]) -> Miss? {
+  found.min_by(miss => (miss.step, miss.due, miss.deadline))
 }
 
 // A machine in `group` comes free, and lets out `job`.

@@ -1,0 +1,38 @@
+// The endpoint for the list of glass at risk.
+import format
+import json { Json }
+import time
+import server/http { Request, SignedIn }
+import server/verbs { Verbs }
+import /src/factory/forecast { Breach }
+import /src/factory/risks { Level, Risk, at_risk }
+import /src/planning
+import /src/state { State, database }
+import ./queues { Wanted }
+import ./views { HoldView }
+
+pub fn add_routes(edit router: http.Router<Text>) { router.read("GET /risks", list) }
+
+// A clock may start after a stoppage that lasts until the year 9999. `time.format` keeps its
+// deadline within RFC 3339.
+data Entry { risk: Level, limit: format.Flat<HoldView>, deadline: Text }
+data RiskPage is Json { count: Int, risks: List<Entry> }
+
+fn list(_: SignedIn<Text>, request: Request, wanted: Wanted) -> RiskPage {
+  now = Clock.now()
+  database.read(request, state => {
+    found = at_risk(planning.snapshot(state, now))
+    RiskPage { count: found.size, risks: wanted.page_of(found).map(risk => entry(state, risk)) }
+  })
+}
+
+fn entry(state: State, risk: Risk) -> Entry {
+  breach = risk.miss.breach
+  holder = state.carriers.get(breach.carrier) else panic("a forecast only has stored carriers")
+  margin = state.margins_of(holder.route).on(breach.limit)
+  Entry {
+    risk: risk.level,
+    limit: format.Flat(views.hold_view(state, Breach { ..breach, margin })),
+    deadline: time.format(risk.miss.deadline),
+  }
+}

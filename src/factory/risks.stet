@@ -1,0 +1,32 @@
+// Lists the carriers whose glass is forecast to be late, or to use up some of its margin.
+import json { Json }
+import ./forecast { Miss, Snapshot, first_miss, misses }
+
+pub type Level = late | in_margin
+pub Level is Json
+
+// `miss` is from the forecast by limits if the carrier is late, and otherwise from that by targets.
+pub data Risk { level: Level, miss: Miss }
+
+// Returns each carrier that's at risk once, with the most pressing first.
+pub fn at_risk(floor: Snapshot) -> List<Risk> {
+  var found = Map<Text, Risk>()
+  add_new(edit found, :late, misses(floor, :limits).values())
+  if floor.has_margins() {
+    add_new(edit found, :in_margin, misses(floor, :targets).values())
+  }
+
+  found.values().sorted_by(risk => risk.rank())
+}
+
+// Adds each carrier that has one of these misses, unless it's listed already.
+fn add_new(edit found: Map<Text, Risk>, level: Level, missed: [Miss]) {
+  for id, own in missed.group_by(miss => miss.breach.carrier) {
+    if found.has(id) { continue }
+    found[id] = Risk { level, miss: first_miss(own) else panic("a group is never empty") }
+  }
+}
+
+fn Risk.rank(self) -> (Bool, Moment, Str) {
+  (@level is not :late, @miss.deadline, @miss.breach.carrier)
+}
