@@ -1,5 +1,6 @@
 // Tries the built server with the largest route, the fullest carriers and the most of them that it
-// allows, and then kills it to see that all of that was on the disk.
+// allows, and then kills it to see that all of that was on the disk. Lastly it sets margins
+// that all the waiting glass is in.
 //
 // This runs in an empty folder, with the program's path in PROGRAM, a free port in PORT, and its
 // address in URL.
@@ -18,6 +19,7 @@ data Session is Json { token: Text }
 data Totals is Json { started: Int, in_progress: Int }
 data Entry { status: Text }
 data Queue is Json { waiting_count: Int, order: List<Entry> }
+data Risks is Json { count: Int }
 
 // Starts the server, and waits until it says that it's ready.
 fn start() -> exec.Child {
@@ -65,15 +67,17 @@ fn define_route(api: web.Client) {
     on_expiry: Map.of_pairs([("rework_at", name(0))]),
   })
 
-  post(api, "/routes", json.encode(Route { id: "r", steps, limits, max_reworks: 1 }))
+  for id in ["r", "no-margins"] {
+    post(api, "/routes", json.encode(Route { id, steps, limits, max_reworks: 1 }))
+  }
 }
 
-fn load(api: web.Client, id: Str) -> List<Text> {
+fn load(api: web.Client, id: Str, route: Str = "r") -> List<Text> {
   sheets = List.filled_by(sheets_per_carrier, at => "{id}-{at}".pad_end(64, '_'))
   post(
     api,
     "/carriers",
-    json.object().put("id", id).put("route", "r").put("sheets", sheets).finish(),
+    json.object().put("id", id).put("route", route).put("sheets", sheets).finish(),
   )
   sheets
 }
@@ -105,7 +109,28 @@ fn fill_factory(api: web.Client) {
     }
   }
 
-  for number in 0..spare_carriers { _ = load(api, "spare{number}") }
+  for number in 0..spare_carriers - 1 { _ = load(api, "spare{number}") }
+
+  _ = load(api, "other", "no-margins")
+}
+
+// The start at the end takes one forecast by limits, and two by targets.
+fn try_margins(api: web.Client) {
+  for at in 0..limit_count {
+    margin = json.object().put("from", name(0)).put("to", name(step_count - 1 - at))
+    post(api, "/routes/r/margins", margin.put("margin_seconds", 1_000_000).finish())
+  }
+
+  post(api, "/carriers/spare0/finish", json.object().put("step", name(0)).finish())
+  if api.get_json<Risks>("/risks").count != full_carriers * sheets_per_carrier + 1 {
+    panic("carriers are missing from the list of risks")
+  }
+
+  if api.get_json<Queue>("/machines/m0/queue?limit=2").order.any(entry => entry.status != "held") {
+    panic("a carrier isn't held for its margin")
+  }
+
+  start_first_step(api, "other")
 }
 
 fn main() {
@@ -134,5 +159,6 @@ fn main() {
 
   start_first_step(api, "spare0")
   post(api, "/carriers/c0/start", json.object().put("step", name(1)).put("machine", "m1").finish())
+  try_margins(api)
   if exec.stop(server, :term, 10s) is not :exited(0) { panic("the server didn't stop cleanly") }
 }

@@ -15,11 +15,17 @@ pub fn add_routes(edit router: http.Router<Text>) {
   router.read("GET /carriers", list)
   router.read("GET /carriers/:id", show)
   router.write("POST /carriers", load)
-  router.write("POST /carriers/:id/start", start_step)
   router.write("POST /carriers/:id/finish", finish_step)
   router.write("POST /carriers/:id/move", move)
   router.write("POST /carriers/:id/rework", rework)
   router.write("POST /carriers/:id/scrap", scrap)
+
+  // With margins a start may take four forecasts, which on the largest floor is over the 1 s that
+  // a change is usually allowed.
+  router.with(
+    http.Options { cpu: 5s },
+    group => group.write("POST /carriers/:id/start", start_step),
+  )
 }
 
 type PageSize = Int where 1 <= it <= 200
