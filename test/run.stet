@@ -67,9 +67,9 @@ fn define_route(api: web.Client) {
     on_expiry: Map.of_pairs([("rework_at", name(0))]),
   })
 
-  for id in ["r", "no-margins"] {
-    post(api, "/routes", json.encode(Route { id, steps, limits, max_reworks: 1 }))
-  }
+  route = Route { id: "r", steps, limits, max_reworks: 1 }
+  post(api, "/routes", json.encode(route))
+  post(api, "/routes", json.encode(Route { ..route, id: "no-margins" }))
 }
 
 fn load(api: web.Client, id: Str, route: Str = "r") -> List<Text> {

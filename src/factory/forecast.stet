@@ -24,6 +24,14 @@ pub data Snapshot { now: Moment, stations: Map<Text, Station>, waiting: List<Job
 
 // Whether any of its jobs is on a route that has a margin. If not, each target is its limit.
 pub fn Snapshot.has_margins(self) -> Bool {
+  claim if not result {
+    every limit: Limit {
+      every job in @waiting { job.margins.on(limit) == 0s } and every _, station in @stations {
+        if station.job is some(job) { job.margins.on(limit) == 0s }
+      }
+    }
+  }
+
   @waiting.any(job => not job.margins.is_empty())
     or @stations.any((_, station) => station.job is some(job) and not job.margins.is_empty())
 }

@@ -7,7 +7,13 @@ pub data Margins { by_steps: Map<(StepNumber, StepNumber), Duration> = Map() }
 
 pub fn Margins.on(self, limit: Limit) -> Duration { @by_steps.get((limit.from, limit.to)) else 0s }
 
-pub fn Margins.is_empty(self) -> Bool { @by_steps.is_empty() }
+pub fn Margins.is_empty(self) -> Bool {
+  claim if result {
+    every limit: Limit { @on(limit) == 0s }
+  }
+
+  @by_steps.is_empty()
+}
 
 pub fn Margins.set(edit self, from: StepNumber, to: StepNumber, margin: Duration) {
   // Each limit between those steps gets the margin, and no other limit's changes.
