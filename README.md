@@ -25,13 +25,14 @@ shell:
                {"name":"coat","group":"coaters","seconds_per_sheet":1000}],
       "limits":[{"from":"clean","to":"coat","max_seconds":1800,"on_expiry":{"rework_at":"clean"}}]}'
     api /carriers '{"id":"A","route":"panel","sheets":["a1","a2"]}'
-    api /carriers '{"id":"B","route":"panel","sheets":["b1"]}'
+    api /carriers '{"id":"B","route":"panel","sheets":["b1","b2"]}'
     api /carriers/A/start '{"step":"clean","machine":"washer"}'
     api /carriers/A/finish '{"step":"clean"}'
     api /machines/coater/queue
     api /carriers/B/start '{"step":"clean","machine":"washer"}'
 
-The last call gets 409, because B would wait behind A for longer than its limit:
+The last call gets 409. Neither carrier has the time to go second, and B would wait behind A for
+longer than its limit:
 
     {"error":"held","message":"A limit is projected to break.",
      "hold":{"carrier":"B","from":"clean","to":"coat","max_seconds":1800,"projected_seconds":1940}}
