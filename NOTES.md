@@ -12,13 +12,14 @@ None.
 5. No sheet is reworked more often than its route allows, and none is scrapped as expired while
    rework could save it.
 6. A machine's urgency order never puts a carrier ahead of one that has less time to spare.
-7. Only engineers define routes and machines and set margins, and a route's definition never changes.
+7. Only engineers define routes and machines and set margins, and a route's definition never
+   changes.
 8. A carrier is held for other glass only while the forecast says that its own sheets lose nothing
    by waiting.
 9. Carriers that have ample time to go one after another never hold each other while the machines
    stand idle.
-10. Whatever the margins, when steps take their planned time, operators follow the order, and nothing
-    is split, merged or stopped, every sheet finishes and none expires.
+10. Whatever the margins, when steps take their planned time, operators follow the order, and
+    nothing is split, merged or stopped, every sheet finishes and none expires.
 11. A margin only delays glass that has time to spare. It never holds a carrier that can't afford to
     wait, or one that would have the floor to itself with every machine running.
 12. Setting a margin changes no clock, verdict or place in an order, and lets no start through that
@@ -87,6 +88,7 @@ None.
   They're compared exactly, so composed and decomposed Hangul make different names.
 - A route is refused if a group has no machine, if one sheet couldn't keep a limit even with no
   queue, or if rework wouldn't repeat the limit's `from` step. No time in it may be over a year.
-- An `until`, a `free_at` or a risk's `deadline` after the year 9999 is shown as the end of that year.
+- An `until`, a `free_at` or a risk's `deadline` after the year 9999 is shown as the end of that
+  year.
 - To revise a route, add it under a new id. To retire a machine, stop it with no `until`.
 - Every member sees the whole factory. An admin can remove any member but themselves.

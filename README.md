@@ -3,8 +3,8 @@
 An HTTP service that enforces waiting limits between display manufacturing steps. Engineers define
 routes with overlapping limits, and operators report steps, stoppages, splits and merges. The
 service keeps every sheet's clocks, holds back a carrier that would probably expire in a queue,
-gives each machine an urgency order, and decides between rework and scrap. NOTES.md has the open
-questions and the finer rules.
+gives each machine an urgency order, warns of glass at risk, and decides between rework and scrap.
+NOTES.md has the finer rules.
 
 ## Running it
 
@@ -60,8 +60,33 @@ still hold each other** when none of them could go last, and each would break a 
 went on too. That happens if there are too many for the time: with a day to spare, 90 carriers that
 each need 16 minutes take turns, but 91 all hold each other. It also happens if the area has other
 work that takes longer than they can spare, such as a long step or a long stoppage, or more carriers
-than could go one after another. Merging them may free them. For the same reasons, a carrier in a
-crowded area may be let onto a machine that more urgent glass needs, so follow the order there.
+than could go one after another. The service gives none of them up. Look in `/risks`, and merge or
+scrap. For the same reasons, a carrier in a crowded area may be let onto a machine that more urgent
+glass needs, so follow the order there.
+
+## Margins
+
+Holds alone fill a queue right up to its limit, so any slip loses glass. An engineer can keep time
+in hand with a margin, which applies at once. A limit's **target** is `max_seconds` less its margin.
+If a carrier's own machine time between the two steps is longer, that's its target, up to
+`max_seconds`.
+
+A start that the limits allow is judged again by the same rules, with targets in place of limits,
+also in working out who could go last. **That holds only a carrier that can afford to wait,** judged
+by targets, whether for its own sake or for other glass. Such a hold also has the `margin_seconds`
+of the limit that it names. Clocks, deadlines, verdicts, `start_by` and the order go by the real
+limits, so glass that's past its target is still in time.
+
+## Glass at risk
+
+`GET /risks` lists each carrier once, even if it's in a machine. Its `risk` is `late` if the
+forecast has one of its sheets late, or else `in_margin` if the forecast by targets has one miss its
+target. Expired sheets don't count. An entry names a limit as a hold would, and `deadline` is when
+that limit would really run out. `late` comes first, then the earliest `deadline`, and then the id.
+
+    {"count":1,"risks":[{"risk":"in_margin","carrier":"A","from":"clean","to":"coat",
+     "max_seconds":1800,"margin_seconds":900,"projected_seconds":1200,
+     "deadline":"2027-01-07T09:30:00.000Z"}]}
 
 ## Endpoints
 
@@ -79,10 +104,12 @@ Send an `Idempotency-Key` header with a report to make it safe to retry.
 | admin | `GET /members`, `DELETE /members/:id` | | Lists or removes members |
 | engineer | `POST /machines` | `id`, `group` | Adds a machine |
 | engineer | `POST /routes` | as above | Adds a route. `on_expiry` may also be `"scrap"` |
-| operator | `GET /machines`, `GET /routes/:id` | | Shows them |
+| engineer | `POST /routes/:id/margins` | `from`, `to`, `margin_seconds` | Sets the margin of each limit between those steps, and returns the route |
+| operator | `GET /machines`, `GET /routes/:id` | | Shows them, with each limit's `margin_seconds` |
 | operator | `POST /machines/:id/stop` | `until`, if known | Reports a stoppage, or revises its end |
 | operator | `POST /machines/:id/resume` | | Ends the stoppage |
 | operator | `GET /machines/:id/queue` | `skip`, `limit` | The urgency order, with each carrier `ready`, `held`, or `waiting` for the machine |
+| operator | `GET /risks` | `skip`, `limit` | The glass at risk, and a `count` of all such carriers |
 | operator | `POST /carriers` | `id`, `route`, `sheets` | Starts new sheets |
 | operator | `POST /carriers/:id/start` | `step`, `machine` | Starts a step, or gets 409 `held` or `expired` |
 | operator | `POST /carriers/:id/finish` | `step`, and `at` if it's late | Ends the step, and starts its limits |
@@ -104,6 +131,13 @@ server 180 MB. With 5,000 carriers each under 50 limits for 100 steps, a start t
 carriers are also full, a start takes up to 0.8 s, and the server 1.4 GB. It takes longer if the
 sheets in each carrier have different clocks.
 
+Margins cost nothing until there's glass on a route that has one. A start then takes up to twice as
+many forecasts. On the first of those floors it took about 45 ms. On the second it took about 0.7 s,
+or up to 1.5 s if any glass would miss a target, and with full carriers up to 1.8 s. Each entry on a
+page of the order takes as long, and a request is cut off after 30 s, so ask for small pages on such
+a floor. `/risks` took about 40 ms, 0.8 s and 1 s. Other reports wait for a start, which is refused
+after 5 s.
+
 ## How it's checked
 
 The numbers are those of the rules in NOTES.md. The proofs take the store's word for how its tables
@@ -124,20 +158,30 @@ that it acts on the carrier and sheets that were asked for, and what a reply sho
 - (5) No sheet is over its route's rework allowance. Only expired glass is reworked, and it goes back
   just far enough. A sheet is scrapped as expired only if a limit has run out and rework isn't
   allowed. That a sheet is damaged is the operator's word.
-- (7) A route never changes, and is never removed.
+- (7) A route's definition never changes, and is never removed.
 
 **Proved of the functions that decide**
 - (2) A carrier doesn't start a limit if the forecast says that it would break one. One that can
   afford to wait doesn't start if the forecast says that this would make another carrier's sheet
-  late, or late at an earlier step. One that can't is never held for other glass. None is held if the
-  forecast finds no broken limit, and a hold's projected wait, if it has one, is over its limit.
-  **Working out who could go last is only tested,** and nothing proves that a hold lifts.
+  late, or late at an earlier step. The limits never hold one that can't for other glass. None is
+  held if the forecasts find no broken limit or target. A hold's projected wait, if it has one, is
+  over its limit, less the margin if it shows one. **Working out who could go last is only tested,**
+  and nothing proves that a hold lifts.
 - (8) A carrier with a running clock is held for other glass only if the forecast, without its start,
-  has none of its sheets late, apart from any that a stoppage with no `until` strands.
+  has none of its sheets late, apart from any that a stoppage with no `until` strands. For a hold
+  by a margin, that's the forecast by targets.
+- (11) A margin holds only a carrier that can afford to wait, judged by targets. Such a carrier
+  doesn't start a limit if it would miss a target, or start at all if that would make other glass
+  miss one, or miss one at an earlier step. A target is never over its limit, or under the machine
+  time that it's given unless that's over the limit too. **Adding up that time is only tested,** and
+  so is that such a carrier could also wait by the real limits.
+- (12) Setting a margin changes nothing else that's stored. A start that's held by the limits is
+  held for the same reason with margins. That the forecast by limits ignores margins is only tested.
 - (2) The forecast is given every stored machine, what's in it and when it will be free, and every
-  carrier that waits under a limit, with the clocks of each of its sheets that is in time. It's
-  told of the start as that carrier taking the machine for its planned time. **How the forecast
-  plays that forward is only tested,** and so is the stored estimate of when a running step ends.
+  carrier that waits under a limit, with the clocks of each of its sheets that is in time, and its
+  route's margins. It's told of the start as that carrier taking the machine for its planned time.
+  **How the forecast plays that forward is only tested,** and so is the stored estimate of when a
+  running step ends.
 - (5) A verdict is scrap exactly when a limit has run out and either that limit or the sheet's rework
   count forbids rework. Otherwise rework leaves no sheet expired.
 - (6) A machine's order has each carrier that waits for its group exactly once, apart from those that
@@ -148,6 +192,7 @@ that it acts on the carrier and sheets that were asked for, and what a reply sho
 
 **Checked on every change,** which is refused if it fails
 - (7) Only engineers add machines and routes, and a machine stays in its group. These aren't proved.
+- (7) Only engineers set margins, and each is on a limit of its route, and not over it.
 - No machine holds two carriers, and there are at most 1,000 machines and 5,000 loaded carriers.
 - Rules 1, 3, 4 and 5, and that a route never changes, are checked as well as proved. The tests break
   each of these checks on purpose.
@@ -158,11 +203,18 @@ that it acts on the carrier and sheets that were asked for, and what a reply sho
   The test requires merged carriers with mixed clocks, partly expired carriers, paused steps,
   carriers that give way with a clock running, and holds for carriers that are already late to come
   up. In 1,000 more, built by hand, the forecast names the same late carriers as a second model.
+- In 150 more, with margins that change under the glass, so do the forecast by targets, each hold by
+  a margin and the list of glass at risk. Each carrier that a margin holds there could also afford
+  to wait by the real limits.
+- (11) In 1,000 factories with random margins, no margin holds a carrier that's alone.
 - (9) In 100 factories of split carriers with time to spare, some machine is always at work until all
   the glass has finished. In 100 more, none expires when operators also try carriers out of turn.
+  Both are also tried with random margins.
 - (10) In 300 more, where steps take their planned time, operators start each carrier as soon as the
   order has it first and ready, and there are no splits, merges or stoppages, every sheet finishes
-  and none expires.
+  and none expires. That's so in another 300 with random margins, and 300 whose margins keep
+  changing.
 - Clocks, verdicts and rework counts match a plain model through random reports.
-- Which routes are refused, who may call each endpoint, operators who act at once, and that an
-  acknowledged report survives crashes, power failures and a bad disk.
+- The example above runs as it's written.
+- Which routes and margins are refused, who may call each endpoint, operators who act at once, and
+  that an acknowledged report survives crashes, power failures and a bad disk.
