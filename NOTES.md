@@ -1,7 +1,12 @@
 # Notes
 
 ## Open questions
-None.
+- Should a cancel bring back the limits that its start had met? The ticket doesn't say. They come
+  back here, with their first deadlines, or a start and a cancel would get expired glass past rule 1.
+  So glass that sat in a machine by mistake may be expired as soon as it's cancelled.
+- What should happen to a start that was saved before cancels existed, if a limit ends at its step?
+  The clocks that it stopped weren't kept, and a guess could break rule 1 or 3. So its cancel gets
+  409 `clocks_unknown`, and it can only be finished.
 
 ## Rules that must always hold
 1. Expired glass never starts another step until it has been sent back for rework.
@@ -24,6 +29,8 @@ None.
     wait, or one that would have the floor to itself with every machine running.
 12. Setting a margin changes no clock, verdict or place in an order, and lets no start through that
     would be held without margins.
+13. A cancel changes no total, and no other carrier's sheets.
+14. A cancel that's refused changes nothing.
 
 ## Other rules
 - A limit runs from the end of its `from` step to the start of its `to` step, through stoppages and
@@ -77,8 +84,14 @@ None.
   has passed, never to end, and a hold then has no `projected_seconds`. Glass that can't get past
   such a stoppage counts as lost, so another carrier may take a machine that it needs.
 - A step takes `seconds_per_carrier`, plus `seconds_per_sheet` for each sheet. A stoppage pauses it,
-  but its finish may still be reported. A step that has started can't be abandoned, and scrapping
-  some of its sheets doesn't shorten it.
+  but its finish may still be reported. Scrapping some of its sheets doesn't shorten it.
+- A start can be cancelled until its finish is reported, even past its planned end, or while its
+  machine is stopped, which it stays. The machine is empty at once, and the carrier waits for the
+  same step, as it has since it first came to it. Sheets that were scrapped stay scrapped.
+- A cancel starts no limit, and isn't a rework. Each sheet has the clocks that it had before the
+  start, and the time in the machine counts against them.
+- The start after a cancel is a new one. It may be on any machine of the group, takes the step's
+  whole time, and can be held, or refused as expired.
 - Sheets only move between carriers that are waiting at the same step of the same route. A merged
   carrier has waited as long as the older of the two.
 - Damaged sheets may be scrapped at any time, even in a machine.
