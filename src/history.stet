@@ -1,6 +1,6 @@
 // What one change may do to a sheet, for `State.rules`. None of this calls the code that makes the
 // changes, since a slip there would then be here too.
-import ./factory/carrier { Carrier }
+import ./factory/carrier { Carrier, Run }
 import ./factory/route { Limit, Route }
 import ./factory/sheet { Sheet, WaitClock }
 import ./state { Place, State }
@@ -21,8 +21,10 @@ pub fn is_kept(before: State, kept: Sheet, id: Str, holder: Carrier, now: Moment
 
     match (source.run, holder.run) {
       (none, none) => (is_same_step and kept == was) or is_reworked(was, kept, holder.step, now)
-      (none, some(_)) => is_same_step and has_started(was, kept, source.step)
-      (some(_), some(_)) => is_same_step and kept == was
+      (none, some(run)) =>
+        is_same_step and has_started(was, kept, source.step) and before_start(run, kept.id) == was
+      (some(run), some(later)) =>
+        is_same_step and kept == was and before_start(later, kept.id) == before_start(run, kept.id)
       (some(run), none) => holder.step == source.step + 1
         and min(run.started, now) <= holder.waiting_since <= now
         and some(true) == before.routes.read(source.route, its_route => {
@@ -57,7 +59,8 @@ spec fn is_just_started(before: State, kept: Sheet, id: Text, holder: Carrier) -
     and source.route == holder.route
     and source.step == holder.step
     and source.run is none
-    and holder.run is not none
+    and holder.run is some(run)
+    and run.sheets_before == source.sheets
     and any was in source.sheets { was.id == kept.id and has_started(was, kept, source.step) }
 }
 
@@ -74,6 +77,10 @@ fn is_new(sheet: Sheet, holder: Carrier) -> Bool {
 
 fn has_started(was: Sheet, kept: Sheet, step: Int) -> Bool {
   kept.reworks == was.reworks and kept.clocks == was.clocks.filter(clock => clock.limit.to != step)
+}
+
+fn before_start(run: Run, id: Str) -> Sheet? {
+  run.sheets_before.first_where(each => each.id == id)
 }
 
 fn has_finished(was: Sheet, kept: Sheet, limits: [Limit], step: Int, at: Moment) -> Bool {

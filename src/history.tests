@@ -76,6 +76,27 @@ test "a start stops only the clocks that end at its step" {
   expect_only_exact(factory(4), noon, "A", state => floor.start(edit state, "A", "2", "A", noon))
 }
 
+fn spoil_sheets_before(edit state: State) {
+  change_carrier(edit state, "A", found => {
+    if edit found.run is some(run) {
+      run.sheets_before.edit_value(sheets => match each(0..3) {
+        0 => sheets.truncate(1)
+        1 => sheets[1].clocks.truncate(1)
+        else => sheets[1].clocks[1].started += 1s
+      })
+    }
+  })
+}
+
+test "a start keeps the clocks that it stops, and nothing changes them while the step runs" {
+  expect history_rule == broken_rule(factory(4), noon, state => {
+    floor.start(edit state, "A", "2", "A", noon)
+    spoil_sheets_before(edit state)
+  })
+
+  expect broken_rule(factory(5), noon, spoil_sheets_before) == history_rule
+}
+
 test "a finish keeps the running clocks, and adds those of its step" {
   expect_only_exact(factory(5), noon, "A", state => floor.finish(edit state, "A", "2", none, noon))
   expect history_rule == broken_rule(factory(5), noon, state => {

@@ -158,7 +158,10 @@ test "at most 5,000 carriers hold sheets" {
 
 fn put_in_washer(edit state: State, id: Str) {
   run = Run { machine: "washer", started: Moment.epoch(), ends: Moment.epoch() }
-  change_carrier(edit state, id, found => found.run = run)
+  change_carrier(edit state, id, found => found.run = Run {
+    ..run,
+    sheets_before: Frozen.of(found.sheets),
+  })
 }
 
 test "no machine holds two carriers" {

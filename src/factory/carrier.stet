@@ -9,7 +9,15 @@ pub const max_sheets = 100
 pub type ScrapReason = expired | damaged
 
 // A step that's under way. `ends` is an estimate, and only an operator's report finishes the step.
-pub data Run { machine: Id, started: Moment, ends: Moment }
+// `sheets_before` has the sheets as they were before the start stopped their clocks. It's empty in
+// a run that was saved before starts could be cancelled, and frozen so that forecasts don't copy
+// it.
+pub data Run {
+  machine: Id,
+  started: Moment,
+  ends: Moment,
+  sheets_before: Frozen<List<Sheet>> = Frozen.of([]),
+}
 
 // A carrier that has no `run` is waiting for `step`.
 pub data Carrier {
@@ -47,7 +55,8 @@ pub fn Carrier.start(edit self, take run: Run) {
 
   // Only the clocks that end at this step stop, so an outer limit runs on.
   claim if succeeds {
-    self == Carrier { ..old self, run: old run, sheets: @sheets }
+    self == Carrier { ..old self, run: @run, sheets: @sheets }
+      and @run == Run { ..old run, sheets_before: Frozen.of(old @sheets) }
   }
 
   claim @sheets.size == old @sheets.size
@@ -64,9 +73,8 @@ pub fn Carrier.start(edit self, take run: Run) {
     fail error.conflict("the carrier holds expired sheets", code: "expired")
   }
 
+  @run = Run { ..run, sheets_before: Frozen.of(@sheets) }
   for edit each in @sheets { each.start_step(@step) }
-
-  @run = run
 }
 
 // Ends a step that isn't the route's last, and waits for the next.

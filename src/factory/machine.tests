@@ -1,11 +1,12 @@
 const noon = Moment.from_seconds(1_800_000_000)
-const run = Run { machine: "m", started: noon, ends: noon + 30m }
+
+fn run() -> Run { Run { machine: "m", started: noon, ends: noon + 30m } }
 
 test "a running machine is free when its step should end, or now if that's overdue" {
   machine = Machine { group: "g" }
   expect machine.free_at(none, noon) == noon
-  expect machine.free_at(run, noon) == noon + 30m
-  expect machine.free_at(run, noon + 1h) == noon + 1h
+  expect machine.free_at(run(), noon) == noon + 30m
+  expect machine.free_at(run(), noon + 1h) == noon + 1h
 }
 
 test "a stoppage pauses the step, and can't be counted on to end once it's overdue" {
@@ -15,6 +16,6 @@ test "a stoppage pauses the step, and can't be counted on to end once it's overd
 
   machine.stop(noon + 1h, noon + 25m)
   expect machine.free_at(none, noon + 25m) == noon + 1h
-  expect machine.free_at(run, noon + 25m) == noon + 80m
+  expect machine.free_at(run(), noon + 25m) == noon + 80m
   expect machine.free_at(none, noon + 61m) is none
 }
