@@ -81,6 +81,14 @@ pub fn start(edit state: State, id: Id, step_name: Str, machine_id: Id, now: Mom
   state.carriers.put(id, starting)
 }
 
+pub fn cancel(edit state: State, id: Id, step_name: Str) {
+  claim if succeeds and (old state).is_valid() { state.is_valid() }
+
+  var leaving = carrier_at(state, id, step_name)
+  leaving.cancel(state.route_of(leaving))
+  state.carriers.put(id, leaving)
+}
+
 // `ended` is for a late report, so that the clocks still start when the step really ended.
 pub fn finish(edit state: State, id: Id, step_name: Str, ended: Moment?, now: Moment) {
   claim if succeeds and (old state).is_valid() { state.is_valid() }

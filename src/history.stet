@@ -25,6 +25,10 @@ pub fn is_kept(before: State, kept: Sheet, id: Str, holder: Carrier, now: Moment
         is_same_step and has_started(was, kept, source.step) and before_start(run, kept.id) == was
       (some(run), some(later)) =>
         is_same_step and kept == was and before_start(later, kept.id) == before_start(run, kept.id)
+      (some(run), none) if is_same_step => holder.waiting_since == source.waiting_since
+        and some(true) == before.routes.read(source.route, its_route => {
+          is_cancelled(was, kept, run, its_route.limits, source.step)
+        })
       (some(run), none) => holder.step == source.step + 1
         and min(run.started, now) <= holder.waiting_since <= now
         and some(true) == before.routes.read(source.route, its_route => {
@@ -81,6 +85,17 @@ fn has_started(was: Sheet, kept: Sheet, step: Int) -> Bool {
 
 fn before_start(run: Run, id: Str) -> Sheet? {
   run.sheets_before.first_where(each => each.id == id)
+}
+
+// A cancel gives back the clocks from before the start. If those weren't kept, the start has to be
+// one that can't have stopped any.
+fn is_cancelled(was: Sheet, kept: Sheet, run: Run, limits: [Limit], step: Int) -> Bool {
+  kept.reworks == was.reworks
+    and if before_start(run, kept.id) is some(first) {
+      kept.clocks == first.clocks
+    } else {
+      kept.clocks == was.clocks and limits.all(limit => limit.to != step)
+    }
 }
 
 fn has_finished(was: Sheet, kept: Sheet, limits: [Limit], step: Int, at: Moment) -> Bool {

@@ -1,4 +1,5 @@
 // Spoils each kind of report in each way that would give a sheet a false history.
+import error
 import server/saved_state
 import ./factory/machine { Machine }
 import ./factory/route { Route, Step }
@@ -95,6 +96,37 @@ test "a start keeps the clocks that it stops, and nothing changes them while the
   })
 
   expect broken_rule(factory(5), noon, spoil_sheets_before) == history_rule
+}
+
+test "a cancel gives back just the clocks that its start stopped, and keeps the carrier's wait" {
+  expect_only_exact(factory(5), noon, "A", state => floor.cancel(edit state, "A", "2"))
+  expect broken_rule(factory(5), noon, leave_machine) == history_rule
+  expect history_rule == broken_rule(factory(5), noon + 1s, state => {
+    floor.cancel(edit state, "A", "2")
+    change_carrier(edit state, "A", found => found.waiting_since += 1s)
+  })
+}
+
+fn leave_machine(edit state: State) { change_carrier(edit state, "A", found => found.run = none) }
+
+// As `factory`, but A's run is as the builds from before cancels saved it.
+fn old_factory(reports: Int) -> State {
+  var state = factory(reports)
+  change_carrier(edit state, "A", found => {
+    Run { machine, started, ends, .. } = found.run else panic("A is in a machine")
+    found.run = Run { machine, started, ends }
+  })
+
+  state
+}
+
+test "a start whose clocks weren't kept can be cancelled only if no limit ends at its step" {
+  expect_only_exact(old_factory(3), noon, "A", state => floor.cancel(edit state, "A", "1"))
+
+  var stuck = old_factory(5)
+  expect floor.cancel(edit stuck, "A", "2") fails error.Error { status: 409, .. }
+  expect broken_rule(stuck, noon, leave_machine) == history_rule
+  expect_only_exact(stuck, noon, "A", state => floor.finish(edit state, "A", "2", none, noon))
 }
 
 test "a finish keeps the running clocks, and adds those of its step" {

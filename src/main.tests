@@ -9,7 +9,7 @@ import server/scenarios { Reply, TestClient, wait }
 import ./scenes {
   add_machine, add_member, hire, load_carrier, load_cleaned, logged_in, move_to, open_factory,
   panel_route, rework_at, run_step, scrap_as, set_margin, sheet_totals, start_on, stop_for,
-  with_server,
+  with_server, cancel_at,
 }
 
 with scenarios
@@ -72,6 +72,8 @@ fn set_up_crew(name: Str) -> Customer {
   _ = operator.post("/machines/{washer}/resume", "")
   _ = rework_at(operator, first, "clean")
   _ = scrap_as(operator, first, "damaged", sheets[5..])
+  _ = start_on(operator, second, "굽기", "{name}-oven")
+  _ = cancel_at(operator, second, "굽기")
   _ = start_on(operator, second, "굽기", "{name}-oven")
   late_report = json.object().put("step", "굽기").put("at", time.format_ms(Clock.now()))
   _ = operator.post("/carriers/{second}/finish", late_report.finish())

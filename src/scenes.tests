@@ -70,6 +70,10 @@ pub fn start_on(operator: TestClient, id: Str, step: Str, machine: Str) -> Reply
   operator.post("/carriers/{id}/start", start.finish())
 }
 
+pub fn cancel_at(operator: TestClient, id: Str, step: Str) -> Reply {
+  operator.post("/carriers/{id}/cancel", json.object().put("step", step).finish())
+}
+
 pub fn finish_at(operator: TestClient, id: Str, step: Str) -> Reply {
   operator.post("/carriers/{id}/finish", json.object().put("step", step).finish())
 }

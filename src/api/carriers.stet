@@ -15,6 +15,7 @@ pub fn add_routes(edit router: http.Router<Text>) {
   router.read("GET /carriers", list)
   router.read("GET /carriers/:id", show)
   router.write("POST /carriers", load)
+  router.write("POST /carriers/:id/cancel", cancel_start)
   router.write("POST /carriers/:id/finish", finish_step)
   router.write("POST /carriers/:id/move", move)
   router.write("POST /carriers/:id/rework", rework)
@@ -90,6 +91,15 @@ fn start_step(caller: SignedIn<Text>, request: Request, id: Id, form: Start) -> 
       return http.json(409, json.encode(Held { hold: views.hold_view(state, breach) }))
     }
 
+    reply(200, state, id, tx.now)
+  })
+}
+
+data Cancel is Json { step: Name }
+
+fn cancel_start(caller: SignedIn<Text>, request: Request, id: Id, form: Cancel) -> Response {
+  database.write(request, caller, (state, tx) => {
+    floor.cancel(edit state, id, form.step)
     reply(200, state, id, tx.now)
   })
 }

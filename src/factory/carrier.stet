@@ -77,6 +77,24 @@ pub fn Carrier.start(edit self, take run: Run) {
   for edit each in @sheets { each.start_step(@step) }
 }
 
+// Undoes a start. The glass never had its step, so the clocks that the start stopped have been
+// running all along.
+pub fn Carrier.cancel(edit self, its_route: Route) {
+  run = @run else fail error.conflict("that step hasn't started", code: "not_started")
+  ends_a_limit = its_route.limits.any(limit => limit.to == @step)
+  if ends_a_limit and @sheets.any(each => run.sheet_before(each.id) is none) {
+    fail error.conflict("the clocks that this start stopped weren't kept", code: "clocks_unknown")
+  }
+
+  for edit each in @sheets {
+    if run.sheet_before(each.id) is some(was) { each.clocks = was.clocks }
+  }
+
+  @run = none
+}
+
+fn Run.sheet_before(self, id: Str) -> Sheet? { @sheets_before.first_where(each => each.id == id) }
+
 // Ends a step that isn't the route's last, and waits for the next.
 pub fn Carrier.advance(edit self, its_route: Route, at: Moment) {
   require @step + 1 < its_route.steps.size <= route.max_steps

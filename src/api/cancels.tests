@@ -1,0 +1,161 @@
+// Scenes in which a start that was reported by mistake is cancelled.
+import server/scenarios { TestClient, kill, start, wait }
+import /src/scenes {
+  add_machine, add_route, cancel_at, finish_at, hire, load_on, logged_in, outcome, run_step,
+  scrap_as, sheet_totals, start_on, statuses, with_server,
+}
+
+with scenarios
+
+const panel_route = """
+  \{"id":"panel","max_reworks":0,"steps":[
+  \{"name":"clean","group":"washer","seconds_per_carrier":60},
+  \{"name":"coat","group":"coater","seconds_per_sheet":1000}],
+  "limits":[\{"from":"clean","to":"coat","max_seconds":1800,"on_expiry":"scrap"}]}
+  """
+
+// Sets up two washers and one machine of each other kind, and returns an operator.
+fn open_two_washers() -> TestClient {
+  for id in ["w1", "w2"] { add_machine(id, "washer") }
+  for id in ["coater", "cutter", "packer"] { add_machine(id, id) }
+
+  expect logged_in("boss").post("/routes", panel_route).status() == 201
+  add_route("plain", [("cut", "cutter", 60), ("pack", "packer", 60)], [])
+  hire("oh", "operator")
+}
+
+fn load_pair(operator: TestClient, route: Str, id: Str) {
+  load_on(operator, route, id, ["{id}1", "{id}2"])
+}
+
+// As `open_two_washers`, with A being cleaned in w1.
+fn open_with_a_started() -> TestClient {
+  operator = open_two_washers()
+  load_pair(operator, "panel", "A")
+  expect outcome(start_on(operator, "A", "clean", "w1")) == "200"
+  operator
+}
+
+// The machines are listed by id.
+const w1 = "machines.3"
+
+test "a cancelled carrier waits for the same step again, even after a restart" {
+  with_server(() => {
+    operator = open_with_a_started()
+    cancelled = cancel_at(operator, "A", "clean")
+    expect cancelled.status() == 200
+    expect cancelled.body
+      == `{"id":"A","route":"panel","step":"clean","sheet_count":2,"expired_count":0}`
+
+    for _ in 0..2 {
+      machines = operator.get("/machines")
+      expect machines.text_at("{w1}.id") == "w1" and not machines.contains("carrier")
+      expect statuses(operator, "w1") == "A ready"
+      shown = operator.get("/carriers/A")
+      expect shown.text_at("step") == "clean" and not shown.contains("machine")
+      for at in 0..2 {
+        expect shown.int_at("sheets.{at}.clocks.size") == 0
+        expect shown.int_at("sheets.{at}.reworks") == 0
+      }
+
+      kill()
+      start([])
+    }
+
+    expect outcome(finish_at(operator, "A", "clean")) == "409 not_started"
+    expect outcome(start_on(operator, "A", "clean", "w2")) == "200"
+    expect outcome(finish_at(operator, "A", "clean")) == "200"
+  })
+}
+
+test "a cancelled carrier has waited since it first came to the step" {
+  with_server(() => {
+    operator = open_two_washers()
+    load_pair(operator, "panel", "B")
+    wait(1s)
+    load_pair(operator, "panel", "A")
+    expect outcome(start_on(operator, "B", "clean", "w1")) == "200"
+    expect outcome(cancel_at(operator, "B", "clean")) == "200"
+    expect statuses(operator, "w1") == "B ready, A ready"
+  })
+}
+
+test "a cancel lifts the hold that its run caused, and the next start can be held" {
+  with_server(() => {
+    operator = open_with_a_started()
+    load_pair(operator, "panel", "B")
+    expect outcome(start_on(operator, "B", "clean", "w2")) == "409 held"
+    expect outcome(cancel_at(operator, "A", "clean")) == "200"
+    expect outcome(start_on(operator, "B", "clean", "w2")) == "200"
+    expect outcome(start_on(operator, "A", "clean", "w1")) == "409 held"
+  })
+}
+
+test "a cancelled run is no longer a risk" {
+  with_server(() => {
+    operator = open_with_a_started()
+    _ = operator.post("/machines/coater/stop", `{}`)
+    risks = operator.get("/risks")
+    expect risks.text_at("risks.0.carrier") == "A" and risks.text_at("risks.0.risk") == "late"
+    expect outcome(cancel_at(operator, "A", "clean")) == "200"
+    expect operator.get("/risks").int_at("count") == 0
+  })
+}
+
+test "a start can be cancelled in a stopped machine, which stays stopped" {
+  with_server(() => {
+    operator = open_with_a_started()
+    stoppage = operator.post("/machines/w1/stop", `{}`).json_at("stoppage")
+    expect outcome(cancel_at(operator, "A", "clean")) == "200"
+    machines = operator.get("/machines")
+    expect machines.json_at("{w1}.stoppage") == stoppage and not machines.contains("carrier")
+    expect outcome(start_on(operator, "A", "clean", "w1")) == "409 machine_stopped"
+    expect outcome(start_on(operator, "A", "clean", "w2")) == "200"
+  })
+}
+
+test "a sheet that was scrapped in the machine stays scrapped" {
+  with_server(() => {
+    operator = open_two_washers()
+    load_pair(operator, "plain", "P")
+    run_step(operator, "P", "cut", "cutter")
+    expect outcome(start_on(operator, "P", "pack", "packer")) == "200"
+    expect outcome(scrap_as(operator, "P", "damaged", ["P1"])) == "200"
+    cancelled = cancel_at(operator, "P", "pack")
+    expect cancelled.text_at("step") == "pack" and cancelled.int_at("sheet_count") == 1
+    expect sheet_totals(operator) == "2 = 1 + 0 + 1"
+    run_step(operator, "P", "pack", "packer")
+    expect sheet_totals(operator) == "2 = 0 + 1 + 1"
+  })
+}
+
+test "a cancel that doesn't fit the carrier is refused, and changes nothing" {
+  with_server(() => {
+    operator = open_two_washers()
+    expect cancel_at(operator, "nope", "clean").status() == 404
+    load_pair(operator, "panel", "A")
+    expect outcome(cancel_at(operator, "A", "clean")) == "409 not_started"
+
+    expect outcome(start_on(operator, "A", "clean", "w1")) == "200"
+    before = operator.get("/carriers/A").body
+    expect outcome(cancel_at(operator, "A", "coat")) == "409 wrong_step"
+    expect operator.post("/carriers/A/cancel", `{}`).status() == 400
+    expect operator.get("/carriers/A").body == before
+    expect operator.get("/machines").text_at("{w1}.carrier") == "A"
+
+    expect outcome(cancel_at(operator, "A", "clean")) == "200"
+    expect outcome(cancel_at(operator, "A", "clean")) == "409 not_started"
+    run_step(operator, "A", "clean", "w1")
+    expect outcome(cancel_at(operator, "A", "clean")) == "409 wrong_step"
+  })
+}
+
+test "a start can be cancelled past its planned end, and the next takes the step's whole time" {
+  with_server(() => {
+    operator = open_with_a_started()
+    wait(each(40s, 1h))
+    expect outcome(cancel_at(operator, "A", "clean")) == "200"
+    expect outcome(start_on(operator, "A", "clean", "w1")) == "200"
+    expect operator.get("/machines").is_time_near("{w1}.free_at", 60s)
+  })
+}
