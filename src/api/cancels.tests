@@ -1,8 +1,10 @@
 // Scenes in which a start that was reported by mistake is cancelled.
+import tasks
 import server/scenarios { TestClient, kill, start, wait }
 import /src/scenes {
   add_machine, add_route, cancel_at, finish_at, hire, load_on, logged_in, outcome, run_step,
-  scrap_as, sheet_totals, start_on, statuses, with_server,
+  scrap_as, sheet_totals, start_on, statuses, with_server, load_cleaned, move_to, open_factory,
+  rework_at,
 }
 
 with scenarios
@@ -157,5 +159,99 @@ test "a start can be cancelled past its planned end, and the next takes the step
     expect outcome(cancel_at(operator, "A", "clean")) == "200"
     expect outcome(start_on(operator, "A", "clean", "w1")) == "200"
     expect operator.get("/machines").is_time_near("{w1}.free_at", 60s)
+  })
+}
+
+test "a cancel gives each sheet of a merged carrier its own clocks back, even after a restart" {
+  with_server(() => {
+    operator = open_factory()
+    load_cleaned(operator, "A", ["a1", "a2"])
+    wait(5m)
+    load_cleaned(operator, "B", ["b1"])
+    expect outcome(move_to(operator, "A", "B", ["a1", "a2"])) == "200"
+    before = ["b1", "a2"].map(id => operator.get("/sheets/{id}").body)
+
+    expect outcome(start_on(operator, "B", "coat", "coater")) == "200"
+    expect outcome(scrap_as(operator, "B", "damaged", ["a1"])) == "200"
+    kill()
+    wait(10m)
+    start([])
+    expect cancel_at(operator, "B", "coat").is_time_near("deadline", 15m)
+    expect ["b1", "a2"].map(id => operator.get("/sheets/{id}").body) == before
+    expect operator.get("/machines/coater/queue").is_time_near("order.0.start_by", 15m)
+  })
+}
+
+test "glass whose limit ran out during a mistaken start is expired once that's cancelled" {
+  with_server(() => {
+    operator = open_factory()
+    load_cleaned(operator, "A", ["a1"])
+    expect outcome(start_on(operator, "A", "coat", "coater")) == "200"
+    wait(31m)
+    expect operator.get("/sheets/a1").text_at("verdict") == "in_time"
+
+    expect cancel_at(operator, "A", "coat").int_at("expired_count") == 1
+    expect operator.get("/machines/coater/queue").text_at("expired.0") == "A"
+    expect outcome(start_on(operator, "A", "coat", "coater")) == "409 expired"
+    expect outcome(rework_at(operator, "A", "clean")) == "200"
+    expect operator.get("/sheets/a1").int_at("reworks") == 1
+  })
+}
+
+test "a cancel doesn't reopen a limit that the sheet met before it was reworked" {
+  with_server(() => {
+    operator = open_factory()
+    route = """
+      \{"id":"recoat","max_reworks":1,"steps":[
+      \{"name":"clean","group":"washers","seconds_per_carrier":60},
+      \{"name":"coat","group":"coaters","seconds_per_carrier":60},
+      \{"name":"bake","group":"ovens","seconds_per_carrier":60}],"limits":[
+      \{"from":"clean","to":"coat","max_seconds":600,"on_expiry":"scrap"},
+      \{"from":"coat","to":"bake","max_seconds":600,"on_expiry":\{"rework_at":"coat"}}]}
+      """
+    expect logged_in("boss").post("/routes", route).status() == 201
+    load_on(operator, "recoat", "A", ["a1"])
+    run_step(operator, "A", "clean", "washer")
+    run_step(operator, "A", "coat", "coater")
+    wait(11m)
+    expect outcome(rework_at(operator, "A", "coat")) == "200"
+
+    expect outcome(start_on(operator, "A", "coat", "coater")) == "200"
+    expect outcome(cancel_at(operator, "A", "coat")) == "200"
+    expect operator.get("/sheets/a1").int_at("clocks.size") == 0
+  })
+}
+
+test "when one operator cancels a step as another finishes it, only one of them does" {
+  with_server(() => {
+    operator = open_with_a_started()
+    outcomes = simulate(only: [], () => tasks.map_index(2, i => {
+      outcome(
+        if i == 0 { cancel_at(operator, "A", "clean") } else { finish_at(operator, "A", "clean") }
+      )
+    }))
+
+    if operator.get("/carriers/A").text_at("step") == "clean" {
+      expect outcomes == ["200", "409 not_started"]
+    } else {
+      expect outcomes == ["409 wrong_step", "200"]
+    }
+  })
+}
+
+test "whatever fails, an acknowledged cancel is kept, and no clock is lost" {
+  set_time_limit(5m)
+  with_server(() => {
+    operator = open_factory()
+    load_cleaned(operator, "A", ["a1"])
+    clocks = operator.get("/sheets/a1").json_at("clocks")
+    expect outcome(start_on(operator, "A", "coat", "coater")) == "200"
+    keyed = operator.with_header("idempotency-key", "key")
+    if simulate(() => cancel_at(keyed, "A", "coat")).end is :status(200) {
+      expect not operator.get("/carriers/A").contains("machine")
+    }
+
+    expect outcome(cancel_at(keyed, "A", "coat")) == "200"
+    expect operator.get("/sheets/a1").json_at("clocks") == clocks
   })
 }
