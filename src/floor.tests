@@ -187,17 +187,19 @@ fn orders(state: State, now: Moment) -> List<(Text, Moment?)> {
 }
 
 // A sheet as the spec describes it. It has no clocks, but only the time at which each step so far
-// ended, and the limits that it has met since the steps that started them.
+// ended, and the limits that it has met since the steps that started them. Those that it's
+// `meeting` in a machine are only met for good when that step is finished.
 data ModelSheet {
   carrier: Text,
   route: Route,
   ended: List<Moment> = [],
   met: List<Limit> = [],
+  meeting: List<Limit> = [],
   reworks: Int = 0,
 }
 
 fn ModelSheet.running(self) -> List<Limit> {
-  @route.limits.filter(limit => limit.from < @ended.size and not @met.has(limit))
+  @route.limits.filter(limit => limit.from < @ended.size and not (@met + @meeting).has(limit))
 }
 
 fn ModelSheet.verdict(self, now: Moment) -> sheet.Verdict {
@@ -216,6 +218,7 @@ data Model {
   finished: Int = 0,
   scrapped: Int = 0,
   reworks: Int = 0,
+  expired_by_cancels: Int = 0,
 }
 
 // Makes one random report about the carrier `id`, to both the state and the model. It fails if the
@@ -266,13 +269,23 @@ fn report(edit state: State, edit model: Model, edit rng: random.Rng, id: Id, no
       for _, edit each in model.sheets {
         if each.carrier != id { continue }
         expect each.verdict(now) == :in_time
-        each.met += each.route.limits.filter(limit => limit.to == chosen.step)
+        each.meeting = each.route.limits.filter(limit => limit.to == chosen.step)
       }
+    }
+    3 if model.sheets.get(one)?.meeting.is_empty() == false or rng.below(3) == 0 => {
+      cancel(edit state, id, "step{chosen.step}")
+      for _, edit each in model.sheets {
+        if each.carrier == id { each.meeting.clear() }
+      }
+
+      if model.sheets.get(one)?.verdict(now) != verdict { model.expired_by_cancels += 1 }
     }
     else => {
       finish(edit state, id, "step{chosen.step}", none, now)
       for _, edit each in model.sheets {
-        if each.carrier == id { each.ended.push(now) }
+        if each.carrier != id { continue }
+        each.ended.push(now)
+        each.met += replace(edit each.meeting, [])
       }
 
       model.finished += model.sheets.count((_, each) => each.ended.size == step_count)
@@ -298,8 +311,8 @@ fn expect_same(state: State, model: Model, now: Moment) {
 }
 
 test "through any mix of reports, each sheet has the clocks and reworks of a plain model" {
-  var rng = random.new(3), finished = 0, scrapped = 0, reworks = 0
-  for _ in 0..60 {
+  var rng = random.new(3), finished = 0, scrapped = 0, reworks = 0, expired_by_cancels = 0
+  for _ in 0..120 {
     var state = random_factory(edit rng), model = Model {}, now = noon
     for _ in 0..400 {
       now += rng.below(3) * 15s
@@ -315,7 +328,9 @@ test "through any mix of reports, each sheet has the clocks and reworks of a pla
     finished += model.finished
     scrapped += model.scrapped
     reworks += model.reworks
+    expired_by_cancels += model.expired_by_cancels
   }
 
   expect finished > 100 and scrapped > 100 and reworks > 100  // Every ending was tried.
+  expect expired_by_cancels > 10
 }

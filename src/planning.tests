@@ -541,7 +541,8 @@ fn Trial.stop_or_resume(edit self, edit rng: random.Rng) {
   }
 }
 
-// Makes a report that suits the carrier. Steps end early or late, and nobody follows the order.
+// Makes a report that suits the carrier. Steps end early or late, or are cancelled, and nobody
+// follows the order.
 fn Trial.report_on(edit self, id: Id, edit rng: random.Rng) {
   holder = @state.carriers.get(id) else {
     sheet_ids = List<Id>.filled_by(1 + rng.below(3), at => "s{@state.totals.started + at}")
@@ -554,6 +555,7 @@ fn Trial.report_on(edit self, id: Id, edit rng: random.Rng) {
   if holder.run is some(run) {
     if @tools[run.machine].work_left > 0s and rng.below(3) > 0 { return }
     @tools[run.machine].work_left = 0s
+    if rng.below(10) == 0 { return floor.cancel(edit @state, id, "step{holder.step}") }
     floor.finish(edit @state, id, "step{holder.step}", none, @now)
   } else if verdict is :rework(step)
       and holder.sheets.all(each => each.verdict(its_route.max_reworks, @now) == verdict) {

@@ -1,6 +1,6 @@
 // Tries the built server with the largest route, the fullest carriers and the most of them that it
 // allows, and then kills it to see that all of that was on the disk. Lastly it sets margins
-// that all the waiting glass is in.
+// that all the waiting glass is in, and cancels two starts.
 //
 // This runs in an empty folder, with the program's path in PROGRAM, a free port in PORT, and its
 // address in URL.
@@ -133,6 +133,23 @@ fn try_margins(api: web.Client) {
   start_first_step(api, "other")
 }
 
+// The second of these is of a full carrier, with every limit running.
+fn try_cancels(api: web.Client) {
+  report = json.object().put("step", name(1)).finish()
+  post(api, "/carriers/c0/cancel", report)
+  post(api, "/carriers/other/finish", json.object().put("step", name(0)).finish())
+  before = api.get_json<json.RawJson>("/carriers/other")
+  post(
+    api,
+    "/carriers/other/start",
+    json.object().put("step", name(1)).put("machine", "m1").finish(),
+  )
+  post(api, "/carriers/other/cancel", report)
+  if api.get_json<json.RawJson>("/carriers/other") != before {
+    panic("a cancel didn't undo its start")
+  }
+}
+
 fn main() {
   url = settings.url("URL") else panic("URL isn't set")
   var api = web.Client { site: web.site(url) }, server = start()
@@ -160,5 +177,6 @@ fn main() {
   start_first_step(api, "spare0")
   post(api, "/carriers/c0/start", json.object().put("step", name(1)).put("machine", "m1").finish())
   try_margins(api)
+  try_cancels(api)
   if exec.stop(server, :term, 10s) is not :exited(0) { panic("the server didn't stop cleanly") }
 }
