@@ -83,6 +83,12 @@ pub fn start(edit state: State, id: Id, step_name: Str, machine_id: Id, now: Mom
 
 pub fn cancel(edit state: State, id: Id, step_name: Str) {
   claim if succeeds and (old state).is_valid() { state.is_valid() }
+  claim if succeeds { history.has_cancelled_sheets(old state, state, id) }
+
+  // No total, machine, sheet's place or other carrier changes, and nothing does if it's refused.
+  claim identical(state, State { ..old state, carriers: state.carriers })
+  claim state.carriers.differs_only_at(old state.carriers, id)
+  claim if fails { identical(state, old state) }
 
   var leaving = carrier_at(state, id, step_name)
   leaving.cancel(state.route_of(leaving))

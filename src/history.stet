@@ -9,6 +9,7 @@ import ./state { Place, State }
 pub fn is_kept(before: State, kept: Sheet, id: Str, holder: Carrier, now: Moment) -> Bool {
   claim if before.is_valid() and is_unchanged(before, kept, id, holder) { result }
   claim if before.is_valid() and is_just_started(before, kept, id, holder) { result }
+  claim if before.is_valid() and is_just_cancelled(before, kept, id, holder) { result }
 
   some(:in_carrier(source_id)) = before.places.get(kept.id) else return is_new(kept, holder)
   some(true) == before.carriers.read(source_id, source => {
@@ -72,6 +73,27 @@ spec fn is_just_started(before: State, kept: Sheet, id: Text, holder: Carrier) -
 pub spec fn has_started_sheets(before: State, after: State, id: Text) -> Bool {
   if after.carriers.row(id) is some(holder) {
     every each in holder.sheets { is_just_started(before, each, id, holder) }
+  }
+}
+
+// Whether the sheet has left a machine in its carrier, and is back where it was before the start.
+spec fn is_just_cancelled(before: State, kept: Sheet, id: Text, holder: Carrier) -> Bool {
+  before.carriers.row(id) is some(source)
+    and source.route == holder.route
+    and source.step == holder.step
+    and source.waiting_since == holder.waiting_since
+    and source.run is some(run)
+    and holder.run is none
+    and before.routes.row(source.route) is some(its_route)
+    and any was in source.sheets {
+      was.id == kept.id and is_cancelled(was, kept, run, its_route.limits, source.step)
+    }
+}
+
+// Whether that's so of every sheet that the carrier `id` now holds.
+pub spec fn has_cancelled_sheets(before: State, after: State, id: Text) -> Bool {
+  if after.carriers.row(id) is some(holder) {
+    every each in holder.sheets { is_just_cancelled(before, each, id, holder) }
   }
 }
 

@@ -80,6 +80,26 @@ pub fn Carrier.start(edit self, take run: Run) {
 // Undoes a start. The glass never had its step, so the clocks that the start stopped have been
 // running all along.
 pub fn Carrier.cancel(edit self, its_route: Route) {
+  // The carrier keeps its step and its wait, and each sheet its rework count.
+  claim if succeeds { self == Carrier { ..old self, run: none, sheets: @sheets } }
+  claim @sheets.size == old @sheets.size
+  claim every i, was in old @sheets {
+    @sheets[i].id == was.id and @sheets[i].reworks == was.reworks
+  }
+
+  // Each sheet has the clocks that it had before the start.
+  claim if succeeds and old @run is some(undone) {
+    every i, was in old @sheets {
+      @sheets[i].clocks == (undone.sheet_before(was.id)?.clocks else was.clocks)
+    }
+  }
+
+  // It's refused only if there's no start, or the clocks that it may have stopped weren't kept.
+  claim succeeds
+    == (old @run is some(undone)
+      and (every limit in its_route.limits { limit.to != old @step }
+        or every was in old @sheets { undone.sheet_before(was.id) is not none }))
+
   run = @run else fail error.conflict("that step hasn't started", code: "not_started")
   ends_a_limit = its_route.limits.any(limit => limit.to == @step)
   if ends_a_limit and @sheets.any(each => run.sheet_before(each.id) is none) {
@@ -94,6 +114,20 @@ pub fn Carrier.cancel(edit self, its_route: Route) {
 }
 
 fn Run.sheet_before(self, id: Str) -> Sheet? { @sheets_before.first_where(each => each.id == id) }
+
+// A start can always be cancelled, and glass gains no time by it, and loses none.
+pub fn cancel_undoes_start(waiting: Carrier, run: Run, its_route: Route) -> Bool {
+  proved require every j in 0..waiting.sheets.size {
+    every i in 0..j { waiting.sheets[i].id != waiting.sheets[j].id }
+  }
+
+  claim succeeds and result
+
+  var changed = copy waiting
+  changed.start(run) catch _ { return true }
+  changed.cancel(its_route)
+  changed == waiting
+}
 
 // Ends a step that isn't the route's last, and waits for the next.
 pub fn Carrier.advance(edit self, its_route: Route, at: Moment) {
