@@ -88,6 +88,17 @@ that limit would really run out. `late` comes first, then the earliest `deadline
      "max_seconds":1800,"margin_seconds":900,"projected_seconds":1200,
      "deadline":"2027-01-07T09:30:00.000Z"}]}
 
+## Cancelling a start
+
+A start that was reported by mistake can be cancelled until its finish is reported. The machine is
+empty at once, and the carrier waits for the same step again. **Its sheets get back the clocks that
+the start stopped,** with their first deadlines, since the glass never had the step. So cancel
+promptly, and look at the reply's `expired_count`.
+
+Builds from before cancels didn't keep those clocks. If one of them saved the start, and a limit
+ends at that step, the cancel gets 409 `clocks_unknown`. Those builds won't open this one's data
+once it has saved a start, so back up before you upgrade.
+
 ## Endpoints
 
 An engineer may do all that an operator may, and an admin all that an engineer may. Times are RFC
@@ -112,6 +123,7 @@ Send an `Idempotency-Key` header with a report to make it safe to retry.
 | operator | `GET /risks` | `skip`, `limit` | The glass at risk, and a `count` of all such carriers |
 | operator | `POST /carriers` | `id`, `route`, `sheets` | Starts new sheets |
 | operator | `POST /carriers/:id/start` | `step`, `machine` | Starts a step, or gets 409 `held` or `expired` |
+| operator | `POST /carriers/:id/cancel` | `step` | Undoes the step's start, or gets 409 `wrong_step` or `not_started` |
 | operator | `POST /carriers/:id/finish` | `step`, and `at` if it's late | Ends the step, and starts its limits |
 | operator | `POST /carriers/:id/move` | `sheets`, `to` | Splits sheets into an empty carrier, or merges them into a loaded one |
 | operator | `POST /carriers/:id/rework` | `step` | Sends the carrier back, if that's every sheet's verdict |
@@ -129,7 +141,9 @@ limits in a route. With 495,000 sheets under four limits each, a start took abou
 server 180 MB. With 5,000 carriers each under 50 limits for 100 steps, a start took up to 0.3 s, or
 0.5 s if any glass would be late, and so did each entry on a page of the urgency order. If those
 carriers are also full, a start takes up to 0.8 s, and the server 1.4 GB. It takes longer if the
-sheets in each carrier have different clocks.
+sheets in each carrier have different clocks. A carrier in a machine also keeps a copy of its clocks
+for a cancel, which adds up to 270 MB if all 1,000 machines hold such carriers. A cancel takes about
+3 ms.
 
 Margins cost nothing until there's glass on a route that has one. A start then takes up to twice as
 many forecasts. On the first of those floors it took about 45 ms. On the second it took about 0.7 s,
@@ -150,8 +164,9 @@ that it acts on the carrier and sheets that were asked for, and what a reply sho
   running and empty.
 - (3) A split or a merge changes no sheet's route, step, clocks or rework count. A start stops just
   the clocks that end at its step. A finish adds just those that begin there, and keeps the rest. A
-  rework counts once, and drops just the clocks of the steps that it repeats. Nothing else changes
-  them, and a new sheet has none.
+  rework counts once, and drops just the clocks of the steps that it repeats. A cancel gives each
+  sheet the clocks that it had before the start, and keeps its rework count and its carrier's wait.
+  Nothing else changes them, and a new sheet has none.
 - (4) Each sheet is in exactly one place, and finishing or scrapping is final. `started`, `finished`
   and `scrapped` each count the sheets that really did, and with those in carriers they add up. A
   sheet finishes only from a machine at its route's last step.
@@ -189,6 +204,8 @@ that it acts on the carrier and sheets that were asked for, and what a reply sho
   then by id. The latest start is the last at which every clock of every sheet can be kept if no
   later step has a queue. Cutting the order into pages, and each entry's status, are only tested.
 - A move takes exactly the named sheets.
+- (13, 14) A cancel changes nothing that's stored but its own carrier, and nothing at all if it's
+  refused. A carrier that has just started can always be cancelled, and is then exactly as it was.
 
 **Checked on every change,** which is refused if it fails
 - (7) Only engineers add machines and routes, and a machine stays in its group. These aren't proved.
@@ -211,10 +228,10 @@ that it acts on the carrier and sheets that were asked for, and what a reply sho
   the glass has finished. In 100 more, none expires when operators also try carriers out of turn.
   Both are also tried with random margins.
 - (10) In 300 more, where steps take their planned time, operators start each carrier as soon as the
-  order has it first and ready, and there are no splits, merges or stoppages, every sheet finishes
-  and none expires. That's so in another 300 with random margins, and 300 whose margins keep
-  changing.
-- Clocks, verdicts and rework counts match a plain model through random reports.
+  order has it first and ready, and there are no splits, merges, stoppages or cancels, every sheet
+  finishes and none expires. That's so in another 300 with random margins, and 300 whose margins
+  keep changing.
+- Clocks, verdicts and rework counts match a plain model through random reports, with cancels.
 - The example above runs as it's written.
 - Which routes and margins are refused, who may call each endpoint, operators who act at once, and
   that an acknowledged report survives crashes, power failures and a bad disk.
