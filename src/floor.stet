@@ -98,6 +98,7 @@ pub fn cancel(edit state: State, id: Id, step_name: Str) {
 // `ended` is for a late report, so that the clocks still start when the step really ended.
 pub fn finish(edit state: State, id: Id, step_name: Str, ended: Moment?, now: Moment) {
   claim if succeeds and (old state).is_valid() { state.is_valid() }
+  claim if succeeds { history.has_finished_sheets(old state, state, id, now) }
 
   var finishing = carrier_at(state, id, step_name)
   run = finishing.run else fail error.conflict("that step hasn't started", code: "not_started")

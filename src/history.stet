@@ -10,6 +10,7 @@ pub fn is_kept(before: State, kept: Sheet, id: Str, holder: Carrier, now: Moment
   claim if before.is_valid() and is_unchanged(before, kept, id, holder) { result }
   claim if before.is_valid() and is_just_started(before, kept, id, holder) { result }
   claim if before.is_valid() and is_just_cancelled(before, kept, id, holder) { result }
+  claim if before.is_valid() and is_just_finished(before, kept, id, holder, now) { result }
 
   some(:in_carrier(source_id)) = before.places.get(kept.id) else return is_new(kept, holder)
   some(true) == before.carriers.read(source_id, source => {
@@ -94,6 +95,35 @@ spec fn is_just_cancelled(before: State, kept: Sheet, id: Text, holder: Carrier)
 pub spec fn has_cancelled_sheets(before: State, after: State, id: Text) -> Bool {
   if after.carriers.row(id) is some(holder) {
     every each in holder.sheets { is_just_cancelled(before, each, id, holder) }
+  }
+}
+
+// Whether the sheet has gone on to the next step in its carrier, and gained just the clocks that
+// its step starts.
+spec fn is_just_finished(
+  before: State,
+  kept: Sheet,
+  id: Text,
+  holder: Carrier,
+  now: Moment,
+) -> Bool {
+  before.carriers.row(id) is some(source)
+    and source.route == holder.route
+    and source.step + 1 == holder.step
+    and source.run is some(run)
+    and holder.run is none
+    and min(run.started, now) <= holder.waiting_since <= now
+    and before.routes.row(source.route) is some(its_route)
+    and any was in source.sheets {
+      was.id == kept.id
+        and has_finished(was, kept, its_route.limits, source.step, holder.waiting_since)
+    }
+}
+
+// Whether that's so of every sheet that the carrier `id` now holds.
+pub spec fn has_finished_sheets(before: State, after: State, id: Text, now: Moment) -> Bool {
+  if after.carriers.row(id) is some(holder) {
+    every each in holder.sheets { is_just_finished(before, each, id, holder, now) }
   }
 }
 
