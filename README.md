@@ -154,58 +154,68 @@ after 5 s.
 
 ## How it's checked
 
-The numbers are those of the rules in NOTES.md. The proofs take the store's word for how its tables
-work, and they're about the reports that are saved. That a valid report is accepted by its endpoint,
-that it acts on the carrier and sheets that were asked for, and what a reply shows, are only tested.
+The numbers are those of the rules in NOTES.md. The proofs are about what's saved, and take the
+store's word for how its tables work. **Reading a request and writing its reply are only tested:**
+that a valid request is accepted, that the carrier, sheets, limits and times that are saved are the
+ones that were sent, and that the reply shows them truly.
 
 **Proved of every endpoint,** for data that this server has saved from an empty start
 - (1) No step starts on a carrier that holds a sheet whose clock has run out.
 - (2) No step starts unless the hold decision, below, has let it. Its machine is in the step's group,
   running and empty.
-- (3) A split or a merge changes no sheet's route, step, clocks or rework count. A start stops just
-  the clocks that end at its step. A finish adds just those that begin there, and keeps the rest. A
-  rework counts once, and drops just the clocks of the steps that it repeats. A cancel gives each
-  sheet the clocks that it had before the start, and keeps its rework count and its carrier's wait.
-  Nothing else changes them, and a new sheet has none.
-- (4) Each sheet is in exactly one place, and finishing or scrapping is final. `started`, `finished`
-  and `scrapped` each count the sheets that really did, and with those in carriers they add up. A
-  sheet finishes only from a machine at its route's last step.
+- (3) A new sheet has no clocks or reworks, and only these reports change them:
+  - A start stops just the clocks that end at its step.
+  - A finish adds just those that begin there. They run from some time between the step's start and
+    the report. That it's the reported time is only tested.
+  - A rework counts once, and drops just the clocks of the steps that it repeats.
+  - A cancel gives back the clocks from before the start, and the carrier keeps its wait so far.
+- (3) A split or a merge changes no sheet's route, step, clocks or rework count.
+- (4) Each sheet is in exactly one place, and finishing or scrapping is final. The totals count the
+  sheets that really started, finished and were scrapped, and add up with those in carriers. A sheet
+  finishes only from a machine at its route's last step.
 - (5) No sheet is over its route's rework allowance. Only expired glass is reworked, and it goes back
   just far enough. A sheet is scrapped as expired only if a limit has run out and rework isn't
   allowed. That a sheet is damaged is the operator's word.
 - (7) A route's definition never changes, and is never removed.
 
-**Proved of the functions that decide**
-- (2) A carrier doesn't start a limit if the forecast says that it would break one. One that can
-  afford to wait doesn't start if the forecast says that this would make another carrier's sheet
-  late, or late at an earlier step. The limits never hold one that can't for other glass. None is
-  held if the forecasts find no broken limit or target. A hold's projected wait, if it has one, is
-  over its limit, less the margin if it shows one. **Working out who could go last is only tested,**
-  and nothing proves that a hold lifts.
-- (8) A carrier with a running clock is held for other glass only if the forecast, without its start,
-  has none of its sheets late, apart from any that a stoppage with no `until` strands. For a hold
-  by a margin, that's the forecast by targets.
-- (11) A margin holds only a carrier that can afford to wait, judged by targets. Such a carrier
-  doesn't start a limit if it would miss a target, or start at all if that would make other glass
-  miss one, or miss one at an earlier step. A target is never over its limit, or under the machine
-  time that it's given unless that's over the limit too. **Adding up that time is only tested,** and
-  so is that such a carrier could also wait by the real limits.
-- (12) Setting a margin changes nothing else that's stored. A start that's held by the limits is
-  held for the same reason with margins. That the forecast by limits ignores margins is only tested.
-- (2) The forecast is given every stored machine, what's in it and when it will be free, and every
-  carrier that waits under a limit, with the clocks of each of its sheets that is in time, and its
-  route's margins. It's told of the start as that carrier taking the machine for its planned time.
-  **How the forecast plays that forward is only tested,** and so is the stored estimate of when a
-  running step ends.
+**Proved of the hold decision**
+
+It's proved that holds follow the forecast, but not that the forecast is right, and a wrong one can
+cost glass. **These are only tested:** the forecast's waits and who it finds late, by limits or by
+targets; who could go last; the estimate of when a running step ends; and that a hold ever lifts.
+- (2) The forecast is given every machine, what's in it and when it should be free, and every carrier
+  that waits under a limit, with its unexpired sheets' clocks and its route's margins. The start in
+  question takes its machine for the step's planned time.
+- (2) At a step that starts a limit, a carrier is held if the forecast has its own glass late.
+- (2) A carrier that can afford to wait is held if the forecast says that its start would make
+  another carrier's sheet late, or late at an earlier step. If it can't afford to, the limits never
+  hold it for other glass.
+- (2) Nothing is held unless a forecast finds a broken limit or target. A hold's projected wait, if
+  it has one, is over its limit, less the margin if it shows one.
+- (8) A carrier with a running clock isn't held for other glass if the forecast, without its start,
+  has its own sheets late. Sheets that it expects never to get past a stoppage don't count. For a
+  hold by a margin, "late" means past a target.
+- (11) A margin holds only a carrier that can afford to wait, judged by targets, and holds it by the
+  rules above, with targets in place of limits. That it could also wait by the real limits is only
+  tested.
+- (11) A target is never over its limit. It leaves time for the carrier's own steps, as far as the
+  limit does. Adding up that time is only tested.
+- (12) A start that the limits hold is held for the same reason with margins. That the forecast by
+  limits ignores margins is only tested.
+
+**Proved of the other functions that decide**
 - (5) A verdict is scrap exactly when a limit has run out and either that limit or the sheet's rework
-  count forbids rework. Otherwise rework leaves no sheet expired.
-- (6) A machine's order has each carrier that waits for its group exactly once, apart from those that
-  hold expired sheets, which are listed apart. It's sorted by latest start, then by the longest wait,
-  then by id. The latest start is the last at which every clock of every sheet can be kept if no
-  later step has a queue. Cutting the order into pages, and each entry's status, are only tested.
-- A move takes exactly the named sheets.
+  count forbids rework. After a rework, none of the sheets is expired.
+- (6) A machine's order has each carrier that waits for its group exactly once, except that those
+  with expired sheets are listed apart. It's sorted by latest start, then by the longest wait, then
+  by id. The latest start is the last that keeps every sheet's clocks if no later step has a queue.
+  Cutting the order into pages, and each entry's status, are only tested.
+- (12) Setting a margin changes nothing that's stored except margins. That it sets the right one, and
+  leaves the others alone, is only tested.
 - (13, 14) A cancel changes nothing that's stored but its own carrier, and nothing at all if it's
-  refused. A carrier that has just started can always be cancelled, and is then exactly as it was.
+  refused. A carrier that has just started can always be cancelled, and is then exactly as it was,
+  with the same deadlines.
+- A move takes exactly the named sheets.
 
 **Checked on every change,** which is refused if it fails
 - (7) Only engineers add machines and routes, and a machine stays in its group. These aren't proved.
