@@ -162,3 +162,13 @@ pub fn held_for(reply: Reply) -> Text {
   limit = "{reply.text_at("hold.from")}-{reply.text_at("hold.to")}"
   "{reply.text_at("hold.carrier")} {limit} {reply.int_at("hold.max_seconds")}"
 }
+
+// A page of the list of glass at risk, as in "2: F late, P in_margin".
+pub fn risks(operator: TestClient, query: Str = "") -> Text {
+  reply = operator.get("/risks{query}")
+  entries = List.filled_by(reply.int_at("risks.size"), at => {
+    "{reply.text_at("risks.{at}.carrier")} {reply.text_at("risks.{at}.risk")}"
+  })
+
+  "{reply.int_at("count")}: {entries.join(", ")}"
+}

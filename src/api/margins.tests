@@ -5,7 +5,7 @@ import time
 import server/scenarios { Reply, TestClient, kill, start, wait }
 import /src/scenes {
   add_machine, add_route, held_for, hire, load_on, logged_in, outcome, run_step, set_margin,
-  start_on, statuses, with_server, finish_at, sheet_totals, move_to,
+  start_on, statuses, with_server, finish_at, sheet_totals, move_to, risks,
 }
 
 with scenarios
@@ -50,16 +50,6 @@ fn load_past(operator: TestClient, route: Str, id: Str, step: Str, machine: Str)
 // The target that a held start names, as in "A clean-coat 1800 less 900".
 fn held_for_margin(reply: Reply) -> Text {
   "{held_for(reply)} less {reply.int_at("hold.margin_seconds")}"
-}
-
-// A page of the list of glass at risk, as in "2: F late, P in_margin".
-fn risks(operator: TestClient, query: Str = "") -> Text {
-  reply = operator.get("/risks{query}")
-  entries = List.filled_by(reply.int_at("risks.size"), at => {
-    "{reply.text_at("risks.{at}.carrier")} {reply.text_at("risks.{at}.risk")}"
-  })
-
-  "{reply.int_at("count")}: {entries.join(", ")}"
 }
 
 test "a margin holds a carrier whose wait would be over its target, and moves no deadline" {

@@ -1,0 +1,65 @@
+// Scenes in which a stoppage keeps one carrier from starting, and the others carry on without it.
+import server/scenarios { TestClient }
+import /src/scenes {
+  add_machine, add_route, held_for, hire, load_on, outcome, risks, run_step, start_on, stop_for,
+  with_server,
+}
+
+with scenarios
+
+// Sets up routes that share one machine of each kind, and returns an operator.
+fn open_shared_factory() -> TestClient {
+  for id in ["washer", "coater", "oven", "cutter"] { add_machine(id, id) }
+
+  clean: (Text, Text, Int) = ("clean", "washer", 60)
+  add_route("thick", [clean, ("coat", "coater", 2_000)], [("clean", "coat", 1_000)])
+  add_route("plain", [clean, ("coat", "coater", 600)], [("clean", "coat", 1_800)])
+  add_route(
+    "thin",
+    [clean, ("coat", "coater", 60), ("cut", "cutter", 60)],
+    [("clean", "cut", 1_800)],
+  )
+  add_route("trim", [("trim", "cutter", 3_600)], [])
+  hire("oh", "operator")
+}
+
+fn load(operator: TestClient, route: Str, id: Str) {
+  load_on(operator, route, id, ["{id}1", "{id}2"])
+}
+
+fn clean(operator: TestClient, route: Str, id: Str) {
+  load(operator, route, id)
+  run_step(operator, id, "clean", "washer")
+}
+
+// Calls take a little time, so a projected wait may be a second or two off.
+fn is_about(seconds: Int, expected: Int) -> Bool { (seconds - expected).abs() <= 2 }
+
+test "glass isn't held for a carrier that will have expired by its turn" {
+  with_server(() => {
+    operator = open_shared_factory()
+    clean(operator, "thick", "L")
+    _ = stop_for(operator, "coater", 900s)
+    load(operator, "plain", "Y")
+    held = start_on(operator, "Y", "clean", "washer")
+    expect held_for(held) == "Y clean-coat 1800"
+    expect is_about(held.int_at("hold.projected_seconds"), 2_840)
+
+    _ = stop_for(operator, "coater", 1_200s)
+    expect outcome(start_on(operator, "Y", "clean", "washer")) == "200"
+    expect risks(operator) == "1: L late"
+    expect is_about(operator.get("/risks").int_at("risks.0.projected_seconds"), 1_200)
+  })
+}
+
+test "glass behind a carrier that will have expired keeps its claim on a later machine" {
+  with_server(() => {
+    operator = open_shared_factory()
+    clean(operator, "thin", "Y")
+    clean(operator, "thick", "L")
+    _ = stop_for(operator, "coater", 1_200s)
+    expect risks(operator) == "1: L late"
+    load(operator, "trim", "W")
+    expect held_for(start_on(operator, "W", "trim", "cutter")) == "Y clean-cut 1800"
+  })
+}
