@@ -1,0 +1,135 @@
+// Draws floors on which stoppages and running steps keep carriers from starting. What would become
+// of a carrier is found by letting time pass, and not from the forecast.
+import random
+import ./factory/carrier { Run }
+import ./factory/forecast { Breach }
+import ./factory/names { Id }
+import ./factory/risks { Risk }
+import ./factory/route { Route, Step }
+import ./floor
+import ./planning
+import ./random_factories { random_factory, set_random_margins, step_count }
+import ./state { State }
+
+const noon = Moment.from_seconds(1_800_000_000)
+
+// Adds a carrier that has come to some step, with no queue on the way.
+fn add_waiting(edit state: State, id: Id, edit rng: random.Rng) {
+  route_id = "r{rng.below(2)}"
+  its_route = state.routes.get(route_id) else panic("the factory has two routes")
+  floor.load(edit state, id, route_id, List<Id>.filled_by(2, at => "{id}-{at}"), noon)
+  (step, times) = (rng.below(step_count), its_route.timeline(2))
+  _ = state.carriers.update(id, loaded => {
+    for done in 0..step {
+      for edit each in loaded.sheets { each.start_step(done) }
+
+      loaded.advance(its_route, noon - (times[step] - times[done + 1]))
+    }
+  })
+}
+
+// Fills a machine with a carrier that needs nothing else.
+fn add_running(edit state: State, machine_id: Id, group: Str, length: Duration) {
+  step = Step { name: "step0", group, per_carrier: length, per_sheet: 0s }
+  state.routes.put(machine_id, Route { steps: [step], limits: [], max_reworks: 0 })
+  floor.load(edit state, machine_id, machine_id, [machine_id], noon)
+  _ = state.carriers.update(machine_id, inside => {
+    inside.run = Run { machine: machine_id, started: noon, ends: noon + length }
+  })
+}
+
+fn random_floor(edit rng: random.Rng) -> State {
+  var state = random_factory(edit rng, has_long_limits: rng.below(2) == 0)
+  if rng.below(3) == 0 { set_random_margins(edit state, edit rng) }
+  for (id, machine) in state.machines.all().to_list() {
+    if rng.below(6) == 0 {
+      add_running(edit state, id, machine.group, (1 + rng.below(30)) * 1m)
+    }
+
+    if rng.below(3) > 0 { continue }
+    until = if rng.below(8) == 0 { none } else { some(noon + (1 + rng.below(40)) * 1m) }
+    floor.stop(edit state, id, until, noon)
+  }
+
+  for number in 0..2 + rng.below(5) { add_waiting(edit state, "c{number}", edit rng) }
+
+  state
+}
+
+fn waiting_ids(state: State) -> List<Text> {
+  state.carriers.all().to_list().filter(((_, each)) => each.run is none).map(((id, _)) => id)
+}
+
+// The machines that could take the carrier now.
+fn free_machines(state: State, id: Str) -> List<Text> {
+  holder = state.carriers.get(id) else panic("the test only asks about loaded carriers")
+  group = state.route_of(holder).steps[holder.step].group
+  state.machines.all()
+    .to_list()
+    .filter(((machine_id, machine)) => {
+      machine.group == group and machine.stoppage is none and state.carrier_in(machine_id) is none
+    })
+    .map(((machine_id, _)) => machine_id)
+}
+
+// Ends the stoppages and the steps that are due.
+fn pass_to(edit state: State, now: Moment) {
+  for (id, machine) in state.machines.all().to_list() {
+    if machine.stoppage?.until == now { floor.resume(edit state, id, now) }
+  }
+
+  for (id, each) in state.carriers.all().to_list() {
+    if each.run?.ends == now and state.machines.get(id)?.stoppage is none {
+      floor.finish(edit state, id, "step0", none, now)
+    }
+  }
+}
+
+// Whether a carrier that no other is waiting beside would expire before a machine is free for it.
+fn never_starts(start: State, id: Text) -> Bool {
+  var state = copy start, now = noon
+  for other in waiting_ids(start) {
+    if other != id { state.carriers.remove(other) }
+  }
+
+  deadline = state.carriers.get(id)?.deadline() else return false
+  while now <= deadline {
+    pass_to(edit state, now)
+    if not free_machines(state, id).is_empty() { return false }
+    now += 1m
+  }
+
+  true
+}
+
+// All that the service says of the carriers other than `id`.
+fn answers_besides(state: State, id: Text) -> (List<Breach?>, List<Risk>) {
+  var holds = List<Breach?>()
+  for other in waiting_ids(state) {
+    if other == id { continue }
+    for machine_id in free_machines(state, other) {
+      holds.push(planning.hold(state, other, machine_id, noon))
+    }
+  }
+
+  listed = risks.at_risk(planning.snapshot(state, noon))
+  (holds, listed.filter(risk => risk.miss.breach.carrier != id))
+}
+
+test "a carrier that will never start is late, and changes no answer about any other" {
+  var rng = random.new(10), blocked = 0
+  for _ in 0..2_000 {
+    state = random_floor(edit rng)
+    for id in waiting_ids(state) {
+      if not never_starts(state, id) { continue }
+      blocked += 1
+      listed = risks.at_risk(planning.snapshot(state, noon))
+      expect listed.any(risk => risk.miss.breach.carrier == id and risk.level is :late)
+      var without = copy state
+      without.carriers.remove(id)
+      expect answers_besides(state, id) == answers_besides(without, id)
+    }
+  }
+
+  expect blocked > 300
+}
