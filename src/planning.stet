@@ -4,6 +4,7 @@ import ./factory/forecast { Breach, Snapshot, Station }
 import ./factory/holds
 import ./factory/margins { Margins }
 import ./factory/route { Route }
+import ./factory/setbacks { setbacks_on }
 import ./factory/urgency { Job, goes_before, is_in_time }
 import ./state { State }
 
@@ -210,6 +211,7 @@ pub fn snapshot(state: State, now: Moment) -> Snapshot {
     }
   }
 
+  result.setbacks = setbacks_on(result)
   result
 }
 

@@ -23,7 +23,12 @@ data Load {
   step: Int,
   since: Moment,
   sheets: List<List<WaitClock>>,
+  setback: Setback? = none,
 }
+
+// A carrier won't start `step`, even if no other is waiting. Nothing on its way that will ever be
+// free is still busy or stopped at `clear`.
+data Setback { step: Int, clear: Moment }
 
 fn load_of(state: State, id: Str, now: Moment, yardstick: Yardstick = :limits) -> Load {
   holder = state.carriers.get(id) else panic("the test only asks about loaded carriers")
@@ -42,6 +47,22 @@ fn load_of(state: State, id: Str, now: Moment, yardstick: Yardstick = :limits) -
 }
 
 fn Load.clocks(self) -> List<WaitClock> { @sheets.flat_map(clocks => clocks) }
+
+fn Load.never_starts(self, step: Int) -> Bool { @setback is some(set) and set.step <= step }
+
+fn Load.group(self) -> Str { @route.steps[@step].group }
+
+// The load once its step has stopped the clocks that end there.
+fn Load.started(self) -> Load {
+  Load { ..self, sheets: @sheets.map(clocks => clocks.filter(clock => clock.limit.to != @step)) }
+}
+
+fn Load.finished(self, now: Moment) -> Load {
+  begun = @route.limits
+    .filter(limit => limit.from == @step)
+    .map(limit => WaitClock { limit, started: now })
+  Load { ..self, step: @step + 1, since: now, sheets: @sheets.map(clocks => clocks + begun) }
+}
 
 fn Load.time_for(self, step: Int) -> Duration {
   @route.steps[step].per_carrier + @route.steps[step].per_sheet * @sheets.size
@@ -82,7 +103,7 @@ fn Load.latest_start(self, is_for_order: Bool = false) -> Moment? {
 fn Load.work_from(self, first: Int) -> Duration {
   limits = @clocks().map(clock => clock.limit) + @route.limits.filter(limit => limit.from >= @step)
   var work = 0s, step = first
-  while limits.any(limit => limit.from < step <= limit.to) {
+  while limits.any(limit => limit.from < step <= limit.to) and not @never_starts(step) {
     work += @time_for(step)
     step += 1
   }
@@ -140,6 +161,7 @@ data World {
   tools: Map<Text, Tool>,
   waiting: List<Load> = [],
   giving_way: List<Load> = [],
+  stopped: List<Load> = [],
   lapses: List<Lapse> = [],
 }
 
@@ -165,7 +187,63 @@ fn world_of(
     }
   }
 
+  free = world.first_free()
+  for edit load in world.waiting { load.setback = setback_of(load, now, free) }
+
+  for _, edit tool in world.tools {
+    ends = tool.back_in(now).map(delay => now + delay + tool.work_left)
+    if edit tool.load is some(load) {
+      load.setback = setback_of(load.finished(ends else now), ends, free)
+    }
+  }
+
   world
+}
+
+// The load with its setback, if it has one.
+fn World.waiting_load(self, load: Load) -> Load {
+  @waiting.first_where(each => each.id == load.id) else load
+}
+
+// When each group first has a tool that's running and done with what's in it.
+fn World.first_free(self) -> Map<Text, Moment> {
+  var free = Map<Text, Moment>()
+  for _, tool in @tools {
+    at = @now + (tool.back_in(@now) else continue) + tool.work_left
+    if at <= (free.get(tool.group) else at) { free[tool.group] = at }
+  }
+
+  free
+}
+
+fn has_run_out(clocks: [WaitClock], now: Moment) -> Bool {
+  clocks.any(clock => now - clock.started > clock.limit.max_wait)
+}
+
+// Takes a load through its steps with no other waiting, until none of its sheets can start one.
+fn setback_of(waiting: Load, arrives: Moment?, free: Map<Text, Moment>) -> Setback? {
+  var ahead = copy waiting, clear = noon
+  while not ahead.clocks().is_empty() {
+    clear = max(clear, free.get(ahead.group()) else noon)
+    ahead = ahead.started().finished(noon)
+  }
+
+  var load = copy waiting, ready = arrives, is_alive = waiting.sheets.map(_ => true)
+  while not load.clocks().is_empty() {
+    stopped = Setback { step: load.step, clear }
+    turn = max(ready else return stopped, free.get(load.group()) else return stopped)
+    for sheet, clocks in load.sheets {
+      if has_run_out(clocks.filter(clock => clock.limit.from < waiting.step), turn) {
+        is_alive[sheet] = false
+      }
+    }
+
+    if not is_alive.has(true) { return stopped }
+    ends = turn + load.time_for(load.step)
+    (load, ready) = (load.started().finished(ends), ends)
+  }
+
+  none
 }
 
 fn World.start(edit self, take load: Load, tool_id: Str) {
@@ -179,9 +257,8 @@ fn World.start(edit self, take load: Load, tool_id: Str) {
   }
 
   @waiting.retain(other => other.id != load.id)
-  sheets = load.sheets.map(clocks => clocks.filter(clock => clock.limit.to != load.step))
   @tools[tool_id].work_left = load.time_for(load.step)
-  @tools[tool_id].load = Load { ..load, sheets }
+  @tools[tool_id].load = load.started()
 }
 
 // How long it is until a tool is running, if anyone knows.
@@ -203,6 +280,7 @@ fn World.area_of(self, group: Text) -> Area {
   for _ in 0..@tools.size {
     for load in @waiting + @tools.values().filter_map(tool => tool.live_load()) {
       for step in 1..load.route.steps.size {
+        if load.never_starts(max(step, load.step)) { break }
         pair = [step - 1, step]
         groups = pair.map(at => load.route.steps[at].group)
         if pair.all(at => load.route.limits.any(limit => limit.from < at <= limit.to))
@@ -260,6 +338,7 @@ fn World.give_way(edit self, area: Area) {
     load.is_in(area)
       and load.latest_start() is some(latest)
       and latest >= max(@now, area.open) + @work_besides(load.id, area)
+      and latest >= (load.setback?.clear else latest)
   }) is some(at) {
     @giving_way.push(@waiting.remove(at))
   }
@@ -270,13 +349,12 @@ fn World.end_steps(edit self) {
     if tool.until == @now { (tool.is_stopped, tool.until) = (false, none) }
     if tool.is_stopped or tool.work_left > 0s { continue }
     done = tool.load.take() else continue
-    begun = done.route.limits
-      .filter(limit => limit.from == done.step)
-      .map(limit => WaitClock { limit, started: @now })
-    sheets = done.sheets.map(clocks => clocks + begun)
-    next = Load { ..done, step: done.step + 1, since: @now, sheets }
+    next = done.finished(@now)
     if not next.clocks().is_empty() { @waiting.push(next) }
   }
+
+  @stopped += @waiting.filter(load => load.never_starts(load.step))
+  @waiting.retain(load => not load.never_starts(load.step))
 }
 
 fn World.work_a_minute(edit self) {
@@ -300,30 +378,34 @@ fn World.is_moving(self) -> Bool {
   })
 }
 
-// The floor that a carrier which gave way has to itself, with every tool that's ever back.
-fn World.alone_with(self, load: Load, now: Moment) -> World {
-  var world = World { now: max(now, load.since), tools: Map(), waiting: [load] }
-  for id, tool in @tools {
-    if tool.back_in(@now) is not none { world.tools[id] = Tool { group: tool.group } }
+// Notes what would run out on a carrier that had the floor to itself, with each group free from
+// the given time. Sheets that get no further than its setback are late there.
+fn World.note_alone(edit self, load: Load, now: Moment, free: Map<Text, Moment>) {
+  var alone = World { now: max(now, load.since), tools: Map(), waiting: [] }
+  alone.waiting.push(Load { ..load, setback: none })
+  for group, at in free {
+    alone.tools[group] = Tool { group, is_stopped: at >= alone.now, until: at }
   }
 
-  world
+  play_out(edit alone, _ => {})
+  for lapse in alone.lapses {
+    @note(Lapse { ..lapse, step: min(lapse.step, load.setback?.step else lapse.step) })
+  }
 }
 
 fn lapses_in(take start: World) -> List<Lapse> {
   var world = start
-  began = world.now
+  (began, free) = (world.now, world.first_free())
   areas =
     Set.of(world.tools.values().map(tool => tool.group)).keys().map(each => world.area_of(each))
   play_out(edit world, each => {
     for area in areas { each.give_way(area) }
   })
 
-  for load in copy world.giving_way {
-    var alone = world.alone_with(load, began)
-    play_out(edit alone, _ => {})
-    for lapse in alone.lapses { world.note(lapse) }
-  }
+  all_idle = Map.of(free.keys(), group => (group, began))
+  for load in copy world.giving_way { world.note_alone(load, began, all_idle) }
+
+  for load in copy world.stopped { world.note_alone(load, began, free) }
 
   world.lapses
 }
@@ -388,6 +470,8 @@ type Case =
   | late_and_partly_expired
   | late_after_a_pause
   | stranded
+  | expires_before_its_turn
+  | expires_before_a_later_turn
   | past_a_target_only
   | held_for_its_own_margin
   | held_for_another_margin
@@ -410,7 +494,8 @@ data Trial {
 }
 
 fn Trial.compare_forecasts(edit self, yardstick: Yardstick) {
-  found = forecast.misses(snapshot(@state, @now), yardstick).values()
+  picture = snapshot(@state, @now)
+  found = forecast.misses(picture, yardstick).values()
   expected = nameable(lapses_in(world_of(@state, @tools, @now, yardstick)))
   late = Set.of(found.map(miss => miss.breach.carrier))
   expect late == Set.of(expected.map(breach => breach.carrier))
@@ -431,6 +516,11 @@ fn Trial.compare_forecasts(edit self, yardstick: Yardstick) {
     if breach.wait is none {
       @seen.increment(:stranded)
       continue
+    }
+
+    if picture.setbacks.get(id) is some(setback) {
+      is_next = setback.step == holder.step
+      @seen.increment(if is_next { :expires_before_its_turn } else { :expires_before_a_later_turn })
     }
 
     if sheets.any(clocks => clocks != sheets[0]) { @seen.increment(:late_with_mixed_clocks) }
@@ -471,7 +561,8 @@ fn Trial.compare_risks(self) {
 // The targets that a hold may name, for a start that the limits allow.
 fn Trial.margin_reasons(edit self, id: Id, tool_id: Id) -> List<Breach> {
   if @state.margins.size() == 0 { return [] }
-  (world, load) = (world_of(@state, @tools, @now, :targets), load_of(@state, id, @now, :targets))
+  world = world_of(@state, @tools, @now, :targets)
+  load = world.waiting_load(load_of(@state, id, @now, :targets))
   reasons = reasons_to_hold(world, load, tool_id)
   if reasons.is_empty() or can_afford_to_wait(world, load) { return reasons }
   @seen.increment(:too_urgent_for_its_margin)
@@ -480,13 +571,14 @@ fn Trial.margin_reasons(edit self, id: Id, tool_id: Id) -> List<Breach> {
 
 // A start has to be accepted, unless the carrier holds expired glass or the model would hold it.
 fn Trial.compare_starts(edit self, id: Id, holder: Carrier, tool_id: Id) {
-  load = load_of(@state, id, @now)
-  if load.sheets.size < holder.sheets.size {
+  stored = load_of(@state, id, @now)
+  if stored.sheets.size < holder.sheets.size {
     expect floor.start(edit @state, id, "step{holder.step}", tool_id, @now) fails error.Error { .. }
     return
   }
 
   world = world_of(@state, @tools, @now)
+  load = world.waiting_load(stored)
   (reasons, anyway) = (reasons_to_hold(world, load, tool_id), lapses_in(world))
   margin_reasons = if reasons.is_empty() { @margin_reasons(id, tool_id) } else { [] }
   floor.start(edit @state, id, "step{holder.step}", tool_id, @now) catch Breach(breach) {

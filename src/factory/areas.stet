@@ -1,23 +1,26 @@
 // Divides the floor into areas that can't delay each other. Two groups of machines are in one area
-// if a route that's in use waits for one and then the other, each under a limit.
+// if a route that's in use waits for one and then the other, each under a limit. A carrier doesn't
+// use the part of its route that it will never start.
 import graph { UnionFind }
 import ./forecast { Snapshot }
 import ./route { Route }
+import ./urgency { Job }
 
 pub type Areas { by_group: Map<Text, Size> }
 
 pub fn Areas.of(floor: Snapshot) -> Areas {
-  var numbers = Map<Text, Size>(), routes = Map<Text, Frozen<Route>>()
-  for job in floor.waiting { _ = routes.get_or_insert_by(job.route_id, () => job.route) }
+  var numbers = Map<Text, Size>(), routes = Map<Text, InUse>()
+  for job in floor.waiting { add_use(edit routes, floor, job) }
 
   for _, station in floor.stations {
     _ = numbers.get_or_insert(station.group, numbers.size)
-    if station.job is some(job) { _ = routes.get_or_insert_by(job.route_id, () => job.route) }
+    if station.job is some(job) { add_use(edit routes, floor, job) }
   }
 
   var joined = UnionFind.new()
-  for _, each in routes {
-    for step in 1..each.steps.size {
+  for _, used in routes {
+    each = used.route
+    for step in 1..used.step_count {
       if is_under_a_limit(each, step - 1) and is_under_a_limit(each, step) {
         _ = joined.union(numbers[each.steps[step - 1].group], numbers[each.steps[step].group])
       }
@@ -27,6 +30,16 @@ pub fn Areas.of(floor: Snapshot) -> Areas {
   for _, edit number in numbers { number = joined.find(number) }
 
   Areas { by_group: numbers }
+}
+
+// The first so many steps of a route.
+type InUse { route: Frozen<Route>, step_count: Int = 0 }
+
+fn add_use(edit routes: Map<Text, InUse>, floor: Snapshot, job: Job) {
+  end = floor.never_starts(job) else job.route.steps.size
+  if end == job.step { return }
+  edit used = routes.get_or_insert_by(job.route_id, () => InUse { route: job.route })
+  used.step_count = max(used.step_count, end)
 }
 
 // Every area's number is below this.

@@ -10,6 +10,7 @@
 import ./areas { Areas }
 import ./forecast { Snapshot }
 import ./margins { Yardstick }
+import ./setbacks { Setback }
 import ./urgency { Job }
 
 // One job's wait for one step.
@@ -33,7 +34,9 @@ pub fn backlogs_of(floor: Snapshot, areas: Areas) -> List<Backlog> {
   var result = List.filled(areas.bound(), Backlog { now: floor.now, begins: floor.now })
   for group, back in floor.machines_back() { result[areas.number_of(group)].put_off(back) }
 
-  for job in floor.waiting { result[areas.number_of(job.group())].add(job.work_left()) }
+  for job in floor.waiting {
+    result[areas.number_of(job.group())].add(job.work_left(floor.never_starts(job)))
+  }
 
   for _, station in floor.stations {
     (job, ends) = (station.job else continue, station.free_at else continue)
@@ -41,7 +44,7 @@ pub fn backlogs_of(floor: Snapshot, areas: Areas) -> List<Backlog> {
     result[here].add(ends - floor.now)
     result[here].running += 1
 
-    later_work = job.work_left() - job.duration()
+    later_work = job.work_left(floor.never_starts(job)) - job.duration()
     if later_work == 0s { continue }
     next = areas.number_of(job.route.steps[job.step + 1].group)
     result[next].add(later_work)
@@ -58,11 +61,11 @@ pub fn has_time_to_give_way(floor: Snapshot, job: Job, yardstick: Yardstick) -> 
   var backlog = copy backlogs_of(floor, areas)[area]
   for other in floor.waiting {
     if other.id != job.id and areas.number_of(other.group()) == area {
-      _ = backlog.begin_wait(other, yardstick)
+      _ = backlog.begin_wait(other, floor.setbacks.get(other.id), yardstick)
     }
   }
 
-  ticket = backlog.begin_wait(job, yardstick)
+  ticket = backlog.begin_wait(job, floor.setbacks.get(job.id), yardstick)
   backlog.set_aside(floor.now)
   not backlog.is_waiting[ticket]
 }
@@ -72,10 +75,15 @@ fn Backlog.add(edit self, work: Duration) { @work_micros += work.micros() }
 fn Backlog.put_off(edit self, until: Moment) { @begins = max(@begins, until) }
 
 // Notes that a job whose work has been counted is now in a queue.
-pub fn Backlog.begin_wait(edit self, job: Job, yardstick: Yardstick) -> Ticket {
-  (ticket, work) = (@is_waiting.size, job.work_left())
+pub fn Backlog.begin_wait(edit self, job: Job, setback: Setback?, yardstick: Yardstick) -> Ticket {
+  (ticket, work) = (@is_waiting.size, job.work_left(setback?.step))
   start_by = job.last_start(yardstick) else panic("a job in a queue has a running clock")
-  @waits.push(Wait { ticket, end_by: start_by + work, work }, has_more_time)
+
+  // Whatever sets a job back may be outside its area, and it has to outlast that too to go last.
+  if start_by >= (setback?.clear_at else start_by) {
+    @waits.push(Wait { ticket, end_by: start_by + work, work }, has_more_time)
+  }
+
   @is_waiting.push(true)
   ticket
 }

@@ -7,12 +7,15 @@
 // A carrier that has the time to go after all the others is expected to give way to them, since
 // it would be held if it got in their way. So it takes no machine from them.
 //
+// A carrier takes no machine from the step at which a setback stops it.
+//
 // A forecast by targets judges each wait, and who has the time to give way, by targets in place of
 // limits. Its machines still choose by the real limits.
 import ./areas { Areas }
 import ./backlog { Backlog, Ticket, backlogs_of }
 import ./margins { Yardstick }
 import ./route { Limit, StepNumber }
+import ./setbacks { Setback }
 import ./sheet { WaitClock }
 import ./urgency { Job, is_ahead }
 
@@ -20,7 +23,16 @@ import ./urgency { Job, is_ahead }
 pub data Station { group: Text, free_at: Moment?, job: Job? = none }
 
 // The floor at one moment. `waiting` has only the carriers that have a running clock.
-pub data Snapshot { now: Moment, stations: Map<Text, Station>, waiting: List<Job> }
+// `setbacks` is by carrier. A start that's only being tried adds none, so it can't excuse itself.
+pub data Snapshot {
+  now: Moment,
+  stations: Map<Text, Station>,
+  waiting: List<Job>,
+  setbacks: Map<Text, Setback> = Map(),
+}
+
+// The step that a setback stops the job at.
+pub fn Snapshot.never_starts(self, job: Job) -> StepNumber? { @setbacks.get(job.id)?.step }
 
 // Whether any of its jobs is on a route that has a margin. If not, each target is its limit.
 pub fn Snapshot.has_margins(self) -> Bool {
@@ -46,6 +58,17 @@ pub fn Snapshot.machines_back(self) -> Map<Text, Moment> {
   }
 
   back
+}
+
+// When each group will first have a machine free. One that never will is left out.
+pub fn Snapshot.machines_free(self) -> Map<Text, Moment> {
+  var free = Map<Text, Moment>()
+  for _, station in @stations {
+    at = station.free_at else continue
+    free[station.group] = min(free.get(station.group) else at, at)
+  }
+
+  free
 }
 
 // A limit that's projected to break. `wait` is how long its clock would have run by the time that
@@ -78,7 +101,13 @@ pub fn misses(snapshot: Snapshot, yardstick: Yardstick) -> Map<Cohort, Miss> {
   claim are_broken(result, yardstick)
 
   areas = Areas.of(snapshot)
-  var play = Play { yardstick, backlogs: backlogs_of(snapshot, areas), areas }
+  var play = Play {
+    yardstick,
+    setbacks: snapshot.setbacks,
+    backlogs: backlogs_of(snapshot, areas),
+    areas,
+  }
+
   for job in snapshot.waiting { _ = play.join_queue(job) }
 
   for _, station in snapshot.stations {
@@ -98,8 +127,15 @@ pub fn misses(snapshot: Snapshot, yardstick: Yardstick) -> Map<Cohort, Miss> {
     for queued in group.queue.unordered() { play.record(queued.job, none) }
   }
 
-  back = snapshot.machines_back()
-  for job in replace(edit play.giving_way, []) { play.run_alone(job, snapshot.now, back) }
+  // A job that gives way has the machines to itself when its turn comes. It can still be late, if
+  // one of its groups is stopped for good, or it has too many sheets for a limit that's still to
+  // start.
+  free = snapshot.machines_free()
+  all_idle = Map.of(free.keys(), group => (group, snapshot.now))
+  for job in replace(edit play.giving_way, []) { play.run_alone(job, all_idle) }
+
+  // A job that's stopped goes on by itself only to find the limit to name, and its wait.
+  for job in replace(edit play.stopped, []) { play.run_alone(job, free) }
 
   play.found
 }
@@ -127,9 +163,11 @@ type Group { area: Size, idle: Size = 0, queue: Heap<Queued> = Heap() }
 
 type Play {
   yardstick: Yardstick,
+  setbacks: Map<Text, Setback>,
   areas: Areas,
   backlogs: List<Backlog>,
   giving_way: List<Job> = [],
+  stopped: List<Job> = [],
   group_numbers: Map<Text, Size> = Map(),
   groups: List<Group> = [],
   releases: Heap<Release> = Heap(),
@@ -148,10 +186,16 @@ fn Play.group_number(edit self, name: Str) -> Size {
   number
 }
 
-// Returns the group whose queue it joined.
+// Returns the group that it has come to.
 fn Play.join_queue(edit self, take job: Job) -> Size {
   group = @group_number(job.group())
-  ticket = @backlogs[@groups[group].area].begin_wait(job, @yardstick)
+  setback = @setbacks.get(job.id)
+  if setback?.step == job.step {
+    @stopped.push(job)
+    return group
+  }
+
+  ticket = @backlogs[@groups[group].area].begin_wait(job, setback, @yardstick)
   @groups[group].queue.push(Queued { job, ticket }, is_next)
   group
 }
@@ -171,8 +215,8 @@ fn Play.release_all(edit self, now: Moment) -> List<Size> {
   changed
 }
 
-// A job that's late stays in the play, since some of its sheets may still be in time. That errs
-// toward longer queues.
+// A job that's late but has no setback stays in the play, since it may go sooner than this forecast
+// has it, or some of its sheets may still be in time. That errs toward longer queues.
 fn Play.fill_machines(edit self, group: Size, now: Moment) {
   claim if are_broken(old @found, @yardstick) { are_broken(@found, @yardstick) }
 
@@ -191,13 +235,13 @@ fn Play.fill_machines(edit self, group: Size, now: Moment) {
   }
 }
 
-// A job that gives way has the machines to itself when its turn comes. It can still be late, if one
-// of its groups is stopped for good, or it has too many sheets for a limit that's still to start.
-fn Play.run_alone(edit self, take waiting: Job, now: Moment, back: Map<Text, Moment>) {
+// Plays a job that takes no machine from any other. `free` is when each group can first take it.
+fn Play.run_alone(edit self, take waiting: Job, free: Map<Text, Moment>) {
   claim if are_broken(old @found, @yardstick) { are_broken(@found, @yardstick) }
 
-  var job = waiting, at = max(job.waiting_since, now)
-  while back.has(job.group()) {
+  var job = waiting, at = job.waiting_since
+  while free.get(job.group()) is some(opens) {
+    at = max(at, opens)
     @start_step(edit job, at)
     at += job.duration()
     job = job.after_step(at) else return
@@ -229,7 +273,7 @@ fn Play.record(edit self, job: Job, start: Moment?) {
     margin = if @yardstick is :targets { some(job.margins.on(first.limit)) } else { none }
     breach = Breach { carrier: job.id, limit: first.limit, wait, margin }
     @found[cohort] = Miss {
-      step: job.step,
+      step: min(job.step, @setbacks.get(job.id)?.step else job.step),
       due: @due(job, first),
       deadline: first.deadline(),
       breach,

@@ -178,7 +178,7 @@ spec fn is_missed_anyway(unstarted: Map<Cohort, Miss>, cohort: Cohort, miss: Mis
 
 fn after_start(floor: Snapshot, job: Job, machine_id: Str) -> Snapshot {
   // The job leaves the queue for the machine, for its planned time, and nothing else changes.
-  claim result.now == floor.now
+  claim result.now == floor.now and result.setbacks == floor.setbacks
   claim result.waiting == floor.waiting.filter(other => other.id != job.id)
   claim every id: Text {
     id == machine_id or result.stations.get(id) == floor.stations.get(id)

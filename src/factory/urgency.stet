@@ -21,7 +21,7 @@ pub type Job {
   aims: List<Aim>,
   cohorts: Frozen<List<List<WaitClock>>>,
   stored_step: StepNumber,
-  last_step: StepNumber,
+  pub readonly last_step: StepNumber,
 }
 
 // To keep a target, step `to` has to start by `due`.
@@ -260,8 +260,16 @@ pub fn Job.group(self) -> Str { @route.steps[@step].group }
 
 pub fn Job.duration(self) -> Duration { @timeline[@step + 1] - @timeline[@step] }
 
-// The machine time of its step, and of each later one that it will wait for under a limit.
-pub fn Job.work_left(self) -> Duration { @timeline[@last_step + 1] - @timeline[@step] }
+// The machine time of the steps from `first` up to, but not including, `end`.
+pub fn Job.time_between(self, first: Int, end: Int) -> Duration {
+  @timeline[end] - @timeline[first]
+}
+
+// The machine time of its step, and of each later one that it will wait for under a limit, up to
+// any that it will never start.
+pub fn Job.work_left(self, never_starts: StepNumber?) -> Duration {
+  @time_between(@step, never_starts else (@last_step + 1))
+}
 
 pub proof fn duration_is_planned(job: Job, holder: Carrier, its_route: Route, now: Moment) {
   require job.stands_for(holder, its_route, now) and holder.step < its_route.steps.size
