@@ -1,8 +1,8 @@
 // Scenes in which a stoppage keeps one carrier from starting, and the others carry on without it.
-import server/scenarios { TestClient }
+import server/scenarios { TestClient, wait }
 import /src/scenes {
   add_machine, add_route, held_for, hire, load_on, outcome, risks, run_step, start_on, stop_for,
-  with_server,
+  statuses, with_server,
 }
 
 with scenarios
@@ -12,6 +12,12 @@ fn open_shared_factory() -> TestClient {
   for id in ["washer", "coater", "oven", "cutter"] { add_machine(id, id) }
 
   clean: (Text, Text, Int) = ("clean", "washer", 60)
+  add_route(
+    "baked",
+    [clean, ("coat", "coater", 2_000), ("bake", "oven", 600)],
+    [("clean", "coat", 1_200), ("coat", "bake", 600)],
+  )
+  add_route("slow", [("clean", "washer", 600), ("coat", "coater", 600)], [("clean", "coat", 1_200)])
   add_route("thick", [clean, ("coat", "coater", 2_000)], [("clean", "coat", 1_000)])
   add_route("plain", [clean, ("coat", "coater", 600)], [("clean", "coat", 1_800)])
   add_route(
@@ -61,5 +67,70 @@ test "glass behind a carrier that will have expired keeps its claim on a later m
     expect risks(operator) == "1: L late"
     load(operator, "trim", "W")
     expect held_for(start_on(operator, "W", "trim", "cutter")) == "Y clean-cut 1800"
+  })
+}
+
+test "a held carrier doesn't stop a line that never uses the stopped machine" {
+  with_server(() => {
+    operator = open_shared_factory()
+    clean(operator, "baked", "X")
+    _ = stop_for(operator, "oven", 8h)
+    held = start_on(operator, "X", "coat", "coater")
+    expect held_for(held) == "X coat-bake 600"
+    expect is_about(held.int_at("hold.projected_seconds"), 26_800)
+    expect risks(operator) == "1: X late"
+
+    load(operator, "plain", "Y")
+    expect statuses(operator, "washer") == "Y ready"
+    expect outcome(start_on(operator, "Y", "clean", "washer")) == "200"
+  })
+}
+
+test "glass behind a held carrier keeps its claim on a later machine" {
+  with_server(() => {
+    operator = open_shared_factory()
+    clean(operator, "thin", "Y")
+    clean(operator, "baked", "X")
+    _ = if each(true, false) {
+      stop_for(operator, "oven", 8h)
+    } else {
+      operator.post("/machines/oven/stop", `{}`)
+    }
+
+    expect risks(operator) == "1: X late"
+    load(operator, "trim", "W")
+    expect held_for(start_on(operator, "W", "trim", "cutter")) == "Y clean-cut 1800"
+  })
+}
+
+test "a held carrier counts again from when its hold would lift" {
+  with_server(() => {
+    operator = open_shared_factory()
+    clean(operator, "baked", "X")
+    _ = stop_for(operator, "oven", 3_000s)
+    expect held_for(start_on(operator, "X", "coat", "coater")) == "X coat-bake 600"
+    expect risks(operator) == "0: "
+
+    // X would have the coater from 400 s to 2,400 s. Y can have it from 60 s to 660 s.
+    load(operator, "slow", "Z")
+    held = start_on(operator, "Z", "clean", "washer")
+    expect held_for(held) == "Z clean-coat 1200"
+    expect is_about(held.int_at("hold.projected_seconds"), 1_800)
+    load(operator, "plain", "Y")
+    expect outcome(start_on(operator, "Y", "clean", "washer")) == "200"
+
+    wait(398s)
+    expect statuses(operator, "coater") == "X held"
+    wait(2s)
+    expect statuses(operator, "coater") == "X ready"
+  })
+}
+
+test "new glass isn't let in to be held at its next step" {
+  with_server(() => {
+    operator = open_shared_factory()
+    _ = stop_for(operator, "oven", each(3_000s, 8h))
+    load(operator, "baked", "X")
+    expect held_for(start_on(operator, "X", "clean", "washer")) == "X coat-bake 600"
   })
 }
