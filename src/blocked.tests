@@ -79,27 +79,52 @@ fn pass_to(edit state: State, now: Moment) {
   }
 
   for (id, each) in state.carriers.all().to_list() {
-    if each.run?.ends == now and state.machines.get(id)?.stoppage is none {
-      floor.finish(edit state, id, "step0", none, now)
+    if each.run is some(run)
+        and run.ends == now
+        and state.machines.get(run.machine)?.stoppage is none {
+      floor.finish(edit state, id, "step{each.step}", none, now)
     }
   }
 }
 
-// Whether a carrier that no other is waiting beside would expire before a machine is free for it.
-fn never_starts(start: State, id: Text) -> Bool {
-  var state = copy start, now = noon
-  for other in waiting_ids(start) {
+// The floor without the other waiting carriers.
+fn alone(floor_with_all: State, id: Text) -> State {
+  var state = copy floor_with_all
+  for other in waiting_ids(floor_with_all) {
     if other != id { state.carriers.remove(other) }
   }
 
-  deadline = state.carriers.get(id)?.deadline() else return false
-  while now <= deadline {
+  state
+}
+
+// What became of a carrier. `was_held` is for the step that it last waited for.
+data Fate { has_started: Bool = false, was_held: Bool = false, expires: Moment? = none }
+
+// Tries to start a lone carrier every minute, until no clock is running on it or one has run out.
+fn fate_of(lone: State, id: Id) -> Fate {
+  var state = copy lone, fate = Fate {}, now = noon
+  loop {
     pass_to(edit state, now)
-    if not free_machines(state, id).is_empty() { return false }
+    holder = state.carriers.get(id) else return fate
+    if holder.run is none {
+      deadline = holder.deadline() else return fate
+      if deadline < now { return Fate { ..fate, expires: deadline } }
+      if free_machines(state, id).first() is some(machine_id) {
+        fate.was_held = planning.hold(state, id, machine_id, now) is not none
+        if not fate.was_held {
+          floor.start(edit state, id, "step{holder.step}", machine_id, now)
+          fate.has_started = true
+        }
+      }
+    }
+
     now += 1m
   }
+}
 
-  true
+fn is_listed_late(state: State, id: Text) -> Bool {
+  risks.at_risk(planning.snapshot(state, noon))
+    .any(risk => risk.miss.breach.carrier == id and risk.level is :late)
 }
 
 // All that the service says of the carriers other than `id`.
@@ -117,19 +142,33 @@ fn answers_besides(state: State, id: Text) -> (List<Breach?>, List<Risk>) {
 }
 
 test "a carrier that will never start is late, and changes no answer about any other" {
-  var rng = random.new(10), blocked = 0
+  var rng = random.new(10), held = 0, without_a_machine = 0
   for _ in 0..2_000 {
     state = random_floor(edit rng)
     for id in waiting_ids(state) {
-      if not never_starts(state, id) { continue }
-      blocked += 1
-      listed = risks.at_risk(planning.snapshot(state, noon))
-      expect listed.any(risk => risk.miss.breach.carrier == id and risk.level is :late)
+      fate = fate_of(alone(state, id), id)
+      if fate.has_started or fate.expires is none { continue }
+      if fate.was_held { held += 1 } else { without_a_machine += 1 }
+      expect is_listed_late(state, id)
       var without = copy state
       without.carriers.remove(id)
       expect answers_besides(state, id) == answers_besides(without, id)
     }
   }
 
-  expect blocked > 300
+  expect held > 100 and without_a_machine > 300
+}
+
+test "a lone carrier is listed as late just if it goes on to expire, even if it's held for a time" {
+  var rng = random.new(11), late = 0
+  for _ in 0..2_000 {
+    state = random_floor(edit rng)
+    for id in waiting_ids(state) {
+      lone = alone(state, id)
+      expect is_listed_late(lone, id) == (fate_of(lone, id).expires is not none)
+      if is_listed_late(lone, id) { late += 1 }
+    }
+  }
+
+  expect late > 500
 }
