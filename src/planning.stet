@@ -166,6 +166,7 @@ pub fn snapshot(state: State, now: Moment) -> Snapshot {
     result.stations[row.key()] = Station {
       group: machine.group,
       free_at: machine.free_at(none, now),
+      is_stopped: machine.stoppage is not none,
     }
   }
 
@@ -204,6 +205,7 @@ pub fn snapshot(state: State, now: Moment) -> Snapshot {
       result.stations[run.machine] = Station {
         group: machine.group,
         free_at: machine.free_at(run, now),
+        is_stopped: machine.stoppage is not none,
         job,
       }
     } else if job is some(waiting) and not waiting.clocks.is_empty() {

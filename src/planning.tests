@@ -26,9 +26,9 @@ data Load {
   setback: Setback? = none,
 }
 
-// A carrier won't start `step`, even if no other is waiting. Nothing on its way that will ever be
-// free is still busy or stopped at `clear`.
-data Setback { step: Int, clear: Moment }
+// A carrier won't start `step` until it `resumes`, if ever, even if no other is waiting. Nothing on
+// its way that will ever be free is still busy or stopped at `clear`.
+data Setback { step: Int, resumes: Moment?, clear: Moment }
 
 fn load_of(state: State, id: Str, now: Moment, yardstick: Yardstick = :limits) -> Load {
   holder = state.carriers.get(id) else panic("the test only asks about loaded carriers")
@@ -48,7 +48,13 @@ fn load_of(state: State, id: Str, now: Moment, yardstick: Yardstick = :limits) -
 
 fn Load.clocks(self) -> List<WaitClock> { @sheets.flat_map(clocks => clocks) }
 
-fn Load.never_starts(self, step: Int) -> Bool { @setback is some(set) and set.step <= step }
+fn Load.never_starts(self, step: Int) -> Bool {
+  @setback is some(set) and set.resumes is none and set.step <= step
+}
+
+fn Load.is_held(self, now: Moment) -> Bool {
+  @setback is some(set) and set.step == @step and set.resumes is some(at) and now < at
+}
 
 fn Load.group(self) -> Str { @route.steps[@step].group }
 
@@ -163,6 +169,7 @@ data World {
   giving_way: List<Load> = [],
   stopped: List<Load> = [],
   lapses: List<Lapse> = [],
+  has_unconfirmed_holds: Bool = false,
 }
 
 fn World.note(edit self, take lapse: Lapse) {
@@ -187,13 +194,35 @@ fn world_of(
     }
   }
 
-  free = world.first_free()
-  for edit load in world.waiting { load.setback = setback_of(load, now, free) }
+  // A hold for a limit that starts at a later step only counts if one of those would be late.
+  (whole, sure) = (world.with_setbacks(is_sure: false), world.with_setbacks(is_sure: true))
+  doubtful = whole.loads().filter(load => not sure.loads().has(load)).map(load => load.id)
+  if doubtful.is_empty() { return whole }
+  is_confirmed = if yardstick is :limits {
+    lapses_in(copy sure).any(lapse => doubtful.has(lapse.carrier))
+  } else {
+    not world_of(state, tools, now).has_unconfirmed_holds
+  }
+
+  if is_confirmed { whole } else { World { ..sure, has_unconfirmed_holds: true } }
+}
+
+fn World.loads(self) -> List<Load> { @waiting + @tools.values().filter_map(tool => tool.load) }
+
+fn World.with_setbacks(self, is_sure: Bool) -> World {
+  var world = copy self
+  prospect = Prospect {
+    free: @first_free(),
+    has_stoppage: @tools.any((_, tool) => tool.is_stopped),
+    is_sure,
+  }
+
+  for edit load in world.waiting { load.setback = prospect.setback_of(load, @now) }
 
   for _, edit tool in world.tools {
-    ends = tool.back_in(now).map(delay => now + delay + tool.work_left)
+    ends = tool.back_in(@now).map(delay => @now + delay + tool.work_left)
     if edit tool.load is some(load) {
-      load.setback = setback_of(load.finished(ends else now), ends, free)
+      load.setback = prospect.setback_of(load.finished(ends else @now), ends)
     }
   }
 
@@ -220,30 +249,99 @@ fn has_run_out(clocks: [WaitClock], now: Moment) -> Bool {
   clocks.any(clock => now - clock.started > clock.limit.max_wait)
 }
 
-// Takes a load through its steps with no other waiting, until none of its sheets can start one.
-fn setback_of(waiting: Load, arrives: Moment?, free: Map<Text, Moment>) -> Setback? {
+// What a load would meet if no other were waiting. If it `is_sure`, it leaves out holds that a
+// queue could lift.
+data Prospect { free: Map<Text, Moment>, has_stoppage: Bool, is_sure: Bool }
+
+// Takes a load through its steps, until none of its sheets can start one or it could be held.
+fn Prospect.setback_of(self, waiting: Load, arrives: Moment?) -> Setback? {
   var ahead = copy waiting, clear = noon
   while not ahead.clocks().is_empty() {
-    clear = max(clear, free.get(ahead.group()) else noon)
+    clear = max(clear, @free.get(ahead.group()) else noon)
     ahead = ahead.started().finished(noon)
   }
 
   var load = copy waiting, ready = arrives, is_alive = waiting.sheets.map(_ => true)
   while not load.clocks().is_empty() {
-    stopped = Setback { step: load.step, clear }
-    turn = max(ready else return stopped, free.get(load.group()) else return stopped)
+    stopped = Setback { step: load.step, resumes: none, clear }
+    turn = max(ready else return stopped, @free.get(load.group()) else return stopped)
     for sheet, clocks in load.sheets {
-      if has_run_out(clocks.filter(clock => clock.limit.from < waiting.step), turn) {
-        is_alive[sheet] = false
-      }
+      if has_run_out(clocks, turn) { is_alive[sheet] = false }
     }
 
     if not is_alive.has(true) { return stopped }
+    if load.route.limits.any(limit => limit.from == load.step) {
+      has_time = @has_stoppage and (waiting.latest_start(is_for_order: true) else noon) >= clear
+      resumes = @hold_lifts(load, is_alive, turn, clear, not @is_sure or has_time)
+      return if resumes == turn { none } else { Setback { ..stopped, resumes } }
+    }
+
     ends = turn + load.time_for(load.step)
     (load, ready) = (load.started().finished(ends), ends)
   }
 
   none
+}
+
+// Tries the load's start each minute. A sheet that would be late holds the rest until it expires.
+fn Prospect.hold_lifts(
+  self,
+  load: Load,
+  is_alive: [Bool],
+  turn: Moment,
+  clear: Moment,
+  counts_later_limits: Bool,
+) -> Moment? {
+  var at = turn
+  while at <= clear or load.clocks().any(clock => at <= clock.started + clock.limit.max_wait) {
+    late = try @late_sheets(load, at, clear, counts_later_limits)
+    var is_held = false, has_sheets = false
+    for sheet, clocks in load.sheets {
+      if not is_alive[sheet] { continue }
+      if not late.has(sheet) { has_sheets = true }
+      if late.has(sheet) and not has_run_out(clocks, at + 1s) { is_held = true }
+    }
+
+    if has_sheets and not is_held { return at }
+    at += 1m
+  }
+
+  none
+}
+
+// The sheets that would be late if the load started at that time, and went straight on until it had
+// the time to go last. It's none if they would be late however long it waited.
+fn Prospect.late_sheets(
+  self,
+  waiting: Load,
+  start: Moment,
+  clear: Moment,
+  counts_later_limits: Bool,
+) -> Set<Int>? {
+  var load = copy waiting, at = start, late = Set<Int>(), last_from = waiting.step
+  var has_gone_last = false
+  while not load.clocks().is_empty() {
+    at = max(at, try @free.get(load.group()))
+    if load.step > waiting.step and (load.latest_start(is_for_order: true) else noon) >= clear {
+      has_gone_last = true
+    }
+
+    if counts_later_limits and not has_gone_last { last_from = load.step }
+    for sheet, clocks in load.sheets {
+      for clock in clocks.filter(each => each.limit.to == load.step) {
+        var own = 0s
+        for step in clock.limit.from + 1..load.step { own += load.time_for(step) }
+
+        if clock.limit.from >= waiting.step and own > clock.limit.max_wait { return none }
+        if clock.limit.from <= last_from and has_run_out([clock], at) { late.add(sheet) }
+      }
+    }
+
+    at += load.time_for(load.step)
+    load = load.started().finished(at)
+  }
+
+  late
 }
 
 fn World.start(edit self, take load: Load, tool_id: Str) {
@@ -360,7 +458,7 @@ fn World.end_steps(edit self) {
 fn World.work_a_minute(edit self) {
   for id in @tools.keys() {
     if @tools[id].is_stopped or @tools[id].load is not none { continue }
-    line = @waiting.filter(load => load.route.steps[load.step].group == @tools[id].group)
+    line = @waiting.filter(load => load.group() == @tools[id].group and not load.is_held(@now))
     first = line.min_by(
       load => (load.latest_start(is_for_order: true) else @now, load.since, load.id[..])
     )
@@ -373,7 +471,7 @@ fn World.work_a_minute(edit self) {
 }
 
 fn World.is_moving(self) -> Bool {
-  @tools.any((_, tool) => {
+  @waiting.any(load => load.is_held(@now - 1m)) or @tools.any((_, tool) => {
     if tool.is_stopped { tool.until is some(back) and back >= @now } else { tool.load is not none }
   })
 }
@@ -389,7 +487,13 @@ fn World.note_alone(edit self, load: Load, now: Moment, free: Map<Text, Moment>)
 
   play_out(edit alone, _ => {})
   for lapse in alone.lapses {
-    @note(Lapse { ..lapse, step: min(lapse.step, load.setback?.step else lapse.step) })
+    step = if load.never_starts(lapse.step) {
+      load.setback?.step else lapse.step
+    } else {
+      lapse.step
+    }
+
+    @note(Lapse { ..lapse, step })
   }
 }
 
@@ -405,7 +509,13 @@ fn lapses_in(take start: World) -> List<Lapse> {
   all_idle = Map.of(free.keys(), group => (group, began))
   for load in copy world.giving_way { world.note_alone(load, began, all_idle) }
 
-  for load in copy world.stopped { world.note_alone(load, began, free) }
+  for load in copy world.stopped {
+    world.note_alone(load, began, free)
+    for sheet, clocks in load.sheets {
+      if world.lapses.any(lapse => lapse.carrier == load.id and lapse.sheet == sheet) { continue }
+      for clock in clocks { world.note(load.lapse(sheet, clock, none)) }
+    }
+  }
 
   world.lapses
 }
@@ -429,7 +539,10 @@ fn play_out(edit world: World, before_starts: fn(edit World)) {
 // The breaches that a hold may name. There are none if the carrier may start.
 fn reasons_to_hold(world: World, load: Load, tool_id: Str) -> List<Breach> {
   var started = copy world
-  started.start(load, tool_id)
+  started.start(
+    if load.setback?.step == load.step { Load { ..load, setback: none } } else { load },
+    tool_id,
+  )
   lapses = lapses_in(started)
   own = lapses.filter(lapse => lapse.carrier == load.id)
   starts_a_limit = load.route.limits.any(limit => limit.from == load.step)
@@ -470,8 +583,10 @@ type Case =
   | late_and_partly_expired
   | late_after_a_pause
   | stranded
-  | expires_before_its_turn
-  | expires_before_a_later_turn
+  | never_starts
+  | never_starts_a_later_step
+  | held_for_a_time
+  | held_until_a_sheet_expires
   | past_a_target_only
   | held_for_its_own_margin
   | held_for_another_margin
@@ -499,6 +614,12 @@ fn Trial.compare_forecasts(edit self, yardstick: Yardstick) {
   expected = nameable(lapses_in(world_of(@state, @tools, @now, yardstick)))
   late = Set.of(found.map(miss => miss.breach.carrier))
   expect late == Set.of(expected.map(breach => breach.carrier))
+  for id, setback in picture.setbacks {
+    if setback.resumes is none { continue }
+    is_expiry = load_of(@state, id, @now).clocks().any(clock => clock.deadline() == setback.resumes)
+    @seen.increment(if is_expiry { :held_until_a_sheet_expires } else { :held_for_a_time })
+  }
+
   for id in late {
     breach = forecast.first_breach(found.filter(miss => miss.breach.carrier == id))
       else panic("a late carrier has a miss")
@@ -518,9 +639,9 @@ fn Trial.compare_forecasts(edit self, yardstick: Yardstick) {
       continue
     }
 
-    if picture.setbacks.get(id) is some(setback) {
-      is_next = setback.step == holder.step
-      @seen.increment(if is_next { :expires_before_its_turn } else { :expires_before_a_later_turn })
+    if picture.setbacks.get(id)?.never_starts() is some(step) {
+      is_next = step == holder.step
+      @seen.increment(if is_next { :never_starts } else { :never_starts_a_later_step })
     }
 
     if sheets.any(clocks => clocks != sheets[0]) { @seen.increment(:late_with_mixed_clocks) }

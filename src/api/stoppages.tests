@@ -134,3 +134,47 @@ test "new glass isn't let in to be held at its next step" {
     expect held_for(start_on(operator, "X", "clean", "washer")) == "X coat-bake 600"
   })
 }
+
+// X is in time for its cut only if it's baked just before the cutter is free, in 2,150 s. It can't
+// wait for the coater long enough for that. W wants the coater for an hour.
+fn clean_chained(operator: TestClient) {
+  add_route(
+    "chained",
+    [("clean", "washer", 60), ("coat", "coater", 60), ("bake", "oven", 60), ("cut", "cutter", 60)],
+    [("clean", "coat", 100), ("coat", "bake", 1_950), ("bake", "cut", 100)],
+  )
+
+  clean(operator, "chained", "X")
+  add_route("soak", [("soak", "coater", 3_600)], [])
+  load(operator, "soak", "W")
+}
+
+test "a carrier that's held for a limit two steps on delays nobody" {
+  with_server(() => {
+    operator = open_shared_factory()
+    clean_chained(operator)
+    _ = stop_for(operator, "cutter", 2_150s)
+    expect held_for(start_on(operator, "X", "coat", "coater")) == "X bake-cut 100"
+    expect outcome(start_on(operator, "W", "soak", "coater")) == "200"
+  })
+}
+
+test "a carrier keeps its machine if a queue on its way is what saves it from a hold" {
+  with_server(() => {
+    operator = open_shared_factory()
+    add_route("fired", [("clean", "washer", 60), ("fire", "oven", 2_000)], [("clean", "fire", 60)])
+    clean(operator, "fired", "Q")
+    clean_chained(operator)
+    if each(true, false) {
+      _ = stop_for(operator, "cutter", 2_150s)
+    } else {
+      add_route("saw", [("saw", "cutter", 2_150)], [])
+      load(operator, "saw", "C")
+      expect outcome(start_on(operator, "C", "saw", "cutter")) == "200"
+    }
+
+    expect risks(operator) == "0: "
+    expect held_for(start_on(operator, "W", "soak", "coater")) == "X clean-coat 100"
+    expect outcome(start_on(operator, "X", "coat", "coater")) == "200"
+  })
+}

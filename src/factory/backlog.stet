@@ -76,7 +76,7 @@ fn Backlog.put_off(edit self, until: Moment) { @begins = max(@begins, until) }
 
 // Notes that a job whose work has been counted is now in a queue.
 pub fn Backlog.begin_wait(edit self, job: Job, setback: Setback?, yardstick: Yardstick) -> Ticket {
-  (ticket, work) = (@is_waiting.size, job.work_left(setback?.step))
+  (ticket, work) = (@is_waiting.size, job.work_left(setback?.never_starts()))
   start_by = job.last_start(yardstick) else panic("a job in a queue has a running clock")
 
   // Whatever sets a job back may be outside its area, and it has to outlast that too to go last.

@@ -7,7 +7,7 @@
 // A carrier that has the time to go after all the others is expected to give way to them, since
 // it would be held if it got in their way. So it takes no machine from them.
 //
-// A carrier takes no machine from the step at which a setback stops it.
+// A carrier takes no machine while a setback keeps it from starting.
 //
 // A forecast by targets judges each wait, and who has the time to give way, by targets in place of
 // limits. Its machines still choose by the real limits.
@@ -20,7 +20,7 @@ import ./sheet { WaitClock }
 import ./urgency { Job, is_ahead }
 
 // A machine, and the job that's in it. `free_at` is none if nobody can say when it will run again.
-pub data Station { group: Text, free_at: Moment?, job: Job? = none }
+pub data Station { group: Text, free_at: Moment?, is_stopped: Bool = false, job: Job? = none }
 
 // The floor at one moment. `waiting` has only the carriers that have a running clock.
 // `setbacks` is by carrier. A start that's only being tried adds none, so it can't excuse itself.
@@ -31,8 +31,10 @@ pub data Snapshot {
   setbacks: Map<Text, Setback> = Map(),
 }
 
-// The step that a setback stops the job at.
-pub fn Snapshot.never_starts(self, job: Job) -> StepNumber? { @setbacks.get(job.id)?.step }
+// The step at which a setback stops the job for good.
+pub fn Snapshot.never_starts(self, job: Job) -> StepNumber? {
+  @setbacks.get(job.id)?.never_starts()
+}
 
 // Whether any of its jobs is on a route that has a margin. If not, each target is its limit.
 pub fn Snapshot.has_margins(self) -> Bool {
@@ -112,15 +114,19 @@ pub fn misses(snapshot: Snapshot, yardstick: Yardstick) -> Map<Cohort, Miss> {
 
   for _, station in snapshot.stations {
     if station.free_at is some(at) {
-      play.schedule(Release { at, group: play.group_number(station.group), job: station.job })
+      play.schedule(Event {
+        at,
+        group: play.group_number(station.group),
+        kind: :release(station.job),
+      })
     } else if station.job is some(job) {
       play.record(job, none)
     }
   }
 
-  while play.releases.peek()?.at is some(now) {
+  while play.events.peek()?.at is some(now) {
     // Everything that happens at one moment is taken in before any machine chooses.
-    for group in play.release_all(now) { play.fill_machines(group, now) }
+    for group in play.take_events(now) { play.fill_machines(group, now) }
   }
 
   for group in copy play.groups {
@@ -135,7 +141,10 @@ pub fn misses(snapshot: Snapshot, yardstick: Yardstick) -> Map<Cohort, Miss> {
   for job in replace(edit play.giving_way, []) { play.run_alone(job, all_idle) }
 
   // A job that's stopped goes on by itself only to find the limit to name, and its wait.
-  for job in replace(edit play.stopped, []) { play.run_alone(job, free) }
+  for job in replace(edit play.stopped, []) {
+    play.run_alone(copy job, free)
+    play.record(job, none)  // for any sheets that are only held on account of the others
+  }
 
   play.found
 }
@@ -154,8 +163,10 @@ pub fn first_miss(found: [Miss]) -> Miss? {
   found.min_by(miss => (miss.step, miss.due, miss.deadline))
 }
 
-// A machine in `group` comes free, and lets out `job`.
-type Release { at: Moment, group: Size, job: Job? }
+// A machine in `group` comes free and lets out its job, or the hold lifts on a job that waits
+// there.
+type Event { at: Moment, group: Size, kind: EventKind }
+type EventKind = release(Job?) | lift(Queued)
 
 type Queued { job: Job, ticket: Ticket }
 
@@ -170,15 +181,15 @@ type Play {
   stopped: List<Job> = [],
   group_numbers: Map<Text, Size> = Map(),
   groups: List<Group> = [],
-  releases: Heap<Release> = Heap(),
+  events: Heap<Event> = Heap(),
   found: Map<Cohort, Miss> = Map(),
 }
 
-fn is_sooner(a: Release, b: Release) -> Bool { a.at < b.at }
+fn is_sooner(a: Event, b: Event) -> Bool { a.at < b.at }
 
 fn is_next(a: Queued, b: Queued) -> Bool { is_ahead(a.job, b.job) }
 
-fn Play.schedule(edit self, take release: Release) { @releases.push(release, is_sooner) }
+fn Play.schedule(edit self, take event: Event) { @events.push(event, is_sooner) }
 
 fn Play.group_number(edit self, name: Str) -> Size {
   number = @group_numbers.get_or_insert(name, @groups.size)
@@ -190,26 +201,36 @@ fn Play.group_number(edit self, name: Str) -> Size {
 fn Play.join_queue(edit self, take job: Job) -> Size {
   group = @group_number(job.group())
   setback = @setbacks.get(job.id)
-  if setback?.step == job.step {
+  if setback?.never_starts() == job.step {
     @stopped.push(job)
     return group
   }
 
   ticket = @backlogs[@groups[group].area].begin_wait(job, setback, @yardstick)
-  @groups[group].queue.push(Queued { job, ticket }, is_next)
+  if setback?.step == job.step and setback?.resumes is some(at) and at > job.waiting_since {
+    @schedule(Event { at, group, kind: :lift(Queued { job, ticket }) })
+  } else {
+    @groups[group].queue.push(Queued { job, ticket }, is_next)
+  }
+
   group
 }
 
 // Returns the groups that have gained an idle machine or a waiting job.
-fn Play.release_all(edit self, now: Moment) -> List<Size> {
+fn Play.take_events(edit self, now: Moment) -> List<Size> {
   var changed = List<Size>()
-  while @releases.peek()?.at == now {
-    Release { group, job, .. } = @releases.pop(is_sooner) else break
-    @groups[group].idle += 1
+  while @events.peek()?.at == now {
+    Event { group, kind, .. } = @events.pop(is_sooner) else break
     changed.push(group)
-    finished = job else continue
-    @backlogs[@groups[group].area].end_step(now)
-    if finished.after_step(now) is some(next) { changed.push(@join_queue(next)) }
+    match take kind {
+      :lift(queued) => @groups[group].queue.push(queued, is_next)
+      :release(job) => {
+        @groups[group].idle += 1
+        finished = job else continue
+        @backlogs[@groups[group].area].end_step(now)
+        if finished.after_step(now) is some(next) { changed.push(@join_queue(next)) }
+      }
+    }
   }
 
   changed
@@ -231,7 +252,7 @@ fn Play.fill_machines(edit self, group: Size, now: Moment) {
 
     @start_step(edit next.job, now)
     @groups[group].idle -= 1
-    @schedule(Release { at: now + next.job.duration(), group, job: next.job })
+    @schedule(Event { at: now + next.job.duration(), group, kind: :release(next.job) })
   }
 }
 
@@ -273,7 +294,7 @@ fn Play.record(edit self, job: Job, start: Moment?) {
     margin = if @yardstick is :targets { some(job.margins.on(first.limit)) } else { none }
     breach = Breach { carrier: job.id, limit: first.limit, wait, margin }
     @found[cohort] = Miss {
-      step: min(job.step, @setbacks.get(job.id)?.step else job.step),
+      step: min(job.step, @setbacks.get(job.id)?.never_starts() else job.step),
       due: @due(job, first),
       deadline: first.deadline(),
       breach,

@@ -178,10 +178,14 @@ spec fn is_missed_anyway(unstarted: Map<Cohort, Miss>, cohort: Cohort, miss: Mis
 
 fn after_start(floor: Snapshot, job: Job, machine_id: Str) -> Snapshot {
   // The job leaves the queue for the machine, for its planned time, and nothing else changes.
-  claim result.now == floor.now and result.setbacks == floor.setbacks
+  claim result.now == floor.now
   claim result.waiting == floor.waiting.filter(other => other.id != job.id)
   claim every id: Text {
     id == machine_id or result.stations.get(id) == floor.stations.get(id)
+  }
+
+  claim every id: Text {
+    id == job.id or result.setbacks.get(id) == floor.setbacks.get(id)
   }
 
   claim result.stations.get(machine_id) is some(station)
@@ -193,6 +197,9 @@ fn after_start(floor: Snapshot, job: Job, machine_id: Str) -> Snapshot {
   var after = copy floor, started = copy job
   started.start_step()
   after.waiting.retain(other => other.id != job.id)
+
+  // A hold at this step is what's being decided, so the job goes straight on.
+  if floor.setbacks.get(job.id)?.step == job.step { _ = after.setbacks.swap_remove(job.id) }
   after.stations[machine_id] = Station {
     group: job.group(),
     free_at: floor.now + job.duration(),
