@@ -1,5 +1,5 @@
 // Scenes in which a stoppage keeps one carrier from starting, and the others carry on without it.
-import server/scenarios { TestClient, wait }
+import server/scenarios { Reply, TestClient, wait }
 import /src/scenes {
   add_machine, add_route, held_for, hire, load_on, outcome, risks, run_step, start_on, stop_for,
   statuses, with_server,
@@ -176,5 +176,56 @@ test "a carrier keeps its machine if a queue on its way is what saves it from a 
     expect risks(operator) == "0: "
     expect held_for(start_on(operator, "W", "soak", "coater")) == "X clean-coat 100"
     expect outcome(start_on(operator, "X", "coat", "coater")) == "200"
+  })
+}
+
+// The limit that a risk names, as in "X late clean-coat".
+fn risk_at(listed: Reply, at: Int) -> Text {
+  fields = ["carrier", "risk", "from", "to"].map(name => listed.text_at("risks.{at}.{name}"))
+  "{fields[0]} {fields[1]} {fields[2]}-{fields[3]}"
+}
+
+test "held glass is listed under the running limit that will run out first" {
+  with_server(() => {
+    operator = open_shared_factory()
+    add_route(
+      "outer",
+      [("clean", "washer", 60), ("coat", "coater", 60), ("bake", "oven", 60)],
+      [("clean", "coat", 7_200), ("coat", "bake", 600), ("clean", "bake", 1_500)],
+    )
+
+    clean(operator, "baked", "X")
+    clean(operator, "outer", "O")
+    _ = if each(true, false) {
+      stop_for(operator, "oven", 8h)
+    } else {
+      operator.post("/machines/oven/stop", `{}`)
+    }
+
+    listed = operator.get("/risks")
+    expect risk_at(listed, 0) == "X late clean-coat" and risk_at(listed, 1) == "O late clean-bake"
+    for at, id in ["X", "O"] {
+      expect listed.text_at("risks.{at}.deadline")
+        == operator.get("/carriers/{id}").text_at("deadline")
+    }
+
+    expect listed.is_time_near("risks.0.deadline", 1_200s)
+  })
+}
+
+test "glass with time to spare is listed under its running limit too, if it's held for good" {
+  with_server(() => {
+    operator = open_shared_factory()
+    add_route(
+      "patient",
+      [("clean", "washer", 60), ("coat", "coater", 60), ("bake", "oven", 60)],
+      [("clean", "coat", 86_400), ("coat", "bake", 600)],
+    )
+
+    clean(operator, "patient", "P")
+    _ = operator.post("/machines/oven/stop", `{}`)
+    listed = operator.get("/risks")
+    expect risk_at(listed, 0) == "P late clean-coat"
+      and listed.is_time_near("risks.0.deadline", 24h)
   })
 }
