@@ -172,3 +172,20 @@ test "a lone carrier is listed as late just if it goes on to expire, even if it'
 
   expect late > 500
 }
+
+test "a lone carrier that's held until it expires is listed with the moment that it does" {
+  var rng = random.new(12), held = 0
+  for _ in 0..2_000 {
+    state = random_floor(edit rng)
+    for id in waiting_ids(state) {
+      lone = alone(state, id)
+      fate = fate_of(lone, id)
+      if not fate.was_held or fate.expires is none { continue }
+      held += 1
+      listed = risks.at_risk(planning.snapshot(lone, noon))
+      expect listed.map(risk => some(risk.miss.deadline)) == [fate.expires]
+    }
+  }
+
+  expect held > 100
+}
