@@ -27,8 +27,9 @@ data Load {
 }
 
 // A carrier won't start `step` until it `resumes`, if ever, even if no other is waiting. Nothing on
-// its way that will ever be free is still busy or stopped at `clear`.
-data Setback { step: Int, resumes: Moment?, clear: Moment }
+// its way that will ever be free is still busy or stopped at `clear`. If it's held there,
+// `held_with` has the clocks that are running.
+data Setback { step: Int, resumes: Moment?, clear: Moment, held_with: List<WaitClock> = [] }
 
 fn load_of(state: State, id: Str, now: Moment, yardstick: Yardstick = :limits) -> Load {
   holder = state.carriers.get(id) else panic("the test only asks about loaded carriers")
@@ -273,7 +274,11 @@ fn Prospect.setback_of(self, waiting: Load, arrives: Moment?) -> Setback? {
     if load.route.limits.any(limit => limit.from == load.step) {
       has_time = @has_stoppage and (waiting.latest_start(is_for_order: true) else noon) >= clear
       resumes = @hold_lifts(load, is_alive, turn, clear, not @is_sure or has_time)
-      return if resumes == turn { none } else { Setback { ..stopped, resumes } }
+      return if resumes == turn {
+        none
+      } else {
+        Setback { ..stopped, resumes, held_with: load.clocks() }
+      }
     }
 
     ends = turn + load.time_for(load.step)
@@ -592,6 +597,7 @@ type Case =
   | held_for_another_margin
   | held_for_a_margin_with_a_clock
   | too_urgent_for_its_margin
+  | listed_while_held
 
 const margin_cases: List<Case> = [
   :past_a_target_only,
@@ -599,6 +605,7 @@ const margin_cases: List<Case> = [
   :held_for_another_margin,
   :held_for_a_margin_with_a_clock,
   :too_urgent_for_its_margin,
+  :listed_while_held,
 ]
 
 data Trial {
@@ -654,8 +661,19 @@ fn Trial.compare_forecasts(edit self, yardstick: Yardstick) {
   }
 }
 
-fn Trial.compare_risks(self) {
-  late = lapses_in(world_of(@state, @tools, @now))
+// The clocks that would be the first to run out while a load is held.
+fn Load.first_out_while_held(self) -> List<WaitClock> {
+  set = @setback else return []
+  first = set.held_with.map(clock => clock.deadline()).min() else return []
+  set.held_with.filter(clock => {
+    needed = set.resumes.map(at => at + if clock.limit.to > set.step { 1s } else { 0s })
+    clock.deadline() == first and if needed is some(at) { first < at } else { true }
+  })
+}
+
+fn Trial.compare_risks(edit self) {
+  world = world_of(@state, @tools, @now)
+  late = lapses_in(copy world)
   in_margin = lapses_in(world_of(@state, @tools, @now, :targets))
     .filter(lapse => late.all(other => other.carrier != lapse.carrier))
   listed = risks.at_risk(snapshot(@state, @now))
@@ -664,9 +682,25 @@ fn Trial.compare_risks(self) {
 
   for risk in listed {
     breach = risk.miss.breach
-    own = (if risk.level is :late { late } else { in_margin }).filter(
+    var own = (if risk.level is :late { late } else { in_margin }).filter(
       lapse => lapse.carrier == breach.carrier
     )
+    load = world.loads().first_where(each => each.id == breach.carrier) else panic("it's listed")
+    first_out = load.first_out_while_held()
+    if risk.level is :late and first_out.first() is some(first) {
+      // It's named unless an earlier step is missed, and no later than that.
+      if risk.miss.step == load.setback?.step {
+        expect first_out.any(clock => clock.limit == breach.limit)
+        expect risk.miss.deadline == first.deadline()
+        expect (breach.wait else forever) > breach.limit.max_wait
+        @seen.increment(:listed_while_held)
+        continue
+      }
+
+      expect risk.miss.deadline <= first.deadline()
+      own.retain(lapse => lapse.clock.deadline() <= first.deadline())
+    }
+
     expect nameable(own).has(breach)
     expect own.any(lapse => {
       lapse.clock.limit == breach.limit

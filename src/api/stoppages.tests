@@ -79,6 +79,7 @@ test "a held carrier doesn't stop a line that never uses the stopped machine" {
     expect held_for(held) == "X coat-bake 600"
     expect is_about(held.int_at("hold.projected_seconds"), 26_800)
     expect risks(operator) == "1: X late"
+    expect is_about(operator.get("/risks").int_at("risks.0.projected_seconds"), 26_200)
 
     load(operator, "plain", "Y")
     expect statuses(operator, "washer") == "Y ready"

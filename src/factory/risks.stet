@@ -11,12 +11,21 @@ pub data Risk { level: Level, miss: Miss }
 // Returns each carrier that's at risk once, with the most pressing first.
 pub fn at_risk(floor: Snapshot) -> List<Risk> {
   var found = Map<Text, Risk>()
-  add_new(edit found, :late, misses(floor, :limits).values())
+  add_new(edit found, :late, late_misses(floor))
   if floor.has_margins() {
     add_new(edit found, :in_margin, misses(floor, :targets).values())
   }
 
   found.values().sorted_by(risk => risk.rank())
+}
+
+// A carrier that stays held never starts the limit that it's held for. So from that step on, what
+// it misses is the running limit that runs out first.
+fn late_misses(floor: Snapshot) -> List<Miss> {
+  misses(floor, :limits).values().map(miss => {
+    held = floor.setbacks.get(miss.breach.carrier)?.while_held else return miss
+    if miss.step < held.step and miss.deadline <= held.deadline { miss } else { held }
+  })
 }
 
 // Adds each carrier that has one of these misses, unless it's listed already.

@@ -4,14 +4,15 @@
 // queue may go in another order, and the carrier would then take its machine.
 //
 // Setbacks go by the real limits. A margin only holds a carrier that gives way anyway.
-import ./forecast { Snapshot, misses }
+import ./forecast { Breach, Miss, Snapshot, misses }
 import ./route { Limit, StepNumber }
 import ./sheet { WaitClock }
 import ./urgency { Job }
 
 // A job can't start `step` before `resumes`, or ever if that's none. By `clear_at`, each group on
-// its way has had a machine free, if it ever will.
-pub data Setback { step: StepNumber, resumes: Moment?, clear_at: Moment }
+// its way has had a machine free, if it ever will. `while_held` is the first of its running limits
+// to run out, if that happens while it's held there.
+pub data Setback { step: StepNumber, resumes: Moment?, clear_at: Moment, while_held: Miss? = none }
 
 pub fn Setback.never_starts(self) -> StepNumber? {
   if @resumes is none { @step } else { none }
@@ -59,8 +60,13 @@ fn Findings.add(edit self, outlook: Outlook) {
   }
 
   sure = outlook.setback(whole.step)
+  if sure is some(setback) and setback.resumes == whole.resumes {
+    @sure[job.id] = whole
+    return
+  }
+
   if sure is some(setback) { @sure[job.id] = setback }
-  if sure != whole { @doubtful[job.id] = whole }
+  @doubtful[job.id] = whole
 }
 
 // When a machine is first free in each group, and for each step of the routes met so far.
@@ -107,14 +113,25 @@ fn Outlook.setback(self, last_from: Int) -> Setback? {
   }
 
   step = try gate
-  resumes = if @can_keep(limits) {
-    @first_start(step, @lift(step, limits.filter(limit => limit.from <= last_from)))
+  judged = limits.filter(limit => limit.from <= last_from)
+  lift = if @can_keep(limits) { some(@lift(step, judged)) } else { none }
+  resumes = if lift is some(at) { @first_start(step, at) } else { none }
+  if resumes == @start_of(step) { return none }
+  Setback { step, resumes, clear_at: @clear_at, while_held: @while_held(step, lift, resumes) }
+}
+
+// Its wait is what the clock would show if the job went on at `lift`, if that's over the limit.
+fn Outlook.while_held(self, gate: StepNumber, lift: Moment?, resumes: Moment?) -> Miss? {
+  first = try first_to_run_out(@job.clocks, gate)
+  if resumes is some(at) and @can_start(gate, at, [first]) { return none }
+  wait = if lift is some(at) and not @can_start(gate, at, [first]) {
+    some(@start_after(gate, at, first.limit.to) - first.started)
   } else {
     none
   }
 
-  if resumes == @start_of(step) { return none }
-  Setback { step, resumes, clear_at: @clear_at }
+  breach = Breach { carrier: @job.id, limit: first.limit, wait }
+  Miss { step: gate, due: first.deadline(), deadline: first.deadline(), breach }
 }
 
 // The step that none of the job's sheets can start, if it's no later than `last`.
@@ -187,7 +204,12 @@ fn Outlook.lift_if_last_at(self, last_at: Int, gate: StepNumber, limits: [Limit]
 // The earliest start of a step, for a job that waits at `last_at` until its way is clear.
 fn Outlook.reached(self, step: Int, last_at: Int) -> Moment {
   if step < last_at { return @start_of(step) }
-  max(@start_of(step), @clear_at + @job.time_between(last_at, step))
+  @start_after(last_at, @clear_at, step)
+}
+
+// The earliest start of `step`, if an `earlier` one doesn't start before that time.
+fn Outlook.start_after(self, earlier: Int, at: Moment, step: Int) -> Moment {
+  max(@start_of(step), at + @job.time_between(earlier, step))
 }
 
 // When the job can start `gate`, if ever, given that it can't before `lift`. Sheets that a running
@@ -209,8 +231,7 @@ fn Outlook.first_start(self, gate: StepNumber, lift: Moment) -> Moment? {
 // Whether a start of `gate` at that time keeps each of these clocks that's still running then.
 fn Outlook.can_start(self, gate: StepNumber, at: Moment, clocks: [WaitClock]) -> Bool {
   clocks.all(clock => {
-    to = clock.limit.to
-    to < gate or max(@start_of(to), at + @job.time_between(gate, to)) <= clock.deadline()
+    clock.limit.to < gate or @start_after(gate, at, clock.limit.to) <= clock.deadline()
   })
 }
 
