@@ -267,3 +267,20 @@ test "a risk's deadline is RFC 3339 even if it's after the year 9999" {
       == 253_402_300_799
   })
 }
+
+test "glass isn't listed for a wait that a hold will prevent" {
+  with_server(() => {
+    operator = open_small_factory()
+    add_route(
+      "long",
+      [("cut", "cutter", 60), ("anneal", "oven", 3_000)],
+      [("cut", "anneal", 7_200)],
+    )
+    load_past(operator, "long", "S", "cut", "cutter")
+    load_on(operator, "fast", "F", ["f"])
+    expect outcome(start_on(operator, "F", "wash", "washer")) == "200"
+    keep_in_hand("long", "cut", "anneal", 6_500)
+    expect risks(operator) == "0: "
+    expect held_for(start_on(operator, "S", "anneal", "oven")) == "F wash-bake 1800"
+  })
+}
