@@ -10,6 +10,13 @@ pub data Risk { level: Level, miss: Miss }
 
 // Returns each carrier that's at risk once, with the most pressing first.
 pub fn at_risk(floor: Snapshot) -> List<Risk> {
+  // Glass that's only in its margin is never shown with a wait that would lose it.
+  claim every risk in result {
+    if risk.level is :in_margin {
+      risk.miss.breach.wait is some(wait) and wait <= risk.miss.breach.limit.max_wait
+    }
+  }
+
   var found = Map<Text, Risk>()
   add_new(edit found, :late, late_misses(floor))
   if floor.has_margins() {
