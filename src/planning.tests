@@ -598,6 +598,7 @@ type Case =
   | held_for_a_margin_with_a_clock
   | too_urgent_for_its_margin
   | listed_while_held
+  | over_a_limit_by_targets_only
 
 const margin_cases: List<Case> = [
   :past_a_target_only,
@@ -606,6 +607,7 @@ const margin_cases: List<Case> = [
   :held_for_a_margin_with_a_clock,
   :too_urgent_for_its_margin,
   :listed_while_held,
+  :over_a_limit_by_targets_only,
 ]
 
 data Trial {
@@ -677,8 +679,15 @@ fn Trial.compare_risks(edit self) {
   in_margin = lapses_in(world_of(@state, @tools, @now, :targets))
     .filter(lapse => late.all(other => other.carrier != lapse.carrier))
   listed = risks.at_risk(snapshot(@state, @now))
-  expect listed.map(risk => risk.miss.breach.carrier).sorted()
-    == Set.of((late + in_margin).map(lapse => lapse.carrier)).keys().sorted()
+  ids = Set.of(listed.map(risk => risk.miss.breach.carrier))
+  expect ids.size == listed.size and late.all(lapse => ids.has(lapse.carrier))
+
+  // A carrier that's past a target is left out just if its entry would be over the limit itself.
+  for id, own in in_margin.group_by(lapse => lapse.carrier) {
+    if ids.has(id) { continue }
+    expect nameable(own).any(breach => (breach.wait else forever) > breach.limit.max_wait)
+    @seen.increment(:over_a_limit_by_targets_only)
+  }
 
   for risk in listed {
     breach = risk.miss.breach
@@ -702,6 +711,7 @@ fn Trial.compare_risks(edit self) {
     }
 
     expect nameable(own).has(breach)
+    expect ((breach.wait else forever) > breach.limit.max_wait) == (risk.level is :late)
     expect own.any(lapse => {
       lapse.clock.limit == breach.limit
         and lapse.clock.started + breach.limit.max_wait == risk.miss.deadline

@@ -17,13 +17,18 @@ pub fn at_risk(floor: Snapshot) -> List<Risk> {
     }
   }
 
-  var found = Map<Text, Risk>()
-  add_new(edit found, :late, late_misses(floor))
+  late = first_of_each(late_misses(floor))
+  var found = late.values().map(miss => Risk { level: :late, miss })
   if floor.has_margins() {
-    add_new(edit found, :in_margin, misses(floor, :targets).values())
+    for id, miss in first_of_each(misses(floor, :targets).values()) {
+      // Fewer carriers give way by targets than really will. A wait that's over the limit itself is
+      // one that the forecast by limits has ruled out, since that doesn't have this carrier late.
+      is_within_limit = miss.breach.wait is some(wait) and wait <= miss.breach.limit.max_wait
+      if is_within_limit and not late.has(id) { found.push(Risk { level: :in_margin, miss }) }
+    }
   }
 
-  found.values().sorted_by(risk => risk.rank())
+  found.sorted_by(risk => risk.rank())
 }
 
 // A carrier that stays held never starts the limit that it's held for. So from that step on, what
@@ -35,12 +40,14 @@ fn late_misses(floor: Snapshot) -> List<Miss> {
   })
 }
 
-// Adds each carrier that has one of these misses, unless it's listed already.
-fn add_new(edit found: Map<Text, Risk>, level: Level, missed: [Miss]) {
+// The miss to name for each carrier that has any of these.
+fn first_of_each(missed: [Miss]) -> Map<Text, Miss> {
+  var firsts = Map<Text, Miss>()
   for id, own in missed.group_by(miss => miss.breach.carrier) {
-    if found.has(id) { continue }
-    found[id] = Risk { level, miss: first_miss(own) else panic("a group is never empty") }
+    firsts[id] = first_miss(own) else panic("a group is never empty")
   }
+
+  firsts
 }
 
 fn Risk.rank(self) -> (Bool, Moment, Str) {
