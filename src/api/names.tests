@@ -1,9 +1,11 @@
 // Scenes in which a name is sent composed by some computers, and decomposed by others.
 import json
-import server/scenarios { Reply }
+import random
+import unicode
+import server/scenarios { Reply, wait }
 import /src/scenes {
   add_machine, add_route, cancel_at, finish_at, hire, load_on, logged_in, outcome, set_margin,
-  start_on, statuses, with_server,
+  rework_at, run_step, start_on, statuses, with_server,
 }
 
 with scenarios
@@ -42,5 +44,48 @@ test "the composed and decomposed spellings of a step or a group are one name" {
     expect outcome(finish_at(operator, "A", decomposed)) == "200"
     expect outcome(set_margin(logged_in("boss"), "r", decomposed, "coat", 60)) == "200"
     expect outcome(post_route("twice", [composed, decomposed], "coater")) == "400 bad_route"
+  })
+}
+
+// Spells each character either way.
+fn spell(name: Str, edit rng: random.Rng) -> Text {
+  name.char_list().map(c => if rng.below(2) == 0 { "{c}" } else { unicode.nfd("{c}") }).join("")
+}
+
+// The last two are as long as a name may be, and three and four times that when decomposed.
+const samples: List<Text> = ["세정", "séchage", "공".repeat(64), "\u{1f82}".repeat(64)]
+
+test "every name in every request may be spelled any way" {
+  with_server(() => {
+    (name, boss) = (each(samples), logged_in("boss"))
+    var rng = random.new(each(0..3))
+    for id in ["w1", "w2"] { add_machine(id, spell(name, edit rng)) }
+
+    [first, second, from, back, group] =
+      List.filled_by(5, _ => spell(name, edit rng)) else panic("there are five")
+    route = """
+      \{"id":"r","max_reworks":1,"steps":[
+      \{"name":"{first}","group":"{group}","seconds_per_carrier":60},
+      \{"name":"코팅","group":"{second}","seconds_per_carrier":60}],"limits":[
+      \{"from":"{from}","to":"{spell("코팅", edit rng)}","max_seconds":60,
+      "on_expiry":\{"rework_at":"{back}"}}]}
+      """
+    expect outcome(boss.post("/routes", route)) == "201"
+    expect outcome(set_margin(boss, "r", spell(name, edit rng), spell("코팅", edit rng), 9))
+      == "200"
+    load_on(boss, "r", "A", ["a"])
+    expect statuses(boss, "w1") == "A ready" and statuses(boss, "w2") == "A ready"
+    expect outcome(start_on(boss, "A", spell(name, edit rng), "w1")) == "200"
+    expect outcome(cancel_at(boss, "A", spell(name, edit rng))) == "200"
+    run_step(boss, "A", spell(name, edit rng), "w2")
+    wait(2m)
+    expect outcome(rework_at(boss, "A", spell(name, edit rng))) == "200"
+
+    // What's refused is refused in any spelling.
+    expect outcome(start_on(boss, "A", spell("코팅", edit rng), "w1")) == "409 wrong_step"
+    expect outcome(post_route("twice", [first, second], group)) == "400 bad_route"
+    too_long = spell("공".repeat(65), edit rng)
+    expect post_route("long", [too_long], group).status() == 400
+    expect start_on(boss, "A", too_long, "w1").status() == 400
   })
 }
