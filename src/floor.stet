@@ -170,8 +170,15 @@ pub fn rework(edit state: State, id: Id, step_name: Str, now: Moment) {
 
   var returning = error.found(state.carriers.get(id))
   its_route = state.route_of(returning)
-  step = its_route.steps.find_where(each => each.name == step_name)
+  var step = its_route.steps.find_where(each => each.name == step_name)
     else fail error.conflict("the route has no such step", code: "wrong_step")
+
+  // An old route may have two steps of that name, and the one that's due is meant.
+  if returning.sheets.first()?.verdict(its_route.max_reworks, now) is some(:rework(due))
+      and its_route.steps[due].name == step_name {
+    step = due
+  }
+
   returning.rework(step, its_route.max_reworks, now)
   state.carriers.put(id, returning)
 }

@@ -2,7 +2,8 @@
 import random
 import server/saved_state
 import ./factory/forecast { Breach }
-import ./factory/route { Limit, Route }
+import ./factory/machine { Machine }
+import ./factory/route { Limit, Route, Step }
 import ./random_factories { bridged_factory, random_factory, set_random_margins, step_count }
 
 const noon = Moment.from_seconds(1_800_000_000)
@@ -333,4 +334,20 @@ test "through any mix of reports, each sheet has the clocks and reworks of a pla
 
   expect finished > 100 and scrapped > 100 and reworks > 100  // Every ending was tried.
   expect expired_by_cancels > 10
+}
+
+test "glass is reworked on an old route whose steps were one name in two spellings" {
+  var state = State {}
+  state.machines.put("m", Machine { group: "g" })
+  steps = List.filled(3, Step { name: "세정", group: "g", per_carrier: 1m, per_sheet: 0s })
+  limit = Limit { from: 1, to: 2, max_wait: 1m, rework_at: 1 }
+  state.routes.put("r", Route { steps, limits: [limit], max_reworks: 1 })
+  load(edit state, "A", "r", ["a"], noon)
+  for _ in 0..2 {
+    start(edit state, "A", "세정", "m", noon)
+    finish(edit state, "A", "세정", none, noon)
+  }
+
+  rework(edit state, "A", "세정", noon + 2m)
+  expect state.carriers.get("A")?.step == 1
 }

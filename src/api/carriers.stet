@@ -6,7 +6,7 @@ import server/http { Request, Response, SignedIn }
 import server/verbs { Verbs }
 import /src/factory/carrier { ScrapReason, max_sheets }
 import /src/factory/forecast { Breach }
-import /src/factory/names { Id, Name }
+import /src/factory/names { Id, Spelling }
 import /src/floor
 import /src/state { State, database }
 import ./views { CarrierSummary, HoldView, SheetView }
@@ -77,7 +77,7 @@ fn load(caller: SignedIn<Text>, request: Request, form: Load) -> Response {
   })
 }
 
-data Start is Json { step: Name, machine: Id }
+data Start is Json { step: Spelling, machine: Id }
 
 data Held is Json {
   error: Text = "held",
@@ -87,7 +87,7 @@ data Held is Json {
 
 fn start_step(caller: SignedIn<Text>, request: Request, id: Id, form: Start) -> Response {
   database.write(request, caller, (state, tx) => {
-    floor.start(edit state, id, form.step, form.machine, tx.now) catch Breach(breach) {
+    floor.start(edit state, id, form.step.name(), form.machine, tx.now) catch Breach(breach) {
       return http.json(409, json.encode(Held { hold: views.hold_view(state, breach) }))
     }
 
@@ -95,20 +95,20 @@ fn start_step(caller: SignedIn<Text>, request: Request, id: Id, form: Start) -> 
   })
 }
 
-data Cancel is Json { step: Name }
+data Cancel is Json { step: Spelling }
 
 fn cancel_start(caller: SignedIn<Text>, request: Request, id: Id, form: Cancel) -> Response {
   database.write(request, caller, (state, tx) => {
-    floor.cancel(edit state, id, form.step)
+    floor.cancel(edit state, id, form.step.name())
     reply(200, state, id, tx.now)
   })
 }
 
-data Finish is Json { step: Name, at: Moment? = none }
+data Finish is Json { step: Spelling, at: Moment? = none }
 
 fn finish_step(caller: SignedIn<Text>, request: Request, id: Id, form: Finish) -> Response {
   database.write(request, caller, (state, tx) => {
-    floor.finish(edit state, id, form.step, form.at, tx.now)
+    floor.finish(edit state, id, form.step.name(), form.at, tx.now)
     reply(200, state, id, tx.now)
   })
 }
@@ -125,12 +125,12 @@ fn move(caller: SignedIn<Text>, request: Request, id: Id, form: Move) -> Respons
 
 // A verdict can worsen while the operator acts on it. So these two reports say what was done, and
 // are refused if that's not the verdict.
-data Rework is Json { step: Name }
+data Rework is Json { step: Spelling }
 data Scrap is Json { sheets: SheetIds, reason: ScrapReason }
 
 fn rework(caller: SignedIn<Text>, request: Request, id: Id, form: Rework) -> Response {
   database.write(request, caller, (state, tx) => {
-    floor.rework(edit state, id, form.step, tx.now)
+    floor.rework(edit state, id, form.step.name(), tx.now)
     reply(200, state, id, tx.now)
   })
 }

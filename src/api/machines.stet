@@ -5,7 +5,7 @@ import time
 import server/http { Request, Response, SignedIn }
 import server/verbs { Verbs }
 import /src/factory/machine { Machine }
-import /src/factory/names { Id, Name }
+import /src/factory/names { Id, Spelling }
 import /src/floor
 import /src/roles { Engineer }
 import /src/state { State, database }
@@ -53,12 +53,13 @@ fn list(_: SignedIn<Text>, request: Request) -> MachineList {
   })
 }
 
-data NewMachine is Json { id: Id, group: Name }
+data NewMachine is Json { id: Id, group: Spelling }
 
 fn add(engineer: Engineer, request: Request, new: NewMachine) -> Response {
+  group = new.group.new_name("group")
   database.write(request, engineer.caller, (state, tx) => {
     if state.machines.has(new.id) { fail error.conflict("that id is in use", code: "id_taken") }
-    state.machines.insert(new.id, Machine { group: new.group })
+    state.machines.insert(new.id, Machine { group })
     http.json_of(201, view(state, new.id, tx.now))
   })
 }

@@ -4,7 +4,7 @@ import format
 import json { Json }
 import server/http { Request, Response, SignedIn }
 import server/verbs { Verbs }
-import /src/factory/names { Id, Name }
+import /src/factory/names { Id, Spelling }
 import /src/factory/route { Limit, Route, Step, StepNumber, max_steps }
 import /src/roles { Engineer }
 import /src/state { State, database }
@@ -13,8 +13,8 @@ pub fn add_routes(edit router: http.Router<Text>) {
   router.read("GET /routes/:id", show)
   router.write("POST /routes/:id/margins", change_margin)
 
-  // The largest route is over the usual limit, if its names are long and not ASCII.
-  router.with(http.Options { max_body: 512 << 10 }, group => group.write("POST /routes", add))
+  // The largest route is over the usual limit, if its names are long and decomposed.
+  router.with(http.Options { max_body: 1 << 20 }, group => group.write("POST /routes", add))
 }
 
 const year_in_seconds = 365 * 24 * 3_600
@@ -23,16 +23,16 @@ type Seconds = Int where 0 <= it <= year_in_seconds
 type Reworks = Int where 0 <= it <= 100
 
 data StepForm {
-  name: Name,
-  group: Name,
+  name: Spelling,
+  group: Spelling,
   seconds_per_carrier: Seconds = 0,
   seconds_per_sheet: Seconds = 0,
 }
 
 // This is "scrap", or {"rework_at": "clean"}. It has no default, since either could be costly.
-type OnExpiry = scrap | rework_at(Name)
+type OnExpiry = scrap | rework_at(Spelling)
 
-data LimitForm { from: Name, to: Name, max_seconds: Seconds, on_expiry: OnExpiry }
+data LimitForm { from: Spelling, to: Spelling, max_seconds: Seconds, on_expiry: OnExpiry }
 
 type StepForms = List<StepForm> where 1 <= it.size <= max_steps, "must have 1 to 100 steps"
 type LimitForms = List<LimitForm> where it.size <= 50, "must have at most 50 limits"
@@ -58,7 +58,7 @@ fn show(_: SignedIn<Text>, request: Request, id: Str) -> Response {
   database.read(request, state => http.json_of(200, view(state, id)))
 }
 
-data MarginForm is Json { from: Name, to: Name, margin_seconds: Seconds }
+data MarginForm is Json { from: Spelling, to: Spelling, margin_seconds: Seconds }
 
 fn change_margin(engineer: Engineer, request: Request, id: Id, form: MarginForm) -> Response {
   database.write(request, engineer.caller, (state, _) => {
@@ -73,9 +73,10 @@ fn MarginForm.apply(self, edit state: State, route_id: Id) {
 
   its_route = error.found(state.routes.get(route_id))
   steps = its_route.steps
-  shortest = its_route.limits
-      .filter(limit => steps[limit.from].name == @from and steps[limit.to].name == @to)
-      .min_by(limit => limit.max_wait)
+  (from, to) = (@from.name(), @to.name())
+  named =
+    its_route.limits.filter(limit => steps[limit.from].name == from and steps[limit.to].name == to)
+  shortest = named.min_by(limit => limit.max_wait)
     else fail error.bad_request("the route has no limit between those steps", code: "no_limit")
   margin = @margin_seconds * 1s
   if margin > shortest.max_wait {
@@ -83,7 +84,8 @@ fn MarginForm.apply(self, edit state: State, route_id: Id) {
   }
 
   var changed = state.margins_of(route_id)
-  changed.set(shortest.from, shortest.to, margin)
+  for limit in named { changed.set(limit.from, limit.to, margin) }
+
   state.margins.put(route_id, changed)
 }
 
@@ -94,13 +96,15 @@ fn invalid(field: Str, reason: error.Sentence) -> error.Error {
 fn RouteForm.to_route(self) -> Route {
   var result = Route { steps: [], limits: [], max_reworks: @max_reworks }
   for at, form in @steps {
-    if result.steps.any(step => step.name == form.name) {
+    name = form.name.new_name("steps[{at}].name")
+    group = form.group.new_name("steps[{at}].group")
+    if result.steps.any(step => step.name == name) {
       fail invalid("steps[{at}].name", "another step has that name")
     }
 
     (per_carrier, per_sheet) = (form.seconds_per_carrier * 1s, form.seconds_per_sheet * 1s)
     if per_carrier + per_sheet == 0s { fail invalid("steps[{at}]", "a step has to take some time") }
-    result.steps.push(Step { name: form.name, group: form.group, per_carrier, per_sheet })
+    result.steps.push(Step { name, group, per_carrier, per_sheet })
   }
 
   for at, form in @limits {
@@ -132,7 +136,8 @@ fn LimitForm.to_limit(self, steps: [Step], field: Str) -> Limit {
   Limit { from: first, to: last, max_wait: @max_seconds * 1s, rework_at }
 }
 
-fn step_named(steps: [Step], name: Str, field: Str) -> StepNumber {
+fn step_named(steps: [Step], spelling: Spelling, field: Str) -> StepNumber {
+  name = spelling.name()
   steps.find_where(step => step.name == name) else fail invalid(field, "no step has that name")
 }
 
@@ -148,8 +153,8 @@ data RouteView is Json {
 fn view(state: State, id: Str) -> RouteView {
   (shown, its_margins) = (error.found(state.routes.get(id)), state.margins_of(id))
   steps = shown.steps.map(step => StepForm {
-    name: step.name,
-    group: step.group,
+    name: Spelling(step.name),
+    group: Spelling(step.group),
     seconds_per_carrier: step.per_carrier.seconds(),
     seconds_per_sheet: step.per_sheet.seconds(),
   })

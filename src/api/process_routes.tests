@@ -103,3 +103,15 @@ test "when engineers set two of a route's margins at once, both are kept" {
     expect statuses == [200, 200] and margins_in(operator.get("/routes/panel")) == [300, 600]
   })
 }
+
+test "a margin is set on each limit of an old route whose steps now have those names" {
+  var stored = State {}
+  steps = List.filled(3, Step { name: "세정", group: "g", per_carrier: 1m, per_sheet: 0s })
+  limits = List.filled_by(2, at => Limit { from: at, to: at + 1, max_wait: 1m, rework_at: none })
+  stored.routes.put("r", Route { steps, limits, max_reworks: 0 })
+  MarginForm { from: Spelling("세정"), to: Spelling("세정"), margin_seconds: 9 }.apply(
+    edit stored,
+    "r",
+  )
+  expect limits.all(limit => stored.margins_of("r").on(limit) == 9s)
+}

@@ -1,4 +1,6 @@
 // A machine works on one carrier at a time. Any machine in a group can do that group's steps.
+import unicode
+import server/store
 import ./carrier { Run }
 import ./names { Name }
 
@@ -6,6 +8,17 @@ import ./names { Name }
 pub data Stoppage { since: Moment, until: Moment? }
 
 pub data Machine { group: Name, stoppage: Stoppage? = none }
+
+pub Machine is store.Row {
+  version = 2
+  fn upgrade(take old: MachineV1) -> Machine {
+    Machine { group: unicode.nfc(old.group), stoppage: old.stoppage }
+  }
+}
+
+// A machine as it was saved while names were kept as they were spelled.
+data MachineV1 { group: Text, stoppage: Stoppage? = none }
+pub MachineV1 is store.Row
 
 // Stopping a machine that's already stopped only changes the estimate.
 pub fn Machine.stop(edit self, until: Moment?, now: Moment) {

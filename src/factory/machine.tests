@@ -19,3 +19,9 @@ test "a stoppage pauses the step, and can't be counted on to end once it's overd
   expect machine.free_at(run(), noon + 25m) == noon + 80m
   expect machine.free_at(none, noon + 61m) is none
 }
+
+test "a machine that was saved with a decomposed group is read with it composed" {
+  stoppage = Stoppage { since: noon, until: none }
+  saved = MachineV1 { group: unicode.nfd("세정"), stoppage }
+  expect Machine.upgrade(saved) == Machine { group: "세정", stoppage }
+}

@@ -1,4 +1,6 @@
 // A process route: the steps that glass goes through, and how long it may wait between them.
+import unicode
+import server/store
 import ./names { Name }
 
 pub const max_steps = 100
@@ -9,6 +11,25 @@ pub type StepNumber = Int where 0 <= it < max_steps
 // A step is done by any one machine in `group`.
 pub data Step { name: Name, group: Name, per_carrier: Duration, per_sheet: Duration }
   where per_carrier + per_sheet > 0s, "a step has to take some time"
+
+pub Step is store.Row {
+  version = 2
+  fn upgrade(take old: StepV1) -> Step {
+    Step {
+      name: unicode.nfc(old.name),
+      group: unicode.nfc(old.group),
+      per_carrier: old.per_carrier,
+      per_sheet: old.per_sheet,
+    }
+  }
+}
+
+// A step as it was saved while names were kept as they were spelled. A route from then may have two
+// steps that now have one name.
+data StepV1 { name: Text, group: Text, per_carrier: Duration, per_sheet: Duration }
+  where per_carrier + per_sheet > 0s
+
+pub StepV1 is store.Row
 
 // Step `to` has to start within `max_wait` of the end of step `from`. A sheet that misses it goes
 // back to `rework_at`, or is scrapped if that's none. Rework always repeats `from`, which is what
@@ -43,4 +64,10 @@ pub fn Route.timeline(self, sheets: Int) -> List<Duration> {
 pub fn Route.can_keep(self, limit: Limit) -> Bool {
   times = @timeline(1)
   times[limit.to] - times[limit.from + 1] <= limit.max_wait
+}
+
+test "a step that was saved with decomposed names is read with them composed" {
+  (name, group) = (unicode.nfd("세정"), unicode.nfd("세정기"))
+  expect Step.upgrade(StepV1 { name, group, per_carrier: 1m, per_sheet: 2s })
+    == Step { name: "세정", group: "세정기", per_carrier: 1m, per_sheet: 2s }
 }
