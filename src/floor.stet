@@ -167,18 +167,12 @@ pub fn move(edit state: State, source_id: Id, target_id: Id, sheet_ids: [Id]) {
 
 pub fn rework(edit state: State, id: Id, step_name: Str, now: Moment) {
   claim if succeeds and (old state).is_valid() { state.is_valid() }
+  claim if succeeds { history.has_reworked_sheets(old state, state, id, now) }
 
   var returning = error.found(state.carriers.get(id))
   its_route = state.route_of(returning)
-  var step = its_route.steps.find_where(each => each.name == step_name)
+  step = returning.rework_step_named(step_name, its_route, now)
     else fail error.conflict("the route has no such step", code: "wrong_step")
-
-  // An old route may have two steps of that name, and the one that's due is meant.
-  if returning.sheets.first()?.verdict(its_route.max_reworks, now) is some(:rework(due))
-      and its_route.steps[due].name == step_name {
-    step = due
-  }
-
   returning.rework(step, its_route.max_reworks, now)
   state.carriers.put(id, returning)
 }

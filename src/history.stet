@@ -11,6 +11,7 @@ pub fn is_kept(before: State, kept: Sheet, id: Str, holder: Carrier, now: Moment
   claim if before.is_valid() and is_just_started(before, kept, id, holder) { result }
   claim if before.is_valid() and is_just_cancelled(before, kept, id, holder) { result }
   claim if before.is_valid() and is_just_finished(before, kept, id, holder, now) { result }
+  claim if before.is_valid() and is_just_reworked(before, kept, id, holder, now) { result }
 
   some(:in_carrier(source_id)) = before.places.get(kept.id) else return is_new(kept, holder)
   some(true) == before.carriers.read(source_id, source => {
@@ -124,6 +125,30 @@ spec fn is_just_finished(
 pub spec fn has_finished_sheets(before: State, after: State, id: Text, now: Moment) -> Bool {
   if after.carriers.row(id) is some(holder) {
     every each in holder.sheets { is_just_finished(before, each, id, holder, now) }
+  }
+}
+
+// Whether the sheet has been sent back in its carrier, as its clocks asked.
+spec fn is_just_reworked(
+  before: State,
+  kept: Sheet,
+  id: Text,
+  holder: Carrier,
+  now: Moment,
+) -> Bool {
+  before.carriers.row(id) is some(source)
+    and source.route == holder.route
+    and source.run is none
+    and holder.run is none
+    and any was in source.sheets {
+      was.id == kept.id and is_reworked(was, kept, holder.step, now)
+    }
+}
+
+// Whether that's so of every sheet that the carrier `id` now holds.
+pub spec fn has_reworked_sheets(before: State, after: State, id: Text, now: Moment) -> Bool {
+  if after.carriers.row(id) is some(holder) {
+    every each in holder.sheets { is_just_reworked(before, each, id, holder, now) }
   }
 }
 
