@@ -1,12 +1,14 @@
 // Tries the built server with the largest route, the fullest carriers and the most of them that it
 // allows, and then kills it to see that all of that was on the disk. Lastly it sets margins
-// that all the waiting glass is in, and cancels two starts.
+// that all the waiting glass is in, cancels two starts, and stops a machine until all of that glass
+// has expired.
 //
 // This runs in an empty folder, with the program's path in PROGRAM, a free port in PORT, and its
 // address in URL.
 import exec
 import json { Json }
 import settings
+import time
 import web
 
 const step_count = 100
@@ -19,7 +21,8 @@ data Session is Json { token: Text }
 data Totals is Json { started: Int, in_progress: Int }
 data Entry { status: Text }
 data Queue is Json { waiting_count: Int, order: List<Entry> }
-data Risks is Json { count: Int }
+data Risk { risk: Text }
+data Risks is Json { count: Int, risks: List<Risk> }
 
 // Starts the server, and waits until it says that it's ready.
 fn start() -> exec.Child {
@@ -150,6 +153,22 @@ fn try_cancels(api: web.Client) {
   }
 }
 
+// Every carrier with a clock will expire before its last step.
+fn try_stoppage(api: web.Client) {
+  stop = json.object().put("until", time.format(Clock.now() + 1_000h))
+  post(api, "/machines/m{step_count - 1}/stop", stop.finish())
+  listed = api.get_json<Risks>("/risks?skip={full_carriers * sheets_per_carrier}")
+  if listed.risks.map(each => each.risk) != ["late", "late"] {
+    panic("glass behind a stoppage isn't late")
+  }
+
+  if api.get_json<Queue>("/machines/m0/queue?limit=2").order.any(entry => entry.status != "held") {
+    panic("a carrier isn't held for a stoppage")
+  }
+
+  post(api, "/carriers/c0/start", json.object().put("step", name(1)).put("machine", "m1").finish())
+}
+
 fn main() {
   url = settings.url("URL") else panic("URL isn't set")
   var api = web.Client { site: web.site(url) }, server = start()
@@ -178,5 +197,6 @@ fn main() {
   post(api, "/carriers/c0/start", json.object().put("step", name(1)).put("machine", "m1").finish())
   try_margins(api)
   try_cancels(api)
+  try_stoppage(api)
   if exec.stop(server, :term, 10s) is not :exited(0) { panic("the server didn't stop cleanly") }
 }

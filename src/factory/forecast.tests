@@ -1,4 +1,5 @@
-// Compares the forecast with a model that steps through a small factory a minute at a time.
+// Compares the forecast with a model that steps through a small factory a minute at a time. No
+// carrier is given a setback here, so this is about the queues alone. planning.tests has both.
 import random
 import ./carrier { Carrier }
 import ./margins { Margins }
