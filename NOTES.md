@@ -1,12 +1,7 @@
 # Notes
 
 ## Open questions
-- Should a cancel bring back the limits that its start had met? The ticket doesn't say. They come
-  back here, with their first deadlines, or a start and a cancel would get expired glass past rule 1.
-  So glass that sat in a machine by mistake may be expired as soon as it's cancelled.
-- What should happen to a start that was saved before cancels existed, if a limit ends at its step?
-  The clocks that it stopped weren't kept, and a guess could break rule 1 or 3. So its cancel gets
-  409 `clocks_unknown`, and it can only be finished.
+None.
 
 ## Rules that must always hold
 1. Expired glass never starts another step until it has been sent back for rework.
@@ -31,6 +26,10 @@
     would be held without margins.
 13. A cancel changes no total, and no other carrier's sheets.
 14. A cancel that's refused changes nothing.
+15. No glass is held, or called `late`, on account of a step that a stoppage will keep another
+    carrier from starting. README.md gives the limit of this, under "Carriers that can't start".
+16. An `in_margin` entry never projects a wait over its limit.
+17. Whether a name is composed or decomposed never changes what a request does.
 
 ## Other rules
 - A limit runs from the end of its `from` step to the start of its `to` step, through stoppages and
@@ -77,7 +76,11 @@
 - Glass that's past its target is still in time, and still takes its machines in the forecast.
 - By targets, "the first to run out" is the first to pass its target. A risk's `deadline` is when
   that limit would really run out, and is an estimate if its clock hasn't started.
-- The forecast leaves out expired sheets, and expects the rest of their carrier to go ahead.
+- The forecast leaves out expired sheets, and expects the rest of their carrier to go ahead. If only
+  some of its sheets have a carrier held, it expects the hold to last until those expire.
+- A carrier with too many sheets for a limit is taken to stay held, until it's split.
+- The start that's being asked about isn't yet a running step. So it's still held if it would make
+  other glass late, though that glass could be held in turn, and go later.
 - The forecast follows each carrier until no clock is running on it, through limits that follow on
   from each other. It allows no time for transport, so engineers should put that in a step's time.
 - The forecast takes an overdue step to end now. It takes a stoppage with no `until`, or one that
@@ -88,8 +91,9 @@
 - A start can be cancelled until its finish is reported, even past its planned end, or while its
   machine is stopped, which it stays. The machine is empty at once, and the carrier waits for the
   same step, as it has since it first came to it. Sheets that were scrapped stay scrapped.
-- A cancel starts no limit, and isn't a rework. Each sheet has the clocks that it had before the
-  start, and the time in the machine counts against them.
+- A cancel starts no limit, and isn't a rework. Each sheet gets back the clocks that it had before
+  the start, with their first deadlines. So glass may be expired as soon as it's cancelled.
+- A start whose clocks weren't saved can only be finished, if a limit ends at its step.
 - The start after a cancel is a new one. It may be on any machine of the group, takes the step's
   whole time, and can be held, or refused as expired.
 - Sheets only move between carriers that are waiting at the same step of the same route. A merged
@@ -98,7 +102,9 @@
 - A report that leaves its carrier empty gets 204, and the carrier's id is free again. A move replies
   with the carrier that received the sheets. A sheet's id is never free again.
 - Ids are 1 to 64 ASCII letters, digits, `-` or `_`. Step and group names may be in any language.
-  They're compared exactly, so composed and decomposed Hangul make different names.
+  They're 1 to 64 characters once composed (NFC), and replies show them so. Case and spaces count.
+- If a saved route has a step in each spelling of one name, a rework goes to the one that's due, and
+  a margin is for every limit between steps of the names given.
 - A route is refused if a group has no machine, if one sheet couldn't keep a limit even with no
   queue, or if rework wouldn't repeat the limit's `from` step. No time in it may be over a year.
 - An `until`, a `free_at` or a risk's `deadline` after the year 9999 is shown as the end of that

@@ -48,7 +48,7 @@ sooner than the time at which all the other work in its area would be over, done
 A carrier that could go last is left out of that work for the rest, so any number can line up.
 
 - The work is what's left of each step that's running, and each step that a carrier has still to
-  wait for under a limit. It's counted from when every group in the area has a machine back from its
+  start under a limit. It's counted from when every group in the area has a machine back from its
   stoppage, and any glass that's being worked on for it elsewhere has arrived.
 - An area is the groups of machines that the routes in use pass between while a limit is running.
 - If the forecast has one of the carrier's own sheets late all the same, it isn't held for other
@@ -63,6 +63,27 @@ work that takes longer than they can spare, such as a long step or a long stoppa
 than could go one after another. The service gives none of them up. Look in `/risks`, and merge or
 scrap. For the same reasons, a carrier in a crowded area may be let onto a machine that more urgent
 glass needs, so follow the order there.
+
+## Carriers that can't start
+
+Before a forecast, each carrier is judged against just the stoppages and the steps now running.
+
+- **If every sheet will have expired by its turn,** it delays nobody from that step on, and is still
+  `late`. With any sheet in time it counts in full, even if it's past a target.
+- **If it's held for its own sake,** it delays nobody until that hold would lift. It's `late` only if
+  that's too late for it. Its own start is still judged as if it went straight on.
+
+Steps that it will never start don't count as work, or toward an area, for who could go last.
+
+**Where it depends on which waiting carrier goes first, a carrier still counts** as if it would
+start, since a wrong guess would let in glass that then expires. Glass can then be held, or called
+`late`, on its account. A hold for a limit that only starts at a later step can be such a case:
+
+- A queue on the way can lift it. So those holds count only if a forecast without them has one of
+  their carriers late, and then they all do. During a stoppage, it also counts for a carrier that
+  has the time to wait until its way is clear.
+- It lifts early if the carrier could go last at a step on the way. That's taken to be possible once
+  its own machines are free, though other work in its area may put it off.
 
 ## Margins
 
@@ -84,6 +105,12 @@ forecast has one of its sheets late, or else `in_margin` if the forecast by targ
 target. Expired sheets don't count. An entry names a limit as a hold would, and `deadline` is when
 that limit would really run out. `late` comes first, then the earliest `deadline`, and then the id.
 
+- Glass that will expire while it's held for its own sake is listed under the running limit that
+  runs out first, and not the limit that it's held for. `projected_seconds` is the wait that it would
+  have if it went on when its way is clear, and is left out unless that's known and over the limit.
+- **A carrier isn't listed `in_margin` if its entry would project a wait over `max_seconds`.** Fewer
+  carriers give way by targets than really will, and the forecast by limits has ruled that wait out.
+
     {"count":1,"risks":[{"risk":"in_margin","carrier":"A","from":"clean","to":"coat",
      "max_seconds":1800,"margin_seconds":900,"projected_seconds":1200,
      "deadline":"2027-01-07T09:30:00.000Z"}]}
@@ -98,6 +125,12 @@ promptly, and look at the reply's `expired_count`.
 Builds from before cancels didn't keep those clocks. If one of them saved the start, and a limit
 ends at that step, the cancel gets 409 `clocks_unknown`. Those builds won't open this one's data
 once it has saved a start, so back up before you upgrade.
+
+## Names
+
+The composed and decomposed spellings of a step or a group are one name, and replies show it
+composed. Names that earlier builds saved are composed as they're read. Those builds won't open this
+one's data, so back up before you upgrade.
 
 ## Endpoints
 
@@ -145,6 +178,9 @@ sheets in each carrier have different clocks. A carrier in a machine also keeps 
 for a cancel, which adds up to 270 MB if all 1,000 machines hold such carriers. A cancel takes about
 3 ms.
 
+Finding the carriers that can't start adds about 20 ms on the second of those floors. A hold for a
+limit that starts at a later step can take one more forecast, which made a start 0.7 s there.
+
 Margins cost nothing until there's glass on a route that has one. A start then takes up to twice as
 many forecasts. On the first of those floors it took about 45 ms. On the second it took about 0.7 s,
 or up to 1.5 s if any glass would miss a target, and with full carriers up to 1.8 s. Each entry on a
@@ -182,7 +218,8 @@ ones that were sent, and that the reply shows them truly.
 
 It's proved that holds follow the forecast, but not that the forecast is right, and a wrong one can
 cost glass. **These are only tested:** the forecast's waits and who it finds late, by limits or by
-targets; who could go last; the estimate of when a running step ends; and that a hold ever lifts.
+targets; who can't start, and until when; who could go last; the estimate of when a running step
+  ends; and that a hold ever lifts.
 - (2) The forecast is given every machine, what's in it and when it should be free, and every carrier
   that waits under a limit, with its unexpired sheets' clocks and its route's margins. The start in
   question takes its machine for the step's planned time.
@@ -215,6 +252,7 @@ targets; who could go last; the estimate of when a running step ends; and that a
 - (13, 14) A cancel changes nothing that's stored but its own carrier, and nothing at all if it's
   refused. A carrier that has just started can always be cancelled, and is then exactly as it was,
   with the same deadlines.
+- (16) An `in_margin` entry's wait is never over its limit. Who is listed is only tested.
 - A move takes exactly the named sheets.
 
 **Checked on every change,** which is refused if it fails
@@ -229,10 +267,17 @@ targets; who could go last; the estimate of when a running step ends; and that a
   minute-by-minute model of each sheet in who is late, under which limit and after how long a wait.
   The test requires merged carriers with mixed clocks, partly expired carriers, paused steps,
   carriers that give way with a clock running, and holds for carriers that are already late to come
-  up. In 1,000 more, built by hand, the forecast names the same late carriers as a second model.
+  up. So must carriers that never start, and those that are held for a time. In 1,000 more, built by
+  hand, with every carrier counted, the forecast names the same late carriers as a second model.
 - In 150 more, with margins that change under the glass, so do the forecast by targets, each hold by
   a margin and the list of glass at risk. Each carrier that a margin holds there could also afford
   to wait by the real limits.
+- (15) On 2,000 random floors with stoppages, each carrier is also followed alone through real
+  starts. One that never starts is `late`, and changes no hold or risk of any other. On 2,000 more, a
+  lone carrier is `late` just if it goes on to expire, and on another 2,000, one that's held until
+  then is listed with that moment.
+- (17) Every name in every request is spelled at random. The conversion of saved names is tested by
+  itself, and opening an earlier build's data was tried by hand.
 - (11) In 1,000 factories with random margins, no margin holds a carrier that's alone.
 - (9) In 100 factories of split carriers with time to spare, some machine is always at work until all
   the glass has finished. In 100 more, none expires when operators also try carriers out of turn.
