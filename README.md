@@ -219,7 +219,7 @@ ones that were sent, and that the reply shows them truly.
 It's proved that holds follow the forecast, but not that the forecast is right, and a wrong one can
 cost glass. **These are only tested:** the forecast's waits and who it finds late, by limits or by
 targets; who can't start, and until when; who could go last; the estimate of when a running step
-  ends; and that a hold ever lifts.
+ends; and that a hold ever lifts.
 - (2) The forecast is given every machine, what's in it and when it should be free, and every carrier
   that waits under a limit, with its unexpired sheets' clocks and its route's margins. The start in
   question takes its machine for the step's planned time.
