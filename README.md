@@ -249,10 +249,10 @@ ends; and that a hold ever lifts.
   Cutting the order into pages, and each entry's status, are only tested.
 - (12) Setting a margin changes nothing that's stored except margins. That it sets the right one, and
   leaves the others alone, is only tested.
-- (13, 14) A cancel changes nothing that's stored but its own carrier, and nothing at all if it's
+- (13) A cancel changes nothing that's stored but its own carrier, and nothing at all if it's
   refused. A carrier that has just started can always be cancelled, and is then exactly as it was,
   with the same deadlines.
-- (16) An `in_margin` entry's wait is never over its limit. Who is listed is only tested.
+- (15) An `in_margin` entry's wait is never over its limit. Who is listed is only tested.
 - A move takes exactly the named sheets.
 
 **Checked on every change,** which is refused if it fails
@@ -272,11 +272,11 @@ ends; and that a hold ever lifts.
 - In 150 more, with margins that change under the glass, so do the forecast by targets, each hold by
   a margin and the list of glass at risk. Each carrier that a margin holds there could also afford
   to wait by the real limits.
-- (15) On 2,000 random floors with stoppages, each carrier is also followed alone through real
+- (14) On 2,000 random floors with stoppages, each carrier is also followed alone through real
   starts. One that never starts is `late`, and changes no hold or risk of any other. On 2,000 more, a
   lone carrier is `late` just if it goes on to expire, and on another 2,000, one that's held until
   then is listed with that moment.
-- (17) Every name in every request is spelled at random. The conversion of saved names is tested by
+- (16) Every name in every request is spelled at random. The conversion of saved names is tested by
   itself, and opening an earlier build's data was tried by hand.
 - (11) In 1,000 factories with random margins, no margin holds a carrier that's alone.
 - (9) In 100 factories of split carriers with time to spare, some machine is always at work until all
