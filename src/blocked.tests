@@ -8,10 +8,10 @@ import ./factory/risks { Risk }
 import ./factory/route { Route, Step }
 import ./floor
 import ./planning
-import ./random_factories { random_factory, set_random_margins, step_count }
+import ./testing/random_factories { random_factory, set_random_margins, step_count }
 import ./state { State }
-
-const noon = Moment.from_seconds(1_800_000_000)
+import ./testing/states { pass_to }
+import ./testing/times { noon }
 
 // Adds a carrier that has come to some step, with no queue on the way.
 fn add_waiting(edit state: State, id: Id, edit rng: random.Rng) {
@@ -70,21 +70,6 @@ fn free_machines(state: State, id: Str) -> List<Text> {
       machine.group == group and machine.stoppage is none and state.carrier_in(machine_id) is none
     })
     .map(((machine_id, _)) => machine_id)
-}
-
-// Ends the stoppages and the steps that are due.
-fn pass_to(edit state: State, now: Moment) {
-  for (id, machine) in state.machines.all().to_list() {
-    if machine.stoppage?.until == now { floor.resume(edit state, id, now) }
-  }
-
-  for (id, each) in state.carriers.all().to_list() {
-    if each.run is some(run)
-        and run.ends == now
-        and state.machines.get(run.machine)?.stoppage is none {
-      floor.finish(edit state, id, "step{each.step}", none, now)
-    }
-  }
 }
 
 // The floor without the other waiting carriers.

@@ -4,21 +4,17 @@ import server/saved_state
 import ./factory/forecast { Breach }
 import ./factory/machine { Machine }
 import ./factory/route { Limit, Route, Step }
-import ./random_factories { bridged_factory, random_factory, set_random_margins, step_count }
-
-const noon = Moment.from_seconds(1_800_000_000)
-
-fn finish_due_steps(edit state: State, now: Moment) {
-  for (id, each) in state.carriers.all().to_list() {
-    if each.run?.ends == now { finish(edit state, id, "step{each.step}", none, now) }
-  }
+import ./testing/random_factories {
+  bridged_factory, random_factory, set_random_margins, step_count,
 }
+import ./testing/states { pass_to }
+import ./testing/times { noon }
 
 // Reports each step that's due, and gives each free machine the first carrier in its order that
 // isn't held. A start can lift a hold at another machine, so it goes round until nothing is ready.
 // Returns how many were held.
 fn follow_the_order(edit state: State, now: Moment) -> Int {
-  finish_due_steps(edit state, now)
+  pass_to(edit state, now)
   var held = 0
   loop {
     var has_started = false
@@ -123,7 +119,7 @@ test "carriers that have time to spare cost no glass, whichever of them an opera
     for number in 0..1 + rng.below(5) { load_and_split(edit state, "c{number}", edit rng) }
 
     while state.totals.finished < state.totals.started {
-      finish_due_steps(edit state, now)
+      pass_to(edit state, now)
 
       // Any carrier that has over two hours to spare is tried out of its turn.
       for (machine_id, free) in state.machines.all().to_list() {

@@ -1,12 +1,11 @@
 // Spoils each kind of report in each way that would give a sheet a false history.
 import error
-import server/saved_state
 import ./factory/machine { Machine }
 import ./factory/route { Route, Step }
 import ./floor
 import ./state { Ending }
-
-const noon = Moment.from_seconds(1_800_000_000)
+import ./testing/states { broken_rule, change_carrier }
+import ./testing/times { noon }
 
 const outer = Limit { from: 0, to: 3, max_wait: 2h, rework_at: 0 }
 const inner = Limit { from: 1, to: 2, max_wait: 30m, rework_at: 1 }
@@ -31,18 +30,6 @@ fn factory(reports: Int) -> State {
   }
 
   state
-}
-
-// Returns the rule that the edit would break, or "" if there's none.
-fn broken_rule(before: State, now: Moment, make_edit: fn(edit State)) -> Text {
-  var after = copy before, tx = saved_state.fake_tx("ann", now)
-  make_edit(edit after)
-  saved_state.run_rules(before, after, edit tx)
-  if tx.broken_rule is some(broken) { "{broken.text()}" } else { "" }
-}
-
-fn change_carrier(edit state: State, id: Str, change: fn(edit Carrier)) {
-  expect state.carriers.update(id, found => change(edit found))
 }
 
 type Slip = drop_outer | restart_outer | stretch_outer | add_clock | miscount | skip_step

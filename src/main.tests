@@ -6,7 +6,7 @@ import time
 import server/access_test { Customer }
 import server/request_search
 import server/scenarios { Reply, TestClient, wait }
-import ./scenes {
+import ./testing/scenes {
   add_machine, add_member, hire, load_carrier, load_cleaned, logged_in, move_to, open_factory,
   panel_route, rework_at, run_step, scrap_as, set_margin, sheet_totals, start_on, stop_for,
   with_server, cancel_at,

@@ -10,9 +10,8 @@ import ./factory/risks
 import ./factory/route { Limit }
 import ./factory/sheet { WaitClock }
 import ./floor
-import ./random_factories { random_factory, set_random_margins }
-
-const noon = Moment.from_seconds(1_800_000_000)
+import ./testing/random_factories { random_factory, set_random_margins }
+import ./testing/times { noon }
 
 // A carrier, with the clocks of each sheet that was in time when the forecast began. It has its
 // route's `margins` only if it's judged by targets.

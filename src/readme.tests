@@ -1,6 +1,6 @@
 // Runs the calls in README.md's example, as they're written there.
 import server/scenarios { Reply }
-import ./scenes { logged_in, with_server }
+import ./testing/scenes { logged_in, with_server }
 
 with scenarios
 

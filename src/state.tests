@@ -5,37 +5,32 @@ import ./factory/route { Limit }
 import ./factory/sheet { Sheet, WaitClock }
 import ./floor
 import ./roles { Role }
+import ./testing/states { broken_rule, change_carrier }
+import ./testing/times { noon }
 
 const empty_route = Route { steps: [], limits: [], max_reworks: 1 }
 
 const expired_clock = WaitClock {
   limit: Limit { from: 0, to: 1, max_wait: 1h, rework_at: 0 },
-  started: Moment.epoch() - 2h,
+  started: noon - 2h,
 }
 
-const finished = Place.finished(Ending { route: "panel", step: 0, reworks: 0, at: Moment.epoch() })
+const finished = Place.finished(Ending { route: "panel", step: 0, reworks: 0, at: noon })
 
 fn factory() -> State {
   var state = State {}
   state.machines.put("washer", Machine { group: "clean" })
   state.routes.put("panel", empty_route)
-  floor.load(edit state, "A", "panel", ["a1", "a2"], Moment.epoch())
-  floor.load(edit state, "B", "panel", ["b1"], Moment.epoch())
+  floor.load(edit state, "A", "panel", ["a1", "a2"], noon)
+  floor.load(edit state, "B", "panel", ["b1"], noon)
   change_carrier(edit state, "A", found => found.sheets[1].clocks.push(expired_clock))
   state.places.put("done", finished)
   state
 }
 
-// Returns the rule that someone in this role would break by the edit, or "" if there's none.
-fn broken_rule(role: Role, make_edit: fn(edit State)) -> Text {
-  broken_from(factory(), role, state => make_edit(edit state))
-}
-
-fn broken_from(before: State, role: Role, make_edit: fn(edit State)) -> Text {
-  var after = copy before, tx = saved_state.fake_tx("ann", Moment.epoch(), role: roles.rank(role))
-  make_edit(edit after)
-  saved_state.run_rules(before, after, edit tx)
-  if tx.broken_rule is some(broken) { "{broken.text()}" } else { "" }
+// Returns the rule that someone in this role would break by editing `factory()`.
+fn broken_as(role: Role, make_edit: fn(edit State)) -> Text {
+  broken_rule(factory(), noon, role, state => make_edit(edit state))
 }
 
 fn add_machines(edit state: State, count: Int) {
@@ -44,23 +39,23 @@ fn add_machines(edit state: State, count: Int) {
 
 test "only an engineer adds a machine, and it stays in its group" {
   rule = "only an engineer adds a machine, and it stays in its group"
-  expect broken_rule(:engineer, state => add_machines(edit state, 1)) == ""
-  expect broken_rule(:operator, state => add_machines(edit state, 1)) == rule
-  expect broken_rule(:admin, state => state.machines.remove("washer")) == rule
-  expect broken_rule(:admin, state => state.machines.put("washer", Machine { group: "x" })) == rule
+  expect broken_as(:engineer, state => add_machines(edit state, 1)) == ""
+  expect broken_as(:operator, state => add_machines(edit state, 1)) == rule
+  expect broken_as(:admin, state => state.machines.remove("washer")) == rule
+  expect broken_as(:admin, state => state.machines.put("washer", Machine { group: "x" })) == rule
 }
 
 test "there are at most 1,000 machines" {
-  expect broken_rule(:engineer, state => add_machines(edit state, 999)) == ""
-  expect broken_rule(:engineer, state => add_machines(edit state, 1_000)).contains("too many")
+  expect broken_as(:engineer, state => add_machines(edit state, 999)) == ""
+  expect broken_as(:engineer, state => add_machines(edit state, 1_000)).contains("too many")
 }
 
 test "only an engineer adds a route, and it never changes" {
   rule = "only an engineer adds a route, and it never changes"
-  expect broken_rule(:engineer, state => state.routes.put("new", empty_route)) == ""
-  expect broken_rule(:operator, state => state.routes.put("new", empty_route)) == rule
-  expect broken_rule(:admin, state => state.routes.remove("panel")) == rule
-  expect broken_rule(:admin, state => state.routes.put("panel", Route {
+  expect broken_as(:engineer, state => state.routes.put("new", empty_route)) == ""
+  expect broken_as(:operator, state => state.routes.put("new", empty_route)) == rule
+  expect broken_as(:admin, state => state.routes.remove("panel")) == rule
+  expect broken_as(:admin, state => state.routes.put("panel", Route {
     ..empty_route,
     max_reworks: 9,
   })) == rule
@@ -71,7 +66,7 @@ fn broken_by_margin(role: Role, route_id: Str, to: StepNumber, margin: Duration)
   var before = factory(), changed = Margins {}
   before.routes.put("timed", Route { ..empty_route, limits: [expired_clock.limit] })
   changed.set(0, to, margin)
-  broken_from(before, role, state => state.margins.put(route_id, changed))
+  broken_rule(before, noon, role, state => state.margins.put(route_id, changed))
 }
 
 test "only an engineer sets a margin, and it's within its limits" {
@@ -83,25 +78,21 @@ test "only an engineer sets a margin, and it's within its limits" {
   expect broken_by_margin(:admin, "nope", 1, 1s) == rule
 }
 
-fn change_carrier(edit state: State, id: Str, change: fn(edit Carrier)) {
-  expect state.carriers.update(id, found => change(edit found))
-}
-
 test "sheets started equal those in progress, finished and scrapped" {
   rule = "sheets started equal those in progress, finished and scrapped"
-  expect broken_rule(:operator, state => state.totals.started += 1) == rule
-  expect broken_rule(:operator, state => state.totals.finished += 1) == rule
-  expect broken_rule(:operator, state => state.totals.scrapped += 1) == rule
-  expect broken_rule(:operator, state => state.carriers.remove("A")) == rule
+  expect broken_as(:operator, state => state.totals.started += 1) == rule
+  expect broken_as(:operator, state => state.totals.finished += 1) == rule
+  expect broken_as(:operator, state => state.totals.scrapped += 1) == rule
+  expect broken_as(:operator, state => state.carriers.remove("A")) == rule
 }
 
 test "each sheet is in exactly one place" {
   rule = "each sheet is in exactly one place"
-  expect broken_rule(:operator, state => state.places.remove("a1")) == rule
-  expect broken_rule(:operator, state => state.places.put("a1", :in_carrier("B"))) == rule
-  expect broken_rule(:operator, state => state.places.put("new", :in_carrier("B"))) == rule
-  expect broken_rule(:operator, state => state.places.put("a1", finished)) == rule
-  expect rule == broken_rule(:operator, state => {
+  expect broken_as(:operator, state => state.places.remove("a1")) == rule
+  expect broken_as(:operator, state => state.places.put("a1", :in_carrier("B"))) == rule
+  expect broken_as(:operator, state => state.places.put("new", :in_carrier("B"))) == rule
+  expect broken_as(:operator, state => state.places.put("a1", finished)) == rule
+  expect rule == broken_as(:operator, state => {
     change_carrier(edit state, each("A", "B"), found => found.sheets.push(Sheet { id: "a1" }))
     state.totals.started += 1
   })
@@ -109,15 +100,15 @@ test "each sheet is in exactly one place" {
 
 test "a sheet starts in a carrier, is never forgotten, and ends only once" {
   rule = "a sheet starts in a carrier, is never forgotten, and ends only once"
-  expect broken_rule(:operator, state => state.places.put("new", finished)) == rule
-  expect broken_rule(:operator, state => state.places.remove("done")) == rule
-  expect rule == broken_rule(:operator, state => {
+  expect broken_as(:operator, state => state.places.put("new", finished)) == rule
+  expect broken_as(:operator, state => state.places.remove("done")) == rule
+  expect rule == broken_as(:operator, state => {
     change_carrier(edit state, "B", found => found.sheets.push(Sheet { id: "done" }))
     state.places.put("done", :in_carrier("B"))
     state.totals.started += 1
   })
 
-  expect rule == broken_rule(:operator, state => {
+  expect rule == broken_as(:operator, state => {
     change_carrier(edit state, "A", found => found.sheets.truncate(1))
     state.places.remove("a2")
     state.totals.started -= 1
@@ -126,38 +117,36 @@ test "a sheet starts in a carrier, is never forgotten, and ends only once" {
 
 test "each total counts the sheets that it names" {
   rule = "each total counts the sheets that it names"
-  expect broken_rule(:operator, state => scrap_damaged(edit state, "A", "a1")) == ""
+  expect broken_as(:operator, state => scrap_damaged(edit state, "A", "a1")) == ""
 
   // Each of these leaves the sum as it should be.
-  expect rule == broken_rule(:operator, state => {
+  expect rule == broken_as(:operator, state => {
     scrap_damaged(edit state, "A", "a1")
     state.totals.scrapped -= 1
     if each(true, false) { state.totals.finished += 1 } else { state.totals.started -= 1 }
   })
 
-  expect rule == broken_rule(:operator, state => {
+  expect rule == broken_as(:operator, state => {
     state.totals.started += 1
     if each(true, false) { state.totals.finished += 1 } else { state.totals.scrapped += 1 }
   })
 }
 
 fn scrap_damaged(edit state: State, id: Str, sheet_id: Str) {
-  floor.scrap(edit state, id, [sheet_id], :damaged, Moment.epoch())
+  floor.scrap(edit state, id, [sheet_id], :damaged, noon)
 }
 
 fn load_carriers(edit state: State, count: Int) {
-  for i in 0..count {
-    floor.load(edit state, "c{i}", "panel", ["s{i}"], Moment.epoch())
-  }
+  for i in 0..count { floor.load(edit state, "c{i}", "panel", ["s{i}"], noon) }
 }
 
 test "at most 5,000 carriers hold sheets" {
-  expect broken_rule(:operator, state => load_carriers(edit state, 4_998)) == ""
-  expect broken_rule(:operator, state => load_carriers(edit state, 4_999)).contains("Too many")
+  expect broken_as(:operator, state => load_carriers(edit state, 4_998)) == ""
+  expect broken_as(:operator, state => load_carriers(edit state, 4_999)).contains("Too many")
 }
 
 fn put_in_washer(edit state: State, id: Str) {
-  run = Run { machine: "washer", started: Moment.epoch(), ends: Moment.epoch() }
+  run = Run { machine: "washer", started: noon, ends: noon }
   change_carrier(edit state, id, found => found.run = Run {
     ..run,
     sheets_before: Frozen.of(found.sheets),
@@ -172,16 +161,16 @@ test "no machine holds two carriers" {
 }
 
 test "expired glass never starts a step" {
-  expect broken_rule(:operator, state => put_in_washer(edit state, "B")) == ""
-  expect broken_rule(:admin, state => put_in_washer(edit state, "A"))
+  expect broken_as(:operator, state => put_in_washer(edit state, "B")) == ""
+  expect broken_as(:admin, state => put_in_washer(edit state, "A"))
     == "expired glass never starts a step"
 }
 
 test "a sheet keeps its clocks and rework count when carriers split or merge" {
   rule = "a sheet's clocks and rework count change only as its own step or rework requires"
   target = each("B", "new")
-  expect broken_rule(:operator, state => floor.move(edit state, "A", target, ["a2"])) == ""
-  expect rule == broken_rule(:operator, state => {
+  expect broken_as(:operator, state => floor.move(edit state, "A", target, ["a2"])) == ""
+  expect rule == broken_as(:operator, state => {
     floor.move(edit state, "A", target, ["a2"])
     change_carrier(edit state, target, found => match each(0..4) {
       0 => for edit moved in found.sheets { moved.clocks.clear() }
@@ -199,7 +188,7 @@ fn broken_by_rework(reworks: Size) -> Text {
     found.sheets[0] = Sheet { id: "b1", reworks, clocks: [expired_clock] }
   })
 
-  broken_from(before, :admin, state => {
+  broken_rule(before, noon, :admin, state => {
     change_carrier(edit state, "B", found => found.sheets[0].send_back(0))
   })
 }

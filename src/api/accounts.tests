@@ -1,5 +1,5 @@
 import server/scenarios { anonymous }
-import /src/scenes { add_member, hire, logged_in, outcome, with_server }
+import /src/testing/scenes { add_member, hire, logged_in, outcome, with_server }
 
 with scenarios
 

@@ -1,7 +1,7 @@
 // Scenes in which a start that was reported by mistake is cancelled.
 import tasks
 import server/scenarios { TestClient, kill, start, wait }
-import /src/scenes {
+import /src/testing/scenes {
   add_machine, add_route, cancel_at, finish_at, hire, load_on, logged_in, outcome, run_step,
   scrap_as, sheet_totals, start_on, statuses, with_server, load_cleaned, move_to, open_factory,
   rework_at,

@@ -1,7 +1,7 @@
 import tasks
 import time
 import server/scenarios { kill, start, wait }
-import /src/scenes {
+import /src/testing/scenes {
   finish_at, load_carrier, load_cleaned, move_to, rework_at, scrap_as, run_step, start_on,
   open_factory, outcome, sheet_totals, with_server,
 }

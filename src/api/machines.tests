@@ -1,7 +1,7 @@
 import json
 import time
 import server/scenarios { anonymous, kill, start, wait }
-import /src/scenes {
+import /src/testing/scenes {
   hire, load_carrier, load_cleaned, open_factory, outcome, start_on, stop_for, with_server,
 }
 

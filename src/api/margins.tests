@@ -3,7 +3,7 @@ import json
 import tasks
 import time
 import server/scenarios { Reply, TestClient, kill, start, wait }
-import /src/scenes {
+import /src/testing/scenes {
   add_machine, add_route, held_for, hire, load_on, logged_in, outcome, run_step, set_margin,
   start_on, statuses, with_server, finish_at, sheet_totals, move_to, risks,
 }

@@ -3,7 +3,7 @@ import json
 import random
 import unicode
 import server/scenarios { Reply, wait }
-import /src/scenes {
+import /src/testing/scenes {
   add_machine, add_route, cancel_at, finish_at, hire, load_on, logged_in, outcome, set_margin,
   rework_at, run_step, start_on, statuses, with_server,
 }

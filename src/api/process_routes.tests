@@ -1,6 +1,6 @@
 import tasks
 import server/scenarios { Reply, kill, start }
-import /src/scenes { hire, open_factory, outcome, panel_route, set_margin, with_server }
+import /src/testing/scenes { hire, open_factory, outcome, panel_route, set_margin, with_server }
 
 with scenarios
 

@@ -1,7 +1,7 @@
 import json
 import tasks
 import server/scenarios { Reply, TestClient, kill, start, wait }
-import /src/scenes {
+import /src/testing/scenes {
   add_machine, finish_at, hire, load_carrier, logged_in, outcome, run_step, stop_for, load_cleaned,
   move_to, open_factory, scrap_as, sheet_totals, start_on, with_server, add_route, column, held_for,
   load_on, statuses,

@@ -1,6 +1,6 @@
 // Scenes in which a stoppage keeps one carrier from starting, and the others carry on without it.
 import server/scenarios { Reply, TestClient, wait }
-import /src/scenes {
+import /src/testing/scenes {
   add_machine, add_route, held_for, hire, load_on, outcome, risks, run_step, start_on, stop_for,
   statuses, with_server,
 }

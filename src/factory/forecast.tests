@@ -5,8 +5,8 @@ import ./carrier { Carrier }
 import ./margins { Margins }
 import ./route { Route, Step }
 import ./sheet { Sheet, WaitClock }
+import /src/testing/times { noon }
 
-const noon = Moment.from_seconds(1_800_000_000)
 const step_count = 5
 
 // The model's times are minutes after noon. A machine that's never free is free at `horizon`.

@@ -1,4 +1,4 @@
-const noon = Moment.from_seconds(1_800_000_000)
+import /src/testing/times { noon }
 
 fn run() -> Run { Run { machine: "m", started: noon, ends: noon + 30m } }
 

@@ -1,4 +1,4 @@
-const noon = Moment.from_seconds(1_800_000_000)
+import /src/testing/times { noon }
 
 const long_wait = Limit { from: 0, to: 3, max_wait: 2h, rework_at: 0 }
 const short_wait = Limit { from: 1, to: 2, max_wait: 30m, rework_at: 1 }

@@ -1,7 +1,6 @@
 import ./route { Limit, Step }
 import ./sheet { Sheet }
-
-const noon = Moment.from_seconds(1_800_000_000)
+import /src/testing/times { noon }
 
 const next_step = Limit { from: 0, to: 1, max_wait: 1h, rework_at: 0 }
 const step_after = Limit { from: 0, to: 2, max_wait: 90m, rework_at: 0 }

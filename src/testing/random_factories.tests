@@ -1,9 +1,9 @@
 // Small random factories with no glass in them yet, for tests to share.
 import random
-import ./factory/machine { Machine }
-import ./factory/margins { Margins }
-import ./factory/route { Limit, Route, Step }
-import ./state { State }
+import ../factory/machine { Machine }
+import ../factory/margins { Margins }
+import ../factory/route { Limit, Route, Step }
+import ../state { State }
 
 pub const step_count = 5
 

@@ -2,7 +2,7 @@
 import json
 import time
 import server/scenarios { Reply, TestClient, anonymous, as_user }
-import ./main
+import ../main
 
 pub fn with_server(scene: fn()) {
   scenarios.run(main.main, settings: ["ADMIN_NAME=boss", "ADMIN_PASSWORD=boss password"], scene)
