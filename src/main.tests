@@ -6,10 +6,11 @@ import time
 import server/access_test { Customer }
 import server/request_search
 import server/scenarios { Reply, TestClient, wait }
+import ./testing/routes { panel }
 import ./testing/scenes {
-  add_machine, add_member, hire, load_carrier, load_cleaned, logged_in, move_to, open_factory,
-  panel_route, rework_at, run_step, scrap_as, set_margin, sheet_totals, start_on, stop_for,
-  with_server, cancel_at,
+  add_machine, add_member, cancel_at, hire, load_carrier, load_cleaned, logged_in, move_to,
+  open_factory, rework_at, run_step, scrap_as, set_margin, sheet_totals, start_on, stop_for,
+  with_server,
 }
 
 with scenarios
@@ -56,7 +57,7 @@ fn set_up_crew(name: Str) -> Customer {
     add_machine("{name}-{machine}", "{name}-{machine}s")
   }
 
-  own_groups = panel_route.replace(`"group":"`, `"group":"` + "{name}-")
+  own_groups = json.encode(panel).replace(`"group":"`, `"group":"` + "{name}-")
   _ = engineer.post("/routes", own_groups.replace("1800", "60").replace("panel", name))
   _ = set_margin(engineer, name, "clean", "굽기", 300)
   (first, second, washer) = ("{name}-1", "{name}-2", "{name}-washer")

@@ -1,45 +1,43 @@
 // Scenes in which a start that was reported by mistake is cancelled.
 import tasks
 import server/scenarios { TestClient, kill, start, wait }
+import /src/testing/routes { TestRoute, clean, cut, limit, step }
 import /src/testing/scenes {
-  add_machine, add_route, cancel_at, finish_at, hire, load_on, logged_in, outcome, run_step,
-  scrap_as, sheet_totals, start_on, statuses, with_server, load_cleaned, move_to, open_factory,
-  rework_at,
+  add_machine, cancel_at, finish_at, load_cleaned, load_on, move_to, open_factory, outcome,
+  rework_at, run_step, scrap_as, sheet_totals, start_on, statuses, with_server,
 }
 
 with scenarios
 
-const panel_route = """
-  \{"id":"panel","max_reworks":0,"steps":[
-  \{"name":"clean","group":"washer","seconds_per_carrier":60},
-  \{"name":"coat","group":"coater","seconds_per_sheet":1000}],
-  "limits":[\{"from":"clean","to":"coat","max_seconds":1800,"on_expiry":"scrap"}]}
-  """
+// Two carriers of two sheets can't both reach the coater in time.
+const crowded = TestRoute {
+  id: "crowded",
+  steps: [clean, step("coat", "coaters", per_sheet: 1_000)],
+  limits: [limit("clean", "coat", 1_800)],
+}
 
-// Sets up two washers and one machine of each other kind, and returns an operator.
+const untimed = TestRoute { id: "untimed", steps: [cut, step("bake", "ovens", 60)] }
+
 fn open_two_washers() -> TestClient {
-  for id in ["w1", "w2"] { add_machine(id, "washer") }
-  for id in ["coater", "cutter", "packer"] { add_machine(id, id) }
-
-  expect logged_in("boss").post("/routes", panel_route).status() == 201
-  add_route("plain", [("cut", "cutter", 60), ("pack", "packer", 60)], [])
-  hire("oh", "operator")
+  operator = open_factory([crowded, untimed])
+  add_machine("washer-2", "washers")
+  operator
 }
 
 fn load_pair(operator: TestClient, route: Str, id: Str) {
   load_on(operator, route, id, ["{id}1", "{id}2"])
 }
 
-// As `open_two_washers`, with A being cleaned in w1.
+// As `open_two_washers`, with A being cleaned in the first.
 fn open_with_a_started() -> TestClient {
   operator = open_two_washers()
-  load_pair(operator, "panel", "A")
-  expect outcome(start_on(operator, "A", "clean", "w1")) == "200"
+  load_pair(operator, "crowded", "A")
+  expect outcome(start_on(operator, "A", "clean", "washer")) == "200"
   operator
 }
 
 // The machines are listed by id.
-const w1 = "machines.3"
+const first_washer = "machines.3"
 
 test "a cancelled carrier waits for the same step again, even after a restart" {
   with_server(() => {
@@ -47,12 +45,12 @@ test "a cancelled carrier waits for the same step again, even after a restart" {
     cancelled = cancel_at(operator, "A", "clean")
     expect cancelled.status() == 200
     expect cancelled.body
-      == `{"id":"A","route":"panel","step":"clean","sheet_count":2,"expired_count":0}`
+      == `{"id":"A","route":"crowded","step":"clean","sheet_count":2,"expired_count":0}`
 
     for _ in 0..2 {
       machines = operator.get("/machines")
-      expect machines.text_at("{w1}.id") == "w1" and not machines.contains("carrier")
-      expect statuses(operator, "w1") == "A ready"
+      expect machines.text_at("{first_washer}.id") == "washer" and not machines.contains("carrier")
+      expect statuses(operator, "washer") == "A ready"
       shown = operator.get("/carriers/A")
       expect shown.text_at("step") == "clean" and not shown.contains("machine")
       for at in 0..2 {
@@ -65,7 +63,7 @@ test "a cancelled carrier waits for the same step again, even after a restart" {
     }
 
     expect outcome(finish_at(operator, "A", "clean")) == "409 not_started"
-    expect outcome(start_on(operator, "A", "clean", "w2")) == "200"
+    expect outcome(start_on(operator, "A", "clean", "washer-2")) == "200"
     expect outcome(finish_at(operator, "A", "clean")) == "200"
   })
 }
@@ -73,23 +71,23 @@ test "a cancelled carrier waits for the same step again, even after a restart" {
 test "a cancelled carrier has waited since it first came to the step" {
   with_server(() => {
     operator = open_two_washers()
-    load_pair(operator, "panel", "B")
+    load_pair(operator, "crowded", "B")
     wait(1s)
-    load_pair(operator, "panel", "A")
-    expect outcome(start_on(operator, "B", "clean", "w1")) == "200"
+    load_pair(operator, "crowded", "A")
+    expect outcome(start_on(operator, "B", "clean", "washer")) == "200"
     expect outcome(cancel_at(operator, "B", "clean")) == "200"
-    expect statuses(operator, "w1") == "B ready, A ready"
+    expect statuses(operator, "washer") == "B ready, A ready"
   })
 }
 
 test "a cancel lifts the hold that its run caused, and the next start can be held" {
   with_server(() => {
     operator = open_with_a_started()
-    load_pair(operator, "panel", "B")
-    expect outcome(start_on(operator, "B", "clean", "w2")) == "409 held"
+    load_pair(operator, "crowded", "B")
+    expect outcome(start_on(operator, "B", "clean", "washer-2")) == "409 held"
     expect outcome(cancel_at(operator, "A", "clean")) == "200"
-    expect outcome(start_on(operator, "B", "clean", "w2")) == "200"
-    expect outcome(start_on(operator, "A", "clean", "w1")) == "409 held"
+    expect outcome(start_on(operator, "B", "clean", "washer-2")) == "200"
+    expect outcome(start_on(operator, "A", "clean", "washer")) == "409 held"
   })
 }
 
@@ -107,26 +105,27 @@ test "a cancelled run is no longer a risk" {
 test "a start can be cancelled in a stopped machine, which stays stopped" {
   with_server(() => {
     operator = open_with_a_started()
-    stoppage = operator.post("/machines/w1/stop", `{}`).json_at("stoppage")
+    stoppage = operator.post("/machines/washer/stop", `{}`).json_at("stoppage")
     expect outcome(cancel_at(operator, "A", "clean")) == "200"
     machines = operator.get("/machines")
-    expect machines.json_at("{w1}.stoppage") == stoppage and not machines.contains("carrier")
-    expect outcome(start_on(operator, "A", "clean", "w1")) == "409 machine_stopped"
-    expect outcome(start_on(operator, "A", "clean", "w2")) == "200"
+    expect machines.json_at("{first_washer}.stoppage") == stoppage
+      and not machines.contains("carrier")
+    expect outcome(start_on(operator, "A", "clean", "washer")) == "409 machine_stopped"
+    expect outcome(start_on(operator, "A", "clean", "washer-2")) == "200"
   })
 }
 
 test "a sheet that was scrapped in the machine stays scrapped" {
   with_server(() => {
     operator = open_two_washers()
-    load_pair(operator, "plain", "P")
+    load_pair(operator, "untimed", "P")
     run_step(operator, "P", "cut", "cutter")
-    expect outcome(start_on(operator, "P", "pack", "packer")) == "200"
+    expect outcome(start_on(operator, "P", "bake", "oven")) == "200"
     expect outcome(scrap_as(operator, "P", "damaged", ["P1"])) == "200"
-    cancelled = cancel_at(operator, "P", "pack")
-    expect cancelled.text_at("step") == "pack" and cancelled.int_at("sheet_count") == 1
+    cancelled = cancel_at(operator, "P", "bake")
+    expect cancelled.text_at("step") == "bake" and cancelled.int_at("sheet_count") == 1
     expect sheet_totals(operator) == "2 = 1 + 0 + 1"
-    run_step(operator, "P", "pack", "packer")
+    run_step(operator, "P", "bake", "oven")
     expect sheet_totals(operator) == "2 = 0 + 1 + 1"
   })
 }
@@ -135,19 +134,19 @@ test "a cancel that doesn't fit the carrier is refused, and changes nothing" {
   with_server(() => {
     operator = open_two_washers()
     expect cancel_at(operator, "nope", "clean").status() == 404
-    load_pair(operator, "panel", "A")
+    load_pair(operator, "crowded", "A")
     expect outcome(cancel_at(operator, "A", "clean")) == "409 not_started"
 
-    expect outcome(start_on(operator, "A", "clean", "w1")) == "200"
+    expect outcome(start_on(operator, "A", "clean", "washer")) == "200"
     before = operator.get("/carriers/A").body
     expect outcome(cancel_at(operator, "A", "coat")) == "409 wrong_step"
     expect operator.post("/carriers/A/cancel", `{}`).status() == 400
     expect operator.get("/carriers/A").body == before
-    expect operator.get("/machines").text_at("{w1}.carrier") == "A"
+    expect operator.get("/machines").text_at("{first_washer}.carrier") == "A"
 
     expect outcome(cancel_at(operator, "A", "clean")) == "200"
     expect outcome(cancel_at(operator, "A", "clean")) == "409 not_started"
-    run_step(operator, "A", "clean", "w1")
+    run_step(operator, "A", "clean", "washer")
     expect outcome(cancel_at(operator, "A", "clean")) == "409 wrong_step"
   })
 }
@@ -157,8 +156,8 @@ test "a start can be cancelled past its planned end, and the next takes the step
     operator = open_with_a_started()
     wait(each(40s, 1h))
     expect outcome(cancel_at(operator, "A", "clean")) == "200"
-    expect outcome(start_on(operator, "A", "clean", "w1")) == "200"
-    expect operator.get("/machines").is_time_near("{w1}.free_at", 60s)
+    expect outcome(start_on(operator, "A", "clean", "washer")) == "200"
+    expect operator.get("/machines").is_time_near("{first_washer}.free_at", 60s)
   })
 }
 
@@ -198,18 +197,16 @@ test "glass whose limit ran out during a mistaken start is expired once that's c
   })
 }
 
+const recoat = TestRoute {
+  id: "recoat",
+  steps: [clean, step("coat", "coaters", 60), step("bake", "ovens", 60)],
+  limits: [limit("clean", "coat", 600), limit("coat", "bake", 600, :rework_at("coat"))],
+  max_reworks: 1,
+}
+
 test "a cancel doesn't reopen a limit that the sheet met before it was reworked" {
   with_server(() => {
-    operator = open_factory()
-    route = """
-      \{"id":"recoat","max_reworks":1,"steps":[
-      \{"name":"clean","group":"washers","seconds_per_carrier":60},
-      \{"name":"coat","group":"coaters","seconds_per_carrier":60},
-      \{"name":"bake","group":"ovens","seconds_per_carrier":60}],"limits":[
-      \{"from":"clean","to":"coat","max_seconds":600,"on_expiry":"scrap"},
-      \{"from":"coat","to":"bake","max_seconds":600,"on_expiry":\{"rework_at":"coat"}}]}
-      """
-    expect logged_in("boss").post("/routes", route).status() == 201
+    operator = open_factory([recoat])
     load_on(operator, "recoat", "A", ["a1"])
     run_step(operator, "A", "clean", "washer")
     run_step(operator, "A", "coat", "coater")

@@ -3,38 +3,28 @@ import json
 import tasks
 import time
 import server/scenarios { Reply, TestClient, kill, start, wait }
+import /src/testing/routes { TestRoute, coated, cut, fast, limit, step }
 import /src/testing/scenes {
-  add_machine, add_route, held_for, hire, load_on, logged_in, outcome, run_step, set_margin,
-  start_on, statuses, with_server, finish_at, sheet_totals, move_to, risks,
+  add_machine, finish_at, held_for, load_on, logged_in, move_to, open_factory, outcome, risks,
+  run_step, set_margin, sheet_totals, start_on, statuses, with_server,
 }
 
 with scenarios
 
-const dry_route = """
-  \{"id":"dry","max_reworks":0,"steps":[
-  \{"name":"wash","group":"washer","seconds_per_carrier":60},
-  \{"name":"dry","group":"oven","seconds_per_sheet":100},
-  \{"name":"coat","group":"coater","seconds_per_carrier":300}],
-  "limits":[\{"from":"wash","to":"coat","max_seconds":1000,"on_expiry":"scrap"}]}
-  """
+const dry = TestRoute {
+  id: "dry",
+  steps: [
+    step("wash", "washers", 60),
+    step("dry", "ovens", per_sheet: 100),
+    step("coat", "coaters", 300),
+  ],
+  limits: [limit("wash", "coat", 1_000)],
+}
 
-// Sets up routes that share one machine of each kind, and returns an operator.
-fn open_small_factory() -> TestClient {
-  for id in ["cutter", "washer", "coater", "oven"] { add_machine(id, id) }
-
-  add_route(
-    "panel",
-    [("clean", "washer", 60), ("coat", "coater", 1_000)],
-    [("clean", "coat", 1_800)],
-  )
-  add_route("fast", [("wash", "washer", 300), ("bake", "oven", 600)], [("wash", "bake", 1_800)])
-  add_route(
-    "slow",
-    [("cut", "cutter", 60), ("anneal", "oven", 1_500)],
-    [("cut", "anneal", 604_800)],
-  )
-  expect logged_in("boss").post("/routes", dry_route).status() == 201
-  hire("oh", "operator")
+const slow = TestRoute {
+  id: "slow",
+  steps: [cut, step("anneal", "ovens", 1_500)],
+  limits: [limit("cut", "anneal", 604_800)],
 }
 
 fn keep_in_hand(route: Str, from: Str, to: Str, seconds: Int) {
@@ -54,13 +44,13 @@ fn held_for_margin(reply: Reply) -> Text {
 
 test "a margin holds a carrier whose wait would be over its target, and moves no deadline" {
   with_server(() => {
-    operator = open_small_factory()
-    load_on(operator, "panel", "B", ["b"])
-    load_past(operator, "panel", "A", "clean", "washer")
+    operator = open_factory([coated])
+    load_on(operator, "coated", "B", ["b"])
+    load_past(operator, "coated", "A", "clean", "washer")
     expect statuses(operator, "washer") == "B ready"
     (carrier, queue) = (operator.get("/carriers/A"), operator.get("/machines/coater/queue"))
 
-    keep_in_hand("panel", "clean", "coat", 900)
+    keep_in_hand("coated", "clean", "coat", 900)
     for _ in 0..2 {
       expect operator.get("/carriers/A").body == carrier.body
       expect operator.get("/machines/coater/queue").body == queue.body
@@ -74,19 +64,19 @@ test "a margin holds a carrier whose wait would be over its target, and moves no
       start([])
     }
 
-    keep_in_hand("panel", "clean", "coat", 861)
+    keep_in_hand("coated", "clean", "coat", 861)
     expect outcome(start_on(operator, "B", "clean", "washer")) == "409 held"
-    keep_in_hand("panel", "clean", "coat", 860)
+    keep_in_hand("coated", "clean", "coat", 860)
     expect outcome(start_on(operator, "B", "clean", "washer")) == "200"
   })
 }
 
 test "a start that the limits hold gets the same reply with a margin" {
   with_server(() => {
-    operator = open_small_factory()
-    keep_in_hand("panel", "clean", "coat", 900)
-    load_on(operator, "panel", "B", ["b"])
-    load_past(operator, "panel", "A", "clean", "washer")
+    operator = open_factory([coated])
+    keep_in_hand("coated", "clean", "coat", 900)
+    load_on(operator, "coated", "B", ["b"])
+    load_past(operator, "coated", "A", "clean", "washer")
     _ = operator.post("/machines/coater/stop", `{}`)
     expect start_on(operator, "B", "clean", "washer").json_at("hold")
       == `{"carrier":"B","from":"clean","to":"coat","max_seconds":1800}`
@@ -95,7 +85,7 @@ test "a start that the limits hold gets the same reply with a margin" {
 
 test "a carrier gives way for another's margin, unless it's past its own target" {
   with_server(() => {
-    operator = open_small_factory()
+    operator = open_factory([fast, slow])
     load_past(operator, "fast", "F", "wash", "washer")
     washed = Clock.now()
     load_past(operator, "slow", "S", "cut", "cutter")
@@ -120,7 +110,7 @@ test "a carrier gives way for another's margin, unless it's past its own target"
 
 test "a carrier's own machine time is its target, if the margin leaves less" {
   with_server(() => {
-    operator = open_small_factory()
+    operator = open_factory([dry])
     keep_in_hand("dry", "wash", "coat", 800)
     load_on(operator, "dry", "D", ["d1", "d2", "d3", "d4", "d5"])
     expect outcome(start_on(operator, "D", "wash", "washer")) == "200"
@@ -134,11 +124,11 @@ test "a carrier's own machine time is its target, if the margin leaves less" {
 
 test "when two operators go for the last place within a target, one is held" {
   with_server(() => {
-    operator = open_small_factory()
-    keep_in_hand("panel", "clean", "coat", 900)
+    operator = open_factory([coated])
+    keep_in_hand("coated", "clean", "coat", 900)
     for i in 0..2 {
-      add_machine("w{i}", "washer")
-      load_on(operator, "panel", "c{i}", ["s{i}"])
+      add_machine("w{i}", "washers")
+      load_on(operator, "coated", "c{i}", ["s{i}"])
     }
 
     outcomes = simulate(only: [], () => {
@@ -159,10 +149,10 @@ fn stop_until(operator: TestClient, machine: Str, sheet: Str, seconds: Int) {
 
 test "glass behind a stoppage is late, in its margin or safe, by when the stoppage ends" {
   with_server(() => {
-    operator = open_small_factory()
-    keep_in_hand("panel", "clean", "coat", 900)
-    load_on(operator, "panel", "B", ["b"])
-    load_past(operator, "panel", "A", "clean", "washer")
+    operator = open_factory([coated])
+    keep_in_hand("coated", "clean", "coat", 900)
+    load_on(operator, "coated", "B", ["b"])
+    load_past(operator, "coated", "A", "clean", "washer")
     _ = operator.post("/machines/coater/stop", `{}`)
     expected = json.object()
       .put("risk", "late")
@@ -197,11 +187,11 @@ test "glass behind a stoppage is late, in its margin or safe, by when the stoppa
 
 test "late glass is listed first, even in a machine, and the list comes in pages" {
   with_server(() => {
-    operator = open_small_factory()
-    load_past(operator, "panel", "P", "clean", "washer")
+    operator = open_factory([coated, fast])
+    load_past(operator, "coated", "P", "clean", "washer")
     load_on(operator, "fast", "F", ["f"])
     expect outcome(start_on(operator, "F", "wash", "washer")) == "200"
-    keep_in_hand("panel", "clean", "coat", 900)
+    keep_in_hand("coated", "clean", "coat", 900)
     stop_until(operator, "coater", "p", 1_200)
     _ = operator.post("/machines/oven/stop", `{}`)
 
@@ -218,7 +208,7 @@ test "late glass is listed first, even in a machine, and the list comes in pages
 
 test "risks go by deadline and then by id, with each carrier once, until its sheets expire" {
   with_server(() => {
-    operator = open_small_factory()
+    operator = open_factory([fast])
     load_on(operator, "fast", "Z", ["z1", "z2", "z3"])
     run_step(operator, "Z", "wash", "washer")
     wait(10m)
@@ -235,15 +225,15 @@ test "risks go by deadline and then by id, with each carrier once, until its she
   })
 }
 
+const nested = TestRoute {
+  id: "nested",
+  steps: [cut, step("wash", "washers", 60), step("bake", "ovens", 60)],
+  limits: [limit("cut", "bake", 3_600), limit("wash", "bake", 1_800)],
+}
+
 test "a risk names the first target to pass, even if another limit runs out sooner" {
   with_server(() => {
-    operator = open_small_factory()
-    add_route(
-      "nested",
-      [("cut", "cutter", 60), ("wash", "washer", 60), ("bake", "oven", 60)],
-      [("cut", "bake", 3_600), ("wash", "bake", 1_800)],
-    )
-
+    operator = open_factory([nested])
     load_past(operator, "nested", "N", "cut", "cutter")
     run_step(operator, "N", "wash", "washer")
     keep_in_hand("nested", "cut", "bake", 3_000)
@@ -258,7 +248,7 @@ test "a risk names the first target to pass, even if another limit runs out soon
 
 test "a risk's deadline is RFC 3339 even if it's after the year 9999" {
   with_server(() => {
-    operator = open_small_factory()
+    operator = open_factory([fast])
     load_on(operator, "fast", "F", ["f"])
     _ = start_on(operator, "F", "wash", "washer")
     _ = operator.post("/machines/washer/stop", `{"until":"9999-12-31T23:59:59Z"}`)
@@ -268,14 +258,15 @@ test "a risk's deadline is RFC 3339 even if it's after the year 9999" {
   })
 }
 
+const long = TestRoute {
+  id: "long",
+  steps: [cut, step("anneal", "ovens", 3_000)],
+  limits: [limit("cut", "anneal", 7_200)],
+}
+
 test "glass isn't listed for a wait that a hold will prevent" {
   with_server(() => {
-    operator = open_small_factory()
-    add_route(
-      "long",
-      [("cut", "cutter", 60), ("anneal", "oven", 3_000)],
-      [("cut", "anneal", 7_200)],
-    )
+    operator = open_factory([long, fast])
     load_past(operator, "long", "S", "cut", "cutter")
     load_on(operator, "fast", "F", ["f"])
     expect outcome(start_on(operator, "F", "wash", "washer")) == "200"

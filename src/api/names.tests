@@ -1,11 +1,11 @@
 // Scenes in which a name is sent composed by some computers, and decomposed by others.
-import json
 import random
 import unicode
 import server/scenarios { Reply, wait }
+import /src/testing/routes { TestRoute, limit, step }
 import /src/testing/scenes {
-  add_machine, add_route, cancel_at, finish_at, hire, load_on, logged_in, outcome, set_margin,
-  rework_at, run_step, start_on, statuses, with_server,
+  add_machine, add_route, cancel_at, finish_at, hire, load_on, logged_in, outcome, post_route,
+  rework_at, run_step, set_margin, start_on, statuses, with_server,
 }
 
 with scenarios
@@ -15,13 +15,11 @@ const composed = "\u{c138}\u{c815}"
 const decomposed = "\u{1109}\u{1166}\u{110c}\u{1165}\u{11bc}"
 
 // Asks for a route with no limits, whose steps are all in one group.
-fn post_route(id: Str, step_names: [Text], group: Str) -> Reply {
-  steps = step_names.map(name => {
-    json.object().put("name", name).put("group", group).put("seconds_per_carrier", 60).finish()
+fn post_steps(id: Str, step_names: [Text], group: Str) -> Reply {
+  post_route(logged_in("boss"), TestRoute {
+    id,
+    steps: step_names.map(name => step(name, group, 60)),
   })
-
-  route = "\{\"id\":\"{id}\",\"max_reworks\":0,\"steps\":[{steps.join(",")}],\"limits\":[]}"
-  logged_in("boss").post("/routes", route)
 }
 
 test "the composed and decomposed spellings of a step or a group are one name" {
@@ -29,11 +27,12 @@ test "the composed and decomposed spellings of a step or a group are one name" {
     add_machine("w1", composed)
     add_machine("w2", decomposed)
     add_machine("coater", "coater")
-    add_route(
-      "r",
-      [(composed, composed, 60), ("coat", "coater", 60)],
-      [(decomposed, "coat", 1_800)],
-    )
+    add_route(TestRoute {
+      id: "r",
+      steps: [step(composed, composed, 60), step("coat", "coater", 60)],
+      limits: [limit(decomposed, "coat", 1_800)],
+    })
+
     operator = hire("oh", "operator")
     load_on(operator, "r", "A", ["a1", "a2"])
     expect statuses(operator, "w1") == "A ready" and statuses(operator, "w2") == "A ready"
@@ -43,7 +42,7 @@ test "the composed and decomposed spellings of a step or a group are one name" {
     expect outcome(start_on(operator, "A", decomposed, "w1")) == "200"
     expect outcome(finish_at(operator, "A", decomposed)) == "200"
     expect outcome(set_margin(logged_in("boss"), "r", decomposed, "coat", 60)) == "200"
-    expect outcome(post_route("twice", [composed, decomposed], "coater")) == "400 bad_route"
+    expect outcome(post_steps("twice", [composed, decomposed], "coater")) == "400 bad_route"
   })
 }
 
@@ -63,14 +62,14 @@ test "every name in every request may be spelled any way" {
 
     [first, second, from, back, group] =
       List.filled_by(5, _ => spell(name, edit rng)) else panic("there are five")
-    route = """
-      \{"id":"r","max_reworks":1,"steps":[
-      \{"name":"{first}","group":"{group}","seconds_per_carrier":60},
-      \{"name":"코팅","group":"{second}","seconds_per_carrier":60}],"limits":[
-      \{"from":"{from}","to":"{spell("코팅", edit rng)}","max_seconds":60,
-      "on_expiry":\{"rework_at":"{back}"}}]}
-      """
-    expect outcome(boss.post("/routes", route)) == "201"
+    route = TestRoute {
+      id: "r",
+      steps: [step(first, group, 60), step("코팅", second, 60)],
+      limits: [limit(from, spell("코팅", edit rng), 60, :rework_at(back))],
+      max_reworks: 1,
+    }
+
+    expect outcome(post_route(boss, route)) == "201"
     expect outcome(set_margin(boss, "r", spell(name, edit rng), spell("코팅", edit rng), 9))
       == "200"
     load_on(boss, "r", "A", ["a"])
@@ -83,9 +82,9 @@ test "every name in every request may be spelled any way" {
 
     // What's refused is refused in any spelling.
     expect outcome(start_on(boss, "A", spell("코팅", edit rng), "w1")) == "409 wrong_step"
-    expect outcome(post_route("twice", [first, second], group)) == "400 bad_route"
+    expect outcome(post_steps("twice", [first, second], group)) == "400 bad_route"
     too_long = spell("공".repeat(65), edit rng)
-    expect post_route("long", [too_long], group).status() == 400
+    expect post_steps("long", [too_long], group).status() == 400
     expect start_on(boss, "A", too_long, "w1").status() == 400
   })
 }

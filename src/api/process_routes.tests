@@ -1,24 +1,37 @@
 import tasks
 import server/scenarios { Reply, kill, start }
-import /src/testing/scenes { hire, open_factory, outcome, panel_route, set_margin, with_server }
+import /src/testing/routes { panel }
+import /src/testing/scenes { hire, logged_in, open_factory, outcome, set_margin, with_server }
 
 with scenarios
+
+// Most of these tests send this with some of its text replaced.
+const panel_json = json.encode(panel)
 
 test "only an engineer defines a route, and it reads back as it was sent, with no margins" {
   with_server(() => {
     (operator, engineer) = (open_factory(), hire("eun", "engineer"))
-    shown = panel_route
-      .replace("\n", "")
+    shown = panel_json
       .replace(`"clean"}}`, `"clean"},"margin_seconds":0}`)
       .replace(`"scrap"}`, `"scrap","margin_seconds":0}`)
     expect operator.get("/routes/panel").body == shown
-    expect outcome(engineer.post("/routes", panel_route)) == "409 id_taken"
+    expect outcome(engineer.post("/routes", panel_json)) == "409 id_taken"
 
-    revised = panel_route.replace("panel", "panel-2")
+    revised = panel_json.replace("panel", "panel-2")
     expect operator.post("/routes", revised).status() == 403
     expect operator.get("/routes/panel-2").status() == 404
     added = engineer.post("/routes", revised)
     expect added.status() == 201 and added.body == shown.replace("panel", "panel-2")
+  })
+}
+
+test "a step's time that's left out is 0" {
+  with_server(() => {
+    operator = open_factory([])
+    shorter =
+      panel_json.replace(`"seconds_per_carrier":0,`, "").replace(`,"seconds_per_sheet":0`, "")
+    expect not shorter.contains(":0") and logged_in("boss").post("/routes", shorter).status() == 201
+    expect panel_json.contains(operator.get("/routes/panel").json_at("steps"))
   })
 }
 
@@ -38,11 +51,11 @@ test "a route that no glass could follow is refused, with the field that's at fa
       ("7200", "299", "limits[1]"),
       ("7200", `7200,"margin_seconds":60`, "limits[1].margin_seconds"),
     ] {
-      reply = engineer.post("/routes", panel_route.replace("panel", "bad").replace(right, wrong))
+      reply = engineer.post("/routes", panel_json.replace("panel", "bad").replace(right, wrong))
       expect reply.status() == 400 and reply.text_at("field") == field
     }
 
-    just_enough = panel_route.replace("panel", "tight").replace("7200", "300")
+    just_enough = panel_json.replace("panel", "tight").replace("7200", "300")
     expect engineer.post("/routes", just_enough).status() == 201
   })
 }
@@ -76,7 +89,7 @@ test "only an engineer sets a margin, on a limit that the route has, and from 0 
 test "a margin is for each limit between its steps, on just its route, and survives a restart" {
   with_server(() => {
     (operator, engineer) = (open_factory(), hire("eun", "engineer"))
-    twice = panel_route.replace("panel", "twice").replace(`"to":"굽기"`, `"to":"coat"`)
+    twice = panel_json.replace("panel", "twice").replace(`"to":"굽기"`, `"to":"coat"`)
     expect engineer.post("/routes", twice).status() == 201
     expect outcome(set_margin(engineer, "twice", "clean", "coat", 1_801)) == "400 bad_margin"
     set = set_margin(engineer, "twice", "clean", "coat", 300)

@@ -1,10 +1,10 @@
-import json
 import tasks
 import server/scenarios { Reply, TestClient, kill, start, wait }
+import /src/testing/routes { TestRoute, cut, fast, limit, step }
 import /src/testing/scenes {
-  add_machine, finish_at, hire, load_carrier, logged_in, outcome, run_step, stop_for, load_cleaned,
-  move_to, open_factory, scrap_as, sheet_totals, start_on, with_server, add_route, column, held_for,
-  load_on, statuses,
+  add_machine, add_route, column, finish_at, held_for, load_carrier, load_cleaned, load_on, move_to,
+  open_factory, outcome, run_step, scrap_as, sheet_totals, start_on, statuses, stop_for,
+  with_server,
 }
 
 with scenarios
@@ -91,13 +91,8 @@ test "a carrier isn't held for its own sake from a step that starts no limit" {
 
 // Loads the carrier T, which has no limits, and needs a machine in the group for so long.
 fn load_trial(operator: TestClient, group: Str, length: Duration) {
-  step = json.object()
-    .put("name", "trial")
-    .put("group", group)
-    .put("seconds_per_carrier", length.seconds())
-  route = "\{\"id\":\"trial\",\"steps\":[{step.finish()}],\"limits\":[],\"max_reworks\":0}"
-  expect logged_in("boss").post("/routes", route).status() == 201
-  expect operator.post("/carriers", `{"id":"T","route":"trial","sheets":["t1"]}`).status() == 201
+  add_route(TestRoute { id: "trial", steps: [step("trial", group, length.seconds())] })
+  load_on(operator, "trial", "T", ["t1"])
 }
 
 test "a carrier that can wait is held if it would make cleaned glass expire" {
@@ -164,27 +159,27 @@ test "when two operators go for the last place in a queue, one is held" {
   })
 }
 
-// Sets up routes that share one machine of each kind, and returns an operator.
-fn open_mixed_factory() -> TestClient {
-  for id in ["cutter", "washer", "coater", "oven"] { add_machine(id, id) }
+const looping = TestRoute {
+  id: "looping",
+  steps: [
+    cut,
+    step("wash", "washers", 600),
+    step("coat", "coaters", 300),
+    step("rinse", "washers", 60),
+  ],
+  limits: [limit("cut", "rinse", 86_400), limit("wash", "coat", 300), limit("coat", "rinse", 120)],
+}
 
-  add_route(
-    "loop",
-    [
-      ("cut", "cutter", 60),
-      ("wash", "washer", 600),
-      ("coat", "coater", 300),
-      ("rinse", "washer", 60),
-    ],
-    [("cut", "rinse", 86_400), ("wash", "coat", 300), ("coat", "rinse", 120)],
-  )
+const slow = TestRoute {
+  id: "slow",
+  steps: [cut, step("anneal", "ovens", 3_600)],
+  limits: [limit("cut", "anneal", 604_800)],
+}
 
-  add_route("fast", [("wash", "washer", 300), ("bake", "oven", 600)], [("wash", "bake", 1_800)])
-  for (id, seconds) in [("slow", 604_800), ("tight", 300)] {
-    add_route(id, [("cut", "cutter", 60), ("anneal", "oven", 3_600)], [("cut", "anneal", seconds)])
-  }
-
-  hire("oh", "operator")
+const tight = TestRoute {
+  id: "tight",
+  steps: [cut, step("anneal", "ovens", 3_600)],
+  limits: [limit("cut", "anneal", 300)],
 }
 
 // Loads the carrier F on `fast`, and washes it.
@@ -200,7 +195,7 @@ fn load_cut(operator: TestClient, route: Str, id: Str, sheet_ids: [Text]) {
 
 test "a carrier with a week to spare leaves the oven to glass with 30 minutes" {
   with_server(() => {
-    operator = open_mixed_factory()
+    operator = open_factory([fast, slow])
     load_washed(operator)
     washed = Clock.now()
     load_cut(operator, "slow", "S", ["s"])
@@ -222,8 +217,8 @@ test "a carrier with a week to spare leaves the oven to glass with 30 minutes" {
 
 test "a carrier that can't afford to wait isn't held, even if other glass will then be late" {
   with_server(() => {
-    operator = open_mixed_factory()
-    add_machine("oven-2", "oven")
+    operator = open_factory([fast, tight])
+    add_machine("oven-2", "ovens")
     load_washed(operator)
     load_cut(operator, "tight", "T", ["t"])
     _ = operator.post("/machines/oven-2/stop", `{}`)
@@ -233,9 +228,9 @@ test "a carrier that can't afford to wait isn't held, even if other glass will t
   })
 }
 
-// Cuts a carrier on `loop`, and splits it so that each of these carriers has one sheet.
+// Cuts a carrier on `looping`, and splits it so that each of these carriers has one sheet.
 fn cut_and_split(operator: TestClient, ids: [Text]) {
-  load_cut(operator, "loop", ids[0], ids.map(id => id.lower_ascii()))
+  load_cut(operator, "looping", ids[0], ids.map(id => id.lower_ascii()))
   for id in ids[1..] {
     expect move_to(operator, ids[0], id, [id.lower_ascii()]).status() == 200
   }
@@ -243,7 +238,7 @@ fn cut_and_split(operator: TestClient, ids: [Text]) {
 
 test "the halves of a split carrier take turns on a route that returns to its washer" {
   with_server(() => {
-    operator = open_mixed_factory()
+    operator = open_factory([looping])
     cut_and_split(operator, ["A", "B"])
     expect statuses(operator, "washer") == "A ready, B ready"
     run_step(operator, "A", "wash", "washer")
@@ -274,7 +269,7 @@ fn start_first_ready(operator: TestClient, machine: Str) -> (Text, Text)? {
 
 test "five carriers from one split all get through, one at a time" {
   with_server(() => {
-    operator = open_mixed_factory()
+    operator = open_factory([looping])
     cut_and_split(operator, ["A", "B", "C", "D", "E"])
     var done = List<Text>()
     while sheet_totals(operator) != "5 = 0 + 5 + 0" {
@@ -293,7 +288,7 @@ test "five carriers from one split all get through, one at a time" {
 
 test "a carrier with time to spare is still held from starting a limit that it would break" {
   with_server(() => {
-    operator = open_mixed_factory()
+    operator = open_factory([looping])
     cut_and_split(operator, ["A", "B"])
     _ = operator.post("/machines/coater/stop", `{}`)
     expect start_on(operator, "A", "wash", "washer").json_at("hold")
@@ -305,7 +300,7 @@ test "a carrier with time to spare is still held from starting a limit that it w
 
 test "a carrier with a week to spare leaves the oven to glass that's still on its way" {
   with_server(() => {
-    operator = open_mixed_factory()
+    operator = open_factory([slow, fast])
     load_cut(operator, "slow", "S", ["s"])
     load_on(operator, "fast", "F", ["f"])
     expect outcome(start_on(operator, "F", "wash", "washer")) == "200"
@@ -313,17 +308,17 @@ test "a carrier with a week to spare leaves the oven to glass that's still on it
   })
 }
 
+const long_coat = TestRoute {
+  id: "long_coat",
+  steps: [cut, step("wash", "washers", 60), step("coat", "coaters", 900)],
+  limits: [limit("cut", "coat", 86_400), limit("wash", "coat", 300)],
+}
+
 test "when operators start both halves of a split carrier at once, one is held" {
   with_server(() => {
-    operator = open_mixed_factory()
-    add_machine("washer-2", "washer")
-    add_route(
-      "long-coat",
-      [("cut", "cutter", 60), ("wash", "washer", 60), ("coat", "coater", 900)],
-      [("cut", "coat", 86_400), ("wash", "coat", 300)],
-    )
-
-    load_cut(operator, "long-coat", "A", ["a", "b"])
+    operator = open_factory([long_coat])
+    add_machine("washer-2", "washers")
+    load_cut(operator, "long_coat", "A", ["a", "b"])
     _ = move_to(operator, "A", "B", ["b"])
     starts = [("A", "washer"), ("B", "washer-2")]
     outcomes = simulate(only: [], () => {
@@ -336,15 +331,15 @@ test "when operators start both halves of a split carrier at once, one is held" 
 
 type OvenTrouble = long_queue | long_step | long_stoppage | stopped_for_good
 
+const kiln = TestRoute {
+  id: "kiln",
+  steps: [cut, step("fire", "ovens", 100_000), step("cool", "ovens", 60)],
+  limits: [limit("cut", "fire", 600), limit("fire", "cool", 600)],
+}
+
 test "split carriers take turns at the washer, whatever is going on at the oven" {
   with_server(() => {
-    operator = open_mixed_factory()
-    add_route(
-      "kiln",
-      [("cut", "cutter", 60), ("fire", "oven", 100_000), ("cool", "oven", 60)],
-      [("cut", "fire", 600), ("fire", "cool", 600)],
-    )
-
+    operator = open_factory([kiln, looping])
     load_cut(operator, "kiln", "K", ["k1", "k2"])
     match each(OvenTrouble.all) {
       :long_queue => expect move_to(operator, "K", "L", ["k2"]).status() == 200
@@ -359,16 +354,17 @@ test "split carriers take turns at the washer, whatever is going on at the oven"
   })
 }
 
+const soak = TestRoute {
+  id: "soak",
+  steps: [cut, step("soak", "washers", 100_000)],
+  limits: [limit("cut", "soak", 604_800)],
+}
+
 test "split carriers take turns beside a spare washer that's down, and work that's less urgent" {
   with_server(() => {
-    operator = open_mixed_factory()
-    add_machine("washer-2", "washer")
+    operator = open_factory([soak, looping])
+    add_machine("washer-2", "washers")
     _ = stop_for(operator, "washer-2", 1_000h)
-    add_route(
-      "soak",
-      [("cut", "cutter", 60), ("soak", "washer", 100_000)],
-      [("cut", "soak", 604_800)],
-    )
     load_cut(operator, "soak", "K", ["k"])
     cut_and_split(operator, ["A", "B"])
     expect statuses(operator, "washer") == "A ready, B ready, K held"
@@ -378,7 +374,7 @@ test "split carriers take turns beside a spare washer that's down, and work that
 test "as many carriers can take turns as there's time for" {
   with_server(() => {
     // The last of 90 would start after 85,440 seconds, and its latest start is after 85,500.
-    operator = open_mixed_factory()
+    operator = open_factory([looping])
     cut_and_split(operator, sheets("C", 90))
     run_step(operator, "C0", "wash", "washer")
     expect held_for(start_on(operator, "C1", "wash", "washer")) == "C0 coat-rinse 120"
@@ -387,7 +383,7 @@ test "as many carriers can take turns as there's time for" {
 
 test "a carrier gives way until it has no more time to" {
   with_server(() => {
-    operator = open_mixed_factory()
+    operator = open_factory([slow, fast])
     load_cut(operator, "slow", "S", ["s"])
     wait(168h - 20m)
     load_washed(operator)

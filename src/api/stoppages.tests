@@ -1,39 +1,44 @@
 // Scenes in which a stoppage keeps one carrier from starting, and the others carry on without it.
 import server/scenarios { Reply, TestClient, wait }
+import /src/testing/routes { TestRoute, baked, clean, cut, limit, step }
 import /src/testing/scenes {
-  add_machine, add_route, held_for, hire, load_on, outcome, risks, run_step, start_on, stop_for,
-  statuses, with_server,
+  held_for, load_on, open_factory, outcome, risks, run_step, start_on, statuses, stop_for,
+  with_server,
 }
 
 with scenarios
 
-// Sets up routes that share one machine of each kind, and returns an operator.
-fn open_shared_factory() -> TestClient {
-  for id in ["washer", "coater", "oven", "cutter"] { add_machine(id, id) }
-
-  clean: (Text, Text, Int) = ("clean", "washer", 60)
-  add_route(
-    "baked",
-    [clean, ("coat", "coater", 2_000), ("bake", "oven", 600)],
-    [("clean", "coat", 1_200), ("coat", "bake", 600)],
-  )
-  add_route("slow", [("clean", "washer", 600), ("coat", "coater", 600)], [("clean", "coat", 1_200)])
-  add_route("thick", [clean, ("coat", "coater", 2_000)], [("clean", "coat", 1_000)])
-  add_route("plain", [clean, ("coat", "coater", 600)], [("clean", "coat", 1_800)])
-  add_route(
-    "thin",
-    [clean, ("coat", "coater", 60), ("cut", "cutter", 60)],
-    [("clean", "cut", 1_800)],
-  )
-  add_route("trim", [("trim", "cutter", 3_600)], [])
-  hire("oh", "operator")
+const slow = TestRoute {
+  id: "slow",
+  steps: [step("clean", "washers", 600), step("coat", "coaters", 600)],
+  limits: [limit("clean", "coat", 1_200)],
 }
+
+const thick = TestRoute {
+  id: "thick",
+  steps: [clean, step("coat", "coaters", 2_000)],
+  limits: [limit("clean", "coat", 1_000)],
+}
+
+const plain = TestRoute {
+  id: "plain",
+  steps: [clean, step("coat", "coaters", 600)],
+  limits: [limit("clean", "coat", 1_800)],
+}
+
+const thin = TestRoute {
+  id: "thin",
+  steps: [clean, step("coat", "coaters", 60), cut],
+  limits: [limit("clean", "cut", 1_800)],
+}
+
+const trim = TestRoute { id: "trim", steps: [step("trim", "cutters", 3_600)] }
 
 fn load(operator: TestClient, route: Str, id: Str) {
   load_on(operator, route, id, ["{id}1", "{id}2"])
 }
 
-fn clean(operator: TestClient, route: Str, id: Str) {
+fn load_clean(operator: TestClient, route: Str, id: Str) {
   load(operator, route, id)
   run_step(operator, id, "clean", "washer")
 }
@@ -43,8 +48,8 @@ fn is_about(seconds: Int, expected: Int) -> Bool { (seconds - expected).abs() <=
 
 test "glass isn't held for a carrier that will have expired by its turn" {
   with_server(() => {
-    operator = open_shared_factory()
-    clean(operator, "thick", "L")
+    operator = open_factory([thick, plain])
+    load_clean(operator, "thick", "L")
     _ = stop_for(operator, "coater", 900s)
     load(operator, "plain", "Y")
     held = start_on(operator, "Y", "clean", "washer")
@@ -60,9 +65,9 @@ test "glass isn't held for a carrier that will have expired by its turn" {
 
 test "glass behind a carrier that will have expired keeps its claim on a later machine" {
   with_server(() => {
-    operator = open_shared_factory()
-    clean(operator, "thin", "Y")
-    clean(operator, "thick", "L")
+    operator = open_factory([thin, thick, trim])
+    load_clean(operator, "thin", "Y")
+    load_clean(operator, "thick", "L")
     _ = stop_for(operator, "coater", 1_200s)
     expect risks(operator) == "1: L late"
     load(operator, "trim", "W")
@@ -72,8 +77,8 @@ test "glass behind a carrier that will have expired keeps its claim on a later m
 
 test "a held carrier doesn't stop a line that never uses the stopped machine" {
   with_server(() => {
-    operator = open_shared_factory()
-    clean(operator, "baked", "X")
+    operator = open_factory([baked, plain])
+    load_clean(operator, "baked", "X")
     _ = stop_for(operator, "oven", 8h)
     held = start_on(operator, "X", "coat", "coater")
     expect held_for(held) == "X coat-bake 600"
@@ -89,9 +94,9 @@ test "a held carrier doesn't stop a line that never uses the stopped machine" {
 
 test "glass behind a held carrier keeps its claim on a later machine" {
   with_server(() => {
-    operator = open_shared_factory()
-    clean(operator, "thin", "Y")
-    clean(operator, "baked", "X")
+    operator = open_factory([thin, baked, trim])
+    load_clean(operator, "thin", "Y")
+    load_clean(operator, "baked", "X")
     _ = if each(true, false) {
       stop_for(operator, "oven", 8h)
     } else {
@@ -106,8 +111,8 @@ test "glass behind a held carrier keeps its claim on a later machine" {
 
 test "a held carrier counts again from when its hold would lift" {
   with_server(() => {
-    operator = open_shared_factory()
-    clean(operator, "baked", "X")
+    operator = open_factory([baked, slow, plain])
+    load_clean(operator, "baked", "X")
     _ = stop_for(operator, "oven", 3_000s)
     expect held_for(start_on(operator, "X", "coat", "coater")) == "X coat-bake 600"
     expect risks(operator) == "0: "
@@ -129,30 +134,31 @@ test "a held carrier counts again from when its hold would lift" {
 
 test "new glass isn't let in to be held at its next step" {
   with_server(() => {
-    operator = open_shared_factory()
+    operator = open_factory([baked])
     _ = stop_for(operator, "oven", each(3_000s, 8h))
     load(operator, "baked", "X")
     expect held_for(start_on(operator, "X", "clean", "washer")) == "X coat-bake 600"
   })
 }
 
+const chained = TestRoute {
+  id: "chained",
+  steps: [clean, step("coat", "coaters", 60), step("bake", "ovens", 60), cut],
+  limits: [limit("clean", "coat", 100), limit("coat", "bake", 1_950), limit("bake", "cut", 100)],
+}
+
+const soak = TestRoute { id: "soak", steps: [step("soak", "coaters", 3_600)] }
+
 // X is in time for its cut only if it's baked just before the cutter is free, in 2,150 s. It can't
 // wait for the coater long enough for that. W wants the coater for an hour.
 fn clean_chained(operator: TestClient) {
-  add_route(
-    "chained",
-    [("clean", "washer", 60), ("coat", "coater", 60), ("bake", "oven", 60), ("cut", "cutter", 60)],
-    [("clean", "coat", 100), ("coat", "bake", 1_950), ("bake", "cut", 100)],
-  )
-
-  clean(operator, "chained", "X")
-  add_route("soak", [("soak", "coater", 3_600)], [])
+  load_clean(operator, "chained", "X")
   load(operator, "soak", "W")
 }
 
 test "a carrier that's held for a limit two steps on delays nobody" {
   with_server(() => {
-    operator = open_shared_factory()
+    operator = open_factory([chained, soak])
     clean_chained(operator)
     _ = stop_for(operator, "cutter", 2_150s)
     expect held_for(start_on(operator, "X", "coat", "coater")) == "X bake-cut 100"
@@ -160,16 +166,22 @@ test "a carrier that's held for a limit two steps on delays nobody" {
   })
 }
 
+const fired = TestRoute {
+  id: "fired",
+  steps: [clean, step("fire", "ovens", 2_000)],
+  limits: [limit("clean", "fire", 60)],
+}
+
+const saw = TestRoute { id: "saw", steps: [step("saw", "cutters", 2_150)] }
+
 test "a carrier keeps its machine if a queue on its way is what saves it from a hold" {
   with_server(() => {
-    operator = open_shared_factory()
-    add_route("fired", [("clean", "washer", 60), ("fire", "oven", 2_000)], [("clean", "fire", 60)])
-    clean(operator, "fired", "Q")
+    operator = open_factory([fired, chained, soak, saw])
+    load_clean(operator, "fired", "Q")
     clean_chained(operator)
     if each(true, false) {
       _ = stop_for(operator, "cutter", 2_150s)
     } else {
-      add_route("saw", [("saw", "cutter", 2_150)], [])
       load(operator, "saw", "C")
       expect outcome(start_on(operator, "C", "saw", "cutter")) == "200"
     }
@@ -186,17 +198,21 @@ fn risk_at(listed: Reply, at: Int) -> Text {
   "{fields[0]} {fields[1]} {fields[2]}-{fields[3]}"
 }
 
+const outer = TestRoute {
+  id: "outer",
+  steps: [clean, step("coat", "coaters", 60), step("bake", "ovens", 60)],
+  limits: [
+    limit("clean", "coat", 7_200),
+    limit("coat", "bake", 600),
+    limit("clean", "bake", 1_500),
+  ],
+}
+
 test "held glass is listed under the running limit that will run out first" {
   with_server(() => {
-    operator = open_shared_factory()
-    add_route(
-      "outer",
-      [("clean", "washer", 60), ("coat", "coater", 60), ("bake", "oven", 60)],
-      [("clean", "coat", 7_200), ("coat", "bake", 600), ("clean", "bake", 1_500)],
-    )
-
-    clean(operator, "baked", "X")
-    clean(operator, "outer", "O")
+    operator = open_factory([baked, outer])
+    load_clean(operator, "baked", "X")
+    load_clean(operator, "outer", "O")
     _ = if each(true, false) {
       stop_for(operator, "oven", 8h)
     } else {
@@ -214,16 +230,16 @@ test "held glass is listed under the running limit that will run out first" {
   })
 }
 
+const patient = TestRoute {
+  id: "patient",
+  steps: [clean, step("coat", "coaters", 60), step("bake", "ovens", 60)],
+  limits: [limit("clean", "coat", 86_400), limit("coat", "bake", 600)],
+}
+
 test "glass with time to spare is listed under its running limit too, if it's held for good" {
   with_server(() => {
-    operator = open_shared_factory()
-    add_route(
-      "patient",
-      [("clean", "washer", 60), ("coat", "coater", 60), ("bake", "oven", 60)],
-      [("clean", "coat", 86_400), ("coat", "bake", 600)],
-    )
-
-    clean(operator, "patient", "P")
+    operator = open_factory([patient])
+    load_clean(operator, "patient", "P")
     _ = operator.post("/machines/oven/stop", `{}`)
     listed = operator.get("/risks")
     expect risk_at(listed, 0) == "P late clean-coat"

@@ -3,6 +3,7 @@ import json
 import time
 import server/scenarios { Reply, TestClient, anonymous, as_user }
 import ../main
+import ./routes { TestRoute, panel }
 
 pub fn with_server(scene: fn()) {
   scenarios.run(main.main, settings: ["ADMIN_NAME=boss", "ADMIN_PASSWORD=boss password"], scene)
@@ -30,26 +31,22 @@ pub fn outcome(reply: Reply) -> Text {
   if status < 400 { "{status}" } else { "{status} {reply.text_at("error")}" }
 }
 
-// Glass has to reach coating within 30 minutes of cleaning, or be cleaned again, at most twice. It
-// has to reach baking within 2 hours of cleaning, or be scrapped.
-pub const panel_route = """
-  \{"id":"panel","steps":[
-  \{"name":"clean","group":"washers","seconds_per_carrier":60,"seconds_per_sheet":0},
-  \{"name":"coat","group":"coaters","seconds_per_carrier":0,"seconds_per_sheet":300},
-  \{"name":"굽기","group":"ovens","seconds_per_carrier":600,"seconds_per_sheet":0}],"limits":[
-  \{"from":"clean","to":"coat","max_seconds":1800,"on_expiry":\{"rework_at":"clean"}},
-  \{"from":"clean","to":"굽기","max_seconds":7200,"on_expiry":"scrap"}],"max_reworks":2}
-  """
-
 pub fn add_machine(id: Str, group: Str) {
   machine = json.object().put("id", id).put("group", group).finish()
   expect logged_in("boss").post("/machines", machine).status() == 201
 }
 
-// Sets up `panel_route` and a machine for each of its steps, and returns an operator.
-pub fn open_factory() -> TestClient {
-  for id in ["washer", "coater", "oven"] { add_machine(id, "{id}s") }
-  expect logged_in("boss").post("/routes", panel_route).status() == 201
+pub fn post_route(engineer: TestClient, route: TestRoute) -> Reply {
+  engineer.post("/routes", json.encode(route))
+}
+
+pub fn add_route(route: TestRoute) { expect post_route(logged_in("boss"), route).status() == 201 }
+
+// Sets up these routes and one machine in each group, and returns an operator.
+pub fn open_factory(routes: [TestRoute] = [panel]) -> TestClient {
+  for id in ["washer", "coater", "oven", "cutter"] { add_machine(id, "{id}s") }
+  for route in routes { add_route(route) }
+
   hire("oh", "operator")
 }
 
@@ -120,28 +117,6 @@ pub fn set_margin(engineer: TestClient, route: Str, from: Str, to: Str, seconds:
 pub fn column(operator: TestClient, path: Str, field: Str) -> List<Text> {
   reply = operator.get(path)
   List.filled_by(reply.int_at("order.size"), i => reply.text_at("order.{i}.{field}"))
-}
-
-// Adds a route whose steps are (name, group, seconds), and whose limits are (from, to, seconds).
-pub fn add_route(id: Str, steps: [(Text, Text, Int)], limits: [(Text, Text, Int)]) {
-  step_forms = steps.map(((name, group, seconds)) => {
-    json.object().put("name", name).put("group", group).put("seconds_per_carrier", seconds).finish()
-  })
-
-  limit_forms = limits.map(((from, to, seconds)) => {
-    json.object()
-      .put("from", from)
-      .put("to", to)
-      .put("max_seconds", seconds)
-      .put("on_expiry", "scrap")
-      .finish()
-  })
-
-  route = """
-    \{"id":"{id}","max_reworks":0,
-    "steps":[{step_forms.join(",")}],"limits":[{limit_forms.join(",")}]}
-    """
-  expect logged_in("boss").post("/routes", route).status() == 201
 }
 
 pub fn load_on(operator: TestClient, route: Str, id: Str, sheet_ids: [Text]) {
