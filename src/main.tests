@@ -6,11 +6,11 @@ import time
 import server/access_test { Customer }
 import server/request_search
 import server/scenarios { Reply, TestClient, wait }
-import ./testing/routes { panel }
+import ./testing/routes { TestRoute, panel }
 import ./testing/scenes {
-  add_machine, add_member, cancel_at, hire, load_carrier, load_cleaned, logged_in, move_to,
-  open_factory, rework_at, run_step, scrap_as, set_margin, sheet_totals, start_on, stop_for,
-  with_server,
+  add_machine, add_member, cancel_at, hire, load_carrier, load_past_first_step, logged_in, move_to,
+  open_factory, post_load, post_route, rework_at, run_step, scrap_as, set_margin, sheet_totals,
+  start_on, stop_for, with_server,
 }
 
 with scenarios
@@ -19,7 +19,7 @@ with scenarios
 fn send_report(operator: TestClient, number: Int) -> Reply {
   keyed = operator.with_header("idempotency-key", "key-{number}")
   match number {
-    0 => load_carrier(keyed, "B", ["b1", "b2"])
+    0 => post_load(keyed, panel, "B", ["b1", "b2"])
     1 => move_to(keyed, "A", "C", ["a1"])
     else => scrap_as(keyed, "A", "damaged", ["a2"])
   }
@@ -29,7 +29,7 @@ test "whatever fails, an acknowledged report is kept, and no sheet is lost or co
   set_time_limit(5m)
   with_server(() => {
     operator = open_factory()
-    load_cleaned(operator, "A", ["a1", "a2", "a3"])
+    load_past_first_step(operator, panel, "A", ["a1", "a2", "a3"])
     clocks = operator.get("/sheets/a1").json_at("clocks")
     replies = simulate(() => tasks.map_index(3, i => send_report(operator, i)))
 
@@ -57,13 +57,15 @@ fn set_up_crew(name: Str) -> Customer {
     add_machine("{name}-{machine}", "{name}-{machine}s")
   }
 
-  own_groups = json.encode(panel).replace(`"group":"`, `"group":"` + "{name}-")
-  _ = engineer.post("/routes", own_groups.replace("1800", "60").replace("panel", name))
+  var route = TestRoute { ..panel, id: name }
+  for edit each in route.steps { each.group = "{name}-{each.group}" }
+
+  route.limits[0].max_seconds = 60
+  _ = post_route(engineer, route)
   _ = set_margin(engineer, name, "clean", "굽기", 300)
   (first, second, washer) = ("{name}-1", "{name}-2", "{name}-washer")
   sheets = List.filled_by(7, i => "{name}-s{i}")
-  load = json.object().put("id", first).put("route", name).put("sheets", sheets)
-  _ = operator.post("/carriers", load.finish())
+  load_carrier(operator, route, first, sheets)
   run_step(operator, first, "clean", washer)
   _ = move_to(operator, first, second, sheets[..2])
   _ = move_to(operator, first, "{name}-3", sheets[2..3])  // This is left to expire.

@@ -1,10 +1,10 @@
 // Scenes in which a start that was reported by mistake is cancelled.
 import tasks
 import server/scenarios { TestClient, kill, start, wait }
-import /src/testing/routes { TestRoute, clean, cut, limit, step }
+import /src/testing/routes { TestRoute, clean, cut, limit, panel, step }
 import /src/testing/scenes {
-  add_machine, cancel_at, finish_at, load_cleaned, load_on, move_to, open_factory, outcome,
-  rework_at, run_step, scrap_as, sheet_totals, start_on, statuses, with_server,
+  add_machine, cancel_at, finish_at, load_carrier, load_past_first_step, move_to, open_factory,
+  outcome, rework_at, run_step, scrap_as, sheet_totals, start_on, statuses, with_server,
 }
 
 with scenarios
@@ -24,14 +24,10 @@ fn open_two_washers() -> TestClient {
   operator
 }
 
-fn load_pair(operator: TestClient, route: Str, id: Str) {
-  load_on(operator, route, id, ["{id}1", "{id}2"])
-}
-
 // As `open_two_washers`, with A being cleaned in the first.
 fn open_with_a_started() -> TestClient {
   operator = open_two_washers()
-  load_pair(operator, "crowded", "A")
+  load_carrier(operator, crowded, "A")
   expect outcome(start_on(operator, "A", "clean", "washer")) == "200"
   operator
 }
@@ -71,9 +67,9 @@ test "a cancelled carrier waits for the same step again, even after a restart" {
 test "a cancelled carrier has waited since it first came to the step" {
   with_server(() => {
     operator = open_two_washers()
-    load_pair(operator, "crowded", "B")
+    load_carrier(operator, crowded, "B")
     wait(1s)
-    load_pair(operator, "crowded", "A")
+    load_carrier(operator, crowded, "A")
     expect outcome(start_on(operator, "B", "clean", "washer")) == "200"
     expect outcome(cancel_at(operator, "B", "clean")) == "200"
     expect statuses(operator, "washer") == "B ready, A ready"
@@ -83,7 +79,7 @@ test "a cancelled carrier has waited since it first came to the step" {
 test "a cancel lifts the hold that its run caused, and the next start can be held" {
   with_server(() => {
     operator = open_with_a_started()
-    load_pair(operator, "crowded", "B")
+    load_carrier(operator, crowded, "B")
     expect outcome(start_on(operator, "B", "clean", "washer-2")) == "409 held"
     expect outcome(cancel_at(operator, "A", "clean")) == "200"
     expect outcome(start_on(operator, "B", "clean", "washer-2")) == "200"
@@ -118,8 +114,7 @@ test "a start can be cancelled in a stopped machine, which stays stopped" {
 test "a sheet that was scrapped in the machine stays scrapped" {
   with_server(() => {
     operator = open_two_washers()
-    load_pair(operator, "untimed", "P")
-    run_step(operator, "P", "cut", "cutter")
+    load_past_first_step(operator, untimed, "P")
     expect outcome(start_on(operator, "P", "bake", "oven")) == "200"
     expect outcome(scrap_as(operator, "P", "damaged", ["P1"])) == "200"
     cancelled = cancel_at(operator, "P", "bake")
@@ -134,7 +129,7 @@ test "a cancel that doesn't fit the carrier is refused, and changes nothing" {
   with_server(() => {
     operator = open_two_washers()
     expect cancel_at(operator, "nope", "clean").status() == 404
-    load_pair(operator, "crowded", "A")
+    load_carrier(operator, crowded, "A")
     expect outcome(cancel_at(operator, "A", "clean")) == "409 not_started"
 
     expect outcome(start_on(operator, "A", "clean", "washer")) == "200"
@@ -164,9 +159,9 @@ test "a start can be cancelled past its planned end, and the next takes the step
 test "a cancel gives each sheet of a merged carrier its own clocks back, even after a restart" {
   with_server(() => {
     operator = open_factory()
-    load_cleaned(operator, "A", ["a1", "a2"])
+    load_past_first_step(operator, panel, "A", ["a1", "a2"])
     wait(5m)
-    load_cleaned(operator, "B", ["b1"])
+    load_past_first_step(operator, panel, "B", ["b1"])
     expect outcome(move_to(operator, "A", "B", ["a1", "a2"])) == "200"
     before = ["b1", "a2"].map(id => operator.get("/sheets/{id}").body)
 
@@ -184,7 +179,7 @@ test "a cancel gives each sheet of a merged carrier its own clocks back, even af
 test "glass whose limit ran out during a mistaken start is expired once that's cancelled" {
   with_server(() => {
     operator = open_factory()
-    load_cleaned(operator, "A", ["a1"])
+    load_past_first_step(operator, panel, "A", ["a1"])
     expect outcome(start_on(operator, "A", "coat", "coater")) == "200"
     wait(31m)
     expect operator.get("/sheets/a1").text_at("verdict") == "in_time"
@@ -207,8 +202,7 @@ const recoat = TestRoute {
 test "a cancel doesn't reopen a limit that the sheet met before it was reworked" {
   with_server(() => {
     operator = open_factory([recoat])
-    load_on(operator, "recoat", "A", ["a1"])
-    run_step(operator, "A", "clean", "washer")
+    load_past_first_step(operator, recoat, "A", ["a1"])
     run_step(operator, "A", "coat", "coater")
     wait(11m)
     expect outcome(rework_at(operator, "A", "coat")) == "200"
@@ -240,7 +234,7 @@ test "whatever fails, an acknowledged cancel is kept, and no clock is lost" {
   set_time_limit(5m)
   with_server(() => {
     operator = open_factory()
-    load_cleaned(operator, "A", ["a1"])
+    load_past_first_step(operator, panel, "A", ["a1"])
     clocks = operator.get("/sheets/a1").json_at("clocks")
     expect outcome(start_on(operator, "A", "coat", "coater")) == "200"
     keyed = operator.with_header("idempotency-key", "key")

@@ -1,9 +1,10 @@
 import tasks
 import time
 import server/scenarios { kill, start, wait }
+import /src/testing/routes { panel }
 import /src/testing/scenes {
-  finish_at, load_carrier, load_cleaned, move_to, rework_at, scrap_as, run_step, start_on,
-  open_factory, outcome, sheet_totals, with_server,
+  finish_at, load_carrier, load_past_first_step, move_to, open_factory, outcome, post_load,
+  rework_at, run_step, scrap_as, sheet_totals, start_on, with_server,
 }
 
 with scenarios
@@ -11,7 +12,7 @@ with scenarios
 test "loading a carrier starts its sheets" {
   with_server(() => {
     operator = open_factory()
-    loaded = load_carrier(operator, "A", ["a1", "a2"])
+    loaded = post_load(operator, panel, "A", ["a1", "a2"])
     expect loaded.status() == 201 and loaded.text_at("step") == "clean"
     expect operator.get("/carriers/A").text_at("sheets.1.id") == "a2"
     expect operator.get("/sheets/a2").text_at("carrier") == "A"
@@ -22,12 +23,12 @@ test "loading a carrier starts its sheets" {
 test "a load that's refused starts none of its sheets" {
   with_server(() => {
     operator = open_factory()
-    _ = load_carrier(operator, "A", ["a1"])
-    expect outcome(load_carrier(operator, "A", ["b1"])) == "409 id_taken"
-    expect outcome(load_carrier(operator, "B", ["b1", "a1"])) == "409 sheet_taken"
-    expect load_carrier(operator, "B", ["b1", "b1"]).status() == 400
-    expect load_carrier(operator, "B", []).status() == 400
-    expect load_carrier(operator, "B", List.filled_by(101, i => "b{i}")).status() == 400
+    load_carrier(operator, panel, "A", ["a1"])
+    expect outcome(post_load(operator, panel, "A", ["b1"])) == "409 id_taken"
+    expect outcome(post_load(operator, panel, "B", ["b1", "a1"])) == "409 sheet_taken"
+    expect post_load(operator, panel, "B", ["b1", "b1"]).status() == 400
+    expect post_load(operator, panel, "B", []).status() == 400
+    expect post_load(operator, panel, "B", List.filled_by(101, i => "b{i}")).status() == 400
     off_route = `{"id":"B","route":"other","sheets":["b1"]}`
     expect outcome(operator.post("/carriers", off_route)) == "409 no_route"
     expect operator.get("/sheets/b1").status() == 404
@@ -38,7 +39,7 @@ test "a load that's refused starts none of its sheets" {
 test "carriers are listed in pages" {
   with_server(() => {
     operator = open_factory()
-    for id in ["A", "B", "C"] { _ = load_carrier(operator, id, [id]) }
+    for id in ["A", "B", "C"] { load_carrier(operator, panel, id, [id]) }
     first = operator.get("/carriers?limit=2")
     expect first.int_at("carriers.size") == 2
     expect operator.get("/carriers?from={first.text_at("next")}").text_at("carriers.0.id") == "C"
@@ -48,7 +49,7 @@ test "carriers are listed in pages" {
 test "a carrier follows its route, and each limit runs from one step's end to another's start" {
   with_server(() => {
     operator = open_factory()
-    load_cleaned(operator, "A", ["a1", "a2"])
+    load_past_first_step(operator, panel, "A", ["a1", "a2"])
     expect operator.get("/sheets/a1").int_at("clocks.size") == 2
     expect operator.get("/carriers/A").is_time_near("deadline", 30m)
 
@@ -61,16 +62,16 @@ test "a carrier follows its route, and each limit runs from one step's end to an
     run_step(operator, "A", "굽기", "oven")
     expect operator.get("/sheets/a1").text_at("status") == "finished"
     expect sheet_totals(operator) == "2 = 0 + 2 + 0"
-    expect outcome(load_carrier(operator, "A", ["a1"])) == "409 sheet_taken"
-    expect outcome(load_carrier(operator, "A", ["a3"])) == "201"
+    expect outcome(post_load(operator, panel, "A", ["a1"])) == "409 sheet_taken"
+    expect outcome(post_load(operator, panel, "A", ["a3"])) == "201"
   })
 }
 
 test "expired glass can't start, even if its time ran out while the server was down" {
   with_server(() => {
     operator = open_factory()
-    load_cleaned(operator, "A", ["a1"])
-    _ = load_carrier(operator, "B", ["b1"])
+    load_past_first_step(operator, panel, "A", ["a1"])
+    load_carrier(operator, panel, "B", ["b1"])
     kill()
     wait(31m)
     start([])
@@ -84,7 +85,7 @@ test "expired glass can't start, even if its time ran out while the server was d
 test "a report that doesn't fit the carrier or the machine is refused" {
   with_server(() => {
     operator = open_factory()
-    for id in ["A", "B"] { _ = load_carrier(operator, id, [id]) }
+    for id in ["A", "B"] { load_carrier(operator, panel, id, [id]) }
     expect start_on(operator, "C", "clean", "washer").status() == 404
     expect outcome(start_on(operator, "A", "coat", "coater")) == "409 wrong_step"
     expect outcome(start_on(operator, "A", "clean", "coater")) == "409 wrong_machine"
@@ -101,7 +102,7 @@ test "a report that doesn't fit the carrier or the machine is refused" {
 test "a late report starts the clocks from when the step ended" {
   with_server(() => {
     operator = open_factory()
-    _ = load_carrier(operator, "A", ["a1"])
+    load_carrier(operator, panel, "A", ["a1"])
     _ = start_on(operator, "A", "clean", "washer")
     wait(40m)
     for (ago, expected) in [(41m, "409 bad_time"), (-1m, "409 bad_time"), (35m, "200")] {
@@ -116,7 +117,7 @@ test "a late report starts the clocks from when the step ended" {
 test "when two operators go for one machine, only one gets it" {
   with_server(() => {
     operator = open_factory()
-    for id in ["c0", "c1"] { _ = load_carrier(operator, id, [id]) }
+    for id in ["c0", "c1"] { load_carrier(operator, panel, id, [id]) }
     outcomes = simulate(only: [], () => {
       tasks.map_index(2, i => outcome(start_on(operator, "c{i}", "clean", "washer")))
     })
@@ -128,9 +129,9 @@ test "when two operators go for one machine, only one gets it" {
 test "each sheet keeps its own clocks through a split and a merge" {
   with_server(() => {
     operator = open_factory()
-    load_cleaned(operator, "A", ["a1", "a2"])
+    load_past_first_step(operator, panel, "A", ["a1", "a2"])
     wait(20m)
-    load_cleaned(operator, "B", ["b1"])
+    load_past_first_step(operator, panel, "B", ["b1"])
     clocks = ["a1", "a2", "b1"].map(id => operator.get("/sheets/{id}").json_at("clocks"))
 
     expect move_to(operator, "A", "C", ["a2"]).int_at("sheet_count") == 1
@@ -151,9 +152,9 @@ test "each sheet keeps its own clocks through a split and a merge" {
 test "sheets only move between waiting carriers at one step that have room" {
   with_server(() => {
     operator = open_factory()
-    load_cleaned(operator, "cleaned", ["c1"])
-    _ = load_carrier(operator, "full", List.filled_by(100, i => "f{i}"))
-    for id in ["A", "B"] { _ = load_carrier(operator, id, [id]) }
+    load_past_first_step(operator, panel, "cleaned", ["c1"])
+    load_carrier(operator, panel, "full", List.filled_by(100, i => "f{i}"))
+    for id in ["A", "B"] { load_carrier(operator, panel, id, [id]) }
     _ = start_on(operator, "B", "clean", "washer")
 
     expect outcome(move_to(operator, "A", "cleaned", ["A"])) == "409 different_step"
@@ -169,7 +170,7 @@ test "sheets only move between waiting carriers at one step that have room" {
 test "when two operators move one sheet, it ends up in one carrier" {
   with_server(() => {
     operator = open_factory()
-    _ = load_carrier(operator, "A", ["a1", "a2"])
+    load_carrier(operator, panel, "A", ["a1", "a2"])
     outcomes = simulate(only: [], () => {
       tasks.map_index(2, i => outcome(move_to(operator, "A", "c{i}", ["a1"])))
     })
@@ -182,7 +183,7 @@ test "when two operators move one sheet, it ends up in one carrier" {
 test "a sheet is cleaned again twice and then scrapped, whichever carriers it has been in" {
   with_server(() => {
     operator = open_factory()
-    load_cleaned(operator, "c0", ["old"])
+    load_past_first_step(operator, panel, "c0", ["old"])
     for round in 0..2 {
       expect outcome(rework_at(operator, "c{round}", "clean")) == "409 wrong_verdict"
       wait(31m)
@@ -194,7 +195,7 @@ test "a sheet is cleaned again twice and then scrapped, whichever carriers it ha
     }
 
     // A fresh sheet joins it, and both wait too long.
-    load_cleaned(operator, "A", ["new"])
+    load_past_first_step(operator, panel, "A", ["new"])
     _ = move_to(operator, "c2", "A", ["old"])
     wait(31m)
     expect ["new", "old"].map(id => operator.get("/sheets/{id}").text_at("verdict"))
@@ -213,7 +214,7 @@ test "a sheet is cleaned again twice and then scrapped, whichever carriers it ha
 test "the outer of two overlapping limits scraps glass that kept the inner one" {
   with_server(() => {
     operator = open_factory()
-    load_cleaned(operator, "A", ["a1"])
+    load_past_first_step(operator, panel, "A", ["a1"])
     run_step(operator, "A", "coat", "coater")
     wait(121m)
     expect outcome(start_on(operator, "A", "굽기", "oven")) == "409 expired"
@@ -226,8 +227,8 @@ test "the outer of two overlapping limits scraps glass that kept the inner one" 
 test "glass that breaks in a machine is scrapped there, and an emptied carrier frees the machine" {
   with_server(() => {
     operator = open_factory()
-    _ = load_carrier(operator, "A", ["a1", "a2"])
-    _ = load_carrier(operator, "B", ["b1"])
+    load_carrier(operator, panel, "A", ["a1", "a2"])
+    load_carrier(operator, panel, "B", ["b1"])
     _ = start_on(operator, "A", "clean", "washer")
     expect scrap_as(operator, "A", "damaged", ["a1"]).int_at("sheet_count") == 1
     expect outcome(scrap_as(operator, "A", "damaged", ["a1"])) == "409 not_in_carrier"

@@ -1,8 +1,9 @@
 import json
 import time
 import server/scenarios { anonymous, kill, start, wait }
+import /src/testing/routes { panel }
 import /src/testing/scenes {
-  hire, load_carrier, load_cleaned, open_factory, outcome, start_on, stop_for, with_server,
+  hire, load_carrier, load_past_first_step, open_factory, outcome, start_on, stop_for, with_server,
 }
 
 with scenarios
@@ -24,7 +25,7 @@ test "only an engineer adds a machine, and its id stays taken after a crash" {
 test "nothing starts on a stopped machine until it's reported to be back" {
   with_server(() => {
     operator = open_factory()
-    _ = load_carrier(operator, "A", ["a1"])
+    load_carrier(operator, panel, "A", ["a1"])
     expect outcome(operator.post("/machines/washer/resume", "")) == "409 not_stopped"
     expect outcome(stop_for(operator, "washer", -1m)) == "409 bad_time"
     expect stop_for(operator, "mop", 1h).status() == 404
@@ -40,7 +41,7 @@ test "nothing starts on a stopped machine until it's reported to be back" {
 test "a stoppage delays the step that's under way, and the clocks run on" {
   with_server(() => {
     operator = open_factory()
-    load_cleaned(operator, "A", ["a1", "a2"])
+    load_past_first_step(operator, panel, "A", ["a1", "a2"])
     _ = start_on(operator, "A", "coat", "coater")
     expect operator.get("/machines").is_time_near("machines.0.free_at", 10m)
 
@@ -55,7 +56,7 @@ test "a stoppage delays the step that's under way, and the clocks run on" {
 test "a stoppage may last until the last time that can be written" {
   with_server(() => {
     operator = open_factory()
-    load_cleaned(operator, "A", ["a1", "a2"])
+    load_past_first_step(operator, panel, "A", ["a1", "a2"])
     _ = start_on(operator, "A", "coat", "coater")
 
     // The paused step would end after that, and so would a stoppage in a zone that's behind UTC.

@@ -5,8 +5,8 @@ import time
 import server/scenarios { Reply, TestClient, kill, start, wait }
 import /src/testing/routes { TestRoute, coated, cut, fast, limit, step }
 import /src/testing/scenes {
-  add_machine, finish_at, held_for, load_on, logged_in, move_to, open_factory, outcome, risks,
-  run_step, set_margin, sheet_totals, start_on, statuses, with_server,
+  add_machine, finish_at, held_for, load_carrier, load_past_first_step, logged_in, move_to,
+  open_factory, outcome, risks, run_step, set_margin, sheet_totals, start_on, statuses, with_server,
 }
 
 with scenarios
@@ -31,12 +31,6 @@ fn keep_in_hand(route: Str, from: Str, to: Str, seconds: Int) {
   expect set_margin(logged_in("boss"), route, from, to, seconds).status() == 200
 }
 
-// Loads a carrier with one sheet, and takes it through its first step.
-fn load_past(operator: TestClient, route: Str, id: Str, step: Str, machine: Str) {
-  load_on(operator, route, id, [id.lower_ascii()])
-  run_step(operator, id, step, machine)
-}
-
 // The target that a held start names, as in "A clean-coat 1800 less 900".
 fn held_for_margin(reply: Reply) -> Text {
   "{held_for(reply)} less {reply.int_at("hold.margin_seconds")}"
@@ -45,8 +39,8 @@ fn held_for_margin(reply: Reply) -> Text {
 test "a margin holds a carrier whose wait would be over its target, and moves no deadline" {
   with_server(() => {
     operator = open_factory([coated])
-    load_on(operator, "coated", "B", ["b"])
-    load_past(operator, "coated", "A", "clean", "washer")
+    load_carrier(operator, coated, "B", ["b"])
+    load_past_first_step(operator, coated, "A", ["a"])
     expect statuses(operator, "washer") == "B ready"
     (carrier, queue) = (operator.get("/carriers/A"), operator.get("/machines/coater/queue"))
 
@@ -75,8 +69,8 @@ test "a start that the limits hold gets the same reply with a margin" {
   with_server(() => {
     operator = open_factory([coated])
     keep_in_hand("coated", "clean", "coat", 900)
-    load_on(operator, "coated", "B", ["b"])
-    load_past(operator, "coated", "A", "clean", "washer")
+    load_carrier(operator, coated, "B", ["b"])
+    load_past_first_step(operator, coated, "A", ["a"])
     _ = operator.post("/machines/coater/stop", `{}`)
     expect start_on(operator, "B", "clean", "washer").json_at("hold")
       == `{"carrier":"B","from":"clean","to":"coat","max_seconds":1800}`
@@ -86,9 +80,9 @@ test "a start that the limits hold gets the same reply with a margin" {
 test "a carrier gives way for another's margin, unless it's past its own target" {
   with_server(() => {
     operator = open_factory([fast, slow])
-    load_past(operator, "fast", "F", "wash", "washer")
+    load_past_first_step(operator, fast, "F", ["f"])
     washed = Clock.now()
-    load_past(operator, "slow", "S", "cut", "cutter")
+    load_past_first_step(operator, slow, "S", ["s"])
     expect statuses(operator, "oven") == "F ready, S ready"
 
     keep_in_hand("fast", "wash", "bake", 600)
@@ -112,7 +106,7 @@ test "a carrier's own machine time is its target, if the margin leaves less" {
   with_server(() => {
     operator = open_factory([dry])
     keep_in_hand("dry", "wash", "coat", 800)
-    load_on(operator, "dry", "D", ["d1", "d2", "d3", "d4", "d5"])
+    load_carrier(operator, dry, "D", ["d1", "d2", "d3", "d4", "d5"])
     expect outcome(start_on(operator, "D", "wash", "washer")) == "200"
     expect risks(operator) == "0: "
     expect finish_at(operator, "D", "wash").status() == 200
@@ -128,7 +122,7 @@ test "when two operators go for the last place within a target, one is held" {
     keep_in_hand("coated", "clean", "coat", 900)
     for i in 0..2 {
       add_machine("w{i}", "washers")
-      load_on(operator, "coated", "c{i}", ["s{i}"])
+      load_carrier(operator, coated, "c{i}", ["s{i}"])
     }
 
     outcomes = simulate(only: [], () => {
@@ -151,8 +145,8 @@ test "glass behind a stoppage is late, in its margin or safe, by when the stoppa
   with_server(() => {
     operator = open_factory([coated])
     keep_in_hand("coated", "clean", "coat", 900)
-    load_on(operator, "coated", "B", ["b"])
-    load_past(operator, "coated", "A", "clean", "washer")
+    load_carrier(operator, coated, "B", ["b"])
+    load_past_first_step(operator, coated, "A", ["a"])
     _ = operator.post("/machines/coater/stop", `{}`)
     expected = json.object()
       .put("risk", "late")
@@ -188,8 +182,8 @@ test "glass behind a stoppage is late, in its margin or safe, by when the stoppa
 test "late glass is listed first, even in a machine, and the list comes in pages" {
   with_server(() => {
     operator = open_factory([coated, fast])
-    load_past(operator, "coated", "P", "clean", "washer")
-    load_on(operator, "fast", "F", ["f"])
+    load_past_first_step(operator, coated, "P", ["p"])
+    load_carrier(operator, fast, "F", ["f"])
     expect outcome(start_on(operator, "F", "wash", "washer")) == "200"
     keep_in_hand("coated", "clean", "coat", 900)
     stop_until(operator, "coater", "p", 1_200)
@@ -209,11 +203,10 @@ test "late glass is listed first, even in a machine, and the list comes in pages
 test "risks go by deadline and then by id, with each carrier once, until its sheets expire" {
   with_server(() => {
     operator = open_factory([fast])
-    load_on(operator, "fast", "Z", ["z1", "z2", "z3"])
-    run_step(operator, "Z", "wash", "washer")
+    load_past_first_step(operator, fast, "Z", ["z1", "z2", "z3"])
     wait(10m)
-    load_past(operator, "fast", "A", "wash", "washer")
-    load_past(operator, "fast", "B", "wash", "washer")
+    load_past_first_step(operator, fast, "A", ["a"])
+    load_past_first_step(operator, fast, "B", ["b"])
     _ = move_to(operator, "Z", "Y", ["z1"])
     _ = move_to(operator, "Z", "B", ["z2"])
     _ = operator.post("/machines/oven/stop", `{}`)
@@ -234,7 +227,7 @@ const nested = TestRoute {
 test "a risk names the first target to pass, even if another limit runs out sooner" {
   with_server(() => {
     operator = open_factory([nested])
-    load_past(operator, "nested", "N", "cut", "cutter")
+    load_past_first_step(operator, nested, "N", ["n"])
     run_step(operator, "N", "wash", "washer")
     keep_in_hand("nested", "cut", "bake", 3_000)
     keep_in_hand("nested", "wash", "bake", 900)
@@ -249,7 +242,7 @@ test "a risk names the first target to pass, even if another limit runs out soon
 test "a risk's deadline is RFC 3339 even if it's after the year 9999" {
   with_server(() => {
     operator = open_factory([fast])
-    load_on(operator, "fast", "F", ["f"])
+    load_carrier(operator, fast, "F", ["f"])
     _ = start_on(operator, "F", "wash", "washer")
     _ = operator.post("/machines/washer/stop", `{"until":"9999-12-31T23:59:59Z"}`)
     _ = operator.post("/machines/oven/stop", `{}`)
@@ -267,8 +260,8 @@ const long = TestRoute {
 test "glass isn't listed for a wait that a hold will prevent" {
   with_server(() => {
     operator = open_factory([long, fast])
-    load_past(operator, "long", "S", "cut", "cutter")
-    load_on(operator, "fast", "F", ["f"])
+    load_past_first_step(operator, long, "S", ["s"])
+    load_carrier(operator, fast, "F", ["f"])
     expect outcome(start_on(operator, "F", "wash", "washer")) == "200"
     keep_in_hand("long", "cut", "anneal", 6_500)
     expect risks(operator) == "0: "

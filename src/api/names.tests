@@ -4,7 +4,7 @@ import unicode
 import server/scenarios { Reply, wait }
 import /src/testing/routes { TestRoute, limit, step }
 import /src/testing/scenes {
-  add_machine, add_route, cancel_at, finish_at, hire, load_on, logged_in, outcome, post_route,
+  add_machine, add_route, cancel_at, finish_at, hire, load_carrier, logged_in, outcome, post_route,
   rework_at, run_step, set_margin, start_on, statuses, with_server,
 }
 
@@ -27,14 +27,15 @@ test "the composed and decomposed spellings of a step or a group are one name" {
     add_machine("w1", composed)
     add_machine("w2", decomposed)
     add_machine("coater", "coater")
-    add_route(TestRoute {
+    route = TestRoute {
       id: "r",
       steps: [step(composed, composed, 60), step("coat", "coater", 60)],
       limits: [limit(decomposed, "coat", 1_800)],
-    })
+    }
 
+    add_route(route)
     operator = hire("oh", "operator")
-    load_on(operator, "r", "A", ["a1", "a2"])
+    load_carrier(operator, route, "A", ["a1", "a2"])
     expect statuses(operator, "w1") == "A ready" and statuses(operator, "w2") == "A ready"
 
     expect outcome(start_on(operator, "A", decomposed, "w2")) == "200"
@@ -72,7 +73,7 @@ test "every name in every request may be spelled any way" {
     expect outcome(post_route(boss, route)) == "201"
     expect outcome(set_margin(boss, "r", spell(name, edit rng), spell("코팅", edit rng), 9))
       == "200"
-    load_on(boss, "r", "A", ["a"])
+    load_carrier(boss, route, "A", ["a"])
     expect statuses(boss, "w1") == "A ready" and statuses(boss, "w2") == "A ready"
     expect outcome(start_on(boss, "A", spell(name, edit rng), "w1")) == "200"
     expect outcome(cancel_at(boss, "A", spell(name, edit rng))) == "200"

@@ -1,8 +1,8 @@
 import tasks
 import server/scenarios { Reply, TestClient, kill, start, wait }
-import /src/testing/routes { TestRoute, cut, fast, limit, step }
+import /src/testing/routes { TestRoute, cut, fast, limit, panel, step }
 import /src/testing/scenes {
-  add_machine, add_route, column, finish_at, held_for, load_carrier, load_cleaned, load_on, move_to,
+  add_machine, add_route, column, finish_at, held_for, load_carrier, load_past_first_step, move_to,
   open_factory, outcome, run_step, scrap_as, sheet_totals, start_on, statuses, stop_for,
   with_server,
 }
@@ -12,9 +12,9 @@ with scenarios
 test "a machine's order has the carriers that wait for it, with the most urgent first" {
   with_server(() => {
     (operator, queue) = (open_factory(), "/machines/coater/queue")
-    _ = load_carrier(operator, "dirty", ["d1"])
+    load_carrier(operator, panel, "dirty", ["d1"])
     for id in ["C", "B", "A"] {
-      load_cleaned(operator, id, ["{id}1", "{id}2"])
+      load_past_first_step(operator, panel, id)
       wait(5m)
     }
 
@@ -40,10 +40,10 @@ fn sheets(prefix: Str, count: Size) -> List<Text> { List.filled_by(count, i => "
 test "a carrier is held from cleaning until the coater's queue is short enough" {
   with_server(() => {
     operator = open_factory()
-    load_cleaned(operator, "A", sheets("a", 4))
+    load_past_first_step(operator, panel, "A", sheets("a", 4))
     _ = start_on(operator, "A", "coat", "coater")
-    load_cleaned(operator, "B", sheets("b", 4))
-    _ = load_carrier(operator, "C", sheets("c", 4))
+    load_past_first_step(operator, panel, "B", sheets("b", 4))
+    load_carrier(operator, panel, "C", sheets("c", 4))
 
     // C would be clean in a minute, and the coater has 40 minutes of work.
     held = start_on(operator, "C", "clean", "washer")
@@ -64,7 +64,7 @@ test "a carrier is held from cleaning until the coater's queue is short enough" 
 test "a stoppage downstream holds a carrier, unless it ends in time or there's another machine" {
   with_server(() => {
     (operator, queue) = (open_factory(), "/machines/washer/queue")
-    _ = load_carrier(operator, "A", ["a1"])
+    load_carrier(operator, panel, "A", ["a1"])
     _ = stop_for(operator, "coater", 30m)
     expect column(operator, queue, "status") == ["ready"]
     _ = stop_for(operator, "coater", 32m)
@@ -83,7 +83,7 @@ test "a stoppage downstream holds a carrier, unless it ends in time or there's a
 test "a carrier isn't held for its own sake from a step that starts no limit" {
   with_server(() => {
     operator = open_factory()
-    load_cleaned(operator, "A", ["a1"])
+    load_past_first_step(operator, panel, "A", ["a1"])
     _ = operator.post("/machines/oven/stop", `{}`)
     expect outcome(start_on(operator, "A", "coat", "coater")) == "200"
   })
@@ -91,15 +91,16 @@ test "a carrier isn't held for its own sake from a step that starts no limit" {
 
 // Loads the carrier T, which has no limits, and needs a machine in the group for so long.
 fn load_trial(operator: TestClient, group: Str, length: Duration) {
-  add_route(TestRoute { id: "trial", steps: [step("trial", group, length.seconds())] })
-  load_on(operator, "trial", "T", ["t1"])
+  trial = TestRoute { id: "trial", steps: [step("trial", group, length.seconds())] }
+  add_route(trial)
+  load_carrier(operator, trial, "T", ["t1"])
 }
 
 test "a carrier that can wait is held if it would make cleaned glass expire" {
   with_server(() => {
     operator = open_factory()
     load_trial(operator, "coaters", 1h)
-    _ = load_carrier(operator, "A", ["a1"])
+    load_carrier(operator, panel, "A", ["a1"])
     _ = start_on(operator, "A", "clean", "washer")
     expect start_on(operator, "T", "trial", "coater").text_at("hold.carrier") == "A"
 
@@ -113,9 +114,9 @@ test "a sheet that's late anyway doesn't cost the rest of its carrier their prot
   with_server(() => {
     operator = open_factory()
     load_trial(operator, "ovens", 3h)
-    load_cleaned(operator, "A", ["old"])
+    load_past_first_step(operator, panel, "A", ["old"])
     wait(25m)
-    load_cleaned(operator, "B", sheets("b", 19))
+    load_past_first_step(operator, panel, "B", sheets("b", 19))
     _ = move_to(operator, "B", "A", sheets("b", 19))
 
     // Coating takes 100 minutes. The old sheet has 95 left to reach the oven, and the rest
@@ -135,7 +136,7 @@ test "a stoppage further on doesn't cost cleaned glass its place in the coater" 
   with_server(() => {
     operator = open_factory()
     load_trial(operator, "coaters", 1h)
-    _ = load_carrier(operator, "A", ["a1"])
+    load_carrier(operator, panel, "A", ["a1"])
     _ = start_on(operator, "A", "clean", "washer")
     _ = operator.post("/machines/oven/stop", `{}`)
     held = start_on(operator, "T", "trial", "coater")
@@ -148,7 +149,7 @@ test "when two operators go for the last place in a queue, one is held" {
     operator = open_factory()
     for i in 0..2 {
       add_machine("w{i}", "washers")
-      _ = load_carrier(operator, "c{i}", sheets("s{i}-", 7))
+      load_carrier(operator, panel, "c{i}", sheets("s{i}-", 7))
     }
 
     outcomes = simulate(only: [], () => {
@@ -182,23 +183,12 @@ const tight = TestRoute {
   limits: [limit("cut", "anneal", 300)],
 }
 
-// Loads the carrier F on `fast`, and washes it.
-fn load_washed(operator: TestClient) {
-  load_on(operator, "fast", "F", ["f"])
-  run_step(operator, "F", "wash", "washer")
-}
-
-fn load_cut(operator: TestClient, route: Str, id: Str, sheet_ids: [Text]) {
-  load_on(operator, route, id, sheet_ids)
-  run_step(operator, id, "cut", "cutter")
-}
-
 test "a carrier with a week to spare leaves the oven to glass with 30 minutes" {
   with_server(() => {
     operator = open_factory([fast, slow])
-    load_washed(operator)
+    load_past_first_step(operator, fast, "F", ["f"])
     washed = Clock.now()
-    load_cut(operator, "slow", "S", ["s"])
+    load_past_first_step(operator, slow, "S", ["s"])
     for _ in 0..2 {
       wait(1m)
       expect statuses(operator, "oven") == "F ready, S held"
@@ -219,8 +209,8 @@ test "a carrier that can't afford to wait isn't held, even if other glass will t
   with_server(() => {
     operator = open_factory([fast, tight])
     add_machine("oven-2", "ovens")
-    load_washed(operator)
-    load_cut(operator, "tight", "T", ["t"])
+    load_past_first_step(operator, fast, "F", ["f"])
+    load_past_first_step(operator, tight, "T", ["t"])
     _ = operator.post("/machines/oven-2/stop", `{}`)
     expect statuses(operator, "oven") == "T ready, F ready"
     (id, step) = each(("T", "anneal"), ("F", "bake"))
@@ -230,7 +220,7 @@ test "a carrier that can't afford to wait isn't held, even if other glass will t
 
 // Cuts a carrier on `looping`, and splits it so that each of these carriers has one sheet.
 fn cut_and_split(operator: TestClient, ids: [Text]) {
-  load_cut(operator, "looping", ids[0], ids.map(id => id.lower_ascii()))
+  load_past_first_step(operator, looping, ids[0], ids.map(id => id.lower_ascii()))
   for id in ids[1..] {
     expect move_to(operator, ids[0], id, [id.lower_ascii()]).status() == 200
   }
@@ -301,8 +291,8 @@ test "a carrier with time to spare is still held from starting a limit that it w
 test "a carrier with a week to spare leaves the oven to glass that's still on its way" {
   with_server(() => {
     operator = open_factory([slow, fast])
-    load_cut(operator, "slow", "S", ["s"])
-    load_on(operator, "fast", "F", ["f"])
+    load_past_first_step(operator, slow, "S", ["s"])
+    load_carrier(operator, fast, "F", ["f"])
     expect outcome(start_on(operator, "F", "wash", "washer")) == "200"
     expect held_for(start_on(operator, "S", "anneal", "oven")) == "F wash-bake 1800"
   })
@@ -318,7 +308,7 @@ test "when operators start both halves of a split carrier at once, one is held" 
   with_server(() => {
     operator = open_factory([long_coat])
     add_machine("washer-2", "washers")
-    load_cut(operator, "long_coat", "A", ["a", "b"])
+    load_past_first_step(operator, long_coat, "A", ["a", "b"])
     _ = move_to(operator, "A", "B", ["b"])
     starts = [("A", "washer"), ("B", "washer-2")]
     outcomes = simulate(only: [], () => {
@@ -340,7 +330,7 @@ const kiln = TestRoute {
 test "split carriers take turns at the washer, whatever is going on at the oven" {
   with_server(() => {
     operator = open_factory([kiln, looping])
-    load_cut(operator, "kiln", "K", ["k1", "k2"])
+    load_past_first_step(operator, kiln, "K", ["k1", "k2"])
     match each(OvenTrouble.all) {
       :long_queue => expect move_to(operator, "K", "L", ["k2"]).status() == 200
       :long_step => expect start_on(operator, "K", "fire", "oven").status() == 200
@@ -365,7 +355,7 @@ test "split carriers take turns beside a spare washer that's down, and work that
     operator = open_factory([soak, looping])
     add_machine("washer-2", "washers")
     _ = stop_for(operator, "washer-2", 1_000h)
-    load_cut(operator, "soak", "K", ["k"])
+    load_past_first_step(operator, soak, "K", ["k"])
     cut_and_split(operator, ["A", "B"])
     expect statuses(operator, "washer") == "A ready, B ready, K held"
   })
@@ -384,9 +374,9 @@ test "as many carriers can take turns as there's time for" {
 test "a carrier gives way until it has no more time to" {
   with_server(() => {
     operator = open_factory([slow, fast])
-    load_cut(operator, "slow", "S", ["s"])
+    load_past_first_step(operator, slow, "S", ["s"])
     wait(168h - 20m)
-    load_washed(operator)
+    load_past_first_step(operator, fast, "F", ["f"])
     wait(9m)
     expect statuses(operator, "oven") == "S held, F ready"
 

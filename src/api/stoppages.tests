@@ -2,8 +2,8 @@
 import server/scenarios { Reply, TestClient, wait }
 import /src/testing/routes { TestRoute, baked, clean, cut, limit, step }
 import /src/testing/scenes {
-  held_for, load_on, open_factory, outcome, risks, run_step, start_on, statuses, stop_for,
-  with_server,
+  held_for, load_carrier, load_past_first_step, open_factory, outcome, risks, start_on, statuses,
+  stop_for, with_server,
 }
 
 with scenarios
@@ -34,24 +34,15 @@ const thin = TestRoute {
 
 const trim = TestRoute { id: "trim", steps: [step("trim", "cutters", 3_600)] }
 
-fn load(operator: TestClient, route: Str, id: Str) {
-  load_on(operator, route, id, ["{id}1", "{id}2"])
-}
-
-fn load_clean(operator: TestClient, route: Str, id: Str) {
-  load(operator, route, id)
-  run_step(operator, id, "clean", "washer")
-}
-
 // Calls take a little time, so a projected wait may be a second or two off.
 fn is_about(seconds: Int, expected: Int) -> Bool { (seconds - expected).abs() <= 2 }
 
 test "glass isn't held for a carrier that will have expired by its turn" {
   with_server(() => {
     operator = open_factory([thick, plain])
-    load_clean(operator, "thick", "L")
+    load_past_first_step(operator, thick, "L")
     _ = stop_for(operator, "coater", 900s)
-    load(operator, "plain", "Y")
+    load_carrier(operator, plain, "Y")
     held = start_on(operator, "Y", "clean", "washer")
     expect held_for(held) == "Y clean-coat 1800"
     expect is_about(held.int_at("hold.projected_seconds"), 2_840)
@@ -66,11 +57,11 @@ test "glass isn't held for a carrier that will have expired by its turn" {
 test "glass behind a carrier that will have expired keeps its claim on a later machine" {
   with_server(() => {
     operator = open_factory([thin, thick, trim])
-    load_clean(operator, "thin", "Y")
-    load_clean(operator, "thick", "L")
+    load_past_first_step(operator, thin, "Y")
+    load_past_first_step(operator, thick, "L")
     _ = stop_for(operator, "coater", 1_200s)
     expect risks(operator) == "1: L late"
-    load(operator, "trim", "W")
+    load_carrier(operator, trim, "W")
     expect held_for(start_on(operator, "W", "trim", "cutter")) == "Y clean-cut 1800"
   })
 }
@@ -78,7 +69,7 @@ test "glass behind a carrier that will have expired keeps its claim on a later m
 test "a held carrier doesn't stop a line that never uses the stopped machine" {
   with_server(() => {
     operator = open_factory([baked, plain])
-    load_clean(operator, "baked", "X")
+    load_past_first_step(operator, baked, "X")
     _ = stop_for(operator, "oven", 8h)
     held = start_on(operator, "X", "coat", "coater")
     expect held_for(held) == "X coat-bake 600"
@@ -86,7 +77,7 @@ test "a held carrier doesn't stop a line that never uses the stopped machine" {
     expect risks(operator) == "1: X late"
     expect is_about(operator.get("/risks").int_at("risks.0.projected_seconds"), 26_200)
 
-    load(operator, "plain", "Y")
+    load_carrier(operator, plain, "Y")
     expect statuses(operator, "washer") == "Y ready"
     expect outcome(start_on(operator, "Y", "clean", "washer")) == "200"
   })
@@ -95,8 +86,8 @@ test "a held carrier doesn't stop a line that never uses the stopped machine" {
 test "glass behind a held carrier keeps its claim on a later machine" {
   with_server(() => {
     operator = open_factory([thin, baked, trim])
-    load_clean(operator, "thin", "Y")
-    load_clean(operator, "baked", "X")
+    load_past_first_step(operator, thin, "Y")
+    load_past_first_step(operator, baked, "X")
     _ = if each(true, false) {
       stop_for(operator, "oven", 8h)
     } else {
@@ -104,7 +95,7 @@ test "glass behind a held carrier keeps its claim on a later machine" {
     }
 
     expect risks(operator) == "1: X late"
-    load(operator, "trim", "W")
+    load_carrier(operator, trim, "W")
     expect held_for(start_on(operator, "W", "trim", "cutter")) == "Y clean-cut 1800"
   })
 }
@@ -112,17 +103,17 @@ test "glass behind a held carrier keeps its claim on a later machine" {
 test "a held carrier counts again from when its hold would lift" {
   with_server(() => {
     operator = open_factory([baked, slow, plain])
-    load_clean(operator, "baked", "X")
+    load_past_first_step(operator, baked, "X")
     _ = stop_for(operator, "oven", 3_000s)
     expect held_for(start_on(operator, "X", "coat", "coater")) == "X coat-bake 600"
     expect risks(operator) == "0: "
 
     // X would have the coater from 400 s to 2,400 s. Y can have it from 60 s to 660 s.
-    load(operator, "slow", "Z")
+    load_carrier(operator, slow, "Z")
     held = start_on(operator, "Z", "clean", "washer")
     expect held_for(held) == "Z clean-coat 1200"
     expect is_about(held.int_at("hold.projected_seconds"), 1_800)
-    load(operator, "plain", "Y")
+    load_carrier(operator, plain, "Y")
     expect outcome(start_on(operator, "Y", "clean", "washer")) == "200"
 
     wait(398s)
@@ -136,7 +127,7 @@ test "new glass isn't let in to be held at its next step" {
   with_server(() => {
     operator = open_factory([baked])
     _ = stop_for(operator, "oven", each(3_000s, 8h))
-    load(operator, "baked", "X")
+    load_carrier(operator, baked, "X")
     expect held_for(start_on(operator, "X", "clean", "washer")) == "X coat-bake 600"
   })
 }
@@ -152,8 +143,8 @@ const soak = TestRoute { id: "soak", steps: [step("soak", "coaters", 3_600)] }
 // X is in time for its cut only if it's baked just before the cutter is free, in 2,150 s. It can't
 // wait for the coater long enough for that. W wants the coater for an hour.
 fn clean_chained(operator: TestClient) {
-  load_clean(operator, "chained", "X")
-  load(operator, "soak", "W")
+  load_past_first_step(operator, chained, "X")
+  load_carrier(operator, soak, "W")
 }
 
 test "a carrier that's held for a limit two steps on delays nobody" {
@@ -177,12 +168,12 @@ const saw = TestRoute { id: "saw", steps: [step("saw", "cutters", 2_150)] }
 test "a carrier keeps its machine if a queue on its way is what saves it from a hold" {
   with_server(() => {
     operator = open_factory([fired, chained, soak, saw])
-    load_clean(operator, "fired", "Q")
+    load_past_first_step(operator, fired, "Q")
     clean_chained(operator)
     if each(true, false) {
       _ = stop_for(operator, "cutter", 2_150s)
     } else {
-      load(operator, "saw", "C")
+      load_carrier(operator, saw, "C")
       expect outcome(start_on(operator, "C", "saw", "cutter")) == "200"
     }
 
@@ -211,8 +202,8 @@ const outer = TestRoute {
 test "held glass is listed under the running limit that will run out first" {
   with_server(() => {
     operator = open_factory([baked, outer])
-    load_clean(operator, "baked", "X")
-    load_clean(operator, "outer", "O")
+    load_past_first_step(operator, baked, "X")
+    load_past_first_step(operator, outer, "O")
     _ = if each(true, false) {
       stop_for(operator, "oven", 8h)
     } else {
@@ -239,7 +230,7 @@ const patient = TestRoute {
 test "glass with time to spare is listed under its running limit too, if it's held for good" {
   with_server(() => {
     operator = open_factory([patient])
-    load_clean(operator, "patient", "P")
+    load_past_first_step(operator, patient, "P")
     _ = operator.post("/machines/oven/stop", `{}`)
     listed = operator.get("/risks")
     expect risk_at(listed, 0) == "P late clean-coat"

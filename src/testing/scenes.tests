@@ -50,9 +50,14 @@ pub fn open_factory(routes: [TestRoute] = [panel]) -> TestClient {
   hire("oh", "operator")
 }
 
-pub fn load_carrier(operator: TestClient, id: Str, sheets: [Text]) -> Reply {
-  load = json.object().put("id", id).put("route", "panel").put("sheets", sheets)
-  operator.post("/carriers", load.finish())
+pub fn post_load(operator: TestClient, route: TestRoute, id: Str, sheets: [Text]) -> Reply {
+  form = json.object().put("id", id).put("route", route.id).put("sheets", sheets)
+  operator.post("/carriers", form.finish())
+}
+
+// Unless its sheets are given, carrier A has A1 and A2.
+pub fn load_carrier(operator: TestClient, route: TestRoute, id: Str, sheets: List<Text>? = none) {
+  expect post_load(operator, route, id, sheets else ["{id}1", "{id}2"]).status() == 201
 }
 
 // The totals, as "started = in progress + finished + scrapped".
@@ -81,10 +86,16 @@ pub fn run_step(operator: TestClient, id: Str, step: Str, machine: Str) {
   expect finish_at(operator, id, step).status() < 300
 }
 
-// Loads a carrier and cleans it, which starts both of its limits.
-pub fn load_cleaned(operator: TestClient, id: Str, sheets: [Text]) {
-  expect load_carrier(operator, id, sheets).status() == 201
-  run_step(operator, id, "clean", "washer")
+// Loads a carrier, and runs its first step on the machine that `open_factory` added for that.
+pub fn load_past_first_step(
+  operator: TestClient,
+  route: TestRoute,
+  id: Str,
+  sheets: List<Text>? = none,
+) {
+  load_carrier(operator, route, id, sheets)
+  first = route.steps[0]
+  run_step(operator, id, first.name, first.group.trim_suffix("s"))
 }
 
 pub fn move_to(operator: TestClient, id: Str, target: Str, sheets: [Text]) -> Reply {
@@ -117,11 +128,6 @@ pub fn set_margin(engineer: TestClient, route: Str, from: Str, to: Str, seconds:
 pub fn column(operator: TestClient, path: Str, field: Str) -> List<Text> {
   reply = operator.get(path)
   List.filled_by(reply.int_at("order.size"), i => reply.text_at("order.{i}.{field}"))
-}
-
-pub fn load_on(operator: TestClient, route: Str, id: Str, sheet_ids: [Text]) {
-  load = json.object().put("id", id).put("route", route).put("sheets", sheet_ids)
-  expect operator.post("/carriers", load.finish()).status() == 201
 }
 
 // A machine's order, as in "A ready, B held".
