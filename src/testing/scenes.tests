@@ -55,6 +55,10 @@ pub fn post_load(operator: TestClient, route: TestRoute, id: Str, sheets: [Text]
   operator.post("/carriers", form.finish())
 }
 
+pub fn sheet_ids(prefix: Str, count: Size) -> List<Text> {
+  List.filled_by(count, i => "{prefix}{i}")
+}
+
 // Unless its sheets are given, carrier A has A1 and A2.
 pub fn load_carrier(operator: TestClient, route: TestRoute, id: Str, sheets: List<Text>? = none) {
   expect post_load(operator, route, id, sheets else ["{id}1", "{id}2"]).status() == 201
@@ -124,6 +128,11 @@ pub fn set_margin(engineer: TestClient, route: Str, from: Str, to: Str, seconds:
   engineer.post("/routes/{route}/margins", margin.finish())
 }
 
+// Sets a margin that has to be accepted.
+pub fn keep_in_hand(route: TestRoute, from: Str, to: Str, seconds: Int) {
+  expect set_margin(logged_in("boss"), route.id, from, to, seconds).status() == 200
+}
+
 // One field of each entry in a machine's order.
 pub fn column(operator: TestClient, path: Str, field: Str) -> List<Text> {
   reply = operator.get(path)
@@ -153,3 +162,6 @@ pub fn risks(operator: TestClient, query: Str = "") -> Text {
 
   "{reply.int_at("count")}: {entries.join(", ")}"
 }
+
+// Calls take a little time, so a projected wait may be a second or two off.
+pub fn is_about(seconds: Int, expected: Int) -> Bool { (seconds - expected).abs() <= 2 }

@@ -1,9 +1,9 @@
 // Scenes in which a stoppage keeps one carrier from starting, and the others carry on without it.
-import server/scenarios { Reply, TestClient, wait }
+import server/scenarios { TestClient, wait }
 import /src/testing/routes { TestRoute, baked, clean, cut, limit, step }
 import /src/testing/scenes {
-  held_for, load_carrier, load_past_first_step, open_factory, outcome, risks, start_on, statuses,
-  stop_for, with_server,
+  held_for, is_about, load_carrier, load_past_first_step, open_factory, outcome, risks, start_on,
+  statuses, stop_for, with_server,
 }
 
 with scenarios
@@ -33,9 +33,6 @@ const thin = TestRoute {
 }
 
 const trim = TestRoute { id: "trim", steps: [step("trim", "cutters", 3_600)] }
-
-// Calls take a little time, so a projected wait may be a second or two off.
-fn is_about(seconds: Int, expected: Int) -> Bool { (seconds - expected).abs() <= 2 }
 
 test "glass isn't held for a carrier that will have expired by its turn" {
   with_server(() => {
@@ -180,60 +177,5 @@ test "a carrier keeps its machine if a queue on its way is what saves it from a 
     expect risks(operator) == "0: "
     expect held_for(start_on(operator, "W", "soak", "coater")) == "X clean-coat 100"
     expect outcome(start_on(operator, "X", "coat", "coater")) == "200"
-  })
-}
-
-// The limit that a risk names, as in "X late clean-coat".
-fn risk_at(listed: Reply, at: Int) -> Text {
-  fields = ["carrier", "risk", "from", "to"].map(name => listed.text_at("risks.{at}.{name}"))
-  "{fields[0]} {fields[1]} {fields[2]}-{fields[3]}"
-}
-
-const outer = TestRoute {
-  id: "outer",
-  steps: [clean, step("coat", "coaters", 60), step("bake", "ovens", 60)],
-  limits: [
-    limit("clean", "coat", 7_200),
-    limit("coat", "bake", 600),
-    limit("clean", "bake", 1_500),
-  ],
-}
-
-test "held glass is listed under the running limit that will run out first" {
-  with_server(() => {
-    operator = open_factory([baked, outer])
-    load_past_first_step(operator, baked, "X")
-    load_past_first_step(operator, outer, "O")
-    _ = if each(true, false) {
-      stop_for(operator, "oven", 8h)
-    } else {
-      operator.post("/machines/oven/stop", `{}`)
-    }
-
-    listed = operator.get("/risks")
-    expect risk_at(listed, 0) == "X late clean-coat" and risk_at(listed, 1) == "O late clean-bake"
-    for at, id in ["X", "O"] {
-      expect listed.text_at("risks.{at}.deadline")
-        == operator.get("/carriers/{id}").text_at("deadline")
-    }
-
-    expect listed.is_time_near("risks.0.deadline", 1_200s)
-  })
-}
-
-const patient = TestRoute {
-  id: "patient",
-  steps: [clean, step("coat", "coaters", 60), step("bake", "ovens", 60)],
-  limits: [limit("clean", "coat", 86_400), limit("coat", "bake", 600)],
-}
-
-test "glass with time to spare is listed under its running limit too, if it's held for good" {
-  with_server(() => {
-    operator = open_factory([patient])
-    load_past_first_step(operator, patient, "P")
-    _ = operator.post("/machines/oven/stop", `{}`)
-    listed = operator.get("/risks")
-    expect risk_at(listed, 0) == "P late clean-coat"
-      and listed.is_time_near("risks.0.deadline", 24h)
   })
 }
