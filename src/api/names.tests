@@ -4,8 +4,9 @@ import unicode
 import server/scenarios { Reply, wait }
 import /src/testing/routes { TestRoute, limit, step }
 import /src/testing/scenes {
-  add_machine, add_route, cancel_at, finish_at, hire, load_carrier, logged_in, outcome, post_route,
-  rework_at, run_step, set_margin, start_on, statuses, with_server,
+  add_machine, add_route, cancel_at, finish_at, hire, load_carrier, logged_in, open_factory,
+  outcome, post_machine, post_route, rework_at, run_step, set_margin, start_on, statuses,
+  with_server,
 }
 
 with scenarios
@@ -44,6 +45,28 @@ test "the composed and decomposed spellings of a step or a group are one name" {
     expect outcome(finish_at(operator, "A", decomposed)) == "200"
     expect outcome(set_margin(logged_in("boss"), "r", decomposed, "coat", 60)) == "200"
     expect outcome(post_steps("twice", [composed, decomposed], "coater")) == "400 bad_route"
+  })
+}
+
+test "replies show a name composed" {
+  with_server(() => {
+    boss = logged_in("boss")
+    expect post_machine("w", decomposed).text_at("group") == composed
+    route = TestRoute { id: "r", steps: [step(decomposed, decomposed, 60)] }
+    add_route(route)
+    load_carrier(boss, route, "A")
+    shown = boss.get("/routes/r")
+    expect shown.text_at("steps.0.name") == composed and shown.text_at("steps.0.group") == composed
+    expect boss.get("/carriers/A").text_at("step") == composed
+  })
+}
+
+test "case and spaces count in a name" {
+  with_server(() => {
+    route = TestRoute { id: "r", steps: [step("coat", "coaters", 60)] }
+    operator = open_factory([route])
+    load_carrier(operator, route, "A")
+    expect outcome(start_on(operator, "A", each("Coat", "coat "), "coater")) == "409 wrong_step"
   })
 }
 

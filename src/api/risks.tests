@@ -1,20 +1,14 @@
 // Scenes about who is on the list of glass at risk, and under which limit.
 import json
 import time
-import server/scenarios { Reply, TestClient, wait }
+import server/scenarios { TestClient, wait }
 import /src/testing/routes { TestRoute, baked, clean, coated, cut, fast, limit, step }
 import /src/testing/scenes {
-  held_for, keep_in_hand, load_carrier, load_past_first_step, move_to, open_factory, outcome, risks,
-  run_step, start_on, stop_for, with_server,
+  held_for, is_about, keep_in_hand, load_carrier, load_past_first_step, move_to, open_factory,
+  outcome, risk_at, risks, run_step, start_on, stop_for, with_server,
 }
 
 with scenarios
-
-// The limit that a risk names, as in "X late clean-coat".
-fn risk_at(listed: Reply, at: Int) -> Text {
-  fields = ["carrier", "risk", "from", "to"].map(name => listed.text_at("risks.{at}.{name}"))
-  "{fields[0]} {fields[1]} {fields[2]}-{fields[3]}"
-}
 
 // Stops a machine until so long after the sheet's clock started.
 fn stop_until(operator: TestClient, machine: Str, sheet: Str, seconds: Int) {
@@ -198,5 +192,47 @@ test "glass with time to spare is listed under its running limit too, if it's he
     listed = operator.get("/risks")
     expect risk_at(listed, 0) == "P late clean-coat"
       and listed.is_time_near("risks.0.deadline", 24h)
+  })
+}
+
+const overlapping = TestRoute {
+  id: "overlapping",
+  steps: [clean, step("coat", "coaters", 600), step("bake", "ovens", 60)],
+  limits: [limit("clean", "bake", 1_800), limit("coat", "bake", 900)],
+}
+
+test "glass in the margin of an outer limit may start an inner one, and its entry stays the same" {
+  with_server(() => {
+    operator = open_factory([overlapping])
+    keep_in_hand(overlapping, "clean", "bake", 600)
+    load_past_first_step(operator, overlapping, "A")
+    _ = stop_for(operator, "oven", 1_400s)
+    listed = operator.get("/risks")
+    expect listed.int_at("count") == 1 and risk_at(listed, 0) == "A in_margin clean-bake"
+    expect is_about(listed.int_at("risks.0.projected_seconds"), 1_400)
+
+    expect outcome(start_on(operator, "A", "coat", "coater")) == "200"
+    expect operator.get("/risks").body == listed.body
+  })
+}
+
+const short_outer = TestRoute {
+  id: "short_outer",
+  steps: [clean, step("coat", "coaters", 60), step("bake", "ovens", 60)],
+  limits: [limit("clean", "coat", 7_200), limit("clean", "bake", 1_500)],
+}
+
+test "glass that gets no machine is listed under the first step that it would miss" {
+  with_server(() => {
+    operator = open_factory([short_outer])
+    load_past_first_step(operator, short_outer, "A")
+    _ = stop_for(operator, "coater", 8h)
+    listed = operator.get("/risks")
+    expect listed.int_at("count") == 1 and risk_at(listed, 0) == "A late clean-coat"
+    expect is_about(listed.int_at("risks.0.projected_seconds"), 28_800)
+    expect listed.is_time_near("risks.0.deadline", 7_200s)
+
+    // The outer limit runs out sooner, which only the carrier shows.
+    expect operator.get("/carriers/A").is_time_near("deadline", 1_500s)
   })
 }

@@ -1,9 +1,9 @@
-// Scenes in which a stoppage keeps one carrier from starting, and the others carry on without it.
+// Scenes in which a carrier is kept from starting, and the others carry on without it.
 import server/scenarios { TestClient, wait }
 import /src/testing/routes { TestRoute, baked, clean, cut, limit, step }
 import /src/testing/scenes {
-  held_for, is_about, load_carrier, load_past_first_step, open_factory, outcome, risks, start_on,
-  statuses, stop_for, with_server,
+  add_machine, cancel_at, held_for, is_about, load_carrier, load_past_first_step, move_to,
+  open_factory, outcome, risk_at, risks, sheet_ids, start_on, statuses, stop_for, with_server,
 }
 
 with scenarios
@@ -177,5 +177,85 @@ test "a carrier keeps its machine if a queue on its way is what saves it from a 
     expect risks(operator) == "0: "
     expect held_for(start_on(operator, "W", "soak", "coater")) == "X clean-coat 100"
     expect outcome(start_on(operator, "X", "coat", "coater")) == "200"
+  })
+}
+
+test "a carrier that's held for a stoppage with no end goes on once the machine is back" {
+  with_server(() => {
+    operator = open_factory([baked])
+    load_past_first_step(operator, baked, "X")
+    _ = operator.post("/machines/oven/stop", `{}`)
+    held = start_on(operator, "X", "coat", "coater")
+    expect held_for(held) == "X coat-bake 600" and not held.contains("projected_seconds")
+    listed = operator.get("/risks")
+    expect risk_at(listed, 0) == "X late clean-coat" and not listed.contains("projected_seconds")
+
+    _ = operator.post("/machines/oven/resume", "")
+    expect risks(operator) == "0: "
+    expect outcome(start_on(operator, "X", "coat", "coater")) == "200"
+  })
+}
+
+test "a carrier is set back only until the first machine of a group is back" {
+  with_server(() => {
+    operator = open_factory([baked])
+    add_machine("oven-2", "ovens")
+    load_past_first_step(operator, baked, "X")
+    _ = stop_for(operator, "oven", 8h)
+    expect statuses(operator, "coater") == "X ready" and risks(operator) == "0: "
+
+    _ = stop_for(operator, "oven-2", 3_000s)
+    held = start_on(operator, "X", "coat", "coater")
+    expect held_for(held) == "X coat-bake 600"
+    expect is_about(held.int_at("hold.projected_seconds"), 1_000)
+    expect risks(operator) == "0: "
+  })
+}
+
+const fire = TestRoute { id: "fire", steps: [step("fire", "ovens", 28_800)] }
+
+test "a running step sets a carrier back as a stoppage does, until it's cancelled" {
+  with_server(() => {
+    operator = open_factory([baked, fire])
+    load_past_first_step(operator, baked, "X")
+    load_carrier(operator, fire, "W")
+    held = start_on(operator, "W", "fire", "oven")
+    expect held_for(held) == "X coat-bake 600"
+    expect is_about(held.int_at("hold.projected_seconds"), 26_800)
+
+    _ = operator.post("/machines/coater/stop", `{}`)
+    expect outcome(start_on(operator, "W", "fire", "oven")) == "200"
+    _ = operator.post("/machines/coater/resume", "")
+    expect outcome(start_on(operator, "X", "coat", "coater")) == "409 held"
+    listed = operator.get("/risks")
+    expect risk_at(listed, 0) == "X late clean-coat"
+    expect is_about(listed.int_at("risks.0.projected_seconds"), 26_200)
+
+    expect outcome(cancel_at(operator, "W", "fire")) == "200"
+    expect risks(operator) == "0: "
+    expect outcome(start_on(operator, "X", "coat", "coater")) == "200"
+  })
+}
+
+const dried = TestRoute {
+  id: "dried",
+  steps: [cut, clean, step("dry", "ovens", per_sheet: 100), step("coat", "coaters", 60)],
+  limits: [limit("cut", "clean", 3_600), limit("clean", "coat", 300)],
+}
+
+test "a carrier with too many sheets for a limit is held until it's split" {
+  with_server(() => {
+    operator = open_factory([dried])
+    load_past_first_step(operator, dried, "A", sheet_ids("a", 3))
+    load_past_first_step(operator, dried, "B", ["b"])
+    expect outcome(move_to(operator, "B", "A", ["b"])) == "200"
+    held = start_on(operator, "A", "clean", "washer")
+    expect held_for(held) == "A clean-coat 300" and held.int_at("hold.projected_seconds") == 400
+    listed = operator.get("/risks")
+    expect risk_at(listed, 0) == "A late cut-clean" and not listed.contains("projected_seconds")
+
+    expect outcome(move_to(operator, "A", "B", ["b"])) == "200"
+    expect risks(operator) == "0: "
+    expect outcome(start_on(operator, "A", "clean", "washer")) == "200"
   })
 }

@@ -31,10 +31,11 @@ pub fn outcome(reply: Reply) -> Text {
   if status < 400 { "{status}" } else { "{status} {reply.text_at("error")}" }
 }
 
-pub fn add_machine(id: Str, group: Str) {
-  machine = json.object().put("id", id).put("group", group).finish()
-  expect logged_in("boss").post("/machines", machine).status() == 201
+pub fn post_machine(id: Str, group: Str) -> Reply {
+  logged_in("boss").post("/machines", json.object().put("id", id).put("group", group).finish())
 }
+
+pub fn add_machine(id: Str, group: Str) { expect post_machine(id, group).status() == 201 }
 
 pub fn post_route(engineer: TestClient, route: TestRoute) -> Reply {
   engineer.post("/routes", json.encode(route))
@@ -161,6 +162,12 @@ pub fn risks(operator: TestClient, query: Str = "") -> Text {
   })
 
   "{reply.int_at("count")}: {entries.join(", ")}"
+}
+
+// The limit that a risk names, as in "X late clean-coat".
+pub fn risk_at(listed: Reply, at: Int) -> Text {
+  fields = ["carrier", "risk", "from", "to"].map(name => listed.text_at("risks.{at}.{name}"))
+  "{fields[0]} {fields[1]} {fields[2]}-{fields[3]}"
 }
 
 // Calls take a little time, so a projected wait may be a second or two off.
