@@ -2,10 +2,11 @@
 import ./factory/carrier { Carrier }
 import ./factory/forecast { Breach, Snapshot, Station }
 import ./factory/holds
+import ./factory/job { Job, is_in_time, job_for }
 import ./factory/margins { Margins }
 import ./factory/route { Route }
 import ./factory/setbacks { setbacks_on }
-import ./factory/urgency { Job, goes_before, is_in_time }
+import ./factory/urgency { goes_before }
 import ./state { State }
 
 // The carriers that are waiting for a group of machines. One that holds an expired sheet can't
@@ -80,7 +81,7 @@ pub fn queue(state: State, group: Str, now: Moment) -> Queue {
     if carrier.expired_count(now) > 0 {
       expired.push(id)
     } else {
-      job = urgency.job_for(id, carrier, its_route, routes.margins(state, carrier), now)
+      job = job_for(id, carrier, its_route, routes.margins(state, carrier), now)
       jobs.push(job else panic("no sheet has expired"))
     }
   }
@@ -199,7 +200,7 @@ pub fn snapshot(state: State, now: Moment) -> Snapshot {
 
     carrier = row.value()
     (its_route, its_margins) = (routes.get(state, carrier), routes.margins(state, carrier))
-    job = urgency.job_for(row.key(), carrier, its_route, its_margins, now)
+    job = job_for(row.key(), carrier, its_route, its_margins, now)
     if carrier.run is some(run) {
       machine = state.machines.get(run.machine) else panic("a machine is never removed")
       result.stations[run.machine] = Station {
@@ -229,7 +230,7 @@ pub fn hold(state: State, id: Str, machine_id: Str, now: Moment) -> Breach? {
 
   waiting = state.carriers.get(id) else panic("the caller has found the carrier")
   its_margins = Frozen.of(state.margins_of(waiting.route))
-  job = urgency.job_for(id, waiting, Frozen.of(state.route_of(waiting)), its_margins, now)
+  job = job_for(id, waiting, Frozen.of(state.route_of(waiting)), its_margins, now)
     else panic("no sheet has expired")
   holds.hold(snapshot(state, now), job, machine_id)
 }

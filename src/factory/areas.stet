@@ -3,8 +3,8 @@
 // use the part of its route that it will never start.
 import graph { UnionFind }
 import ./forecast { Snapshot }
+import ./job { Job }
 import ./route { Route }
-import ./urgency { Job }
 
 pub type Areas { by_group: Map<Text, Size> }
 

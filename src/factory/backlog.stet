@@ -9,9 +9,9 @@
 // that an area comes apart when a route goes out of use, and more jobs may then give way.
 import ./areas { Areas }
 import ./forecast { Snapshot }
+import ./job { Job }
 import ./margins { Yardstick }
 import ./setbacks { Setback }
-import ./urgency { Job }
 
 // One job's wait for one step.
 pub type Ticket = Size

@@ -13,11 +13,12 @@
 // limits. Its machines still choose by the real limits.
 import ./areas { Areas }
 import ./backlog { Backlog, Ticket, backlogs_of }
+import ./job { Job }
 import ./margins { Yardstick }
 import ./route { Limit, StepNumber }
 import ./setbacks { Setback }
 import ./sheet { WaitClock }
-import ./urgency { Job, is_ahead }
+import ./urgency { is_ahead }
 
 // A machine, and the job that's in it. `free_at` is none if nobody can say when it will run again.
 pub data Station { group: Text, free_at: Moment?, is_stopped: Bool = false, job: Job? = none }

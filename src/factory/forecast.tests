@@ -2,6 +2,7 @@
 // carrier is given a setback here, so this is about the queues alone. planning.tests has both.
 import random
 import ./carrier { Carrier }
+import ./job { job_for }
 import ./margins { Margins }
 import ./route { Route, Step }
 import ./sheet { Sheet, WaitClock }
@@ -263,7 +264,7 @@ fn World.job(self, number: Int) -> Job {
     sheets: List.filled(model.sheets, Sheet { id: "s", clocks }),
   }
 
-  urgency.job_for("c{number}", carrier, Frozen.of(route), Frozen.of(Margins {}), noon)
+  job_for("c{number}", carrier, Frozen.of(route), Frozen.of(Margins {}), noon)
     else panic("nothing has expired yet")
 }
 

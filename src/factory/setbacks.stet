@@ -5,9 +5,9 @@
 //
 // Setbacks go by the real limits. A margin only holds a carrier that gives way anyway.
 import ./forecast { Breach, Miss, Snapshot, misses }
+import ./job { Job }
 import ./route { Limit, StepNumber }
 import ./sheet { WaitClock }
-import ./urgency { Job }
 
 // A job can't start `step` before `resumes`, or ever if that's none. By `clear_at`, each group on
 // its way has had a machine free, if it ever will. `while_held` is the first of its running limits
