@@ -1,7 +1,7 @@
 // Runs small random factories through the same functions that the endpoints call.
 import random
 import server/saved_state
-import ./factory/forecast { Breach }
+import ./factory/breaches { Breach }
 import ./factory/machine { Machine }
 import ./factory/route { Limit, Route, Step }
 import ./testing/random_factories {

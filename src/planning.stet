@@ -1,11 +1,12 @@
 // Gathers from the stored data what the urgency order and the forecast need.
+import ./factory/breaches { Breach }
 import ./factory/carrier { Carrier }
-import ./factory/forecast { Breach, Snapshot, Station }
+import ./factory/find_setbacks { setbacks_on }
 import ./factory/holds
 import ./factory/job { Job, is_in_time, job_for }
 import ./factory/margins { Margins }
 import ./factory/route { Route }
-import ./factory/setbacks { setbacks_on }
+import ./factory/snapshots { Snapshot, Station }
 import ./factory/urgency { goes_before }
 import ./state { State }
 

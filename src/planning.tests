@@ -629,7 +629,7 @@ fn Trial.compare_forecasts(edit self, yardstick: Yardstick) {
   }
 
   for id in late {
-    breach = forecast.first_breach(found.filter(miss => miss.breach.carrier == id))
+    breach = breaches.first_breach(found.filter(miss => miss.breach.carrier == id))
       else panic("a late carrier has a miss")
     expect expected.has(breach)
     if yardstick is :targets {

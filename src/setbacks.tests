@@ -1,8 +1,8 @@
 // Draws floors on which stoppages and running steps keep carriers from starting. What would become
 // of a carrier is found by letting time pass, and not from the forecast.
 import random
+import ./factory/breaches { Breach }
 import ./factory/carrier { Run }
-import ./factory/forecast { Breach }
 import ./factory/names { Id }
 import ./factory/risks { Risk }
 import ./factory/route { Route, Step }

@@ -4,8 +4,8 @@ import format
 import json { Json }
 import server/http { Request, Response, SignedIn }
 import server/verbs { Verbs }
+import /src/factory/breaches { Breach }
 import /src/factory/carrier { ScrapReason, max_sheets }
-import /src/factory/forecast { Breach }
 import /src/factory/names { Id, Spelling }
 import /src/floor
 import /src/state { State, database }

@@ -4,7 +4,7 @@ import json { Json }
 import time
 import server/http { Request, SignedIn }
 import server/verbs { Verbs }
-import /src/factory/forecast { Breach }
+import /src/factory/breaches { Breach }
 import /src/factory/risks { Level, Risk, at_risk }
 import /src/planning
 import /src/state { State, database }

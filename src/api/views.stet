@@ -1,7 +1,7 @@
 // How carriers and sheets are shown to clients.
 import json { Json }
+import /src/factory/breaches { Breach }
 import /src/factory/carrier { Carrier }
-import /src/factory/forecast { Breach }
 import /src/factory/route { Route }
 import /src/factory/sheet { Sheet }
 import /src/state { State }

@@ -2,9 +2,9 @@
 // if a route that's in use waits for one and then the other, each under a limit. A carrier doesn't
 // use the part of its route that it will never start.
 import graph { UnionFind }
-import ./forecast { Snapshot }
 import ./job { Job }
 import ./route { Route }
+import ./snapshots { Snapshot }
 
 pub type Areas { by_group: Map<Text, Size> }
 

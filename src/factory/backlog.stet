@@ -8,10 +8,10 @@
 // glass in time rests on that, so take care with any less cautious estimate. The one exception is
 // that an area comes apart when a route goes out of use, and more jobs may then give way.
 import ./areas { Areas }
-import ./forecast { Snapshot }
 import ./job { Job }
 import ./margins { Yardstick }
 import ./setbacks { Setback }
+import ./snapshots { Snapshot }
 
 // One job's wait for one step.
 pub type Ticket = Size
@@ -32,7 +32,7 @@ pub type Backlog {
 // Returns each area's backlog, by its number.
 pub fn backlogs_of(floor: Snapshot, areas: Areas) -> List<Backlog> {
   var result = List.filled(areas.bound(), Backlog { now: floor.now, begins: floor.now })
-  for group, back in floor.machines_back() { result[areas.number_of(group)].put_off(back) }
+  for group, back in floor.first_free_or_working() { result[areas.number_of(group)].put_off(back) }
 
   for job in floor.waiting {
     result[areas.number_of(job.group())].add(job.work_left(floor.never_starts(job)))

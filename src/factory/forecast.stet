@@ -13,78 +13,13 @@
 // limits. Its machines still choose by the real limits.
 import ./areas { Areas }
 import ./backlog { Backlog, Ticket, backlogs_of }
+import ./breaches { Breach, Cohort, Miss }
 import ./job { Job }
 import ./margins { Yardstick }
-import ./route { Limit, StepNumber }
 import ./setbacks { Setback }
 import ./sheet { WaitClock }
+import ./snapshots { Snapshot }
 import ./urgency { is_ahead }
-
-// A machine, and the job that's in it. `free_at` is none if nobody can say when it will run again.
-pub data Station { group: Text, free_at: Moment?, is_stopped: Bool = false, job: Job? = none }
-
-// The floor at one moment. `waiting` has only the carriers that have a running clock.
-// `setbacks` is by carrier. A start that's only being tried adds none, so it can't excuse itself.
-pub data Snapshot {
-  now: Moment,
-  stations: Map<Text, Station>,
-  waiting: List<Job>,
-  setbacks: Map<Text, Setback> = Map(),
-}
-
-// The step at which a setback stops the job for good.
-pub fn Snapshot.never_starts(self, job: Job) -> StepNumber? {
-  @setbacks.get(job.id)?.never_starts()
-}
-
-// Whether any of its jobs is on a route that has a margin. If not, each target is its limit.
-pub fn Snapshot.has_margins(self) -> Bool {
-  claim if not result {
-    every limit: Limit {
-      every job in @waiting { job.margins.on(limit) == 0s } and every _, station in @stations {
-        if station.job is some(job) { job.margins.on(limit) == 0s }
-      }
-    }
-  }
-
-  @waiting.any(job => not job.margins.is_empty())
-    or @stations.any((_, station) => station.job is some(job) and not job.margins.is_empty())
-}
-
-// When each group will first have a machine at work or free. One that never will is left out.
-pub fn Snapshot.machines_back(self) -> Map<Text, Moment> {
-  var back = Map<Text, Moment>()
-  for _, station in @stations {
-    free_at = station.free_at else continue
-    at = if station.job is none { free_at } else { @now }
-    back[station.group] = min(back.get(station.group) else at, at)
-  }
-
-  back
-}
-
-// When each group will first have a machine free. One that never will is left out.
-pub fn Snapshot.machines_free(self) -> Map<Text, Moment> {
-  var free = Map<Text, Moment>()
-  for _, station in @stations {
-    at = station.free_at else continue
-    free[station.group] = min(free.get(station.group) else at, at)
-  }
-
-  free
-}
-
-// A limit that's projected to break. `wait` is how long its clock would have run by the time that
-// its last step starts, or none if a stopped machine keeps that from ever happening. It has the
-// limit's `margin` if it was judged by its target.
-pub data Breach { carrier: Text, limit: Limit, wait: Duration?, margin: Duration? = none }
-
-// The sheets in a carrier that have the same clocks. `number` is which of its job's they are.
-pub data Cohort { carrier: Text, number: Size }
-
-// The first step that a cohort can't get through in time, and the first clock to run out there.
-// That's at `due` by the forecast's yardstick, and really at `deadline`.
-pub data Miss { step: StepNumber, due: Moment, deadline: Moment, breach: Breach }
 
 // Whether each miss is under its own carrier, and has a wait that's over its limit, less its
 // margin if it's judged by targets.
@@ -137,7 +72,7 @@ pub fn misses(snapshot: Snapshot, yardstick: Yardstick) -> Map<Cohort, Miss> {
   // A job that gives way has the machines to itself when its turn comes. It can still be late, if
   // one of its groups is stopped for good, or it has too many sheets for a limit that's still to
   // start.
-  free = snapshot.machines_free()
+  free = snapshot.first_free()
   all_idle = Map.of(free.keys(), group => (group, snapshot.now))
   for job in replace(edit play.giving_way, []) { play.run_alone(job, all_idle) }
 
@@ -148,20 +83,6 @@ pub fn misses(snapshot: Snapshot, yardstick: Yardstick) -> Map<Cohort, Miss> {
   }
 
   play.found
-}
-
-// The breach to name for these misses: the first to run out, at the earliest step.
-pub fn first_breach(found: [Miss]) -> Breach? {
-  claim (result is none) == found.is_empty()
-  claim if result is some(breach) {
-    any miss in found { miss.breach == breach }
-  }
-
-  first_miss(found)?.breach
-}
-
-pub fn first_miss(found: [Miss]) -> Miss? {
-  found.min_by(miss => (miss.step, miss.due, miss.deadline))
 }
 
 // A machine in `group` comes free and lets out its job, or the hold lifts on a job that waits

@@ -4,9 +4,10 @@ import random
 import ./carrier { Carrier }
 import ./job { job_for }
 import ./margins { Margins }
-import ./route { Route, Step }
+import ./route { Limit, Route, Step }
 import ./sheet { Sheet, WaitClock }
 import /src/testing/times { noon }
+import ./snapshots { Station }
 
 const step_count = 5
 

@@ -1,7 +1,9 @@
 // Decides whether a carrier has to be held back from a machine that's free for it.
 import ./backlog { has_time_to_give_way }
-import ./forecast { Breach, Cohort, Miss, Snapshot, Station, first_breach, misses }
+import ./breaches { Breach, Cohort, Miss, first_breach }
+import ./forecast { misses }
 import ./job { Job }
+import ./snapshots { Snapshot, Station }
 
 // Returns the limit or target that would break if the job started now, or none if it may start.
 pub fn hold(floor: Snapshot, job: Job, machine_id: Str) -> Breach? {

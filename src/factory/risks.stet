@@ -1,6 +1,8 @@
 // Lists the carriers whose glass is forecast to be late, or to use up some of its margin.
 import json { Json }
-import ./forecast { Miss, Snapshot, first_miss, misses }
+import ./breaches { Miss, first_miss }
+import ./forecast { misses }
+import ./snapshots { Snapshot }
 
 pub type Level = late | in_margin
 pub Level is Json
