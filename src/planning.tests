@@ -623,8 +623,8 @@ fn Trial.compare_forecasts(edit self, yardstick: Yardstick) {
   late = Set.of(found.map(miss => miss.breach.carrier))
   expect late == Set.of(expected.map(breach => breach.carrier))
   for id, setback in picture.setbacks {
-    if setback.resumes is none { continue }
-    is_expiry = load_of(@state, id, @now).clocks().any(clock => clock.deadline() == setback.resumes)
+    until = setback.held_until() else continue
+    is_expiry = load_of(@state, id, @now).clocks().any(clock => clock.deadline() == until)
     @seen.increment(if is_expiry { :held_until_a_sheet_expires } else { :held_for_a_time })
   }
 

@@ -80,7 +80,7 @@ pub fn Backlog.begin_wait(edit self, job: Job, setback: Setback?, yardstick: Yar
   start_by = job.last_start(yardstick) else panic("a job in a queue has a running clock")
 
   // Whatever sets a job back may be outside its area, and it has to outlast that too to go last.
-  if start_by >= (setback?.clear_at else start_by) {
+  if setback?.can_be_sat_out(start_by) else true {
     @waits.push(Wait { ticket, end_by: start_by + work, work }, has_more_time)
   }
 

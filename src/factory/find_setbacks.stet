@@ -8,7 +8,7 @@ import ./breaches { Breach, Miss }
 import ./forecast { misses }
 import ./job { Job }
 import ./route { Limit, StepNumber }
-import ./setbacks { Setback }
+import ./setbacks { Fate, Setback }
 import ./sheet { WaitClock }
 import ./snapshots { Snapshot }
 
@@ -48,13 +48,13 @@ fn Findings.add(edit self, outlook: Outlook) {
 
   // That forecast can't show the hold of a job that gives way. It has the time to sit out a
   // stoppage, so it's taken to.
-  if @has_stoppage and job.start_by is some(latest) and latest >= whole.clear_at {
+  if @has_stoppage and job.start_by is some(latest) and whole.can_be_sat_out(latest) {
     @sure[job.id] = whole
     return
   }
 
   sure = outlook.setback(whole.step)
-  if sure is some(setback) and setback.resumes == whole.resumes {
+  if sure is some(setback) and setback.held_until() == whole.held_until() {
     @sure[job.id] = whole
     return
   }
@@ -72,7 +72,7 @@ type Openings {
 
 // The earliest that a job can start its step, and each later one while a clock is running on it.
 // `starts` stops short at a step that it would never get a machine for.
-type Outlook { job: Job, starts: List<Moment>, clear_at: Moment }
+type Outlook { job: Job, starts: List<Moment>, way_clear_at: Moment }
 
 // `arrives` is when the job comes to its step, or none if it's in a machine that's stopped for
 // good.
@@ -81,9 +81,9 @@ fn Openings.outlook(edit self, job: Job, arrives: Moment?) -> Outlook {
     job.route.steps.map(step => @by_group.get(step.group))
   })
 
-  var outlook = Outlook { job, starts: [], clear_at: @now }, ready = arrives
+  var outlook = Outlook { job, starts: [], way_clear_at: @now }, ready = arrives
   for step in job.step..=job.last_step {
-    outlook.clear_at = max(outlook.clear_at, free[step] else @now)
+    outlook.way_clear_at = max(outlook.way_clear_at, free[step] else @now)
     if ready is some(at) and free[step] is some(opens) {
       outlook.starts.push(max(at, opens))
       ready = max(at, opens) + job.time_between(step, step + 1)
@@ -103,21 +103,26 @@ fn Outlook.setback(self, last_from: Int) -> Setback? {
   limits = @job.route.limits.filter(limit => @job.step <= limit.from <= @job.last_step)
   gate = limits.map(limit => limit.from).min()
   if @expires_by(gate else @job.last_step) is some(step) {
-    return Setback { step, resumes: none, clear_at: @clear_at }
+    return Setback { step, fate: :expires_first, way_clear_at: @way_clear_at }
   }
 
   step = try gate
   judged = limits.filter(limit => limit.from <= last_from)
-  lift = if @can_keep(limits) { some(@lift(step, judged)) } else { none }
-  resumes = if lift is some(at) { @first_start(step, at) } else { none }
-  if resumes == @start_of(step) { return none }
-  Setback { step, resumes, clear_at: @clear_at, while_held: @while_held(step, lift, resumes) }
+  Setback { step, fate: try @hold_at(step, limits, judged), way_clear_at: @way_clear_at }
+}
+
+fn Outlook.hold_at(self, gate: StepNumber, limits: [Limit], judged: [Limit]) -> Fate? {
+  first = first_to_run_out(@job.clocks, gate) else panic("a clock runs until a later one starts")
+  if not @can_keep(limits) { return :held_for_good(@loss(gate, first, none)) }
+  lift = @lift(gate, judged)
+  until = @first_start(gate, lift) else return :held_for_good(@loss(gate, first, lift))
+  if until == @start_of(gate) { return none }
+  if @can_start(gate, until, [first]) { return :held_for_a_time(until, none) }
+  :held_for_a_time(until, @loss(gate, first, lift))
 }
 
 // Its wait is what the clock would show if the job went on at `lift`, if that's over the limit.
-fn Outlook.while_held(self, gate: StepNumber, lift: Moment?, resumes: Moment?) -> Miss? {
-  first = try first_to_run_out(@job.clocks, gate)
-  if resumes is some(at) and @can_start(gate, at, [first]) { return none }
+fn Outlook.loss(self, gate: StepNumber, first: WaitClock, lift: Moment?) -> Miss {
   wait = if lift is some(at) and not @can_start(gate, at, [first]) {
     some(@start_after(gate, at, first.limit.to) - first.started)
   } else {
@@ -198,7 +203,7 @@ fn Outlook.lift_if_last_at(self, last_at: Int, gate: StepNumber, limits: [Limit]
 // The earliest start of a step, for a job that waits at `last_at` until its way is clear.
 fn Outlook.reached(self, step: Int, last_at: Int) -> Moment {
   if step < last_at { return @start_of(step) }
-  @start_after(last_at, @clear_at, step)
+  @start_after(last_at, @way_clear_at, step)
 }
 
 // The earliest start of `step`, if an `earlier` one doesn't start before that time.

@@ -16,6 +16,7 @@ import ./backlog { Backlog, Ticket, backlogs_of }
 import ./breaches { Breach, Cohort, Miss }
 import ./job { Job }
 import ./margins { Yardstick }
+import ./route { StepNumber }
 import ./setbacks { Setback }
 import ./sheet { WaitClock }
 import ./snapshots { Snapshot }
@@ -85,10 +86,10 @@ pub fn misses(snapshot: Snapshot, yardstick: Yardstick) -> Map<Cohort, Miss> {
   play.found
 }
 
-// A machine in `group` comes free and lets out its job, or the hold lifts on a job that waits
+// A machine in `group` comes free and lets out its job, or the hold ends on a job that waits
 // there.
 type Event { at: Moment, group: Size, kind: EventKind }
-type EventKind = release(Job?) | lift(Queued)
+type EventKind = release(Job?) | end_hold(Queued)
 
 type Queued { job: Job, ticket: Ticket }
 
@@ -129,8 +130,8 @@ fn Play.join_queue(edit self, take job: Job) -> Size {
   }
 
   ticket = @backlogs[@groups[group].area].begin_wait(job, setback, @yardstick)
-  if setback?.step == job.step and setback?.resumes is some(at) and at > job.waiting_since {
-    @schedule(Event { at, group, kind: :lift(Queued { job, ticket }) })
+  if setback?.keeps_waiting(job) is some(at) {
+    @schedule(Event { at, group, kind: :end_hold(Queued { job, ticket }) })
   } else {
     @groups[group].queue.push(Queued { job, ticket }, is_next)
   }
@@ -145,7 +146,7 @@ fn Play.take_events(edit self, now: Moment) -> List<Size> {
     Event { group, kind, .. } = @events.pop(is_sooner) else break
     changed.push(group)
     match take kind {
-      :lift(queued) => @groups[group].queue.push(queued, is_next)
+      :end_hold(queued) => @groups[group].queue.push(queued, is_next)
       :release(job) => {
         @groups[group].idle += 1
         finished = job else continue
@@ -216,12 +217,17 @@ fn Play.record(edit self, job: Job, start: Moment?) {
     margin = if @yardstick is :targets { some(job.margins.on(first.limit)) } else { none }
     breach = Breach { carrier: job.id, limit: first.limit, wait, margin }
     @found[cohort] = Miss {
-      step: min(job.step, @setbacks.get(job.id)?.never_starts() else job.step),
+      step: @step_reached(job),
       due: @due(job, first),
       deadline: first.deadline(),
       breach,
     }
   }
+}
+
+// A job may be played past the step that it will never start, but it really gets no further.
+fn Play.step_reached(self, job: Job) -> StepNumber {
+  min(job.step, @setbacks.get(job.id)?.never_starts() else job.step)
 }
 
 fn Play.due(self, job: Job, clock: WaitClock) -> Moment {

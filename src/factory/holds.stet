@@ -201,7 +201,10 @@ fn after_start(floor: Snapshot, job: Job, machine_id: Str) -> Snapshot {
   after.waiting.retain(other => other.id != job.id)
 
   // A hold at this step is what's being decided, so the job goes straight on.
-  if floor.setbacks.get(job.id)?.step == job.step { _ = after.setbacks.swap_remove(job.id) }
+  if floor.setbacks.get(job.id) is some(setback) and setback.is_reached_by(job) {
+    _ = after.setbacks.swap_remove(job.id)
+  }
+
   after.stations[machine_id] = Station {
     group: job.group(),
     free_at: floor.now + job.duration(),

@@ -37,7 +37,7 @@ pub fn at_risk(floor: Snapshot) -> List<Risk> {
 // it misses is the running limit that runs out first.
 fn late_misses(floor: Snapshot) -> List<Miss> {
   misses(floor, :limits).values().map(miss => {
-    held = floor.setbacks.get(miss.breach.carrier)?.while_held else return miss
+    held = floor.setbacks.get(miss.breach.carrier)?.lost_while_held() else return miss
     if miss.step < held.step and miss.deadline <= held.deadline { miss } else { held }
   })
 }
