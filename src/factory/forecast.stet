@@ -47,42 +47,9 @@ pub fn misses(snapshot: Snapshot, yardstick: Yardstick) -> Map<Cohort, Miss> {
     areas,
   }
 
-  for job in snapshot.waiting { _ = play.join_queue(job) }
-
-  for _, station in snapshot.stations {
-    if station.free_at is some(at) {
-      play.schedule(Event {
-        at,
-        group: play.group_number(station.group),
-        kind: :release(station.job),
-      })
-    } else if station.job is some(job) {
-      play.record(job, none)
-    }
-  }
-
-  while play.events.peek()?.at is some(now) {
-    // Everything that happens at one moment is taken in before any machine chooses.
-    for group in play.take_events(now) { play.fill_machines(group, now) }
-  }
-
-  for group in copy play.groups {
-    for queued in group.queue.unordered() { play.record(queued.job, none) }
-  }
-
-  // A job that gives way has the machines to itself when its turn comes. It can still be late, if
-  // one of its groups is stopped for good, or it has too many sheets for a limit that's still to
-  // start.
-  free = snapshot.first_free()
-  all_idle = Map.of(free.keys(), group => (group, snapshot.now))
-  for job in replace(edit play.giving_way, []) { play.run_alone(job, all_idle) }
-
-  // A job that's stopped goes on by itself only to find the limit to name, and its wait.
-  for job in replace(edit play.stopped, []) {
-    play.run_alone(copy job, free)
-    play.record(job, none)  // for any sheets that are only held on account of the others
-  }
-
+  play.set_up(snapshot)
+  play.run()
+  play.judge_dropouts(snapshot)
   play.found
 }
 
@@ -95,17 +62,70 @@ type Queued { job: Job, ticket: Ticket }
 
 type Group { area: Size, idle: Size = 0, queue: Heap<Queued> = Heap() }
 
+// A job that the play doesn't take to the end of its limits.
+type Dropout { job: Job, reason: Reason }
+type Reason = gets_no_machine | gives_way | is_set_back
+
 type Play {
   yardstick: Yardstick,
   setbacks: Map<Text, Setback>,
   areas: Areas,
   backlogs: List<Backlog>,
-  giving_way: List<Job> = [],
-  stopped: List<Job> = [],
+  dropouts: List<Dropout> = [],
   group_numbers: Map<Text, Size> = Map(),
   groups: List<Group> = [],
   events: Heap<Event> = Heap(),
   found: Map<Cohort, Miss> = Map(),
+}
+
+fn Play.set_up(edit self, snapshot: Snapshot) {
+  for job in snapshot.waiting { _ = @join_queue(job) }
+
+  for _, station in snapshot.stations {
+    if station.free_at is some(at) {
+      @schedule(Event { at, group: @group_number(station.group), kind: :release(station.job) })
+    } else if station.job is some(job) {
+      @record(job, none)
+    }
+  }
+}
+
+// Plays until nothing more can happen.
+fn Play.run(edit self) {
+  while @events.peek()?.at is some(now) {
+    // Everything that happens at one moment is taken in before any machine chooses.
+    for group in @take_events(now) { @fill_machines(group, now) }
+  }
+
+  for group in @groups {
+    for queued in group.queue.unordered() {
+      @dropouts.push(Dropout { job: queued.job, reason: :gets_no_machine })
+    }
+  }
+}
+
+fn Play.judge_dropouts(edit self, snapshot: Snapshot) {
+  free = snapshot.first_free()
+  all_idle = Map.of(free.keys(), group => (group, snapshot.now))
+
+  // Of misses that tie, a hold names the first to be found. So this order shows in its replies.
+  var dropouts = replace(edit @dropouts, [])
+  dropouts.sort_by_int(each => Int(each.reason))
+  for Dropout { job, reason } in take dropouts {
+    match reason {
+      :gets_no_machine => @record(job, none)
+
+      // It has the machines to itself when its turn comes. It can still be late, if one of its
+      // groups is stopped for good, or it has too many sheets for a limit that's still to start.
+      :gives_way => @run_alone(job, all_idle)
+
+      // It goes on by itself only to find the limit to name, and its wait.
+      :is_set_back => {
+        @run_alone(copy job, free)
+        @record(job, none)  // for any sheets that are only held on account of the others
+      }
+    }
+  }
 }
 
 fn is_sooner(a: Event, b: Event) -> Bool { a.at < b.at }
@@ -125,7 +145,7 @@ fn Play.join_queue(edit self, take job: Job) -> Size {
   group = @group_number(job.group())
   setback = @setbacks.get(job.id)
   if setback?.never_starts() == job.step {
-    @stopped.push(job)
+    @dropouts.push(Dropout { job, reason: :is_set_back })
     return group
   }
 
@@ -169,7 +189,7 @@ fn Play.fill_machines(edit self, group: Size, now: Moment) {
   while @groups[group].idle > 0 {
     var next = @groups[group].queue.pop(is_next) else return
     if not @backlogs[area].start_step(next.ticket) {
-      @giving_way.push(next.job)
+      @dropouts.push(Dropout { job: next.job, reason: :gives_way })
       continue
     }
 
