@@ -147,7 +147,7 @@ test "no margin holds a carrier that has the floor to itself, however large or s
     while state.carriers.get("c") is some(alone) and alone.expired_count(now) == 0 {
       step = state.route_of(alone).steps[alone.step]
       start(edit state, "c", step.name, step.group.replace("g", "m"), now) catch Breach(breach) {
-        expect breach.margin is none  // It would break a real limit.
+        expect breach.judged_by is :limits  // It would break a real limit.
         break
       }
 

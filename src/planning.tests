@@ -13,12 +13,12 @@ import ./floor
 import ./testing/random_factories { random_factory, set_random_margins }
 import ./testing/times { noon }
 
-// A carrier, with the clocks of each sheet that was in time when the forecast began. It has its
-// route's `margins` only if it's judged by targets.
+// A carrier, with the clocks of each sheet that was in time when the forecast began.
 data Load {
   id: Text,
   route: Route,
-  margins: Margins?,
+  margins: Margins,
+  yardstick: Yardstick,
   step: Int,
   since: Moment,
   sheets: List<List<WaitClock>>,
@@ -35,11 +35,11 @@ fn load_of(state: State, id: Str, now: Moment, yardstick: Yardstick = :limits) -
   sheets = holder.sheets
     .map(each => each.clocks)
     .filter(clocks => clocks.all(clock => now - clock.started <= clock.limit.max_wait))
-  margins = if yardstick is :targets { some(state.margins_of(holder.route)) } else { none }
   Load {
     id,
     route: state.route_of(holder),
-    margins,
+    margins: state.margins_of(holder.route),
+    yardstick,
     step: holder.step,
     since: holder.waiting_since,
     sheets,
@@ -74,13 +74,14 @@ fn Load.time_for(self, step: Int) -> Duration {
   @route.steps[step].per_carrier + @route.steps[step].per_sheet * @sheets.size
 }
 
-fn Load.margin_on(self, limit: Limit) -> Duration? {
-  @margins.map(set => set.by_steps.get((limit.from, limit.to)) else 0s)
+fn Load.margin_on(self, limit: Limit) -> Duration {
+  @margins.by_steps.get((limit.from, limit.to)) else 0s
 }
 
 // The limit less its margin, or the carrier's own time between the steps, up to the limit.
 fn Load.allowed(self, limit: Limit) -> Duration {
-  aimed = limit.max_wait - (@margin_on(limit) else return limit.max_wait)
+  if @yardstick is :limits { return limit.max_wait }
+  aimed = limit.max_wait - @margin_on(limit)
   var own = 0s
   for step in limit.from + 1..limit.to { own += @time_for(step) }
 
@@ -89,7 +90,7 @@ fn Load.allowed(self, limit: Limit) -> Duration {
 
 fn Load.lapse(self, sheet: Int, clock: WaitClock, wait: Duration?) -> Lapse {
   (due, margin) = (clock.started + @allowed(clock.limit), @margin_on(clock.limit))
-  Lapse { carrier: @id, sheet, step: @step, clock, due, margin, wait }
+  Lapse { carrier: @id, sheet, step: @step, clock, due, margin, yardstick: @yardstick, wait }
 }
 
 // The order goes by the real limits, whatever the load is judged by.
@@ -137,7 +138,8 @@ data Lapse {
   step: Int,
   clock: WaitClock,
   due: Moment,
-  margin: Duration?,
+  margin: Duration,
+  yardstick: Yardstick,
   wait: Duration?,
 }
 
@@ -159,6 +161,7 @@ fn nameable(lapses: [Lapse]) -> List<Breach> {
       limit: lapse.clock.limit,
       wait: lapse.wait,
       margin: lapse.margin,
+      judged_by: lapse.yardstick,
     })
 }
 

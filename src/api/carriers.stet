@@ -9,7 +9,7 @@ import /src/factory/carrier { ScrapReason, max_sheets }
 import /src/factory/names { Id, Spelling }
 import /src/floor
 import /src/state { State, database }
-import ./views { CarrierSummary, HoldView, SheetView }
+import ./views { CarrierSummary, BreachView, SheetView }
 
 pub fn add_routes(edit router: http.Router<Text>) {
   router.read("GET /carriers", list)
@@ -82,7 +82,7 @@ data Start is Json { step: Spelling, machine: Id }
 data Held is Json {
   error: Text = "held",
   message: Text = "A limit is projected to break.",
-  hold: HoldView,
+  hold: BreachView,
 }
 
 fn start_step(caller: SignedIn<Text>, request: Request, id: Id, form: Start) -> Response {

@@ -8,7 +8,7 @@ import /src/factory/holds
 import /src/factory/names { Id }
 import /src/planning
 import /src/state { database }
-import ./views { HoldView }
+import ./views { BreachView }
 
 pub fn add_routes(edit router: http.Router<Text>) { router.read("GET /machines/:id/queue", show) }
 
@@ -22,7 +22,7 @@ pub fn Wanted.page_of<T>(self, items: [T]) -> [T] {
 // What a start would be told now. While the machine is busy or stopped, every carrier is `waiting`.
 type Status = ready | held | waiting
 
-data Entry { carrier: Text, step: Text, start_by: Moment?, status: Status, hold: HoldView? }
+data Entry { carrier: Text, step: Text, start_by: Moment?, status: Status, hold: BreachView? }
 data QueueView is Json { waiting_count: Int, order: List<Entry>, expired: List<Text> }
 
 fn show(_: SignedIn<Text>, request: Request, id: Id, wanted: Wanted) -> QueueView {

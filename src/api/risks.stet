@@ -4,18 +4,17 @@ import json { Json }
 import time
 import server/http { Request, SignedIn }
 import server/verbs { Verbs }
-import /src/factory/breaches { Breach }
 import /src/factory/risks { Level, Risk, at_risk }
 import /src/planning
 import /src/state { State, database }
 import ./queues { Wanted }
-import ./views { HoldView }
+import ./views { BreachView }
 
 pub fn add_routes(edit router: http.Router<Text>) { router.read("GET /risks", list) }
 
 // A clock may start after a stoppage that lasts until the year 9999. `time.format` keeps its
 // deadline within RFC 3339.
-data Entry { risk: Level, limit: format.Flat<HoldView>, deadline: Text }
+data Entry { risk: Level, limit: format.Flat<BreachView>, deadline: Text }
 data RiskPage is Json { count: Int, risks: List<Entry> }
 
 fn list(_: SignedIn<Text>, request: Request, wanted: Wanted) -> RiskPage {
@@ -27,12 +26,9 @@ fn list(_: SignedIn<Text>, request: Request, wanted: Wanted) -> RiskPage {
 }
 
 fn entry(state: State, risk: Risk) -> Entry {
-  breach = risk.miss.breach
-  holder = state.carriers.get(breach.carrier) else panic("a forecast only has stored carriers")
-  margin = state.margins_of(holder.route).on(breach.limit)
   Entry {
     risk: risk.level,
-    limit: format.Flat(views.hold_view(state, Breach { ..breach, margin })),
+    limit: format.Flat(views.breach_view(state, risk.miss.breach, shows_margin: true)),
     deadline: time.format(risk.miss.deadline),
   }
 }

@@ -59,9 +59,8 @@ pub fn sheet_view(shown: Sheet, its_route: Route, now: Moment) -> SheetView {
   }
 }
 
-// Why a carrier is held. `carrier` is the one whose limit would break, which may be another. It has
-// `margin_seconds` if it's the limit's target that would.
-pub data HoldView {
+// A limit that would break, and the carrier that it runs on.
+pub data BreachView {
   carrier: Text,
   from: Text,
   to: Text,
@@ -70,15 +69,20 @@ pub data HoldView {
   projected_seconds: Int?,
 }
 
-pub fn hold_view(state: State, breach: Breach) -> HoldView {
+// Why a carrier is held, which may be for another. It shows the margin if it's held for a target.
+pub fn hold_view(state: State, breach: Breach) -> BreachView {
+  breach_view(state, breach, shows_margin: breach.judged_by is :targets)
+}
+
+pub fn breach_view(state: State, breach: Breach, shows_margin: Bool) -> BreachView {
   late = state.carriers.get(breach.carrier) else panic("a forecast only has stored carriers")
   steps = state.route_of(late).steps
-  HoldView {
+  BreachView {
     carrier: breach.carrier,
     from: steps[breach.limit.from].name,
     to: steps[breach.limit.to].name,
     max_seconds: breach.limit.max_wait.seconds(),
-    margin_seconds: breach.margin.map(margin => margin.seconds()),
+    margin_seconds: if shows_margin { breach.margin.seconds() } else { none },
     projected_seconds: breach.wait.map(wait => wait.micros().ceil_div(1_000_000)),
   }
 }

@@ -1,10 +1,22 @@
 // What a forecast finds: the sheets that would be late, and the limits that they would break.
+import ./job { Job }
+import ./margins { Yardstick }
 import ./route { Limit, StepNumber }
 
-// A limit that's projected to break. `wait` is how long its clock would have run by the time that
-// its last step starts, or none if a stopped machine keeps that from ever happening. It has the
-// limit's `margin` if it was judged by its target.
-pub data Breach { carrier: Text, limit: Limit, wait: Duration?, margin: Duration? = none }
+// A limit that's projected to break, or whose target is, if it's `judged_by` targets. `wait` is how
+// long its clock would have run by the time that its last step starts, or none if a stopped machine
+// keeps that from ever happening.
+pub data Breach {
+  carrier: Text,
+  limit: Limit,
+  margin: Duration,
+  judged_by: Yardstick,
+  wait: Duration?,
+}
+
+pub fn Breach.of(job: Job, limit: Limit, judged_by: Yardstick, wait: Duration?) -> Breach {
+  Breach { carrier: job.id, limit, margin: job.margins.on(limit), judged_by, wait }
+}
 
 // The sheets in a carrier that have the same clocks. `number` is which of its job's they are.
 pub data Cohort { carrier: Text, number: Size }

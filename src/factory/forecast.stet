@@ -27,10 +27,10 @@ import ./urgency { is_ahead }
 spec fn are_broken(found: Map<Cohort, Miss>, yardstick: Yardstick) -> Bool {
   every cohort, miss in found {
     miss.breach.carrier == cohort.carrier
-      and (miss.breach.margin is none) == (yardstick is :limits)
+      and miss.breach.judged_by == yardstick
       and if miss.breach.wait is some(wait) {
         wait > miss.breach.limit.max_wait
-          or (miss.breach.margin is some(margin) and wait > miss.breach.limit.max_wait - margin)
+          or (yardstick is :targets and wait > miss.breach.limit.max_wait - miss.breach.margin)
       }
   }
 }
@@ -233,14 +233,11 @@ fn Play.record(edit self, job: Job, start: Moment?) {
     }
 
     first = missed.min_by(clock => (@due(job, clock), clock.deadline())) else continue
-    wait = start.map(at => at - first.started)
-    margin = if @yardstick is :targets { some(job.margins.on(first.limit)) } else { none }
-    breach = Breach { carrier: job.id, limit: first.limit, wait, margin }
     @found[cohort] = Miss {
       step: @step_reached(job),
       due: @due(job, first),
       deadline: first.deadline(),
-      breach,
+      breach: Breach.of(job, first.limit, @yardstick, start.map(at => at - first.started)),
     }
   }
 }

@@ -199,7 +199,7 @@ fn HoldPoint.first_loss(self, keepable_at: Moment?) -> Miss {
     none
   }
 
-  breach = Breach { carrier: @outlook.job.id, limit: first.limit, wait }
+  breach = Breach.of(@outlook.job, first.limit, :limits, wait)
   Miss { step: @step, due: first.deadline(), deadline: first.deadline(), breach }
 }
 
