@@ -70,6 +70,25 @@ test "case and spaces count in a name" {
   })
 }
 
+// The field that a request is refused for, which has to be for its length.
+fn refused_field(reply: Reply) -> Text {
+  expect reply.status() == 400 and reply.contains("must be 1 to 64 characters")
+  reply.text_at("field")
+}
+
+test "a new name has 1 to 64 characters, counting accents that can't be composed" {
+  with_server(() => {
+    longest = "q\u{301}".repeat(32)
+    expect post_machine("m", longest).status() == 201
+    expect post_steps("r", [longest], longest).status() == 201
+
+    refused = each("q\u{301}".repeat(33), "{longest}q", "")
+    expect refused_field(post_machine("m2", refused)) == "group"
+    expect refused_field(post_steps("r2", [refused], longest)) == "steps[0].name"
+    expect refused_field(post_steps("r2", ["coat"], refused)) == "steps[0].group"
+  })
+}
+
 // Spells each character either way.
 fn spell(name: Str, edit rng: random.Rng) -> Text {
   name.char_list().map(c => if rng.below(2) == 0 { "{c}" } else { unicode.nfd("{c}") }).join("")
