@@ -72,10 +72,7 @@ fn MarginForm.apply(self, edit state: State, route_id: Id) {
   claim identical(state, State { ..old state, margins: state.margins })
 
   its_route = error.found(state.routes.get(route_id))
-  steps = its_route.steps
-  (from, to) = (@from.name(), @to.name())
-  named =
-    its_route.limits.filter(limit => steps[limit.from].name == from and steps[limit.to].name == to)
+  named = its_route.limits_between(@from.name(), @to.name())
   shortest = named.min_by(limit => limit.max_wait)
     else fail error.bad_request("the route has no limit between those steps", code: "no_limit")
   margin = @margin_seconds * 1s

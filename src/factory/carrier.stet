@@ -223,14 +223,11 @@ pub fn move_sheets(edit source: Carrier, edit target: Carrier, ids: [Id]) {
   target.waiting_since = min(target.waiting_since, source.waiting_since)
 }
 
-// An old route may have two steps of one name, and the one that's due for rework is then meant.
+// If several steps have the name (see `Route.steps_named`), the one that's due for rework is meant.
 pub fn Carrier.rework_step_named(self, name: Str, its_route: Route, now: Moment) -> Int? {
-  if @sheets.first()?.verdict(its_route.max_reworks, now) is some(:rework(due))
-      and its_route.steps[due].name == name {
-    return due
-  }
-
-  its_route.steps.find_where(each => each.name == name)
+  named = its_route.steps_named(name)
+  verdict = @sheets.first()?.verdict(its_route.max_reworks, now)
+  if verdict is some(:rework(due)) and named.has(due) { due } else { named.first() }
 }
 
 // Sends the whole carrier back to `step`, which has to be the verdict on every sheet in it.

@@ -24,8 +24,7 @@ pub Step is store.Row {
   }
 }
 
-// A step as it was saved while names were kept as they were spelled. A route from then may have two
-// steps that now have one name.
+// A step as it was saved while names were kept as they were spelled.
 data StepV1 { name: Text, group: Text, per_carrier: Duration, per_sheet: Duration }
   where per_carrier + per_sheet > 0s
 
@@ -41,6 +40,18 @@ pub data Limit { from: StepNumber, to: StepNumber, max_wait: Duration, rework_at
 pub data Route { steps: List<Step>, limits: List<Limit>, max_reworks: Size }
 
 pub fn Step.duration(self, sheets: Int) -> Duration { @per_carrier + @per_sheet * sheets }
+
+// A route that's added now has at most one step of each name. But one that was saved before names
+// were composed may have a step in each spelling, and those now have the same name.
+pub fn Route.steps_named(self, name: Str) -> List<Int> {
+  List.filled_by(@steps.size, at => at).filter(at => @steps[at].name == name)
+}
+
+// The limits from any step of the first name to any of the second.
+pub fn Route.limits_between(self, from: Str, to: Str) -> List<Limit> {
+  (firsts, lasts) = (@steps_named(from), @steps_named(to))
+  @limits.filter(limit => firsts.has(limit.from) and lasts.has(limit.to))
+}
 
 // The machine time of all the steps before `step`. It's for claims, so it doesn't call `duration`.
 pub spec fn Route.work_before(self, step: Int, sheets: Int) -> Duration {
