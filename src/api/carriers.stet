@@ -30,14 +30,20 @@ pub fn add_routes(edit router: http.Router<Text>) {
 }
 
 type PageSize = Int where 1 <= it <= 200
-data Wanted is http.Query { only_expired: Bool = false, from: Text = "", limit: PageSize = 50 }
+
+data CarrierQuery is http.Query {
+  only_expired: Bool = false,
+  from: Text = "",
+  limit: PageSize = 50,
+}
+
 data CarrierPage is Json { carriers: List<CarrierSummary>, next: Text? }
 
-fn list(_: SignedIn<Text>, request: Request, wanted: Wanted) -> CarrierPage {
+fn list(_: SignedIn<Text>, request: Request, query: CarrierQuery) -> CarrierPage {
   now = Clock.now()
   database.read(request, state => {
-    page = state.carriers.all().page(wanted.from, wanted.limit, (id, found) => {
-      if wanted.only_expired and found.expired_count(now) == 0 { return none }
+    page = state.carriers.all().page(query.from, query.limit, (id, found) => {
+      if query.only_expired and found.expired_count(now) == 0 { return none }
       some(views.summary(state, id, found, now))
     })
 

@@ -1,5 +1,4 @@
-// The endpoint for a machine's urgency order. Each entry on a page takes a forecast, so pages are
-// small.
+// The endpoint for a machine's urgency order.
 import error
 import json { Json }
 import server/http { Request, SignedIn }
@@ -8,16 +7,10 @@ import /src/factory/holds
 import /src/factory/names { Id }
 import /src/planning
 import /src/state { database }
+import ./paging { Page }
 import ./views { BreachView }
 
 pub fn add_routes(edit router: http.Router<Text>) { router.read("GET /machines/:id/queue", show) }
-
-type PageSize = Int where 1 <= it <= 20
-pub data Wanted is http.Query { skip: Size = 0, limit: PageSize = 10 }
-
-pub fn Wanted.page_of<T>(self, items: [T]) -> [T] {
-  items[min(@skip, items.size)..].first_items(@limit)
-}
 
 // What a start would be told now. While the machine is busy or stopped, every carrier is `waiting`.
 type Status = ready | held | waiting
@@ -25,14 +18,14 @@ type Status = ready | held | waiting
 data Entry { carrier: Text, step: Text, start_by: Moment?, status: Status, hold: BreachView? }
 data QueueView is Json { waiting_count: Int, order: List<Entry>, expired: List<Text> }
 
-fn show(_: SignedIn<Text>, request: Request, id: Id, wanted: Wanted) -> QueueView {
+fn show(_: SignedIn<Text>, request: Request, id: Id, page: Page) -> QueueView {
   now = Clock.now()
   database.read(request, state => {
     machine = error.found(state.machines.get(id))
     is_free = machine.stoppage is none and state.carrier_in(id) is none
     queue = planning.queue(state, machine.group, now)
     snapshot = planning.snapshot(state, now)
-    order = wanted.page_of(queue.in_order).map(job => {
+    order = page.cut_from(queue.in_order).map(job => {
       breach = if is_free { holds.hold(snapshot, job, id) } else { none }
       Entry {
         carrier: job.id,

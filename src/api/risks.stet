@@ -7,7 +7,7 @@ import server/verbs { Verbs }
 import /src/factory/risks { Level, Risk, at_risk }
 import /src/planning
 import /src/state { State, database }
-import ./queues { Wanted }
+import ./paging { Page }
 import ./views { BreachView }
 
 pub fn add_routes(edit router: http.Router<Text>) { router.read("GET /risks", list) }
@@ -17,11 +17,11 @@ pub fn add_routes(edit router: http.Router<Text>) { router.read("GET /risks", li
 data Entry { risk: Level, limit: format.Flat<BreachView>, deadline: Text }
 data RiskPage is Json { count: Int, risks: List<Entry> }
 
-fn list(_: SignedIn<Text>, request: Request, wanted: Wanted) -> RiskPage {
+fn list(_: SignedIn<Text>, request: Request, page: Page) -> RiskPage {
   now = Clock.now()
   database.read(request, state => {
     found = at_risk(planning.snapshot(state, now))
-    RiskPage { count: found.size, risks: wanted.page_of(found).map(risk => entry(state, risk)) }
+    RiskPage { count: found.size, risks: page.cut_from(found).map(risk => entry(state, risk)) }
   })
 }
 
