@@ -2,7 +2,7 @@
 import error
 import ./names { Id }
 import ./route { Route, StepNumber }
-import ./sheet { Sheet, WaitClock, clocks_started_by, has_run_out }
+import ./sheet { Sheet, clocks_started_by, has_run_out }
 
 pub const max_sheets = 100
 
@@ -133,15 +133,8 @@ pub fn cancel_undoes_start(waiting: Carrier, run: Run, its_route: Route) -> Bool
 pub fn Carrier.advance(edit self, its_route: Route, at: Moment) {
   require @step + 1 < its_route.steps.size <= route.max_steps
 
-  // No sheet misses a limit that this step starts.
+  // Each sheet keeps its rework count and its clocks, and gains just those that this step starts.
   claim @sheets.size == old @sheets.size
-  claim every each in @sheets {
-    every limit in its_route.limits {
-      if limit.from == old @step { each.clocks.has(WaitClock { limit, started: at }) }
-    }
-  }
-
-  // Each sheet keeps its rework count and every clock that it had, and gains only those.
   claim every i, was in old @sheets {
     @sheets[i].id == was.id
       and @sheets[i].reworks == was.reworks

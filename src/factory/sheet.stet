@@ -68,12 +68,8 @@ pub spec fn clocks_started_by(limits: [Limit], step: Int, at: Moment) -> [WaitCl
 // Starts a clock for each of the route's limits that begins with this step.
 pub fn Sheet.finish_step(edit self, limits: [Limit], step: StepNumber, at: Moment) {
   claim @id == old @id and @reworks == old @reworks
-  claim every clock in old @clocks { @clocks.has(clock) }
-  claim every limit in limits {
-    if limit.from == step { @clocks.has(WaitClock { limit, started: at }) }
-  }
 
-  // It gains no other clock.
+  // It keeps every clock that it had, and gains no others but those.
   claim @clocks == old @clocks + clocks_started_by(limits, step, at)
 
   @clocks += limits
