@@ -2,7 +2,7 @@
 // led to. The model keeps every sheet's clocks apart, goes a minute at a time, and shares no code
 // with the forecast. It reads the carriers from the state, whose history is proved.
 import random
-import ./testing/model/cases { Case, margin_cases }
+import ./testing/model/cases { Case, expect_to_have_met }
 import ./testing/model/driver { run_trial }
 
 test "forecasts and holds match a minute-by-minute model, in who is late and for how long" {
@@ -12,12 +12,10 @@ test "forecasts and holds match a minute-by-minute model, in who is late and for
     for case, count in run_trial(edit rng, number >= 250) { seen.get_or_insert(case, 0) += count }
   }
 
-  for case in Case.all {
-    if not margin_cases.has(case) { expect (seen.get(case) else 0) >= 30 }
-  }
+  expect_to_have_met(seen, :limits)
 }
 
-test "they match the model with margins too, which change while the glass is under way" {
+test "they and the risks match the model with margins, which change while the glass is under way" {
   set_time_limit(120s)
   var rng = random.new(7), seen = Map<Case, Int>()
   for number in 0..150 {
@@ -26,7 +24,8 @@ test "they match the model with margins too, which change while the glass is und
     }
   }
 
-  for case in margin_cases { expect (seen.get(case) else 0) >= 30 }
+  expect_to_have_met(seen, :margins)
+  expect_to_have_met(seen, :risks)
 }
 
 // `stet test --for` gives this new seeds.

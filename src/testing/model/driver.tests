@@ -7,6 +7,7 @@ import ./cases { Case }
 import ./trials { Trial }
 import ./world { Tool }
 
+// Returns the cases that it met. Only a trial with margins compares the list of risks.
 pub fn run_trial(
   edit rng: random.Rng,
   has_long_limits: Bool,

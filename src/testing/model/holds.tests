@@ -14,16 +14,13 @@ pub fn reasons_to_hold(world: World, load: Load, tool_id: Str) -> List<Breach> {
   own = lapses.filter(lapse => lapse.carrier == load.id)
   starts_a_limit = load.route.limits.any(limit => limit.from == load.step)
   if starts_a_limit and not own.is_empty() { return nameable(own) }
-  var sorted = copy world
-  sorted.give_way(world.area_of(load.route.steps[load.step].group))
-  if sorted.waiting.any(other => other.id == load.id) { return [] }
-  anyway = lapses_in(world)
-  if anyway.any(lapse => lapse.carrier == load.id and lapse.wait is not none) { return [] }
+  others = lapses.filter(lapse => lapse.carrier != load.id)
+  if others.is_empty() or not can_afford_to_wait(world, load) { return [] }
 
   // A carrier that can wait mustn't cost other glass a step that it would have reached in time.
-  nameable(lapses.filter(lapse => {
-    lapse.carrier != load.id
-      and not anyway.any(other => other.is_on_sheet_of(lapse) and other.step <= lapse.step)
+  anyway = lapses_in(world)
+  nameable(others.filter(lapse => {
+    not anyway.any(other => other.is_on_sheet_of(lapse) and other.step <= lapse.step)
   }))
 }
 
@@ -31,7 +28,7 @@ pub fn reasons_to_hold(world: World, load: Load, tool_id: Str) -> List<Breach> {
 pub fn can_afford_to_wait(world: World, load: Load) -> Bool {
   if load.clocks().is_empty() { return true }
   var sorted = copy world
-  sorted.give_way(world.area_of(load.route.steps[load.step].group))
+  sorted.give_way(world.area_of(load.group()))
   not sorted.waiting.any(other => other.id == load.id)
     and not lapses_in(world).any(lapse => lapse.carrier == load.id and lapse.wait is not none)
 }

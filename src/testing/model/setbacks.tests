@@ -2,7 +2,6 @@
 import /src/factory/margins { Yardstick }
 import /src/factory/sheet { WaitClock }
 import /src/state { State }
-import /src/testing/times { noon }
 import ./loads { Load, Setback, load_of }
 import ./world { Tool, World, lapses_in }
 
@@ -37,19 +36,21 @@ pub fn world_of(
 }
 
 fn with_setbacks(without: World, is_sure: Bool) -> World {
+  now = without.now
   var world = copy without
   prospect = Prospect {
+    now,
     free: without.first_free(),
     has_stoppage: without.tools.any((_, tool) => tool.is_stopped),
     is_sure,
   }
 
-  for edit load in world.waiting { load.setback = prospect.setback_of(load, without.now) }
+  for edit load in world.waiting { load.setback = prospect.setback_of(load, now) }
 
   for _, edit tool in world.tools {
-    ends = tool.back_in(without.now).map(delay => without.now + delay + tool.work_left)
+    ends = tool.back_in(now).map(delay => now + delay + tool.work_left)
     if edit tool.load is some(load) {
-      load.setback = prospect.setback_of(load.finished(ends else without.now), ends)
+      load.setback = prospect.setback_of(load.finished(ends else now), ends)
     }
   }
 
@@ -60,18 +61,33 @@ fn has_run_out(clocks: [WaitClock], now: Moment) -> Bool {
   clocks.any(clock => now - clock.started > clock.limit.max_wait)
 }
 
+// Whether a clock has run out, or is at its deadline and so runs out at any later moment.
+fn is_out_of_time(clocks: [WaitClock], now: Moment) -> Bool {
+  clocks.any(clock => now - clock.started >= clock.limit.max_wait)
+}
+
+fn can_wait_until(load: Load, at: Moment) -> Bool {
+  load.latest_start(is_for_order: true) is some(latest) and latest >= at
+}
+
 // What a load would meet if no other were waiting. If it `is_sure`, it leaves out holds that a
 // queue could lift.
-data Prospect { free: Map<Text, Moment>, has_stoppage: Bool, is_sure: Bool }
+data Prospect { now: Moment, free: Map<Text, Moment>, has_stoppage: Bool, is_sure: Bool }
+
+// When each group on the load's way has had a tool free, leaving out those that never will.
+fn Prospect.way_clear_at(self, load: Load) -> Moment {
+  var ahead = copy load, clear = @now
+  while not ahead.clocks().is_empty() {
+    if @free.get(ahead.group()) is some(at) { clear = max(clear, at) }
+    ahead = ahead.started().finished(clear)
+  }
+
+  clear
+}
 
 // Takes a load through its steps, until none of its sheets can start one or it could be held.
 fn Prospect.setback_of(self, waiting: Load, arrives: Moment?) -> Setback? {
-  var ahead = copy waiting, clear = noon
-  while not ahead.clocks().is_empty() {
-    clear = max(clear, @free.get(ahead.group()) else noon)
-    ahead = ahead.started().finished(noon)
-  }
-
+  clear = @way_clear_at(waiting)
   var load = copy waiting, ready = arrives, is_alive = waiting.sheets.map(_ => true)
   while not load.clocks().is_empty() {
     stopped = Setback { step: load.step, resumes: none, clear }
@@ -82,7 +98,7 @@ fn Prospect.setback_of(self, waiting: Load, arrives: Moment?) -> Setback? {
 
     if not is_alive.has(true) { return stopped }
     if load.route.limits.any(limit => limit.from == load.step) {
-      has_time = @has_stoppage and (waiting.latest_start(is_for_order: true) else noon) >= clear
+      has_time = @has_stoppage and can_wait_until(waiting, clear)
       resumes = @hold_lifts(load, is_alive, turn, clear, not @is_sure or has_time)
       return if resumes == turn {
         none
@@ -98,7 +114,8 @@ fn Prospect.setback_of(self, waiting: Load, arrives: Moment?) -> Setback? {
   none
 }
 
-// Tries the load's start each minute. A sheet that would be late holds the rest until it expires.
+// Tries the load's start each minute. A sheet that would be late holds the rest until it expires,
+// which is taken to be at its deadline.
 fn Prospect.hold_lifts(
   self,
   load: Load,
@@ -114,7 +131,7 @@ fn Prospect.hold_lifts(
     for sheet, clocks in load.sheets {
       if not is_alive[sheet] { continue }
       if not late.has(sheet) { has_sheets = true }
-      if late.has(sheet) and not has_run_out(clocks, at + 1s) { is_held = true }
+      if late.has(sheet) and not is_out_of_time(clocks, at) { is_held = true }
     }
 
     if has_sheets and not is_held { return at }
@@ -137,10 +154,7 @@ fn Prospect.late_sheets(
   var has_gone_last = false
   while not load.clocks().is_empty() {
     at = max(at, try @free.get(load.group()))
-    if load.step > waiting.step and (load.latest_start(is_for_order: true) else noon) >= clear {
-      has_gone_last = true
-    }
-
+    if load.step > waiting.step and can_wait_until(load, clear) { has_gone_last = true }
     if counts_later_limits and not has_gone_last { last_from = load.step }
     for sheet, clocks in load.sheets {
       for clock in clocks.filter(each => each.limit.to == load.step) {
@@ -163,8 +177,9 @@ fn Prospect.late_sheets(
 pub fn first_out_while_held(load: Load) -> List<WaitClock> {
   set = load.setback else return []
   first = set.held_with.map(clock => clock.deadline()).min() else return []
-  set.held_with.filter(clock => {
-    needed = set.resumes.map(at => at + if clock.limit.to > set.step { 1s } else { 0s })
-    clock.deadline() == first and if needed is some(at) { first < at } else { true }
-  })
+  firsts = set.held_with.filter(clock => clock.deadline() == first)
+  resumes = set.resumes else return firsts
+
+  // A start at the deadline itself is in time, but only for a limit that ends at that step.
+  firsts.filter(clock => first < resumes or (first == resumes and clock.limit.to > set.step))
 }

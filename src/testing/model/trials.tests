@@ -1,21 +1,24 @@
 // Compares what the program says of one floor with what the model does.
 import error
-import /src/factory/breaches { Breach }
+import /src/factory/breaches { Breach, first_breach }
 import /src/factory/carrier { Carrier }
 import /src/factory/forecast
 import /src/factory/margins { Yardstick }
 import /src/factory/names { Id }
 import /src/factory/risks
+import /src/factory/snapshots { Snapshot }
 import /src/floor
 import /src/planning { snapshot }
 import /src/state { State }
 import /src/testing/times { noon }
 import ./cases { Case }
 import ./holds { can_afford_to_wait, reasons_to_hold }
-import ./loads { load_of, nameable }
+import ./loads { Lapse, Load, load_of, nameable }
 import ./setbacks { first_out_while_held, world_of }
 import ./world { Tool, lapses_in }
 
+// The stored floor, and the model's own account of its machines. The `count_` methods only note
+// which cases have come up.
 pub data Trial {
   state: State,
   tools: Map<Text, Tool>,
@@ -29,44 +32,14 @@ pub fn Trial.compare_forecasts(edit self, yardstick: Yardstick) {
   expected = nameable(lapses_in(world_of(@state, @tools, @now, yardstick)))
   late = Set.of(found.map(miss => miss.breach.carrier))
   expect late == Set.of(expected.map(breach => breach.carrier))
-  for id, setback in picture.setbacks {
-    until = setback.held_until() else continue
-    is_expiry = load_of(@state, id, @now).clocks().any(clock => clock.deadline() == until)
-    @seen.increment(if is_expiry { :held_until_a_sheet_expires } else { :held_for_a_time })
-  }
-
   for id in late {
-    breach = breaches.first_breach(found.filter(miss => miss.breach.carrier == id))
+    breach = first_breach(found.filter(miss => miss.breach.carrier == id))
       else panic("a late carrier has a miss")
     expect expected.has(breach)
-    if yardstick is :targets {
-      if breach.wait is some(wait) and wait <= breach.limit.max_wait {
-        @seen.increment(:past_a_target_only)
-      }
-
-      continue
-    }
-
-    holder = @state.carriers.get(id) else panic("only a loaded carrier can be late")
-    sheets = load_of(@state, id, @now).sheets
-    if breach.wait is none {
-      @seen.increment(:stranded)
-      continue
-    }
-
-    if picture.setbacks.get(id)?.never_starts() is some(step) {
-      is_next = step == holder.step
-      @seen.increment(if is_next { :never_starts } else { :never_starts_a_later_step })
-    }
-
-    if sheets.any(clocks => clocks != sheets[0]) { @seen.increment(:late_with_mixed_clocks) }
-    if sheets.size < holder.sheets.size { @seen.increment(:late_and_partly_expired) }
-    if holder.run is some(run)
-        and @tools[run.machine].is_stopped
-        and @tools[run.machine].work_left > 0s {
-      @seen.increment(:late_after_a_pause)
-    }
+    @count_late(breach, picture)
   }
+
+  @count_setbacks(picture)
 }
 
 pub fn Trial.compare_risks(edit self) {
@@ -146,28 +119,10 @@ pub fn Trial.compare_starts(edit self, id: Id, holder: Carrier, tool_id: Id) {
     if reasons.is_empty() {
       expect margin_reasons.has(breach)
       expect can_afford_to_wait(world, load)  // by the real limits too
-      @seen.increment(
-        if breach.carrier == id { :held_for_its_own_margin } else { :held_for_another_margin }
-      )
-      if not load.clocks().is_empty() { @seen.increment(:held_for_a_margin_with_a_clock) }
-      return
-    }
-
-    expect reasons.has(breach)
-    @seen.increment(if breach.carrier == id { :held_for_itself } else { :held_for_another })
-    if not load.clocks().is_empty() {
-      @seen.increment(
-        if breach.carrier == id { :held_with_a_clock } else { :gave_way_with_a_clock }
-      )
-    }
-
-    late_sheets =
-      Set.of(anyway.filter(each => each.carrier == breach.carrier).map(each => each.sheet))
-    if breach.carrier != id and not late_sheets.is_empty() {
-      are_all_late = late_sheets.size == load_of(@state, breach.carrier, @now).sheets.size
-      @seen.increment(
-        if are_all_late { :held_for_a_sheet_late_further_on } else { :held_beside_a_late_sheet }
-      )
+      @count_margin_hold(breach, load)
+    } else {
+      expect reasons.has(breach)
+      @count_hold(breach, load, anyway)
     }
 
     return
@@ -179,4 +134,64 @@ pub fn Trial.compare_starts(edit self, id: Id, holder: Carrier, tool_id: Id) {
   if load.clocks().is_empty() and not anyway.is_empty() {
     @seen.increment(:started_beside_late_glass)
   }
+}
+
+fn Trial.count_setbacks(edit self, picture: Snapshot) {
+  for id, setback in picture.setbacks {
+    until = setback.held_until() else continue
+    is_expiry = load_of(@state, id, @now).clocks().any(clock => clock.deadline() == until)
+    @seen.increment(if is_expiry { :held_until_a_sheet_expires } else { :held_for_a_time })
+  }
+}
+
+fn Trial.count_late(edit self, breach: Breach, picture: Snapshot) {
+  if breach.judged_by is :targets {
+    if breach.wait is some(wait) and wait <= breach.limit.max_wait {
+      @seen.increment(:past_a_target_only)
+    }
+
+    return
+  }
+
+  if breach.wait is none {
+    @seen.increment(:stranded)
+    return
+  }
+
+  holder = @state.carriers.get(breach.carrier) else panic("only a loaded carrier can be late")
+  if picture.setbacks.get(breach.carrier)?.never_starts() is some(step) {
+    @seen.increment(if step == holder.step { :never_starts } else { :never_starts_a_later_step })
+  }
+
+  sheets = load_of(@state, breach.carrier, @now).sheets
+  if sheets.any(clocks => clocks != sheets[0]) { @seen.increment(:late_with_mixed_clocks) }
+  if sheets.size < holder.sheets.size { @seen.increment(:late_and_partly_expired) }
+  if holder.run is some(run)
+      and @tools[run.machine].is_stopped
+      and @tools[run.machine].work_left > 0s {
+    @seen.increment(:late_after_a_pause)
+  }
+}
+
+fn Trial.count_margin_hold(edit self, breach: Breach, held: Load) {
+  is_own = breach.carrier == held.id
+  @seen.increment(if is_own { :held_for_its_own_margin } else { :held_for_another_margin })
+  if not held.clocks().is_empty() { @seen.increment(:held_for_a_margin_with_a_clock) }
+}
+
+// `anyway` is what would lapse without the start.
+fn Trial.count_hold(edit self, breach: Breach, held: Load, anyway: [Lapse]) {
+  is_own = breach.carrier == held.id
+  @seen.increment(if is_own { :held_for_itself } else { :held_for_another })
+  if not held.clocks().is_empty() {
+    @seen.increment(if is_own { :held_with_a_clock } else { :gave_way_with_a_clock })
+  }
+
+  late_sheets =
+    Set.of(anyway.filter(each => each.carrier == breach.carrier).map(each => each.sheet))
+  if is_own or late_sheets.is_empty() { return }
+  are_all_late = late_sheets.size == load_of(@state, breach.carrier, @now).sheets.size
+  @seen.increment(
+    if are_all_late { :held_for_a_sheet_late_further_on } else { :held_beside_a_late_sheet }
+  )
 }
