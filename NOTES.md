@@ -33,9 +33,9 @@ README.md explains the words used here, and says by these numbers how each rule 
 ## Other rules
 
 ### Clocks, rework and scrap
-- A limit runs from the end of its `from` step to the start of its `to` step, through stoppages and
-  downtime. A start at the deadline itself is in time. Time is the server's clock, and a start can't
-  be reported late, so a report that comes after the deadline is refused as expired.
+- A clock runs through stoppages and the server's downtime. A start at the deadline itself is in
+  time. Time is the server's, and a start can't be reported late, so a report that comes after the
+  deadline is refused as expired.
 - One expired sheet stops its whole carrier, until it's moved out or scrapped.
 - A verdict is worked out when it's asked for, so it can worsen until an operator acts on it. A
   sheet counts as in progress until its scrapping is reported.
@@ -48,8 +48,8 @@ README.md explains the words used here, and says by these numbers how each rule 
 ### Holds and the order
 - The order is advice, and an operator may start any carrier that isn't held. Nobody overrides a
   hold or an expiry. All machines in a group share one order, and carriers with no clock come last.
-- A carrier is held for its own sake only at a step that starts a limit. There, every limit counts,
-  running or still to come. So it may be held even until a running limit scraps it.
+- For a carrier's own sake, every limit counts, running or still to come. So it may be held even
+  until a running limit scraps it.
 - A carrier gives way at any step, for as long as it can afford to. So one with no clock may wait
   for as long as more urgent glass keeps coming, and new glass may be let in ahead of glass that has
   time to spare, until that time is needed.
@@ -90,8 +90,8 @@ README.md explains the words used here, and says by these numbers how each rule 
 - Sheets only move between carriers that are waiting at the same step of the same route. A merged
   carrier has waited as long as the older of the two.
 - Damaged sheets may be scrapped at any time, even in a machine.
-- A report that leaves its carrier empty gets 204, and the carrier's id is free again. A move replies
-  with the carrier that received the sheets. A sheet's id is never free again.
+- A report that leaves its carrier empty gets 204, and the carrier's id is free again. A move
+  replies with the carrier that received the sheets. A sheet's id is never free again.
 - An `until`, a `free_at` or a risk's `deadline` after the year 9999 is shown as the end of that
   year.
 

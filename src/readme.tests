@@ -6,7 +6,7 @@ with scenarios
 
 const readme: Str = embed "../README.md"
 
-test "README.md's example works, and ends in the hold that it shows" {
+test "README.md's example works, and meets the hold that it shows" {
   with_server(() => {
     boss = logged_in("boss")
     var replies = List<Reply>()
@@ -18,7 +18,8 @@ test "README.md's example works, and ends in the hold that it shows" {
       )
     }
 
-    expect replies.map(reply => reply.status()) == [201, 201, 201, 201, 201, 200, 200, 200, 409]
+    expect replies.map(reply => reply.status())
+      == [201, 201, 201, 201, 201, 200, 200, 200, 409, 200, 204, 200]
     expect readme.replace("\n     ", "").contains("\n    {replies[8].body}\n")
   })
 }
